@@ -1,0 +1,49 @@
+// These tests break each rule in `State.rules` on purpose. The routes never do, so nothing else
+// would notice if a rule were weakened or removed.
+
+fn add_sample(edit state: State, organizer: Str, id: Str) {
+  state.booklets.put(id, Booklet { organizer, title: "Rose" })
+}
+
+// Ann organizes the booklet "rose".
+fn sample_state() -> State {
+  var state = State {}
+  add_sample(edit state, "ann", "rose")
+  state
+}
+
+fn is_allowed(before: State, user_id: Str, make_edit: fn(edit State)) -> Bool {
+  var after = copy before, tx = saved_state.fake_tx(user_id, Moment.epoch())
+  make_edit(edit after)
+  saved_state.run_rules(before, after, edit tx)
+  tx.broken_rule is none
+}
+
+test "only its organizer can change a booklet" {
+  before = sample_state()
+  expect is_allowed(before, "ann", state => state.booklets.remove("rose"))
+  expect not is_allowed(before, "bo", state => state.booklets.remove("rose"))
+  expect not is_allowed(before, "bo", state => add_sample(edit state, "bo", "rose"))
+  expect not is_allowed(before, "bo", state => add_sample(edit state, "ann", "other"))
+}
+
+test "an organizer has at most 1,000 booklets" {
+  before = sample_state()
+  expect is_allowed(
+    before,
+    "ann",
+    state => for i in 1..1_000 { add_sample(edit state, "ann", "{i}") },
+  )
+  expect not is_allowed(
+    before,
+    "ann",
+    state => for i in 0..1_000 { add_sample(edit state, "ann", "{i}") },
+  )
+}
+
+test "a removed organizer's booklets are deleted, and nobody else's are" {
+  var state = sample_state(), tx = saved_state.fake_tx("ann", Moment.epoch())
+  add_sample(edit state, "bo", "other")
+  state.remove_member(edit tx, "ann")
+  expect state.booklets.all().keys() == ["other"]
+}
