@@ -1,0 +1,128 @@
+// Whether a picture prints well in a frame. A picture always fills its frame, so whatever sticks
+// out on one axis is cropped, equally from both ends.
+import json { Json }
+
+pub const max_pixels_across = 100_000
+
+pub type PixelCount = Int where 1 <= it <= max_pixels_across
+pub type Millimeters = Int where 1 <= it <= 2_000
+pub type PageNumber = Int where 1 <= it <= 1_000
+pub type Dpi = Int where 1 <= it <= 2_400
+pub type CropPercent = Int where 0 <= it <= 99
+
+// A picture's size when it's upright.
+pub data Pixels is Json { width: PixelCount, height: PixelCount }
+
+pub data Frame is Json { page: PageNumber, width_mm: Millimeters, height_mm: Millimeters }
+
+// What the printer requires of every picture. The crop is a share of the picture's area.
+pub data Standard is Json { min_dpi: Dpi = 300, max_crop_percent: CropPercent = 20 }
+
+// The part of the upright picture that's printed, in pixels from its top left corner.
+pub data Crop is Json { left: Int, top: Int, width: PixelCount, height: PixelCount }
+
+// A size that a picture should have, which may be more than any upload has.
+pub data NeededPixels is Json { width: Int, height: Int }
+
+// An inch is 25.4 mm.
+fn pixels_to_span(length: Millimeters, dpi: Dpi) -> Int { (length * dpi * 10).ceil_div(254) }
+
+pub fn Standard.is_sharp(self, pixels: Pixels, frame: Frame) -> Bool {
+  pixels.width >= pixels_to_span(frame.width_mm, @min_dpi)
+    and pixels.height >= pixels_to_span(frame.height_mm, @min_dpi)
+}
+
+// This depends on the picture's proportions alone, so a larger copy gets the same answer.
+pub fn Standard.suits_shape(self, pixels: Pixels, frame: Frame) -> Bool {
+  (across, down) = (pixels.width * frame.height_mm, pixels.height * frame.width_mm)
+  100 * min(across, down) >= (100 - @max_crop_percent) * max(across, down)
+}
+
+pub fn Standard.accepts(self, pixels: Pixels, frame: Frame) -> Bool {
+  // What the reader of the booklet sees, in terms of the pixels that reach the paper.
+  claim if result { prints_well(self, pixels, frame, crop_to(pixels, frame)) }
+
+  if not (@is_sharp(pixels, frame) and @suits_shape(pixels, frame)) { return false }
+
+  spec crop = crop_to(pixels, frame)
+  if pixels.width * frame.height_mm > pixels.height * frame.width_mm {
+    proof cut_side_prints_well(
+      self, pixels.width, crop.width, pixels.height, frame.width_mm, frame.height_mm,
+    )
+  } else {
+    proof cut_side_prints_well(
+      self, pixels.height, crop.height, pixels.width, frame.height_mm, frame.width_mm,
+    )
+  }
+
+  true
+}
+
+// One side of a picture is cut from `side` to `kept` pixels, and the other is left `whole`.
+proof fn cut_side_prints_well(
+  standard: Standard,
+  side: Int,
+  kept: Int,
+  whole: Int,
+  side_mm: Int,
+  whole_mm: Int,
+) {
+  require side > 0, whole > 0, side_mm > 0, whole_mm > 0
+  require kept * whole_mm >= whole * side_mm
+  require whole * 254 >= standard.min_dpi * whole_mm * 10
+  require 100 * whole * side_mm >= (100 - standard.max_crop_percent) * side * whole_mm
+  claim kept * 254 >= standard.min_dpi * side_mm * 10
+  claim (side * whole - kept * whole) * 100 <= standard.max_crop_percent * side * whole
+
+  prove whole * 254 * side_mm >= standard.min_dpi * whole_mm * 10 * side_mm
+  prove kept * 254 * whole_mm >= standard.min_dpi * side_mm * 10 * whole_mm
+  prove 100 * kept >= (100 - standard.max_crop_percent) * side
+}
+
+// The crop has enough pixels for each inch of the frame in both directions, and leaves out no more
+// of the picture than is allowed.
+pub spec fn prints_well(standard: Standard, pixels: Pixels, frame: Frame, crop: Crop) -> Bool {
+  whole = pixels.width * pixels.height
+  crop.width * 254 >= standard.min_dpi * frame.width_mm * 10
+    and crop.height * 254 >= standard.min_dpi * frame.height_mm * 10
+    and (whole - crop.width * crop.height) * 100 <= standard.max_crop_percent * whole
+}
+
+// The middle of the picture, in the frame's proportions. A pixel that's partly inside is kept.
+pub fn crop_to(pixels: Pixels, frame: Frame) -> Crop {
+  claim 0 <= result.left and result.left + result.width <= pixels.width
+  claim 0 <= result.top and result.top + result.height <= pixels.height
+
+  // Nobody's face is stretched: one side is whole, and the other is true to within a pixel.
+  claim (result.height == pixels.height
+      and 0 <= result.width * frame.height_mm - result.height * frame.width_mm < frame.height_mm)
+    or (result.width == pixels.width
+      and 0 <= result.height * frame.width_mm - result.width * frame.height_mm < frame.width_mm)
+
+  (across, down) = (pixels.width * frame.height_mm, pixels.height * frame.width_mm)
+  if across > down {
+    width = down.ceil_div(frame.height_mm)
+    Crop { left: (pixels.width - width) / 2, top: 0, width, height: pixels.height }
+  } else {
+    height = across.ceil_div(frame.width_mm)
+    Crop { left: 0, top: (pixels.height - height) / 2, width: pixels.width, height }
+  }
+}
+
+// The resolution at which the picture prints in the frame, rounded down.
+pub fn dpi_in(pixels: Pixels, frame: Frame) -> Int {
+  min(pixels.width * 254 / (frame.width_mm * 10), pixels.height * 254 / (frame.height_mm * 10))
+}
+
+// How large a copy of the same proportions has to be to print sharply in the frame.
+pub fn Standard.size_needed(self, pixels: Pixels, frame: Frame) -> NeededPixels {
+  claim result.width * 254 >= @min_dpi * frame.width_mm * 10
+  claim result.height * 254 >= @min_dpi * frame.height_mm * 10
+
+  (width, height) =
+    (pixels_to_span(frame.width_mm, @min_dpi), pixels_to_span(frame.height_mm, @min_dpi))
+  NeededPixels {
+    width: max(width, (height * pixels.width).ceil_div(pixels.height)),
+    height: max(height, (width * pixels.height).ceil_div(pixels.width)),
+  }
+}
