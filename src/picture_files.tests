@@ -1,0 +1,51 @@
+import ./sample_files { jpeg, png, tiff }
+
+// Go's and Java's libraries wrote these. The TIFF is big-endian.
+const real_jpeg: [u8] = embed "samples/six_by_four.jpg"
+const real_png: [u8] = embed "samples/six_by_four.png"
+const real_tiff: [u8] = embed "samples/six_by_four.tif"
+
+test "another program's files are measured" {
+  pixels = Pixels { width: 6, height: 4 }
+  expect measure(real_jpeg) == Measured { format: :jpeg, pixels, orientation: 1 }
+  expect measure(real_png) == Measured { format: :png, pixels, orientation: 1 }
+  expect measure(real_tiff) == Measured { format: :tiff, pixels, orientation: 1 }
+}
+
+test "a picture that's stored on its side is measured upright" {
+  orientation = each(1..=8)
+  exif = tiff(160, 120, orientation)  // The size in Exif data is often out of date.
+  measured =
+    measure(each(jpeg(400, 300, exif: exif), png(400, 300, exif), tiff(400, 300, orientation)))
+  expect measured.orientation == orientation
+  expect measured.pixels.width == if orientation is 5..=8 { 300 } else { 400 }
+  expect measured.pixels.height == 700 - measured.pixels.width
+}
+
+test "a thumbnail inside a JPEG isn't taken for the picture, or for its end" {
+  file = jpeg(4000, 3000, exif: concat([tiff(1, 1), jpeg(160, 120)]))
+  expect measure(file).pixels == Pixels { width: 4000, height: 3000 }
+  expect measure(file[..file.size - 2]) fails :damaged
+}
+
+test "data after a JPEG's end is allowed" {
+  expect measure(concat([jpeg(40, 30), "a video"])).pixels.width == 40
+}
+
+test "a file that's cut short anywhere is refused" {
+  file = each(copy real_jpeg, copy real_png, tiff(40, 30))
+  for size in 8..file.size { expect measure(file[..size]) fails :damaged }
+}
+
+test "other files, and impossible sizes, are refused" {
+  expect measure(each("", "GIF89a", "%PDF-1.7")) fails :unknown_format
+  expect measure(each(jpeg(0, 30), png(40, 0), tiff(0, 0))) fails :damaged
+  expect measure(png(100_000, 100_000)).pixels.width == 100_000
+  expect measure(each(png(100_001, 1), tiff(1, 4_000_000_000))) fails :too_many_pixels
+}
+
+test "no damage to a file causes a panic" (edits: List<(u16, u8)>) {
+  var file = each(jpeg(40, 30, exif: tiff(1, 1, 6)), png(40, 30, tiff(1, 1, 6)), copy real_tiff)
+  for (at, byte) in edits { file[Int(at) % file.size] = byte }
+  _ = measure(file) catch _ { return }
+}
