@@ -1,9 +1,93 @@
 // Who may do what. Handlers read and change rows only through these functions.
 part of state
 
+pub type Role = organizer | relative | printer
+pub type Action = see_title | organize
+
+table may(role: Role, action: Action) -> Bool {
+  :organizer | _          => true
+  _          | :see_title => true
+  _          | _          => false
+}
+
+// Who is asking. The field is private, so that a handler can't ask as someone else.
+pub check Viewer { id: Text }
+
+pub fn viewer(caller: http.SignedIn<Text>) -> Viewer { Viewer { id: caller.id } }
+
+// Who a change is for.
+pub fn writer(tx: Tx) -> Viewer { Viewer { id: tx.user_id } }
+
+fn State.role(self, user_id: Str, booklet_id: Str) -> Role? {
+  if @booklets.get(booklet_id)?.organizer == user_id { return :organizer }
+  match try @guests.get((booklet_id, user_id))?.role {
+    :relative => :relative
+    :printer => :printer
+  }
+}
+
+// Another family's booklet gets 404, as if it didn't exist.
+pub fn State.booklet(self, viewer: Viewer, id: Str, action: Action) -> Booklet {
+  claim if succeeds {
+    result.organizer == viewer.id or @guests.row((id, viewer.id)) is not none
+  }
+
+  claim if succeeds and action is :organize { result.organizer == viewer.id }
+
+  role = error.found(@role(viewer.id, id))
+  if not may(role, action) {
+    fail error.forbidden("Your key doesn't allow that.", code: "not_allowed")
+  }
+
+  error.found(@booklets.get(id))
+}
+
+// ## Booklets
+
+// The ids of the booklets that the viewer organizes, or of the one that they're invited to.
+pub fn State.booklet_ids(self, viewer: Viewer) -> List<Text> {
+  @booklets.all_with_key(it => it.organizer, viewer.id).keys()
+    + @guests.all_with_key(it => it.id, viewer.id).keys().map(((booklet_id, _)) => booklet_id)
+}
+
 // Returns the new booklet's id.
 pub fn State.add_booklet(edit self, edit tx: Tx, title: Title) -> Text {
+  if tx.members.get(tx.user_id) is none {
+    fail error.forbidden("Sign up to start a booklet of your own.", code: "not_allowed")
+  }
+
   id = tx.new_id()
   @booklets.insert(id, Booklet { organizer: tx.user_id, title })
   id
+}
+
+pub fn State.remove_booklet(edit self, tx: Tx, id: Str) {
+  _ = @booklet(writer(tx), id, :organize)
+  @erase_booklet(id)
+}
+
+// ## Guests
+
+pub fn State.guest_with_key(self, key_hash: Str) -> Text? {
+  ((_, id), _) = try @guests.find(it => it.key_hash, key_hash)
+  id
+}
+
+pub fn State.guests_of(self, viewer: Viewer, booklet_id: Str) -> List<(Text, Guest)> {
+  _ = @booklet(viewer, booklet_id, :organize)
+  @guests.all().under(booklet_id).to_list().map((((_, id), guest)) => (id, guest))
+}
+
+// Returns the guest's id, whose prefix keeps it apart from every organizer's.
+pub fn State.add_guest(edit self, edit tx: Tx, booklet_id: Str, take guest: Guest) -> Text {
+  _ = @booklet(writer(tx), booklet_id, :organize)
+  id = "guest-{tx.new_id()}"
+  @guests.insert((booklet_id, id), guest)
+  id
+}
+
+pub fn State.remove_guest(edit self, tx: Tx, booklet_id: Str, id: Str) {
+  _ = @booklet(writer(tx), booklet_id, :organize)
+  _ = error.found(@guests.get((booklet_id, id)))
+  @guests.remove((booklet_id, id))
 }

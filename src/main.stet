@@ -11,16 +11,19 @@ import server/members
 import server/saved_state
 import ./accounts
 import ./booklets
+import ./guests
 import ./state { database }
 
 fn add_routes(edit router: http.Router<Text>) {
   accounts.add_routes(edit router)
   booklets.add_routes(edit router)
+  guests.add_routes(edit router)
   router.health("/healthz", () => true)
 }
 
 fn sign_in(request: http.SignInRequest) -> auth.SignIn<Text> {
-  members.identify_caller(request, database.members())
+  guest = guests.identify(request)
+  if guest is :unknown { members.identify_caller(request, database.members()) } else { guest }
 }
 
 // HOSTS lists the names that the server answers to, and DATA is the folder for its data.
@@ -29,10 +32,7 @@ fn main() {
   host = settings.host("HOST") else "127.0.0.1"
   port = settings.port("PORT") else 8080
 
-  http_config = http.Config {
-    max_body: 65_536,
-    logged_params: ["id"],  // The log shows each write's :id, so it mustn't be a secret.
-  }
+  http_config = http.Config { max_body: 65_536, logged_params: ["booklet", "guest"] }
 
   // Check the settings first, since opening the data may upgrade it, and that can't be undone.
   http_config.validate(host)

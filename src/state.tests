@@ -5,10 +5,16 @@ fn add_sample(edit state: State, organizer: Str, id: Str) {
   state.booklets.put(id, Booklet { organizer, title: "Rose" })
 }
 
-// Ann organizes the booklet "rose".
+fn invite(edit state: State, id: Str, role: GuestRole = :relative) {
+  state.guests.put(("rose", id), Guest { name: id, role, key_hash: id })
+}
+
+// Ann organizes the booklet "rose". Cy is a relative, and Pat is the printer.
 fn sample_state() -> State {
   var state = State {}
   add_sample(edit state, "ann", "rose")
+  invite(edit state, "cy")
+  invite(edit state, "pat", :printer)
   state
 }
 
@@ -45,5 +51,18 @@ test "a removed organizer's booklets are deleted, and nobody else's are" {
   var state = sample_state(), tx = saved_state.fake_tx("ann", Moment.epoch())
   add_sample(edit state, "bo", "other")
   state.remove_member(edit tx, "ann")
-  expect state.booklets.all().keys() == ["other"]
+  expect state.booklets.all().keys() == ["other"] and state.guests.size() == 0
+}
+
+test "only its organizer can change a booklet's guests" {
+  before = sample_state()
+  user = each("ann", "bo", "cy", "pat")
+  expect is_allowed(before, user, state => invite(edit state, "dee")) == (user == "ann")
+  expect is_allowed(before, user, state => state.guests.remove(("rose", "cy"))) == (user == "ann")
+}
+
+test "a booklet has at most 500 guests" {
+  before = sample_state()
+  expect is_allowed(before, "ann", state => for i in 2..500 { invite(edit state, "{i}") })
+  expect not is_allowed(before, "ann", state => for i in 2..501 { invite(edit state, "{i}") })
 }
