@@ -2,12 +2,13 @@
 part of state
 
 pub type Role = organizer | relative | printer
-pub type Action = see_title | organize
+pub type Action = see_title | browse | contribute | organize
 
 table may(role: Role, action: Action) -> Bool {
-  :organizer | _          => true
-  _          | :see_title => true
-  _          | _          => false
+  :organizer | _                      => true
+  _          | :see_title             => true
+  :relative  | :browse or :contribute => true
+  _          | _                      => false
 }
 
 // Who is asking. The field is private, so that a handler can't ask as someone else.
@@ -64,6 +65,53 @@ pub fn State.add_booklet(edit self, edit tx: Tx, title: Title) -> Text {
 pub fn State.remove_booklet(edit self, tx: Tx, id: Str) {
   _ = @booklet(writer(tx), id, :organize)
   @erase_booklet(id)
+}
+
+// Every change to an album goes through here.
+fn State.edit_album(
+  edit self,
+  tx: Tx,
+  id: Str,
+  action: Action,
+  change: fn(edit Album) fails Refusal,
+) {
+  var booklet = @booklet(writer(tx), id, action)
+  change(edit booklet.album) catch refusal { fail refusals.error_for(refusal) }
+  @booklets.put(id, booklet)
+}
+
+// ## Uploads
+
+// Returns the upload's id, and whether it's new. A file that the booklet already has isn't added
+// again, so it's safe to repeat an upload that got no answer.
+pub fn State.add_upload(
+  edit self,
+  edit tx: Tx,
+  booklet_id: Str,
+  take original: Original,
+  details: Details,
+) -> (Text, Bool) {
+  _ = @booklet(writer(tx), booklet_id, :contribute)
+  if @originals.find(it => it.contents, (booklet_id, original.file.sha256)) is some(((_, id), _)) {
+    return (id, false)
+  }
+
+  id = tx.new_id()
+  sender = @guests.get((booklet_id, tx.user_id))?.name else "The organizer"
+  upload = Upload { id, pixels: original.measured.pixels, sender, as_sent: details }
+  @edit_album(tx, booklet_id, :contribute, contents => contents.add(upload))
+  @originals.insert((booklet_id, id), original)
+  (id, true)
+}
+
+pub fn State.remove_upload(edit self, tx: Tx, booklet_id: Str, id: Str) {
+  @edit_album(tx, booklet_id, :organize, contents => contents.remove(id))
+  @originals.remove((booklet_id, id))
+}
+
+pub fn State.original(self, viewer: Viewer, booklet_id: Str, id: Str) -> Original {
+  _ = @booklet(viewer, booklet_id, :browse)
+  error.found(@originals.get((booklet_id, id)))
 }
 
 // ## Guests

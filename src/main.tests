@@ -1,8 +1,10 @@
 // These tests run the real server on a simulated network, disk and clock.
 import json
+import tasks
 import server/access_test { Customer }
 import server/request_search
-import server/scenarios { TestClient, anonymous, as_user, day, kill, start, wait }
+import server/scenarios { Reply, TestClient, anonymous, as_user, day, kill, start, wait }
+import ./sample_files { jpeg, png }
 
 fn with_server(scenario: fn()) { scenarios.run(main, scenario) }
 
@@ -66,6 +68,101 @@ test "a guest can't organize, and their key ends with the booklet" with scenario
   })
 }
 
+fn send(client: TestClient, path: Str, file: [u8], query: Str = "year=1950&branch=Hill") -> Reply {
+  client.call_with_bytes("POST", "{path}/uploads?{query}", file)
+}
+
+// A relative sends a picture that the booklet doesn't have yet. Returns its id.
+fn Family.upload(self, year: Int, width: Int, height: Int, branch: Str = "Hill") -> Text {
+  reply =
+    send(@relative, @path, jpeg(width, height, "{year} {branch}"), "year={year}&branch={branch}")
+  expect reply.status() == 201
+  reply.text_at("id")
+}
+
+test "an upload is measured, listed in life order, and kept as it was sent" with scenarios {
+  with_server(() => {
+    family = new_family()
+    Family { path, organizer, relative, printer } = family
+    _ = family.upload(1980, 640, 480)
+    file = png(3000, 2000)
+    id = send(relative, path, file, "year=1950&branch=Hill&caption=Wedding&width=3000&height=2000")
+      .text_at("id")
+
+    listed = relative.get("{path}/photographs")
+    expect listed.text_at("photographs.0.caption") == "Wedding"
+    expect listed.json_at("photographs.0.copies.0.pixels") == `{"width":3000,"height":2000}`
+    expect listed.text_at("photographs.0.copies.0.sender") == "ann's cousin"
+    expect organizer.get("{path}/uploads/{id}").bytes() == file
+
+    expect printer.get("{path}/photographs").status() == 403
+    expect printer.get("{path}/uploads/{id}").status() == 403
+    expect send(printer, path, jpeg(1, 1)).status() == 403
+    expect relative.delete("{path}/uploads/{id}").status() == 403
+
+    expect organizer.delete("{path}/uploads/{id}").status() == 204
+    expect organizer.get("{path}/uploads/{id}").status() == 404
+    expect organizer.get("{path}/photographs").int_at("photographs.size") == 1
+  })
+}
+
+test "another family can't get a file, or learn that it was sent" with scenarios {
+  with_server(() => {
+    (ours, theirs) = (new_family("ann"), new_family("bo"))
+    id = ours.upload(1950, 900, 600)
+    for stranger in [theirs.organizer, theirs.relative] {
+      expect stranger.get("{ours.path}/uploads/{id}").status() == 404
+      expect stranger.get("{theirs.path}/uploads/{id}").status() == 404
+    }
+
+    expect theirs.upload(1950, 900, 600) != id
+  })
+}
+
+test "a bad upload is refused, and isn't kept" with scenarios {
+  with_server(() => {
+    Family { path, relative, .. } = new_family()
+    file = jpeg(640, 480)
+    expect send(relative, path, "a letter").status() == 415
+    expect send(relative, path, file[..file.size - 1]).text_at("error") == "damaged"
+    expect send(relative, path, file, "year=1950&branch=Hill&width=4000&height=3000")
+        .text_at("message")
+      == "Upright, the file is 640 by 480 pixels, and not the size that was given."
+    for query in ["year=50&branch=Hill", "year=1950&branch=+", "year=1950", "branch=Hill"] {
+      expect send(relative, path, file, query).status() == 400
+    }
+
+    expect relative.get("{path}/photographs").int_at("photographs.size") == 0
+  })
+}
+
+test "a file that two people send at once is kept once" with scenarios {
+  with_server(() => {
+    Family { path, organizer, relative, .. } = new_family()
+    senders = [organizer, relative]
+    replies = simulate(only: [], () => tasks.map_index(2, i => send(senders[i], path, jpeg(9, 6))))
+    expect replies.map(reply => reply.status()).sorted() == [200, 201]
+    expect replies[0].text_at("id") == replies[1].text_at("id")
+    expect relative.get("{path}/photographs").int_at("photographs.size") == 1
+  })
+}
+
+test "whatever fails, an acknowledged upload is kept and a retry doesn't add it twice"
+    with scenarios {
+  with_server(() => {
+    Family { path, relative, .. } = new_family()
+    files = [jpeg(9, 6), png(6, 9)]
+    replies = simulate(() => tasks.map_index(2, i => send(relative, path, files[i])))
+    for i, file in files {
+      retried = send(relative, path, file)
+      if replies[i].end is :status(201) { expect retried.text_at("id") == replies[i].text_at("id") }
+      expect relative.get("{path}/uploads/{retried.text_at("id")}").bytes() == file
+    }
+
+    expect relative.get("{path}/photographs").int_at("photographs.size") == 2
+  })
+}
+
 test "a booklet is started once for each idempotency key, even across a crash" with scenarios {
   with_server(() => {
     ann = sign_up("ann").with_header("idempotency-key", "k")
@@ -90,6 +187,10 @@ fn set_up_customer(name: Str) -> Customer {
   Family { path, organizer, relative, printer } = new_family(name)
   spare_session = log_in(name)
   (spare_guest, id) = invite(organizer, path, "{name}'s uncle", "relative")
+
+  // The access test sends this same file to the other family's booklet, so it mustn't hold the
+  // name.
+  _ = send(spare_guest, path, jpeg(1800, 1200), "year=1950&branch={name}&caption={name}")
   Customer {
     people: [organizer, relative, printer],
     leavers: [

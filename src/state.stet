@@ -2,13 +2,19 @@
 part access
 
 import error
+import server/attachments
 import server/http
 import server/saved_state { Tx }
 import server/store
+import ./album { Album, Details, Refusal, Upload }
+import ./picture_files { Measured }
+import ./refusals
 
 pub type Title = Text where 1 <= it.char_count() <= 200
 
-pub data Booklet { organizer: Text, title: Title }
+// The album is one value, so that each change to it can be checked as a whole. Saving all of it
+// costs little beside the file that an upload brings.
+pub data Booklet { organizer: Text, title: Title, album: Album = Album() }
 
 data BookletIndexes { organizer: store.Index<Text> }
 
@@ -30,17 +36,36 @@ GuestIndexes is store.Indexes<(Text, Text), Guest> {
   }
 }
 
+// An upload's file, exactly as it was sent.
+pub data Original { file: attachments.File, measured: Measured }
+
+data OriginalIndexes { contents: store.Index<(Text, Text)> }
+
+OriginalIndexes is store.Indexes<(Text, Text), Original> {
+  fn add_keys(edit self, key: (Text, Text), original: Original) {
+    @contents.add_unique((key.0, original.file.sha256))
+  }
+}
+
 // The tables are private, so that handlers can reach a row only through access.stet.
 pub type State {
   booklets: store.Table<Text, Booklet, store.InMemory, BookletIndexes> = store.Table(),
 
   // By booklet and guest.
   guests: store.Table<(Text, Text), Guest, store.InMemory, GuestIndexes> = store.Table(),
+
+  // By booklet and upload.
+  originals: store.Table<(Text, Text), Original, store.InMemory, OriginalIndexes> = store.Table(),
 }
 
 pub State is store.Tables
 
 pub const database = saved_state.Database<State>.new()
+
+pub const store_options = saved_state.Options {
+  // Whoever sends a file, it counts against the booklet's organizer.
+  files: attachments.Options { max_bytes_per_owner: 100 << 30 },
+}
 
 const max_booklets_per_organizer = 1_000
 const max_guests_per_booklet = 500
@@ -51,13 +76,23 @@ pub fn State.remove_member(edit self, edit tx: Tx, _member_id: Str) {
 }
 
 fn State.erase_booklet(edit self, id: Str) {
-  State { booklets: _, guests: _ } = self  // A new table won't compile until it's listed here.
+  // A new table won't compile until it's listed here.
+  State { booklets: _, guests: _, originals: _ } = self
   @booklets.remove(id)
   _ = @guests.remove_range(:under(id))
+  _ = @originals.remove_range(:under(id))
+}
+
+// Whether a change did nothing but add photographs.
+fn only_adds(was: Booklet, now: Booklet) -> Bool {
+  now.organizer == was.organizer
+    and now.title == was.title
+    and now.album.photographs.first_items(was.album.photographs.size) == was.album.photographs
 }
 
 pub State is saved_state.Stored {
   keeps_members = true
+  keeps_files = true
 
   // A guest's key may be revoked while their request is running.
   fn check_caller(self, user: saved_state.AppUser, _now: Moment) {
@@ -67,11 +102,34 @@ pub State is saved_state.Stored {
   }
 
   fn rules(before: State, after: State, edit tx: Tx) {
-    State { booklets, guests } = after  // A new table won't compile until it's listed here.
+    // A new table won't compile until it's listed here.
+    State { booklets, guests, originals } = after
 
-    is_organizer = booklets.all_old_rows(before.booklets, row => row.organizer == tx.user_id)
-      and booklets.all_new_values(before.booklets, row => row.organizer, id => id == tx.user_id)
-    tx.guard_rule("only its organizer can change a booklet", is_organizer)
+    is_permitted = booklets.all_changes(before.booklets, (id, was, now) => {
+      match before.role(tx.user_id, id) {
+        some(:organizer) => now is none or now?.organizer == tx.user_id
+        some(:relative) =>
+          was is some(old_row) and now is some(new_row) and only_adds(old_row, new_row)
+        some(:printer) => false
+        none => was is none and now?.organizer == tx.user_id
+      }
+    })
+
+    tx.guard_rule(
+      "only its organizer can change a booklet, though a relative may add to it",
+      is_permitted,
+    )
+
+    is_untouched = originals.all_changes(before.originals, ((booklet_id, _), was, now) => {
+      role = before.role(tx.user_id, booklet_id)
+      if was is none {
+        role == :organizer or role == :relative
+      } else {
+        now is none and role == :organizer
+      }
+    })
+
+    tx.guard_rule("an original is never altered, and only the organizer deletes one", is_untouched)
 
     organizer_invites = guests.all_changes(before.guests, ((booklet_id, _), _, _) => {
       before.role(tx.user_id, booklet_id) == :organizer

@@ -1,8 +1,32 @@
 // These tests break each rule in `State.rules` on purpose. The routes never do, so nothing else
 // would notice if a rule were weakened or removed.
+import ./printing
 
 fn add_sample(edit state: State, organizer: Str, id: Str) {
   state.booklets.put(id, Booklet { organizer, title: "Rose" })
+}
+
+fn add_upload(edit state: State, id: Str) {
+  pixels = printing.Pixels { width: 900, height: 600 }
+  as_sent = Details { year: 1950, branch: "Hill", caption: "", is_favorite: false }
+  change_album(edit state, contents => contents.add(Upload { id, pixels, sender: "Cy", as_sent }))
+  put_original(edit state, id, "file {id}")
+}
+
+fn put_original(edit state: State, id: Str, contents: Str) {
+  measured = Measured {
+    format: :jpeg,
+    pixels: printing.Pixels { width: 900, height: 600 },
+    orientation: 1,
+  }
+
+  state.originals.put(("rose", id), Original { file: attachments.fake_file(contents), measured })
+}
+
+fn change_album(edit state: State, change: fn(edit Album) fails Refusal) {
+  _ = state.booklets.update("rose", booklet => change(edit booklet.album)) catch _ {
+    panic("it was refused")
+  }
 }
 
 fn invite(edit state: State, id: Str, role: GuestRole = :relative) {
@@ -15,6 +39,7 @@ fn sample_state() -> State {
   add_sample(edit state, "ann", "rose")
   invite(edit state, "cy")
   invite(edit state, "pat", :printer)
+  add_upload(edit state, "first")
   state
 }
 
@@ -51,7 +76,9 @@ test "a removed organizer's booklets are deleted, and nobody else's are" {
   var state = sample_state(), tx = saved_state.fake_tx("ann", Moment.epoch())
   add_sample(edit state, "bo", "other")
   state.remove_member(edit tx, "ann")
-  expect state.booklets.all().keys() == ["other"] and state.guests.size() == 0
+  expect state.booklets.all().keys() == ["other"]
+    and state.guests.size() == 0
+    and state.originals.size() == 0
 }
 
 test "only its organizer can change a booklet's guests" {
@@ -65,4 +92,20 @@ test "a booklet has at most 500 guests" {
   before = sample_state()
   expect is_allowed(before, "ann", state => for i in 2..500 { invite(edit state, "{i}") })
   expect not is_allowed(before, "ann", state => for i in 2..501 { invite(edit state, "{i}") })
+}
+
+test "a relative can add photographs, and change nothing else" {
+  before = sample_state()
+  expect is_allowed(before, "cy", state => add_upload(edit state, "second"))
+  expect not is_allowed(before, each("bo", "pat"), state => add_upload(edit state, "second"))
+  expect not is_allowed(before, "cy", state => change_album(edit state, it => it.remove("first")))
+  expect not is_allowed(before, "cy", state => state.booklets.remove("rose"))
+}
+
+test "an original is never altered, and only the organizer deletes one" {
+  before = sample_state()
+  user = each("ann", "bo", "cy", "pat")
+  expect not is_allowed(before, user, state => put_original(edit state, "first", "another file"))
+  expect is_allowed(before, user, state => state.originals.remove(("rose", "first")))
+    == (user == "ann")
 }

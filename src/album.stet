@@ -1,0 +1,53 @@
+// A booklet's contents: the photographs that the family has sent, and what the organizer has
+// decided about them.
+import json { Json }
+import unicode
+import server/store
+import ./printing { Pixels }
+
+pub const max_uploads = 2_000
+
+pub type Year = Int where 1800 <= it <= 2200
+pub type Branch = Text where it.char_count() <= 100 and not unicode.trim(it).is_empty()
+pub type Caption = Text where it.char_count() <= 300
+
+pub data Details is Json { year: Year, branch: Branch, caption: Caption, is_favorite: Bool }
+
+// One file that someone sent, and what they said about it.
+pub data Upload { id: Text, pixels: Pixels, sender: Text, as_sent: Details }
+
+// One picture, however many times it was sent. It's named by the id of any of its copies.
+pub data Photograph { details: Details, copies: List<Upload> }
+
+pub type Album {
+  pub readonly photographs: List<Photograph> = [],  // in the order that they arrived
+}
+
+pub Album is store.Row
+pub Album is Equal
+
+pub fn Album.new() -> Album { Album {} }
+
+pub type Refusal = no_such_upload | too_many_uploads
+
+// The position of the photograph that has this upload as a copy.
+fn Album.photograph_of(self, id: Str) -> Int {
+  @photographs.find_where(photograph => photograph.copies.any(upload => upload.id == id))
+    else fail Refusal.no_such_upload
+}
+
+// Each upload is a photograph of its own until the organizer says otherwise.
+pub fn Album.add(edit self, take upload: Upload) {
+  if @photographs.sum(photograph => photograph.copies.size) >= max_uploads {
+    fail Refusal.too_many_uploads
+  }
+
+  @photographs.push(Photograph { details: upload.as_sent, copies: [upload] })
+}
+
+// A photograph goes with its last copy.
+pub fn Album.remove(edit self, id: Str) {
+  at = @photograph_of(id)
+  @photographs[at].copies.retain(upload => upload.id != id)
+  if @photographs[at].copies.is_empty() { _ = @photographs.remove(at) }
+}
