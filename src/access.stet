@@ -73,11 +73,20 @@ fn State.edit_album(
   tx: Tx,
   id: Str,
   action: Action,
-  change: fn(edit Album) fails Refusal,
+  change: fn(edit Album) fails Refusal | error.Error,
 ) {
   var booklet = @booklet(writer(tx), id, action)
-  change(edit booklet.album) catch refusal { fail refusals.error_for(refusal) }
+  change(edit booklet.album) catch Refusal(refusal) { fail refusals.error_for(refusal) }
   @booklets.put(id, booklet)
+}
+
+pub fn State.organize(
+  edit self,
+  tx: Tx,
+  id: Str,
+  change: fn(edit Album) fails Refusal | error.Error,
+) {
+  @edit_album(tx, id, :organize, change)
 }
 
 // ## Uploads
@@ -105,7 +114,7 @@ pub fn State.add_upload(
 }
 
 pub fn State.remove_upload(edit self, tx: Tx, booklet_id: Str, id: Str) {
-  @edit_album(tx, booklet_id, :organize, contents => contents.remove(id))
+  @organize(tx, booklet_id, contents => contents.remove(id))
   @originals.remove((booklet_id, id))
 }
 

@@ -51,3 +51,35 @@ pub fn Album.remove(edit self, id: Str) {
   @photographs[at].copies.retain(upload => upload.id != id)
   if @photographs[at].copies.is_empty() { _ = @photographs.remove(at) }
 }
+
+pub fn Album.details_of(self, id: Str) -> Details { @photographs[@photograph_of(id)].details }
+
+pub fn Album.describe(edit self, id: Str, take details: Details) {
+  at = @photograph_of(id)
+  @photographs[at].details = details
+}
+
+// Makes two photographs one. It has the details of `other`, and is a favorite if either was.
+pub fn Album.mark_as_copy(edit self, id: Str, other: Str) {
+  (source, target) = (@photograph_of(id), @photograph_of(other))
+  if source == target { return }
+  merged = @photographs[source]
+  if merged.details.is_favorite { @photographs[target].details.is_favorite = true }
+  @photographs[target].copies.extend(merged.copies)
+  _ = @photographs.remove(source)
+}
+
+// Makes an upload a photograph of its own again. The details stay with the first copy, since the
+// others were marked as copies of that one, and the other side gets back what its sender gave.
+pub fn Album.separate(edit self, id: Str) {
+  at = @photograph_of(id)
+  Photograph { details, copies } = @photographs[at]
+  (alone, rest) =
+    (copies.filter(upload => upload.id == id), copies.filter(upload => upload.id != id))
+  if rest.is_empty() { return }
+
+  (staying, leaving) = if copies[0].id == id { (alone, rest) } else { (rest, alone) }
+  restored = Details { ..leaving[0].as_sent, is_favorite: details.is_favorite }
+  @photographs[at].copies = staying
+  @photographs.push(Photograph { details: restored, copies: leaving })
+}

@@ -12,6 +12,7 @@ import server/saved_state
 import ./accounts
 import ./booklets
 import ./guests
+import ./organizing
 import ./state { database }
 import ./uploads
 
@@ -20,6 +21,7 @@ fn add_routes(edit router: http.Router<Text>) {
   booklets.add_routes(edit router)
   guests.add_routes(edit router)
   uploads.add_routes(edit router)
+  organizing.add_routes(edit router)
   router.health("/healthz", () => true)
 }
 

@@ -163,6 +163,37 @@ test "whatever fails, an acknowledged upload is kept and a retry doesn't add it 
   })
 }
 
+fn Family.favor(self, id: Str) {
+  expect @organizer.patch("{@path}/photographs/{id}", `{"is_favorite":true}`).status() == 204
+}
+
+fn Family.mark_as_copy(self, id: Str, other: Str) -> Reply {
+  @organizer.put("{@path}/uploads/{id}/copy-of", json.object().put("upload", other).finish())
+}
+
+test "the organizer marks favorites and copies, and corrects a year" with scenarios {
+  with_server(() => {
+    family = new_family()
+    Family { path, organizer, relative, .. } = family
+    (small, large) = (family.upload(1950, 300, 200), family.upload(1955, 3000, 2000))
+    family.favor(small)
+    expect family.mark_as_copy(large, "missing").status() == 404
+    expect family.mark_as_copy(large, small).status() == 204
+    expect organizer.patch("{path}/photographs/{large}", `{"year":1952}`).status() == 204
+    expect organizer.patch("{path}/photographs/{large}", `{"year":52}`).status() == 400
+    expect relative.patch("{path}/photographs/{large}", `{"year":1900}`).status() == 403
+
+    listed = relative.get("{path}/photographs")
+    expect listed.int_at("photographs.size") == 1
+      and listed.int_at("photographs.0.copies.size") == 2
+    expect listed.int_at("photographs.0.year") == 1952
+    expect listed.json_at("photographs.0.is_favorite") == "true"
+
+    expect organizer.delete("{path}/uploads/{large}/copy-of").status() == 204
+    expect relative.get("{path}/photographs").int_at("photographs.1.year") == 1955
+  })
+}
+
 test "a booklet is started once for each idempotency key, even across a crash" with scenarios {
   with_server(() => {
     ann = sign_up("ann").with_header("idempotency-key", "k")

@@ -1,0 +1,47 @@
+// The routes by which the organizer makes decisions about an album.
+import json { Json }
+import server/http { Request, Response, SignedIn }
+import server/verbs { Verbs }
+import ./album { Album, Details, Refusal }
+import ./state { database }
+
+pub fn add_routes(edit router: http.Router<Text>) {
+  router.write("PATCH /booklets/:booklet/photographs/:upload", describe)
+  router.write("PUT /booklets/:booklet/uploads/:upload/copy-of", mark_as_copy)
+  router.write("DELETE /booklets/:booklet/uploads/:upload/copy-of", separate)
+}
+
+fn describe(
+  caller: SignedIn<Text>,
+  request: Request,
+  booklet: Str,
+  upload: Str,
+  patch: http.Patch<Details>,
+) -> Response {
+  database.write(request, caller, (state, tx) => {
+    state.organize(tx, booklet, it => it.describe(upload, patch.applied_to(it.details_of(upload))))
+    http.empty(204)
+  })
+}
+
+data OtherCopy is Json { upload: Text }
+
+fn mark_as_copy(
+  caller: SignedIn<Text>,
+  request: Request,
+  booklet: Str,
+  upload: Str,
+  other: OtherCopy,
+) -> Response {
+  database.write(request, caller, (state, tx) => {
+    state.organize(tx, booklet, it => it.mark_as_copy(upload, other.upload))
+    http.empty(204)
+  })
+}
+
+fn separate(caller: SignedIn<Text>, request: Request, booklet: Str, upload: Str) -> Response {
+  database.write(request, caller, (state, tx) => {
+    state.organize(tx, booklet, it => it.separate(upload))
+    http.empty(204)
+  })
+}
