@@ -1,0 +1,80 @@
+// Seats the candidates of one year in a run of frames. They may go in any order, so this is a
+// matching, and it's kept as valuable as it can be while the run grows a frame at a time.
+
+// A photograph that wants a frame. `fits` has an item for each frame.
+pub data Candidate { id: Int, year: Int, worth: Int, fits: List<Bool> } where worth > 0
+
+// The candidates of one year, from the worthiest down. Below, a member is a position in that list.
+pub type Cohort {
+  pub readonly members: List<Candidate>,
+  takers: List<List<Int>>,  // for each frame, the members who fit it, in order
+}
+
+pub fn Cohort.new(candidates: [Candidate], frame_count: Size) -> Cohort {
+  members = candidates.sorted_by(it => -it.worth)
+  var takers = List.filled(frame_count, List<Int>())
+  for member, candidate in members {
+    for frame, fits in candidate.fits {
+      if fits { takers[frame].push(member) }
+    }
+  }
+
+  Cohort { members, takers }
+}
+
+pub type Seating {
+  cohort: read Cohort,
+  pub readonly start: Int,  // the run's first frame
+  holders: List<Int?>,      // for each frame of the run so far, the member in it
+  seats: List<Int?>,        // for each member, their position in the run
+  pub readonly worth: Int,
+}
+
+pub fn Seating.new(cohort: read Cohort, start: Int) -> Seating {
+  Seating { cohort, start, holders: [], seats: List.filled(cohort.members.size, none), worth: 0 }
+}
+
+// The frame after the run's last.
+pub fn Seating.end(self) -> Int { @start + @holders.size }
+
+// The id of the candidate in each frame of the run.
+pub fn Seating.ids(self) -> List<Int?> {
+  @holders.map(holder => holder.map(member => @cohort.members[member].id))
+}
+
+// Adds the next frame. Nobody who has a seat loses it, but they may move along to make room for
+// the worthiest member who can be let in that way.
+pub fn Seating.grow(edit self) {
+  added = @holders.size
+  @holders.push(none)
+
+  // These are the seats that can be vacated, each with the seat that its holder would move to.
+  var reached: List<Int> = [added], moves_to = List<Int?>.filled(added + 1, none)
+  var newcomer = @seats.size, entry: Int? = none, searched = 0
+  while searched < reached.size {
+    seat = reached[searched]
+    searched += 1
+    for member in @cohort.takers[@start + seat] {
+      // Moving a member can't let in a worthier one, who would have had their seat already.
+      if member >= newcomer { break }
+      match @seats[member] {
+        none => {
+          newcomer = member
+          entry = seat
+        }
+        some(held) => if moves_to[held] is none {
+          moves_to[held] = seat
+          reached.push(held)
+        }
+      }
+    }
+  }
+
+  var target = entry else return, mover = newcomer
+  @worth += @cohort.members[newcomer].worth
+  loop {
+    @seats[mover] = target
+    mover = replace(edit @holders[target], mover) else return
+    target = moves_to[target] else panic("a held seat was reached from another")
+  }
+}

@@ -1,0 +1,66 @@
+import random
+
+// `fits` has a character for each frame, which is x where the candidate fits.
+fn arrange(rows: [(Int, Int, Str)]) -> List<Int?> {
+  candidates = List.filled_by(rows.size, id => {
+    (year, worth, fits) = rows[id]
+    Candidate { id, year, worth, fits: fits.bytes.map(mark => mark == 'x') }
+  })
+
+  Timeline(candidates, rows[0].2.size).arrangement()
+}
+
+test "years go in order, and spare frames come last" {
+  expect arrange([(1970, 1, "xxx"), (1950, 1, "xxx")]) == [1, 0, none]
+}
+
+test "pictures of one year go in whichever order fits" {
+  expect arrange([(1970, 3, "xxx"), (1970, 2, "xx."), (1970, 1, "x..")]) == [2, 1, 0]
+}
+
+test "of two that would be out of order, the worthier is kept" {
+  expect arrange([(1950, 1, ".x"), (1970, 2, "x.")]) == [1, none]
+  expect arrange([(1950, 2, ".x"), (1970, 1, "x.")]) == [none, 0]
+}
+
+// Tries every way to fill the frames from `frame` on.
+fn most_worth(candidates: [Candidate], frame_count: Int, frame: Int = 0, earliest: Int = 0) -> Int {
+  if frame == frame_count { return 0 }
+  var most = most_worth(candidates, frame_count, frame + 1, earliest)
+  for chosen in candidates {
+    if not chosen.fits[frame] or chosen.year < earliest { continue }
+    others = candidates.filter(it => it.id != chosen.id)
+    most = max(most, chosen.worth + most_worth(others, frame_count, frame + 1, chosen.year))
+  }
+
+  most
+}
+
+// Few years and few worths, so that there are many ties.
+fn random_candidates(edit rng: random.Rng, frame_count: Size) -> List<Candidate> {
+  (years, sparseness) = (1 + rng.below(3), 2 + rng.below(2))
+  var candidates = List<Candidate>()
+  for id in 0..rng.below(8) {
+    fits = List.filled_by(frame_count, _ => rng.below(sparseness) == 0)
+    candidates.push(Candidate { id, year: rng.below(years), worth: 1 + rng.below(5), fits })
+  }
+
+  candidates
+}
+
+test "the arrangement is allowed, and no other is worth more" (seed: u64) {
+  var rng = random.new(seed)
+  frame_count = rng.below(7)
+  candidates = random_candidates(edit rng, frame_count)
+  ids = Timeline(candidates, frame_count).arrangement()
+  expect ids.size == frame_count
+  for frame, id in ids {
+    if id is some(placed) {
+      expect candidates[placed].fits[frame] and ids.count(it => it == id) == 1
+    }
+  }
+
+  chosen = ids.filter_map(id => candidates[try id])
+  expect chosen.map(it => it.year).is_sorted()
+  expect chosen.sum(it => it.worth) == most_worth(candidates, frame_count)
+}
