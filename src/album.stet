@@ -3,9 +3,10 @@
 import json { Json }
 import unicode
 import server/store
-import ./printing { Pixels }
+import ./printing { Frame, Pixels, Standard }
 
 pub const max_uploads = 2_000
+pub const max_frames = 100
 
 pub type Year = Int where 1800 <= it <= 2200
 pub type Branch = Text where it.char_count() <= 100 and not unicode.trim(it).is_empty()
@@ -19,7 +20,15 @@ pub data Upload { id: Text, pixels: Pixels, sender: Text, as_sent: Details }
 // One picture, however many times it was sent. It's named by the id of any of its copies.
 pub data Photograph { details: Details, copies: List<Upload> }
 
+// The frames are in reading order.
+pub type Frames = List<Frame>
+  where it.size <= max_frames and it.map(frame => frame.page).is_sorted(),
+    "must be at most 100 frames, in the order of their pages"
+
+pub data Layout is Json { standard: Standard = Standard {}, frames: Frames }
+
 pub type Album {
+  pub readonly layout: Layout = Layout { frames: [] },
   pub readonly photographs: List<Photograph> = [],  // in the order that they arrived
 }
 
@@ -83,3 +92,5 @@ pub fn Album.separate(edit self, id: Str) {
   @photographs[at].copies = staying
   @photographs.push(Photograph { details: restored, copies: leaving })
 }
+
+pub fn Album.set_layout(edit self, take layout: Layout) { @layout = layout }

@@ -13,6 +13,7 @@ import ./accounts
 import ./booklets
 import ./guests
 import ./organizing
+import ./reports
 import ./state { database }
 import ./uploads
 
@@ -22,6 +23,7 @@ fn add_routes(edit router: http.Router<Text>) {
   guests.add_routes(edit router)
   uploads.add_routes(edit router)
   organizing.add_routes(edit router)
+  reports.add_routes(edit router)
   router.health("/healthz", () => true)
 }
 

@@ -4,6 +4,7 @@ import tasks
 import server/access_test { Customer }
 import server/request_search
 import server/scenarios { Reply, TestClient, anonymous, as_user, day, kill, start, wait }
+import ./printing
 import ./sample_files { jpeg, png }
 
 fn with_server(scenario: fn()) { scenarios.run(main, scenario) }
@@ -194,6 +195,53 @@ test "the organizer marks favorites and copies, and corrects a year" with scenar
   })
 }
 
+// Gives the booklet this many frames of 150 by 100 mm, one to a page.
+fn Family.lay_out(self, count: Size) -> Reply {
+  frames =
+    List.filled_by(count, at => printing.Frame { page: at + 1, width_mm: 150, height_mm: 100 })
+  @organizer.put("{@path}/layout", json.object().put("frames", frames).finish())
+}
+
+fn Family.plan(self) -> Reply { @organizer.get("{@path}/plan") }
+
+test "the plan shows each frame's picture, resolution and crop" with scenarios {
+  with_server(() => {
+    family = new_family()
+    expect family.lay_out(3).status() == 204
+    (late, early) = (family.upload(1990, 3000, 2250), family.upload(1950, 1800, 1200))
+    _ = family.upload(1970, 640, 480)
+
+    plan = family.plan()
+    expect plan.text_at("frames.0.picture.upload") == early
+      and plan.int_at("frames.0.picture.dpi") == 304
+    expect plan.text_at("frames.1.picture.upload") == late
+    expect plan.json_at("frames.1.picture.crop")
+      == `{"left":0,"top":125,"width":3000,"height":2000}`
+    expect plan.json_at("frames.2")
+      == `{"number":3,"page":3,"width_mm":150,"height_mm":100,"picture":null}`
+    expect family.relative.get("{family.path}/plan").status() == 403
+  })
+}
+
+test "a layout sets the standard, and has to make sense" with scenarios {
+  with_server(() => {
+    family = new_family()
+    Family { path, organizer, .. } = family
+    id = family.upload(1970, 640, 480)
+    lenient = `{"standard":{"min_dpi":100},"frames":[{"page":1,"width_mm":150,"height_mm":100}]}`
+    expect organizer.put("{path}/layout", lenient).status() == 204
+    expect family.plan().text_at("frames.0.picture.upload") == id
+
+    backward =
+      `{"frames":[{"page":2,"width_mm":9,"height_mm":9},{"page":1,"width_mm":9,"height_mm":9}]}`
+    for bad in [backward, lenient.replace("150", "0")] {
+      expect organizer.put("{path}/layout", bad).status() == 400
+    }
+
+    expect family.lay_out(100).status() == 204 and family.lay_out(101).status() == 400
+  })
+}
+
 test "a booklet is started once for each idempotency key, even across a crash" with scenarios {
   with_server(() => {
     ann = sign_up("ann").with_header("idempotency-key", "k")
@@ -215,7 +263,9 @@ test "an old session needs the password to delete the account" with scenarios {
 
 // One family, for the tests below, which find each route by themselves.
 fn set_up_customer(name: Str) -> Customer {
-  Family { path, organizer, relative, printer } = new_family(name)
+  family = new_family(name)
+  Family { path, organizer, relative, printer } = family
+  _ = family.lay_out(2)
   spare_session = log_in(name)
   (spare_guest, id) = invite(organizer, path, "{name}'s uncle", "relative")
 

@@ -2,13 +2,21 @@
 import json { Json }
 import server/http { Request, Response, SignedIn }
 import server/verbs { Verbs }
-import ./album { Album, Details, Refusal }
+import ./album { Album, Details, Layout, Refusal }
 import ./state { database }
 
 pub fn add_routes(edit router: http.Router<Text>) {
+  router.write("PUT /booklets/:booklet/layout", set_layout)
   router.write("PATCH /booklets/:booklet/photographs/:upload", describe)
   router.write("PUT /booklets/:booklet/uploads/:upload/copy-of", mark_as_copy)
   router.write("DELETE /booklets/:booklet/uploads/:upload/copy-of", separate)
+}
+
+fn set_layout(caller: SignedIn<Text>, request: Request, booklet: Str, layout: Layout) -> Response {
+  database.write(request, caller, (state, tx) => {
+    state.organize(tx, booklet, it => it.set_layout(layout))
+    http.empty(204)
+  })
 }
 
 fn describe(

@@ -1,6 +1,11 @@
 // Albums for tests.
-import ./album { Album, Details, Upload }
-import ./printing { Pixels }
+import ./album { Album, Details, Layout, Upload }
+import ./printing { Frame, Pixels }
+
+// At 300 dpi, the first two need 1772 by 1182 pixels, and the small one 886 by 591.
+pub const landscape = Frame { page: 1, width_mm: 150, height_mm: 100 }
+pub const portrait = Frame { page: 1, width_mm: 100, height_mm: 150 }
+pub const small = Frame { page: 1, width_mm: 75, height_mm: 50 }
 
 pub fn upload(
   id: Str,
@@ -13,8 +18,9 @@ pub fn upload(
   Upload { id, pixels: Pixels { width, height }, sender: "Cy", as_sent }
 }
 
-pub fn album_of(uploads: [Upload]) -> Album {
+pub fn album_of(uploads: [Upload], frames: [Frame] = []) -> Album {
   var made = Album()
+  made.set_layout(Layout { frames: copy frames })
   for sent in uploads { made.add(sent) }
   made
 }

@@ -87,6 +87,7 @@ fn State.erase_booklet(edit self, id: Str) {
 fn only_adds(was: Booklet, now: Booklet) -> Bool {
   now.organizer == was.organizer
     and now.title == was.title
+    and now.album.layout == was.album.layout
     and now.album.photographs.first_items(was.album.photographs.size) == was.album.photographs
 }
 

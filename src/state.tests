@@ -99,6 +99,12 @@ test "a relative can add photographs, and change nothing else" {
   expect is_allowed(before, "cy", state => add_upload(edit state, "second"))
   expect not is_allowed(before, each("bo", "pat"), state => add_upload(edit state, "second"))
   expect not is_allowed(before, "cy", state => change_album(edit state, it => it.remove("first")))
+  layout = album.Layout { standard: printing.Standard { min_dpi: 72 }, frames: [] }
+  expect not is_allowed(
+    before,
+    "cy",
+    state => change_album(edit state, it => it.set_layout(layout)),
+  )
   expect not is_allowed(before, "cy", state => state.booklets.remove("rose"))
 }
 

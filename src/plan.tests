@@ -1,0 +1,41 @@
+// The search never proposes a bad plan, so these hand the check some.
+import ./sample_albums { album_of, landscape, upload }
+
+fn sample() -> Album {
+  var album = album_of(
+    [
+      upload("a", 1950),
+      upload("b", 1960),
+      upload("b2", 1960, 2400, 1600),
+      upload("tiny", 1970, 300, 200),
+      upload("tall", 1970, 2000, 3000),
+    ],
+    [landscape, landscape],
+  )
+  album.mark_as_copy("b2", "b")
+  album
+}
+
+fn place(album: Album, id: Str) -> Placement? {
+  for at, photograph in album.photographs {
+    if photograph.copies.first_where(it => it.id == id) is some(found) {
+      return Placement(at, found, landscape)
+    }
+  }
+
+  none
+}
+
+fn passes(album: Album, ids: [Str]) -> Bool {
+  checked(album, ids.map(id => place(album, id))) is not none
+}
+
+test "a plan that keeps the rules passes" {
+  expect passes(sample(), ["a", "b"]) and passes(sample(), ["", "b2"])
+}
+
+test "a plan that breaks any rule is rejected" {
+  expect not passes(sample(), ["a", each("tiny", "tall", "a")])
+  expect not passes(sample(), ["b", each("b2", "a")])
+  expect not passes(sample(), ["a"])
+}

@@ -1,0 +1,49 @@
+// Fills an album's frames. The search only proposes a plan, and plan.stet checks it.
+import ./album { Album, Photograph, Upload }
+import ./plan { Placement, Plan }
+import ./printing { Frame, Standard }
+import ./priority
+import ./seating { Candidate }
+import ./timeline { Timeline }
+
+pub fn fill(album: Album) -> Plan {
+  Album { photographs, layout, .. } = album
+  var placements = List<Placement?>()
+  for at, chosen in timeline_for(album).arrangement() {
+    frame = layout.frames[at]
+    placements.push(chosen.map(photograph => {
+      upload = best_copy(photographs[photograph], frame, layout.standard)
+        else panic("a photograph is only offered frames that one of its copies fits")
+      Placement(photograph, upload, frame)
+    }))
+  }
+
+  plan.checked(album, placements) else panic("the search proposed a plan that breaks a rule")
+}
+
+// A candidate's id is its photograph's position in the album.
+fn timeline_for(album: Album) -> Timeline {
+  Album { photographs, layout, .. } = album
+  var candidates = List<Candidate>()
+  for id, photograph in photographs {
+    fits = layout.frames.map(
+      frame => photograph.copies.any(it => layout.standard.accepts(it.pixels, frame))
+    )
+    candidates.push(Candidate { id, year: photograph.details.year, worth: 1, fits })
+  }
+
+  // A picture that can't be printed doesn't use up one of its branch's turns.
+  candidates.retain(it => it.fits.has(true))
+  for at, worth in priority.worths(candidates.map(it => photographs[it.id])) {
+    candidates[at].worth = worth
+  }
+
+  Timeline(candidates, layout.frames.size)
+}
+
+// The sharpest of the copies that print well in the frame.
+fn best_copy(photograph: Photograph, frame: Frame, standard: Standard) -> Upload? {
+  photograph.copies
+    .filter(it => standard.accepts(it.pixels, frame))
+    .max_by(it => printing.dpi_in(it.pixels, frame))
+}

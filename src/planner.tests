@@ -1,0 +1,61 @@
+import ./sample_albums { album_of, favor, landscape, portrait, small, upload }
+
+// The upload in each frame, or a dash.
+fn filled(album: Album) -> Text {
+  fill(album).placements.map(it => it?.upload.id else "-").join(" ")
+}
+
+test "frames are filled in life order, with pictures of the right shape and size" {
+  uploads = [
+    upload("old", 2010),
+    upload("tiny", 1980, 300, 200),
+    upload("young", 1950),
+    upload("tall", 1970, 2000, 3000),
+  ]
+  expect filled(album_of(uploads, [landscape, portrait, landscape, landscape]))
+    == "young tall old -"
+  expect filled(album_of(uploads, [])) == ""
+  expect filled(album_of([], [landscape])) == "-"
+}
+
+test "a modest picture takes the small frame, and leaves the large one to a scan" {
+  uploads = [upload("scan", 1960), upload("modest", 1960, 900, 600)]
+  expect filled(album_of(uploads, [small, landscape])) == "modest scan"
+}
+
+test "a photograph is used once, in its sharpest copy that suits the frame" {
+  var album = album_of(
+    [upload("fair", 1960, 1800, 1200), upload("best", 1961), upload("square", 1962, 9000, 9000)],
+    [landscape, landscape],
+  )
+  for id in ["best", "square"] { album.mark_as_copy(id, "fair") }
+  expect filled(album) == "best -"
+}
+
+test "a favorite is preferred, but not at the price of an empty frame" {
+  var album = album_of([upload("a", 1950), upload("b", 1960), upload("c", 1970)], [landscape])
+  favor(edit album, "c")
+  expect filled(album) == "c"
+
+  album = album_of(
+    [upload("a", 1950), upload("b", 1960), upload("late", 2020, 2000, 3000)],
+    [portrait, landscape, landscape],
+  )
+  favor(edit album, "late")
+  expect filled(album) == "- a b"
+}
+
+test "a branch that sends many pictures doesn't crowd out one that sends few" {
+  var uploads = List.filled_by(
+    9,
+    i => upload("hill{i}", 1910 + 10 * i, branch: if i < 5 { "Hill" } else { " hill" }),
+  )
+  for i in 0..3 { uploads.push(upload("blur{i}", 2000, 30, 20, "Diaz")) }
+  uploads.extend([upload("diaz0", 2001, branch: "Diaz"), upload("diaz1", 2002, branch: "Diaz")])
+  expect filled(album_of(uploads, List.filled(4, landscape))) == "hill0 hill1 diaz0 diaz1"
+}
+
+test "a branch's pictures are spread over the decades" {
+  uploads = [1951, 1952, 1953, 1975, 1976, 1999].map(year => upload("{year}", year))
+  expect filled(album_of(uploads, List.filled(3, landscape))) == "1951 1975 1999"
+}

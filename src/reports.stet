@@ -1,0 +1,64 @@
+// The routes that show how the booklet would look now. A plan is worked out for each request, so
+// it's never out of date.
+import json { Json }
+import server/http { Request, SignedIn }
+import server/verbs { Verbs }
+import ./album { Album }
+import ./plan { Placement }
+import ./planner
+import ./printing { Crop, Frame, Standard }
+import ./state { database, viewer }
+
+pub fn add_routes(edit router: http.Router<Text>) {
+  router.with(http.Options { cpu: 10s }, group => {
+    group.read("GET /booklets/:booklet/plan", show_plan)
+  })
+}
+
+data PictureView is Json {
+  upload: Text,
+  year: Int,
+  branch: Text,
+  caption: Text,
+  is_favorite: Bool,
+  dpi: Int,
+  crop: Crop,
+}
+
+data FrameView { number: Int, page: Int, width_mm: Int, height_mm: Int, picture: PictureView? }
+FrameView is Json { writes_null = true }
+
+data PlanView is Json { standard: Standard, frames: List<FrameView> }
+
+fn picture_view(album: Album, frame: Frame, placed: Placement) -> PictureView {
+  details = album.photographs[placed.photograph].details
+  PictureView {
+    upload: placed.upload.id,
+    year: details.year,
+    branch: details.branch,
+    caption: details.caption,
+    is_favorite: details.is_favorite,
+    dpi: printing.dpi_in(placed.upload.pixels, frame),
+    crop: placed.crop,
+  }
+}
+
+fn show_plan(caller: SignedIn<Text>, request: Request, booklet: Str) -> PlanView {
+  album = database.state().booklet(viewer(caller), booklet, :organize).album
+  request.compute(() => {
+    var frames = List<FrameView>()
+    for at, slot in planner.fill(album).placements {
+      frame = album.layout.frames[at]
+      picture = slot.map(placed => picture_view(album, frame, placed))
+      frames.push(FrameView {
+        number: at + 1,
+        page: frame.page,
+        width_mm: frame.width_mm,
+        height_mm: frame.height_mm,
+        picture,
+      })
+    }
+
+    PlanView { standard: album.layout.standard, frames }
+  })
+}
