@@ -77,6 +77,7 @@ fn State.edit_album(
 ) {
   var booklet = @booklet(writer(tx), id, action)
   change(edit booklet.album) catch Refusal(refusal) { fail refusals.error_for(refusal) }
+  if booklet.album.lock_conflict() is some(conflict) { fail refusals.error_for(:lock(conflict)) }
   @booklets.put(id, booklet)
 }
 

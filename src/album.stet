@@ -1,5 +1,7 @@
 // A booklet's contents: the photographs that the family has sent, and what the organizer has
 // decided about them.
+part locks
+
 import json { Json }
 import unicode
 import server/store
@@ -30,14 +32,16 @@ pub data Layout is Json { standard: Standard = Standard {}, frames: Frames }
 pub type Album {
   pub readonly layout: Layout = Layout { frames: [] },
   pub readonly photographs: List<Photograph> = [],  // in the order that they arrived
+  pub readonly locks: Map<Int, Lock> = Map(),       // by the frame's position, from 0
 }
+  claim every method except [unlock] { keeps_locks(old self, self) }
 
 pub Album is store.Row
 pub Album is Equal
 
 pub fn Album.new() -> Album { Album {} }
 
-pub type Refusal = no_such_upload | too_many_uploads
+pub type Refusal = no_such_upload | no_such_frame | too_many_uploads | lock(LockConflict)
 
 // The position of the photograph that has this upload as a copy.
 fn Album.photograph_of(self, id: Str) -> Int {
@@ -93,4 +97,10 @@ pub fn Album.separate(edit self, id: Str) {
   @photographs.push(Photograph { details: restored, copies: leaving })
 }
 
-pub fn Album.set_layout(edit self, take layout: Layout) { @layout = layout }
+pub fn Album.set_layout(edit self, take layout: Layout) {
+  for at, _ in @locks {
+    if layout.frames.get(at) != @layout.frames.get(at) { fail Refusal.lock(:disturbed(at)) }
+  }
+
+  @layout = layout
+}

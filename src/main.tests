@@ -218,7 +218,7 @@ test "the plan shows each frame's picture, resolution and crop" with scenarios {
     expect plan.json_at("frames.1.picture.crop")
       == `{"left":0,"top":125,"width":3000,"height":2000}`
     expect plan.json_at("frames.2")
-      == `{"number":3,"page":3,"width_mm":150,"height_mm":100,"picture":null}`
+      == `{"number":3,"page":3,"width_mm":150,"height_mm":100,"picture":null,"lock":null}`
     expect family.relative.get("{family.path}/plan").status() == 403
   })
 }
@@ -239,6 +239,75 @@ test "a layout sets the standard, and has to make sense" with scenarios {
     }
 
     expect family.lay_out(100).status() == 204 and family.lay_out(101).status() == 400
+  })
+}
+
+fn Family.lock(self, frame: Int, id: Str) -> Reply {
+  @organizer.put("{@path}/locks/{frame}", json.object().put("upload", id).finish())
+}
+
+test "a lock that would break a rule is refused" with scenarios {
+  with_server(() => {
+    family = new_family()
+    _ = family.lay_out(3)
+    id = family.upload(1960, 3000, 2000)
+    expect family.lock(2, id).status() == 204 and family.lock(2, id).status() == 204
+    expect family.lock(1, family.upload(1950, 600, 400)).text_at("error") == "too_small"
+    expect family.lock(1, family.upload(1950, 3000, 3000)).text_at("error") == "cropped_too_much"
+    expect family.lock(1, id).text_at("error") == "used_twice"
+    expect family.lock(1, family.upload(1961, 3000, 2000)).text_at("message")
+      == "The pictures locked in frames 1 and 2 would be out of date order."
+    for frame in [0, 4] { expect family.lock(frame, id).status() == 404 }
+    expect family.lock(1, "missing").status() == 404
+    expect family.plan().json_at("frames.0.lock") == "null"
+  })
+}
+
+test "a change that would disturb a lock is refused until it's unlocked" with scenarios {
+  with_server(() => {
+    family = new_family()
+    Family { path, organizer, .. } = family
+    _ = family.lay_out(2)
+    (early, late) = (family.upload(1950, 3000, 2000), family.upload(1960, 3000, 2000))
+    expect family.lock(1, early).status() == 204 and family.lock(2, late).status() == 204
+    before = family.plan().body
+
+    layout = `{"standard":{"min_dpi":300},"frames":[{"page":1,"width_mm":150,"height_mm":100},{"page":2,"width_mm":150,"height_mm":100}]}`
+    expect organizer.put("{path}/layout", layout).status() == 204
+    expect organizer.put("{path}/layout", layout.replace("300", "600")).text_at("error")
+      == "too_small"
+    expect organizer.put("{path}/layout", layout.replace(`"page":2`, `"page":3`)).text_at("error")
+      == "locked"
+    expect family.lay_out(1).text_at("error") == "locked"
+    expect family.lock(2, early).text_at("error") == "locked"
+    expect organizer.delete("{path}/uploads/{late}").text_at("error") == "locked"
+    expect family.mark_as_copy(late, early).text_at("error") == "used_twice"
+    expect organizer.patch("{path}/photographs/{late}", `{"year":1949}`).text_at("error")
+      == "out_of_order"
+    expect family.plan().body == before
+
+    expect organizer.delete("{path}/locks/2").status() == 204
+    expect organizer.delete("{path}/uploads/{late}").status() == 204
+  })
+}
+
+test "when an upload is locked and deleted at once, only one happens" with scenarios {
+  with_server(() => {
+    family = new_family()
+    _ = family.lay_out(1)
+    id = family.upload(1950, 3000, 2000)
+    statuses = simulate(only: [], () => tasks.map_index(2, i => {
+      reply = if i == 0 {
+        family.lock(1, id)
+      } else {
+        family.organizer.delete("{family.path}/uploads/{id}")
+      }
+
+      reply.status()
+    }))
+
+    expect statuses == [204, 409] or statuses == [404, 204]
+    expect family.plan().contains(id) == (statuses[0] == 204)
   })
 }
 
@@ -271,7 +340,10 @@ fn set_up_customer(name: Str) -> Customer {
 
   // The access test sends this same file to the other family's booklet, so it mustn't hold the
   // name.
-  _ = send(spare_guest, path, jpeg(1800, 1200), "year=1950&branch={name}&caption={name}")
+  sent = send(spare_guest, path, jpeg(1800, 1200), "year=1950&branch={name}&caption={name}")
+  _ = family.lock(1, sent.text_at("id"))
+  _ = organizer.delete("{path}/locks/1")
+  _ = send(relative, path, jpeg(180, 120), "year=1960&branch={name}")
   Customer {
     people: [organizer, relative, printer],
     leavers: [

@@ -2,11 +2,13 @@
 import json { Json }
 import server/http { Request, Response, SignedIn }
 import server/verbs { Verbs }
-import ./album { Album, Details, Layout, Refusal }
+import ./album { Album, Details, Layout, Lock, Refusal }
 import ./state { database }
 
 pub fn add_routes(edit router: http.Router<Text>) {
   router.write("PUT /booklets/:booklet/layout", set_layout)
+  router.write("PUT /booklets/:booklet/locks/:frame", lock)
+  router.write("DELETE /booklets/:booklet/locks/:frame", unlock)
   router.write("PATCH /booklets/:booklet/photographs/:upload", describe)
   router.write("PUT /booklets/:booklet/uploads/:upload/copy-of", mark_as_copy)
   router.write("DELETE /booklets/:booklet/uploads/:upload/copy-of", separate)
@@ -15,6 +17,28 @@ pub fn add_routes(edit router: http.Router<Text>) {
 fn set_layout(caller: SignedIn<Text>, request: Request, booklet: Str, layout: Layout) -> Response {
   database.write(request, caller, (state, tx) => {
     state.organize(tx, booklet, it => it.set_layout(layout))
+    http.empty(204)
+  })
+}
+
+type FrameNumber = Int where it >= 1
+
+fn lock(
+  caller: SignedIn<Text>,
+  request: Request,
+  booklet: Str,
+  frame: FrameNumber,
+  wanted: Lock,
+) -> Response {
+  database.write(request, caller, (state, tx) => {
+    state.organize(tx, booklet, it => it.lock(frame - 1, wanted))
+    http.empty(204)
+  })
+}
+
+fn unlock(caller: SignedIn<Text>, request: Request, booklet: Str, frame: FrameNumber) -> Response {
+  database.write(request, caller, (state, tx) => {
+    state.organize(tx, booklet, it => it.unlock(frame - 1))
     http.empty(204)
   })
 }

@@ -14,42 +14,67 @@ pub type Plan { pub readonly placements: List<Placement?> }
 
 pub spec fn keeps_the_rules(album: Album, placements: [Placement?]) -> Bool {
   placements.size == album.layout.frames.size
-    and (every at, slot in placements {
-      if slot is some(placed) {
-        placed.photograph < album.photographs.size
-          and album.photographs[placed.photograph].copies.has(placed.upload)
-          and prints_well(
-            album.layout.standard,
-            placed.upload.pixels,
-            album.layout.frames[at],
-            placed.crop,
-          )
+    and all_print_well(album, placements)
+    and locks_hold(album, placements)
+    and none_repeats(placements)
+    and is_in_life_order(album, placements)
+}
+
+spec fn all_print_well(album: Album, placements: [Placement?]) -> Bool {
+  every at, slot in placements {
+    if slot is some(placed) {
+      album.photographs.get(placed.photograph) is some(photograph)
+        and photograph.copies.has(placed.upload)
+        and album.layout.frames.get(at) is some(frame)
+        and prints_well(album.layout.standard, placed.upload.pixels, frame, placed.crop)
+    }
+  }
+}
+
+spec fn locks_hold(album: Album, placements: [Placement?]) -> Bool {
+  every at, lock in album.locks {
+    0 <= at < placements.size and placements[at] is some(placed) and placed.upload.id == lock.upload
+  }
+}
+
+spec fn none_repeats(placements: [Placement?]) -> Bool {
+  every later in 0..placements.size {
+    every earlier in 0..later {
+      if placements[earlier] is some(first) and placements[later] is some(second) {
+        first.photograph != second.photograph
       }
-    })
-    and (every later in 0..placements.size {
-      every earlier in 0..later {
-        if placements[earlier] is some(first) and placements[later] is some(second) {
-          first.photograph != second.photograph
-            and album.photographs[first.photograph].details.year
-              <= album.photographs[second.photograph].details.year
-        }
+    }
+  }
+}
+
+spec fn is_in_life_order(album: Album, placements: [Placement?]) -> Bool {
+  every later in 0..placements.size {
+    every earlier in 0..later {
+      if placements[earlier] is some(first)
+          and placements[later] is some(second)
+          and album.photographs.get(first.photograph) is some(younger)
+          and album.photographs.get(second.photograph) is some(older) {
+        younger.details.year <= older.details.year
+          or album.locks.get(earlier)?.ignores_date == true
+          or album.locks.get(later)?.ignores_date == true
       }
-    })
+    }
+  }
 }
 
 pub fn checked(album: Album, take placements: List<Placement?>) -> Plan? {
   claim if result is some(plan) { keeps_the_rules(album, plan.placements) }
 
-  if placements.size != album.layout.frames.size { return none }
-  if not (every at in 0..placements.size { is_printable(album, at, placements[at]) }) {
-    return none
-  }
+  is_sound = placements.size == album.layout.frames.size
+    and (every at in 0..placements.size { is_printable(album, at, placements[at]) })
+    and (every at, lock in album.locks {
+      0 <= at < placements.size and placements[at]?.upload.id == lock.upload
+    })
+    and (every later in 0..placements.size {
+      every earlier in 0..later { may_both_stand(album, placements, earlier, later) }
+    })
 
-  are_in_order = every later in 0..placements.size {
-    every earlier in 0..later { may_precede(album, placements[earlier], placements[later]) }
-  }
-
-  if are_in_order { Plan { placements } } else { none }
+  if is_sound { Plan { placements } } else { none }
 }
 
 fn is_printable(album: Album, at: Size, slot: Placement?) -> Bool {
@@ -61,10 +86,12 @@ fn is_printable(album: Album, at: Size, slot: Placement?) -> Bool {
     and placed.crop == crop_to(placed.upload.pixels, frame)
 }
 
-fn may_precede(album: Album, earlier: Placement?, later: Placement?) -> Bool {
-  first = earlier else return true
-  second = later else return true
-  first.photograph != second.photograph
-    and album.photographs[first.photograph].details.year
-      <= album.photographs[second.photograph].details.year
+fn may_both_stand(album: Album, placements: [Placement?], earlier: Size, later: Size) -> Bool {
+  first = placements[earlier]?.photograph else return true
+  second = placements[later]?.photograph else return true
+  if first == second { return false }
+  if ignores_date(album, earlier) or ignores_date(album, later) { return true }
+  album.photographs[first].details.year <= album.photographs[second].details.year
 }
+
+fn ignores_date(album: Album, at: Int) -> Bool { album.locks.get(at)?.ignores_date else false }

@@ -1,4 +1,5 @@
 // The search never proposes a bad plan, so these hand the check some.
+import ./album { Lock }
 import ./sample_albums { album_of, landscape, upload }
 
 fn sample() -> Album {
@@ -38,4 +39,13 @@ test "a plan that breaks any rule is rejected" {
   expect not passes(sample(), ["a", each("tiny", "tall", "a")])
   expect not passes(sample(), ["b", each("b2", "a")])
   expect not passes(sample(), ["a"])
+}
+
+test "a plan has to keep a lock, and only a lock that ignores the date may be out of order" {
+  var album = sample()
+  ignores_date = each(false, true)
+  album.lock(0, Lock { upload: "b", ignores_date })
+  expect passes(album, ["b", ""]) and not passes(album, [each("", "a", "b2"), ""])
+  expect passes(album, ["b", "a"]) == ignores_date
+  expect not passes(album, ["b", "b2"])
 }

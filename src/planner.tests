@@ -1,3 +1,4 @@
+import ./album { Lock }
 import ./sample_albums { album_of, favor, landscape, portrait, small, upload }
 
 // The upload in each frame, or a dash.
@@ -58,4 +59,25 @@ test "a branch that sends many pictures doesn't crowd out one that sends few" {
 test "a branch's pictures are spread over the decades" {
   uploads = [1951, 1952, 1953, 1975, 1976, 1999].map(year => upload("{year}", year))
   expect filled(album_of(uploads, List.filled(3, landscape))) == "1951 1975 1999"
+}
+
+test "other pictures keep to their side of a lock, unless it ignores the date" {
+  uploads = [1950, 1960, 1970, 1980].map(year => upload("{year}", year))
+  var album = album_of(uploads, List.filled(4, landscape))
+  album.lock(1, Lock { upload: "1970" })
+  expect filled(album) == "1950 1970 1980 -"
+
+  album.unlock(1)
+  album.lock(0, Lock { upload: "1980", ignores_date: true })
+  expect filled(album) == "1980 1950 1960 1970"
+}
+
+test "a locked copy stays when a sharper copy or a favorite arrives" {
+  var album = album_of([upload("fair", 1960, 1800, 1200)], [landscape, landscape])
+  album.lock(1, Lock { upload: "fair" })
+  album.add(upload("best", 1960))
+  album.mark_as_copy("best", "fair")
+  album.add(upload("loved", 1990))
+  favor(edit album, "loved")
+  expect filled(album) == "- fair"
 }

@@ -3,7 +3,7 @@
 import json { Json }
 import server/http { Request, SignedIn }
 import server/verbs { Verbs }
-import ./album { Album }
+import ./album { Album, Lock }
 import ./plan { Placement }
 import ./planner
 import ./printing { Crop, Frame, Standard }
@@ -25,7 +25,15 @@ data PictureView is Json {
   crop: Crop,
 }
 
-data FrameView { number: Int, page: Int, width_mm: Int, height_mm: Int, picture: PictureView? }
+data FrameView {
+  number: Int,
+  page: Int,
+  width_mm: Int,
+  height_mm: Int,
+  picture: PictureView?,
+  lock: Lock?,
+}
+
 FrameView is Json { writes_null = true }
 
 data PlanView is Json { standard: Standard, frames: List<FrameView> }
@@ -56,6 +64,7 @@ fn show_plan(caller: SignedIn<Text>, request: Request, booklet: Str) -> PlanView
         width_mm: frame.width_mm,
         height_mm: frame.height_mm,
         picture,
+        lock: album.locks.get(at),
       })
     }
 

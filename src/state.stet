@@ -88,6 +88,7 @@ fn only_adds(was: Booklet, now: Booklet) -> Bool {
   now.organizer == was.organizer
     and now.title == was.title
     and now.album.layout == was.album.layout
+    and now.album.locks == was.album.locks
     and now.album.photographs.first_items(was.album.photographs.size) == was.album.photographs
 }
 
@@ -120,6 +121,10 @@ pub State is saved_state.Stored {
       "only its organizer can change a booklet, though a relative may add to it",
       is_permitted,
     )
+
+    locks_are_sound =
+      booklets.all_changes(before.booklets, (_, _, now) => now?.album.lock_conflict() is none)
+    tx.guard_rule("a locked picture keeps every rule", locks_are_sound)
 
     is_untouched = originals.all_changes(before.originals, ((booklet_id, _), was, now) => {
       role = before.role(tx.user_id, booklet_id)

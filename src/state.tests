@@ -115,3 +115,16 @@ test "an original is never altered, and only the organizer deletes one" {
   expect is_allowed(before, user, state => state.originals.remove(("rose", "first")))
     == (user == "ann")
 }
+
+test "a locked picture keeps every rule, and a relative can't unlock it" {
+  var before = sample_state()
+  frames = [printing.Frame { page: 1, width_mm: 60, height_mm: 40 }]
+  change_album(edit before, it => {
+    it.set_layout(album.Layout { frames })
+    it.lock(0, album.Lock { upload: "first" })
+  })
+
+  expect is_allowed(before, "ann", state => change_album(edit state, it => it.unlock(0)))
+  expect not is_allowed(before, "cy", state => change_album(edit state, it => it.unlock(0)))
+  expect not is_allowed(before, "ann", state => change_album(edit state, it => it.remove("first")))
+}
