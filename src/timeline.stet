@@ -49,3 +49,39 @@ pub fn Timeline.arrangement(self) -> List<Int?> {
   ids.grow_to(@frame_count, none)
   ids
 }
+
+// For each candidate's id, those of its hopes that would each, by itself, let an arrangement be
+// worth at least `min_gain` more than the best one is. This is exact, and much faster than
+// arranging everything again for each hope.
+pub fn Timeline.gainful_hopes(self, min_gain: Int) -> Map<Int, List<Int>> {
+  require min_gain > 0
+
+  target = @best_from[0][0] + min_gain
+  var found = Map<Int, List<Int>>()
+
+  // best_before[f] is the most that the cohorts so far are worth in the frames before f.
+  var best_before = List.filled(@frame_count + 1, 0)
+  for at, cohort in @cohorts {
+    var best_through = copy best_before
+    var is_gainful = List.filled(cohort.members.size, List.filled(@frame_count, false))
+    for start in 0..@frame_count {
+      var run = Seating(cohort, start)
+      while run.end() < @frame_count {
+        run.grow()
+        so_far = best_before[start] + run.worth
+        best_through[run.end()] = max(best_through[run.end()], so_far)
+        shortfall = target - so_far - @best_from[at + 1][run.end()]
+        run.each_gainful_hope(shortfall, (member, frame) => is_gainful[member][frame] = true)
+      }
+    }
+
+    for member, candidate in cohort.members {
+      frames = candidate.hopes.filter(frame => is_gainful[member][frame])
+      if not frames.is_empty() { found[candidate.id] = frames }
+    }
+
+    best_before = best_through
+  }
+
+  found
+}

@@ -37,10 +37,10 @@ fn most_worth(candidates: [Candidate], frame_count: Int, frame: Int = 0, earlies
 }
 
 // Few years and few worths, so that there are many ties.
-fn random_candidates(edit rng: random.Rng, frame_count: Size) -> List<Candidate> {
+fn random_candidates(edit rng: random.Rng, frame_count: Size, limit: Int) -> List<Candidate> {
   (years, sparseness) = (1 + rng.below(3), 2 + rng.below(2))
   var candidates = List<Candidate>()
-  for id in 0..rng.below(8) {
+  for id in 0..rng.below(limit) {
     fits = List.filled_by(frame_count, _ => rng.below(sparseness) == 0)
     candidates.push(Candidate { id, year: rng.below(years), worth: 1 + rng.below(5), fits })
   }
@@ -51,7 +51,7 @@ fn random_candidates(edit rng: random.Rng, frame_count: Size) -> List<Candidate>
 test "the arrangement is allowed, and no other is worth more" (seed: u64) {
   var rng = random.new(seed)
   frame_count = rng.below(7)
-  candidates = random_candidates(edit rng, frame_count)
+  candidates = random_candidates(edit rng, frame_count, 8)
   ids = Timeline(candidates, frame_count).arrangement()
   expect ids.size == frame_count
   for frame, id in ids {
@@ -63,4 +63,29 @@ test "the arrangement is allowed, and no other is worth more" (seed: u64) {
   chosen = ids.filter_map(id => candidates[try id])
   expect chosen.map(it => it.year).is_sorted()
   expect chosen.sum(it => it.worth) == most_worth(candidates, frame_count)
+}
+
+test "a hope is gainful exactly when arranging everything again would gain enough" (seed: u64) {
+  var rng = random.new(seed)
+  for _ in 0..10 {
+    (frame_count, min_gain) = (rng.below(9), 1 + rng.below(4))
+    var candidates = random_candidates(edit rng, frame_count, 14)
+    for edit candidate in candidates {
+      for frame in 0..frame_count {
+        if not candidate.fits[frame] and rng.below(3) > 0 { candidate.hopes.push(frame) }
+      }
+    }
+
+    timeline = Timeline(candidates, frame_count)
+    found = timeline.gainful_hopes(min_gain)
+    for id, candidate in candidates {
+      expected = candidate.hopes.filter(frame => {
+        var improved = copy candidates
+        improved[id].fits[frame] = true
+        Timeline(improved, frame_count).best_from[0][0] >= timeline.best_from[0][0] + min_gain
+      })
+
+      expect (found.get(id) else []) == expected
+    }
+  }
 }
