@@ -311,6 +311,28 @@ test "when an upload is locked and deleted at once, only one happens" with scena
   })
 }
 
+test "a relative is asked for a better copy until one takes its place" with scenarios {
+  with_server(() => {
+    family = new_family()
+    Family { path, relative, printer, .. } = family
+    _ = family.lay_out(1)
+    _ = family.upload(1980, 3000, 2000)
+    tiny = family.upload(1962, 640, 480, "Diaz")
+    family.favor(tiny)
+
+    wanted = relative.get("{path}/wanted")
+    expect wanted.int_at("wanted.size") == 1 and wanted.text_at("wanted.0.upload") == tiny
+    expect wanted.text_at("wanted.0.branch") == "Diaz"
+    expect wanted.json_at("wanted.0.needed") == `{"width":1772,"height":1329}`
+    expect printer.get("{path}/wanted").status() == 403
+
+    scan = family.upload(1962, 1772, 1329)
+    _ = family.mark_as_copy(scan, tiny)
+    expect relative.get("{path}/wanted").int_at("wanted.size") == 0
+    expect family.plan().text_at("frames.0.picture.upload") == scan
+  })
+}
+
 test "a booklet is started once for each idempotency key, even across a crash" with scenarios {
   with_server(() => {
     ann = sign_up("ann").with_header("idempotency-key", "k")

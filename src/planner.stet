@@ -7,15 +7,22 @@ import ./priority
 import ./seating { Candidate }
 import ./timeline { Timeline }
 
-pub fn fill(album: Album) -> Plan {
+// What the plan and the advice about it both start from.
+pub type Search { pub readonly openings: List<Opening>, pub readonly timeline: Timeline }
+
+pub fn Search.new(album: Album) -> Search {
+  openings = openings_of(album)
+  Search { timeline: Timeline(candidates_of(album, openings), openings.size), openings }
+}
+
+pub fn fill(album: Album, search: Search) -> Plan {
   claim plan.keeps_the_rules(album, result.placements)
 
   Album { photographs, layout, .. } = album
-  openings = openings_of(album)
   var placements = List<Placement?>()
-  for at, chosen in timeline_for(album, openings).arrangement() {
+  for at, chosen in search.timeline.arrangement() {
     frame = layout.frames[at]
-    placements.push(match openings[at] {
+    placements.push(match search.openings[at] {
       :locked(placement) => placement
       :open(_) => chosen.map(photograph => {
         upload = best_copy(photographs[photograph], frame, layout.standard)
@@ -29,27 +36,33 @@ pub fn fill(album: Album) -> Plan {
 }
 
 // A candidate's id is its photograph's position in the album.
-fn timeline_for(album: Album, openings: [Opening]) -> Timeline {
+fn candidates_of(album: Album, openings: [Opening]) -> List<Candidate> {
   Album { photographs, layout, .. } = album
   var candidates = List<Candidate>()
   for id, photograph in photographs {
     if openings.any(it => it is :locked(placed) and placed.photograph == id) { continue }
     year = photograph.details.year
-    fits = List.filled_by(openings.size, at => {
-      openings[at].admits(year)
-        and photograph.copies.any(it => layout.standard.accepts(it.pixels, layout.frames[at]))
-    })
+    var fits = List.filled(openings.size, false), hopes = List<Int>()
+    for at, frame in layout.frames {
+      if not openings[at].admits(year) { continue }
+      if photograph.copies.any(it => layout.standard.accepts(it.pixels, frame)) {
+        fits[at] = true
+      } else if photograph.copies.any(it => layout.standard.suits_shape(it.pixels, frame)) {
+        hopes.push(at)
+      }
+    }
 
-    candidates.push(Candidate { id, year, worth: 1, fits })
+    candidates.push(Candidate { id, year, worth: priority.worth(photograph, 0), fits, hopes })
   }
 
   // A picture that can't be printed doesn't use up one of its branch's turns.
-  candidates.retain(it => it.fits.has(true))
-  for at, worth in priority.worths(candidates.map(it => photographs[it.id])) {
-    candidates[at].worth = worth
+  printable = List.filled_by(candidates.size, at => at).filter(at => candidates[at].fits.has(true))
+  queued = printable.map(at => photographs[candidates[at].id])
+  for at, turn in priority.turns_of(queued) {
+    candidates[printable[at]].worth = priority.worth(queued[at], turn)
   }
 
-  Timeline(candidates, layout.frames.size)
+  candidates
 }
 
 // The sharpest of the copies that print well in the frame.

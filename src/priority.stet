@@ -7,20 +7,19 @@ const all_turns = max_frames * max_uploads
 const favorite_worth = 2 * all_turns
 const frame_worth = (max_frames + 1) * favorite_worth
 
-pub fn worths(photographs: [Photograph]) -> List<Int> {
-  require photographs.size <= max_uploads
+// Any more frames or favorites gain at least this much, and variety alone never does.
+pub const real_gain = all_turns
 
-  turns = turns_of(photographs)
-  List.filled_by(photographs.size, at => {
-    bonus = if photographs[at].details.is_favorite { favorite_worth } else { 0 }
-    frame_worth + bonus - turns[at]
-  })
+pub fn worth(photograph: Photograph, turn: Int) -> Int {
+  require 0 <= turn < max_uploads
+
+  frame_worth + (if photograph.details.is_favorite { favorite_worth } else { 0 }) - turn
 }
 
 // Each photograph's place in its branch's queue. Every queue starts at 0, so a branch that sends
 // hundreds doesn't crowd out one that sends three. A queue has the branch's favorites, then one
 // picture from each decade, then a second from each, and so on.
-fn turns_of(photographs: [Photograph]) -> List<Int> {
+pub fn turns_of(photographs: [Photograph]) -> List<Int> {
   branches = photographs.map(it => unicode.name_key(it.details.branch))
   var queue = List.filled_by(photographs.size, at => at)
   queue.sort_by(at => not photographs[at].details.is_favorite)

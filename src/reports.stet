@@ -3,15 +3,17 @@
 import json { Json }
 import server/http { Request, SignedIn }
 import server/verbs { Verbs }
-import ./album { Album, Lock }
+import ./album { Album, Details, Lock, Upload }
+import ./better_copies { BetterCopy }
 import ./plan { Placement }
-import ./planner
-import ./printing { Crop, Frame, Standard }
+import ./planner { Search }
+import ./printing { Crop, Frame, NeededPixels, Pixels, Standard }
 import ./state { database, viewer }
 
 pub fn add_routes(edit router: http.Router<Text>) {
   router.with(http.Options { cpu: 10s }, group => {
     group.read("GET /booklets/:booklet/plan", show_plan)
+    group.read("GET /booklets/:booklet/wanted", show_wanted)
   })
 }
 
@@ -55,7 +57,7 @@ fn show_plan(caller: SignedIn<Text>, request: Request, booklet: Str) -> PlanView
   album = database.state().booklet(viewer(caller), booklet, :organize).album
   request.compute(() => {
     var frames = List<FrameView>()
-    for at, slot in planner.fill(album).placements {
+    for at, slot in planner.fill(album, Search(album)).placements {
       frame = album.layout.frames[at]
       picture = slot.map(placed => picture_view(album, frame, placed))
       frames.push(FrameView {
@@ -69,5 +71,42 @@ fn show_plan(caller: SignedIn<Text>, request: Request, booklet: Str) -> PlanView
     }
 
     PlanView { standard: album.layout.standard, frames }
+  })
+}
+
+data BetterCopyView is Json {
+  upload: Text,
+  sender: Text,
+  year: Int,
+  branch: Text,
+  caption: Text,
+  is_favorite: Bool,
+  pixels: Pixels,
+  needed: NeededPixels,
+}
+
+data WantedView is Json { wanted: List<BetterCopyView> }
+
+fn better_copy_view(album: Album, better: BetterCopy) -> BetterCopyView {
+  Details { year, branch, caption, is_favorite } = album.photographs[better.photograph].details
+  Upload { id, sender, pixels, .. } = better.upload
+  BetterCopyView {
+    upload: id,
+    sender,
+    year,
+    branch,
+    caption,
+    is_favorite,
+    pixels,
+    needed: better.needed,
+  }
+}
+
+fn show_wanted(caller: SignedIn<Text>, request: Request, booklet: Str) -> WantedView {
+  album = database.state().booklet(viewer(caller), booklet, :browse).album
+  request.compute(() => {
+    WantedView {
+      wanted: better_copies.wanted(album, Search(album)).map(it => better_copy_view(album, it)),
+    }
   })
 }

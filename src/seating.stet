@@ -3,7 +3,8 @@
 
 // A photograph that wants a frame. `fits` has an item for each frame, and `hopes` lists the other
 // frames that a larger copy would fit.
-pub data Candidate { id: Int, year: Int, worth: Int, fits: List<Bool>, hopes: List<Int> = [] } where worth > 0
+pub data Candidate { id: Int, year: Int, worth: Int, fits: List<Bool>, hopes: List<Int> = [] }
+  where worth > 0
 
 // The candidates of one year, from the worthiest down. Below, a member is a position in that list.
 pub type Cohort {
@@ -98,7 +99,9 @@ pub fn Seating.each_gainful_hope(self, min_gain: Int, report: fn(Int, Int)) {
     gain = if @seats[member] is some(seat) { refills[seat] } else { candidate.worth }
     if gain - cheapest < min_gain { continue }
     for frame in candidate.hopes {
-      if costs.get(frame - @start) is some(cost) and gain - cost >= min_gain { report(member, frame) }
+      if costs.get(frame - @start) is some(cost) and gain - cost >= min_gain {
+        report(member, frame)
+      }
     }
   }
 }

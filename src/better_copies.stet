@@ -1,0 +1,45 @@
+// Which photographs are worth a relative's search for a larger copy.
+import ./album { Album, Upload }
+import ./planner { Search }
+import ./printing { NeededPixels }
+import ./priority
+
+// A copy like `upload`, but of the `needed` size, would fill one more frame or bring in one more
+// favorite. `photograph` is a position in the album's list.
+pub data BetterCopy { photograph: Size, upload: Upload, needed: NeededPixels }
+
+// The favorites come first, and then the rest, each in life order.
+pub fn wanted(album: Album, search: Search) -> List<BetterCopy> {
+  var found = List<BetterCopy>()
+  for photograph, frames in search.timeline.gainful_hopes(priority.real_gain) {
+    found.push(
+      smallest_for(album, photograph, frames) else panic("a hope is a frame of the right shape")
+    )
+  }
+
+  found.sorted_by(it => {
+    details = album.photographs[it.photograph].details
+    (not details.is_favorite, details.year, it.photograph)
+  })
+}
+
+// The least that's needed for any of these frames, or none if no copy has the shape for one.
+pub fn smallest_for(album: Album, photograph: Size, frames: [Int]) -> BetterCopy? {
+  standard = album.layout.standard
+  var smallest: (Upload, NeededPixels)? = none
+  for upload in album.photographs[photograph].copies {
+    needed = frames
+        .map(at => album.layout.frames[at])
+        .filter(frame => standard.suits_shape(upload.pixels, frame))
+        .map(frame => standard.size_needed(upload.pixels, frame))
+        .min_by(area)
+      else continue
+    if smallest is some((_, least)) and area(least) <= area(needed) { continue }
+    smallest = (upload, needed)
+  }
+
+  (upload, needed) = try smallest
+  BetterCopy { photograph, upload, needed }
+}
+
+fn area(size: NeededPixels) -> Int { size.width * size.height }
