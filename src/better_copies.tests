@@ -19,7 +19,7 @@ test "the smallest size that would help is asked for, and favorites come first" 
   var album =
     album_of([upload("a", 1950, 300, 200), upload("b", 1960, 300, 200)], [landscape, small])
   favor(edit album, "b")
-  expect requests(album) == ["b 887x591", "a 887x591"]
+  expect requests(album) == ["b 886x591", "a 886x591"]
 }
 
 test "a placed picture is asked for if it could move up and make room" {

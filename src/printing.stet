@@ -114,7 +114,8 @@ pub fn dpi_in(pixels: Pixels, frame: Frame) -> Int {
   min(pixels.width * 254 / (frame.width_mm * 10), pixels.height * 254 / (frame.height_mm * 10))
 }
 
-// How large a copy of the same proportions has to be to print sharply in the frame.
+// How large a copy of the same proportions has to be to print sharply in the frame. The side
+// that's cropped is rounded down, since one more pixel there could be too much to crop.
 pub fn Standard.size_needed(self, pixels: Pixels, frame: Frame) -> NeededPixels {
   claim result.width * 254 >= @min_dpi * frame.width_mm * 10
   claim result.height * 254 >= @min_dpi * frame.height_mm * 10
@@ -122,7 +123,7 @@ pub fn Standard.size_needed(self, pixels: Pixels, frame: Frame) -> NeededPixels 
   (width, height) =
     (pixels_to_span(frame.width_mm, @min_dpi), pixels_to_span(frame.height_mm, @min_dpi))
   NeededPixels {
-    width: max(width, (height * pixels.width).ceil_div(pixels.height)),
-    height: max(height, (width * pixels.height).ceil_div(pixels.width)),
+    width: max(width, height * pixels.width / pixels.height),
+    height: max(height, width * pixels.height / pixels.width),
   }
 }

@@ -41,3 +41,10 @@ test "the resolution that's reported agrees with the verdict" (
 ) {
   expect standard.is_sharp(pixels, frame) == (dpi_in(pixels, frame) >= standard.min_dpi)
 }
+
+test "a copy of just the size that's needed is accepted, even at the crop limit" {
+  frame = Frame { page: 1, width_mm: 100, height_mm: 100 }
+  tiny = each(Pixels { width: 500, height: 400 }, Pixels { width: 400, height: 500 })
+  needed = Standard {}.size_needed(tiny, frame)
+  expect accepts(needed.width, needed.height, frame)
+}
