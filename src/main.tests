@@ -311,7 +311,8 @@ test "when an upload is locked and deleted at once, only one happens" with scena
   })
 }
 
-test "a relative is asked for a better copy until one takes its place" with scenarios {
+test "a tiny favorite is explained, and a better copy is asked for until one takes its place"
+    with scenarios {
   with_server(() => {
     family = new_family()
     Family { path, relative, printer, .. } = family
@@ -319,6 +320,10 @@ test "a relative is asked for a better copy until one takes its place" with scen
     _ = family.upload(1980, 3000, 2000)
     tiny = family.upload(1962, 640, 480, "Diaz")
     family.favor(tiny)
+
+    expect family.plan().text_at("omitted_favorites.0.photograph.copies.0.id") == tiny
+    expect family.plan().text_at("omitted_favorites.0.reason") == "too_small"
+    expect family.plan().text_at("omitted_favorites.0.explanation").contains("1772 by 1329 pixels")
 
     wanted = relative.get("{path}/wanted")
     expect wanted.int_at("wanted.size") == 1 and wanted.text_at("wanted.0.upload") == tiny
@@ -330,6 +335,7 @@ test "a relative is asked for a better copy until one takes its place" with scen
     _ = family.mark_as_copy(scan, tiny)
     expect relative.get("{path}/wanted").int_at("wanted.size") == 0
     expect family.plan().text_at("frames.0.picture.upload") == scan
+    expect family.plan().int_at("omitted_favorites.size") == 0
   })
 }
 

@@ -12,6 +12,10 @@ pub fn Placement.new(photograph: Size, take upload: Upload, frame: Frame) -> Pla
 // There's an item for each frame, which is none if the frame stays empty.
 pub type Plan { pub readonly placements: List<Placement?> }
 
+pub fn Plan.places(self, photograph: Int) -> Bool {
+  @placements.any(slot => slot is some(placed) and placed.photograph == photograph)
+}
+
 pub spec fn keeps_the_rules(album: Album, placements: [Placement?]) -> Bool {
   placements.size == album.layout.frames.size
     and all_print_well(album, placements)

@@ -5,10 +5,12 @@ import server/http { Request, SignedIn }
 import server/verbs { Verbs }
 import ./album { Album, Details, Lock, Upload }
 import ./better_copies { BetterCopy }
+import ./omissions { Omission }
 import ./plan { Placement }
 import ./planner { Search }
 import ./printing { Crop, Frame, NeededPixels, Pixels, Standard }
 import ./state { database, viewer }
+import ./uploads { PhotographView }
 
 pub fn add_routes(edit router: http.Router<Text>) {
   router.with(http.Options { cpu: 10s }, group => {
@@ -38,7 +40,13 @@ data FrameView {
 
 FrameView is Json { writes_null = true }
 
-data PlanView is Json { standard: Standard, frames: List<FrameView> }
+data OmissionView is Json { photograph: PhotographView, reason: Text, explanation: Text }
+
+data PlanView is Json {
+  standard: Standard,
+  frames: List<FrameView>,
+  omitted_favorites: List<OmissionView>,
+}
 
 fn picture_view(album: Album, frame: Frame, placed: Placement) -> PictureView {
   details = album.photographs[placed.photograph].details
@@ -53,24 +61,40 @@ fn picture_view(album: Album, frame: Frame, placed: Placement) -> PictureView {
   }
 }
 
+fn frame_view(album: Album, at: Size, slot: Placement?) -> FrameView {
+  frame = album.layout.frames[at]
+  FrameView {
+    number: at + 1,
+    page: frame.page,
+    width_mm: frame.width_mm,
+    height_mm: frame.height_mm,
+    picture: slot.map(placed => picture_view(album, frame, placed)),
+    lock: album.locks.get(at),
+  }
+}
+
+fn omission_view(album: Album, omission: Omission) -> OmissionView {
+  OmissionView {
+    photograph: uploads.view_of(album.photographs[omission.photograph]),
+    reason: omission.reason.code(),
+    explanation: omission.reason.explanation(),
+  }
+}
+
 fn show_plan(caller: SignedIn<Text>, request: Request, booklet: Str) -> PlanView {
   album = database.state().booklet(viewer(caller), booklet, :organize).album
   request.compute(() => {
-    var frames = List<FrameView>()
-    for at, slot in planner.fill(album, Search(album)).placements {
-      frame = album.layout.frames[at]
-      picture = slot.map(placed => picture_view(album, frame, placed))
-      frames.push(FrameView {
-        number: at + 1,
-        page: frame.page,
-        width_mm: frame.width_mm,
-        height_mm: frame.height_mm,
-        picture,
-        lock: album.locks.get(at),
-      })
+    search = Search(album)
+    filled = planner.fill(album, search)
+    omitted = omissions.omitted_favorites(album, search.openings, filled)
+    PlanView {
+      standard: album.layout.standard,
+      frames: List.filled_by(
+        filled.placements.size,
+        at => frame_view(album, at, filled.placements[at]),
+      ),
+      omitted_favorites: omitted.map(it => omission_view(album, it)),
     }
-
-    PlanView { standard: album.layout.standard, frames }
   })
 }
 
