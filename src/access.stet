@@ -2,12 +2,13 @@
 part of state
 
 pub type Role = organizer | relative | printer
-pub type Action = see_title | browse | contribute | organize
+pub type Action = see_title | browse | contribute | collect | organize
 
 table may(role: Role, action: Action) -> Bool {
   :organizer | _                      => true
   _          | :see_title             => true
   :relative  | :browse or :contribute => true
+  :printer   | :collect               => true
   _          | _                      => false
 }
 
@@ -75,10 +76,13 @@ fn State.edit_album(
   action: Action,
   change: fn(edit Album) fails Refusal | error.Error,
 ) {
-  var booklet = @booklet(writer(tx), id, action)
-  change(edit booklet.album) catch Refusal(refusal) { fail refusals.error_for(refusal) }
-  if booklet.album.lock_conflict() is some(conflict) { fail refusals.error_for(:lock(conflict)) }
-  @booklets.put(id, booklet)
+  booklet = @booklet(writer(tx), id, action)
+  booklet.check_open()
+  var changed = booklet.album
+  change(edit changed) catch Refusal(refusal) { fail refusals.error_for(refusal) }
+  if changed.lock_conflict() is some(conflict) { fail refusals.error_for(:lock(conflict)) }
+  if changed == booklet.album { return }
+  @booklets.put(id, Booklet { ..booklet, album: changed, revision: booklet.revision + 1 })
 }
 
 pub fn State.organize(
@@ -119,9 +123,37 @@ pub fn State.remove_upload(edit self, tx: Tx, booklet_id: Str, id: Str) {
   @originals.remove((booklet_id, id))
 }
 
+// The printer gets only the originals in the print order.
 pub fn State.original(self, viewer: Viewer, booklet_id: Str, id: Str) -> Original {
-  _ = @booklet(viewer, booklet_id, :browse)
+  claim if succeeds {
+    @booklets.row(booklet_id) is some(owner)
+      and (owner.organizer == viewer.id
+        or (@guests.row((booklet_id, viewer.id)) is some(guest)
+          and (guest.role is :relative or owner.prints(id))))
+  }
+
+  is_ordered = @booklet(viewer, booklet_id, :see_title).prints(id)
+  if not is_ordered { _ = @booklet(viewer, booklet_id, :browse) }
   error.found(@originals.get((booklet_id, id)))
+}
+
+// ## Print orders
+
+// `plan` was made from the album as it was at `revision`. An order that's already placed is kept.
+pub fn State.send_to_print(edit self, tx: Tx, id: Str, revision: Int, plan: Plan) {
+  var booklet = @booklet(writer(tx), id, :organize)
+  booklet.check_revision(revision)
+  if booklet.print_order is not none { return }
+  booklet.print_order = plan.placements.map(slot => slot.map(it => ChosenPicture {
+    upload: it.upload.id,
+    crop: it.crop,
+  }))
+
+  @booklets.put(id, booklet)
+}
+
+pub fn State.withdraw_from_print(edit self, tx: Tx, id: Str) {
+  @booklets.put(id, Booklet { ..@booklet(writer(tx), id, :organize), print_order: none })
 }
 
 // ## Guests

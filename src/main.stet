@@ -13,6 +13,7 @@ import ./accounts
 import ./booklets
 import ./guests
 import ./organizing
+import ./print_orders
 import ./reports
 import ./state { database }
 import ./uploads
@@ -24,6 +25,7 @@ fn add_routes(edit router: http.Router<Text>) {
   uploads.add_routes(edit router)
   organizing.add_routes(edit router)
   reports.add_routes(edit router)
+  print_orders.add_routes(edit router)
   router.health("/healthz", () => true)
 }
 

@@ -1,11 +1,15 @@
 // These tests run the real server on a simulated network, disk and clock.
+import codec
 import json
+import sha256
 import tasks
 import server/access_test { Customer }
 import server/request_search
-import server/scenarios { Reply, TestClient, anonymous, as_user, day, kill, start, wait }
+import server/scenarios {
+  Reply, TestClient, anonymous, as_user, day, kill, power_loss, start, wait,
+}
 import ./printing
-import ./sample_files { jpeg, png }
+import ./sample_files { jpeg, png, tiff }
 
 fn with_server(scenario: fn()) { scenarios.run(main, scenario) }
 
@@ -28,8 +32,9 @@ fn invite(organizer: TestClient, path: Str, name: Str, role: Str) -> (TestClient
   (as_user(name).with_login(reply, token_at: "key"), reply.text_at("id"))
 }
 
-fn new_family(name: Str = "ann") -> Family {
-  organizer = sign_up(name)
+fn new_family(name: Str = "ann") -> Family { start_booklet(sign_up(name), name) }
+
+fn start_booklet(organizer: TestClient, name: Str) -> Family {
   started = organizer.post("/booklets", json.object().put("title", "{name}'s mother").finish())
   path = "/booklets/{started.text_at("id")}"
   Family {
@@ -339,6 +344,83 @@ test "a tiny favorite is explained, and a better copy is asked for until one tak
   })
 }
 
+fn Family.approve(self, revision: Int) -> Reply {
+  @organizer.put("{@path}/print-order", json.object().put("revision", revision).finish())
+}
+
+test "the printer gets the approved originals, and no others" with scenarios {
+  with_server(() => {
+    family = new_family()
+    Family { path, organizer, relative, printer } = family
+    _ = family.lay_out(2)
+    file = jpeg(2250, 3000, exif: tiff(1, 1, orientation: 6))
+    (chosen, tiny) = (send(relative, path, file).text_at("id"), family.upload(1960, 300, 200))
+    expect printer.get("{path}/print-order").text_at("error") == "not_sent_to_print"
+    expect family.approve(family.plan().int_at("revision")).status() == 204
+
+    power_loss()
+    start([])
+    order = printer.get("{path}/print-order")
+    expect order.json_at("frames.0.original.crop")
+      == `{"left":0,"top":125,"width":3000,"height":2000}`
+    expect order.int_at("frames.0.original.orientation") == 6
+    expect order.text_at("frames.0.original.sha256") == codec.hex(sha256.sha256(file))
+    expect order.json_at("frames.1.original") == "null"
+    expect printer.get(order.text_at("frames.0.original.url")).bytes() == file
+    expect printer.get("{path}/uploads/{tiny}").status() == 403
+    expect relative.get("{path}/print-order").status() == 403
+
+    expect printer.delete("{path}/print-order").status() == 403
+    expect organizer.delete("{path}/print-order").status() == 204
+    expect printer.get("{path}/uploads/{chosen}").status() == 403
+  })
+}
+
+test "only the plan that the organizer saw is approved, and then nothing changes it"
+    with scenarios {
+  with_server(() => {
+    family = new_family()
+    Family { path, organizer, relative, .. } = family
+    _ = family.lay_out(2)
+    seen = family.plan().int_at("revision")
+    id = family.upload(1950, 3000, 2000)
+    expect family.approve(seen).text_at("error") == "changed"
+    for _ in 0..2 {
+      expect family.approve(family.plan().int_at("revision")).status() == 204
+    }
+
+    expect family.plan().json_at("is_sent_to_print") == "true"
+
+    refused = [
+      send(relative, path, jpeg(9, 6)),
+      family.lay_out(1),
+      organizer.delete("{path}/uploads/{id}"),
+    ]
+    expect refused.all(reply => reply.text_at("error") == "sent_to_print")
+    _ = organizer.delete("{path}/print-order")
+    expect send(relative, path, jpeg(9, 6)).status() == 201
+  })
+}
+
+test "when an upload arrives during an approval, one of them is refused" with scenarios {
+  with_server(() => {
+    family = new_family()
+    _ = family.lay_out(1)
+    seen = family.plan().int_at("revision")
+    statuses = simulate(only: [], () => tasks.map_index(2, i => {
+      reply = if i == 0 {
+        family.approve(seen)
+      } else {
+        send(family.relative, family.path, jpeg(3000, 2000))
+      }
+
+      reply.status()
+    }))
+
+    expect statuses == [204, 409] or statuses == [409, 201]
+  })
+}
+
 test "a booklet is started once for each idempotency key, even across a crash" with scenarios {
   with_server(() => {
     ann = sign_up("ann").with_header("idempotency-key", "k")
@@ -361,7 +443,7 @@ test "an old session needs the password to delete the account" with scenarios {
 // One family, for the tests below, which find each route by themselves.
 fn set_up_customer(name: Str) -> Customer {
   family = new_family(name)
-  Family { path, organizer, relative, printer } = family
+  Family { path, organizer, relative, .. } = family
   _ = family.lay_out(2)
   spare_session = log_in(name)
   (spare_guest, id) = invite(organizer, path, "{name}'s uncle", "relative")
@@ -371,9 +453,17 @@ fn set_up_customer(name: Str) -> Customer {
   sent = send(spare_guest, path, jpeg(1800, 1200), "year=1950&branch={name}&caption={name}")
   _ = family.lock(1, sent.text_at("id"))
   _ = organizer.delete("{path}/locks/1")
-  _ = send(relative, path, jpeg(180, 120), "year=1960&branch={name}")
+  tiny = send(relative, path, jpeg(180, 120), "year=1960&branch={name}").text_at("id")
+  _ = family.mark_as_copy(tiny, sent.text_at("id"))
+  _ = organizer.delete("{path}/uploads/{tiny}/copy-of")
+
+  // A second booklet is at the printer.
+  finished = start_booklet(organizer, "{name}'s niece")
+  _ = finished.lay_out(1)
+  _ = finished.upload(1950, 3000, 2000)
+  _ = finished.approve(finished.plan().int_at("revision"))
   Customer {
-    people: [organizer, relative, printer],
+    people: [organizer, relative, finished.printer],
     leavers: [
       (spare_session, spare_session.new_request("POST", "/logout", "")),
       (spare_guest, organizer.new_request("DELETE", "{path}/guests/{id}", "")),
@@ -387,5 +477,6 @@ test "each route keeps families apart" with scenarios {
 }
 
 test "no sequence of requests breaks a rule" (seed: request_search.Seed) with scenarios {
+  set_time_limit(5m)
   request_search.run(with_server, seed, set_up_customer)
 }

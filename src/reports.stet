@@ -9,7 +9,7 @@ import ./omissions { Omission }
 import ./plan { Placement }
 import ./planner { Search }
 import ./printing { Crop, Frame, NeededPixels, Pixels, Standard }
-import ./state { database, viewer }
+import ./state { Booklet, database, viewer }
 import ./uploads { PhotographView }
 
 pub fn add_routes(edit router: http.Router<Text>) {
@@ -43,6 +43,8 @@ FrameView is Json { writes_null = true }
 data OmissionView is Json { photograph: PhotographView, reason: Text, explanation: Text }
 
 data PlanView is Json {
+  revision: Int,
+  is_sent_to_print: Bool,
   standard: Standard,
   frames: List<FrameView>,
   omitted_favorites: List<OmissionView>,
@@ -82,12 +84,15 @@ fn omission_view(album: Album, omission: Omission) -> OmissionView {
 }
 
 fn show_plan(caller: SignedIn<Text>, request: Request, booklet: Str) -> PlanView {
-  album = database.state().booklet(viewer(caller), booklet, :organize).album
+  Booklet { album, revision, print_order, .. } =
+    database.state().booklet(viewer(caller), booklet, :organize)
   request.compute(() => {
     search = Search(album)
     filled = planner.fill(album, search)
     omitted = omissions.omitted_favorites(album, search.openings, filled)
     PlanView {
+      revision,
+      is_sent_to_print: print_order is not none,
       standard: album.layout.standard,
       frames: List.filled_by(
         filled.placements.size,

@@ -8,13 +8,42 @@ import server/saved_state { Tx }
 import server/store
 import ./album { Album, Details, Refusal, Upload }
 import ./picture_files { Measured }
+import ./plan { Plan }
+import ./printing { Crop }
 import ./refusals
 
 pub type Title = Text where 1 <= it.char_count() <= 200
 
+pub data ChosenPicture { upload: Text, crop: Crop }
+
 // The album is one value, so that each change to it can be checked as a whole. Saving all of it
 // costs little beside the file that an upload brings.
-pub data Booklet { organizer: Text, title: Title, album: Album = Album() }
+pub data Booklet {
+  organizer: Text,
+  title: Title,
+  album: Album = Album(),
+  revision: Int = 0,  // counts the changes to the album
+
+  // What the organizer approved for each frame. It's saved, so that even a new version of the
+  // planner can't change it.
+  print_order: List<ChosenPicture?>? = none,
+}
+
+pub fn Booklet.check_open(self) {
+  if @print_order is not none {
+    fail error.conflict("The booklet has been sent to print.", code: "sent_to_print")
+  }
+}
+
+pub fn Booklet.check_revision(self, seen: Int) {
+  if seen != @revision {
+    fail error.conflict("The booklet has changed. Look at its plan again.", code: "changed")
+  }
+}
+
+fn Booklet.prints(self, upload: Str) -> Bool {
+  @print_order is some(order) and order.any(chosen => chosen?.upload == upload)
+}
 
 data BookletIndexes { organizer: store.Index<Text> }
 
@@ -87,6 +116,7 @@ fn State.erase_booklet(edit self, id: Str) {
 fn only_adds(was: Booklet, now: Booklet) -> Bool {
   now.organizer == was.organizer
     and now.title == was.title
+    and now.print_order == was.print_order
     and now.album.layout == was.album.layout
     and now.album.locks == was.album.locks
     and now.album.photographs.first_items(was.album.photographs.size) == was.album.photographs
@@ -125,6 +155,12 @@ pub State is saved_state.Stored {
     locks_are_sound =
       booklets.all_changes(before.booklets, (_, _, now) => now?.album.lock_conflict() is none)
     tx.guard_rule("a locked picture keeps every rule", locks_are_sound)
+
+    is_settled = booklets.all_changes(before.booklets, (_, was, now) => {
+      was?.print_order is none or now?.print_order is none or was == now
+    })
+
+    tx.guard_rule("a booklet doesn't change while it's at the printer", is_settled)
 
     is_untouched = originals.all_changes(before.originals, ((booklet_id, _), was, now) => {
       role = before.role(tx.user_id, booklet_id)

@@ -128,3 +128,21 @@ test "a locked picture keeps every rule, and a relative can't unlock it" {
   expect not is_allowed(before, "cy", state => change_album(edit state, it => it.unlock(0)))
   expect not is_allowed(before, "ann", state => change_album(edit state, it => it.remove("first")))
 }
+
+test "a booklet doesn't change while it's at the printer" {
+  var before = sample_state()
+  _ = before.booklets.update("rose", it => it.print_order = some([]))
+  expect not is_allowed(before, each("ann", "cy"), state => add_upload(edit state, "second"))
+  expect not is_allowed(
+    before,
+    "ann",
+    state => _ = state.booklets.update("rose", it => it.print_order = some([none])),
+  )
+
+  user = each("ann", "cy")
+  expect is_allowed(
+    before,
+    user,
+    state => _ = state.booklets.update("rose", it => it.print_order = none),
+  ) == (user == "ann")
+}

@@ -45,8 +45,10 @@ fn receive(
   booklet: Str,
   sent: Description,
 ) {
-  // This refuses a stranger before the file is read. The change below checks again.
-  organizer = database.state().booklet(viewer(caller), booklet, :contribute).organizer
+  // This refuses what it can before the file is read. The change below checks again.
+  destination = database.state().booklet(viewer(caller), booklet, :contribute)
+  destination.check_open()
+  organizer = copy destination.organizer
 
   bytes = out.body()
   measured = request.compute(() => measure(bytes, sent))
