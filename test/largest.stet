@@ -1,0 +1,127 @@
+// Takes the built server through the largest booklet and the largest file that it allows, and
+// checks that the printer can collect that file after a crash.
+import exec
+import json { Json }
+import random
+import settings
+import web
+
+data Login is Json { name: Text, password: Text }
+data Joined is Json { token: Text }
+data Made is Json { id: Text }
+data Frame is Json { page: Int, width_mm: Int, height_mm: Int }
+data Layout is Json { frames: List<Frame> }
+
+const most_frames = 100
+const most_uploads = 2_000
+const largest_file = 100 << 20
+
+// Starts the server, and waits until it says that it's ready.
+fn start() -> exec.Child {
+  program = settings.program("PROGRAM") else panic("PROGRAM isn't set")
+  options = exec.Start { output: :pipe, overrides: exec.any_environment() }
+  :started(server) = exec.start(program, options) else panic("the server didn't start")
+  if Exec.stream(server, :output)?.next() is none { panic("the server didn't start") }
+  server
+}
+
+// A PNG's header, and then filler up to `size` bytes.
+fn png(width: Int, height: Int, size: Size) -> List<u8> {
+  checksum: [u8] = [0, 0, 0, 0]
+  filler = size - 57
+  concat([
+    [0x89, 'P', 'N', 'G', '\r', '\n', 0x1A, '\n'],
+    u32(13).be_bytes(),
+    "IHDR",
+    u32(width).be_bytes(),
+    u32(height).be_bytes(),
+    [8, 0, 0, 0, 0],
+    checksum,
+    u32(filler).be_bytes(),
+    "IDAT",
+    List.filled(filler, u8(7)),
+    checksum,
+    u32(0).be_bytes(),
+    "IEND",
+    checksum,
+  ])
+}
+
+fn send(api: web.Client, method: Str, path: Url, body: Text) {
+  _ = api.request(path, web.Request { method, body: :bytes("application/json", body) })
+}
+
+fn upload(api: web.Client, booklet: Str, year: Int, file: [u8]) -> Text {
+  reply = api.post(
+    "/booklets/{booklet}/uploads?year={year}&branch=b{year % 5}",
+    :bytes("image/png", file),
+  )
+  reply.parse_json<Made>().id
+}
+
+fn main() {
+  url = settings.url("URL") else panic("URL isn't set")
+  var api = web.Client { site: web.site(url) }, server = start(), rng = random.new(1)
+  login = Login { name: "ann", password: "a long password" }
+  api.auth = web.bearer_from_secret(api.post_json<Joined>("/join", json.encode(login)).token, url)
+  booklet = api.post_json<Made>("/booklets", `{"title":"Rose"}`).id
+
+  frames = List.filled_by(most_frames, at => Frame {
+    page: at + 1,
+    width_mm: 80 + at % 7 * 10,
+    height_mm: 100,
+  })
+
+  send(api, "PUT", "/booklets/{booklet}/layout", json.encode(Layout { frames }))
+
+  scan = png(4000, 5000, largest_file)
+  scan_id = upload(api, booklet, 1950, scan)
+  send(
+    api,
+    "PUT",
+    "/booklets/{booklet}/locks/1",
+    json.object().put("upload", scan_id).put("ignores_date", true).finish(),
+  )
+
+  // Half of these are too small, and a few of those are favorites.
+  for at in 1..most_uploads {
+    height = if at % 2 == 0 { 300 } else { 1500 }
+    id = upload(
+      api,
+      booklet,
+      1930 + rng.below(95),
+      png(height * (80 + rng.below(60)) / 100, height, 100 + at),
+    )
+    if at % 200 == 0 {
+      send(api, "PATCH", "/booklets/{booklet}/photographs/{id}", `{"is_favorite":true}`)
+    }
+  }
+
+  plan = api.get("/booklets/{booklet}/plan").json()
+  for frame in plan.at("frames").items() {
+    if frame.at("picture").at("dpi").int() < 300 { panic("a picture is blurry") }
+  }
+
+  if plan.at("omitted_favorites").items().count() != 9 { panic("a favorite isn't explained") }
+  wanted = api.get("/booklets/{booklet}/wanted").json()
+  if wanted.at("wanted").items().count() != 9 { panic("the wrong copies are wanted") }
+  send(
+    api,
+    "PUT",
+    "/booklets/{booklet}/print-order",
+    json.object().put("revision", plan.at("revision").int()).finish(),
+  )
+
+  _ = exec.stop(server, :kill, 0s)
+  server = start()
+  order = api.get("/booklets/{booklet}/print-order").json()
+  if order.at("frames").item(0).at("original").at("upload").text() != scan_id {
+    panic("the order is lost")
+  }
+
+  collected =
+    api.request("/booklets/{booklet}/uploads/{scan_id}", web.Request { max_body: largest_file })
+  if collected.full_body() != scan { panic("the original has changed") }
+
+  if exec.stop(server, :term, 10s) is not :exited(0) { panic("the server didn't stop cleanly") }
+}
