@@ -1,10 +1,36 @@
 # Notes
 
+## Open questions
+- **Which matters more, a favorite or a filled frame?** A filled frame does. Otherwise one recent favorite that only fits the first frame would leave the rest of the booklet empty. The plan explains the omission, and the organizer can lock the favorite in.
+- **Is the pixel size what the sender says, or what the file has?** It's read from the file, since forwarding shrinks pictures unnoticed. A size that's also given has to match. So only JPEG, PNG and TIFF are taken, and a phone's HEIC has to be exported first.
+- **May a locked picture break the rules?** It may be out of date order if its lock says `ignores_date`, as for a cover. It may never be too small, cropped too much or used twice.
+- **Who may be an organizer?** Anyone who can reach the server may sign up. A funeral home that puts it on the internet may want to keep `/join` to its staff.
+
 ## Rules that must always hold
 1. No picture is printed blurry: none is placed below the booklet's print resolution.
 2. No picture loses more than the allowed share to cropping.
 3. No photograph appears twice, however many copies of it were sent.
-4. The pictures run in life order.
+4. The pictures run in life order, apart from any that the organizer has locked regardless of date.
 5. A picture that the organizer has locked stays in its frame.
 6. No favorite is left out without an explanation.
 7. The printer gets exactly the originals that the organizer approved, and nobody who wasn't invited sees a family's pictures.
+
+## Other rules
+- A picture fills its frame, is cropped equally from two opposite sides, and is never turned to fit. The allowed share is of its area.
+- Resolution counts pixels. A small picture that someone has enlarged can't be told from a good scan.
+- A file that's cut short is refused, but the pixels aren't decoded, so other damage goes unnoticed.
+- Originals are kept as they were sent, with any record of where they were taken.
+- Pictures of the same year go in whichever order fits.
+- Among plans with as many filled frames and favorites, branches take turns, and each offers its favorites and then one picture from each decade. Branch names are compared without case or surrounding spaces.
+- Of the copies that print well in a frame, the sharpest is used. A lock is on one copy, which stays even if a sharper one arrives.
+- A file that the booklet already has isn't added again. It gets 200 and the first upload's id, and its year, branch and caption are ignored.
+- Any other upload is a separate photograph until the organizer marks it as a copy, even if it answers a request for a better one.
+- Marking a copy joins its whole photograph to the other, whose year, branch and caption apply. The result is a favorite if either was.
+- When copies are separated, the first keeps the photograph's details, and the other side gets back those that it was sent with. Both stay favorites.
+- A change that would disturb a lock, or make it break a rule, gets 409. That includes locking another picture in the same frame.
+- A larger copy is wanted if it alone would fill one more frame or bring in one more favorite. Two requests may be for the same frame. The size is the least that would help.
+- An omitted favorite's reason is the first of these that applies: `no_frames`, `wrong_shape`, `too_small`, `frames_locked`, `out_of_order` and `crowded_out`.
+- An approval gets 409 if the album has changed since its revision. It may have empty frames. Until it's withdrawn, uploads and edits get 409, though the booklet can still be deleted.
+- Deleting an account deletes its booklets.
+- A booklet has at most 100 frames, 2,000 uploads and 500 guests. An organizer has at most 1,000 booklets, and 100 GiB and 100,000 files among them.
+- A file has at most 100 MiB and 100,000 pixels a side, and a year is from 1800 to 2200. If too many large files arrive at once, some get 503 and can be sent again.
