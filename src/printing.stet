@@ -73,10 +73,6 @@ proof fn cut_side_prints_well(
   require 100 * whole * side_mm >= (100 - standard.max_crop_percent) * side * whole_mm
   claim kept * 254 >= standard.min_dpi * side_mm * 10
   claim (side * whole - kept * whole) * 100 <= standard.max_crop_percent * side * whole
-
-  prove whole * 254 * side_mm >= standard.min_dpi * whole_mm * 10 * side_mm
-  prove kept * 254 * whole_mm >= standard.min_dpi * side_mm * 10 * whole_mm
-  prove 100 * kept >= (100 - standard.max_crop_percent) * side
 }
 
 // The crop has enough pixels for each inch of the frame in both directions, and leaves out no more
