@@ -63,7 +63,7 @@ A crop is in pixels of the upright picture, so the printer first applies the fil
 
 **Proved**
 - A picture that's accepted for a frame has the required resolution after cropping, and loses no more than the allowed share. Its crop is inside it, and has the frame's proportions to within a pixel.
-- Nothing but unlocking removes a lock, points it at another upload, or changes its frame's number, page or size.
+- No edit to a booklet's contents, other than unlocking, removes a lock, points it at another upload, or changes its frame's number, page or size.
 - Every favorite is either in the plan or in the list of omissions.
 - A booklet is only looked up for its organizer or one of its guests, and an original only for the organizer, a relative, or a printer whose order has it. Signing in is only tested.
 
