@@ -24,6 +24,11 @@ pub data Crop is Json { left: Int, top: Int, width: PixelCount, height: PixelCou
 // A size that a picture should have, which may be more than any upload has.
 pub data NeededPixels is Json { width: Int, height: Int }
 
+// This is none if a picture of that size would be too large to upload.
+pub fn NeededPixels.as_upload(self) -> Pixels? {
+  Pixels { width: try PixelCount.of(@width), height: try PixelCount.of(@height) }
+}
+
 // An inch is 25.4 mm.
 fn pixels_to_span(length: Millimeters, dpi: Dpi) -> Int { (length * dpi * 10).ceil_div(254) }
 
@@ -110,16 +115,52 @@ pub fn dpi_in(pixels: Pixels, frame: Frame) -> Int {
   min(pixels.width * 254 / (frame.width_mm * 10), pixels.height * 254 / (frame.height_mm * 10))
 }
 
-// How large a copy of the same proportions has to be to print sharply in the frame. The side
-// that's cropped is rounded down, since one more pixel there could be too much to crop.
+// How large a copy of the same proportions has to be to print well in the frame.
 pub fn Standard.size_needed(self, pixels: Pixels, frame: Frame) -> NeededPixels {
   claim result.width * 254 >= @min_dpi * frame.width_mm * 10
   claim result.height * 254 >= @min_dpi * frame.height_mm * 10
 
+  // Nobody is sent to find a copy that would then be refused.
+  claim if @suits_shape(pixels, frame) and result.as_upload() is some(found) {
+    @accepts(found, frame)
+  }
+
   (width, height) =
     (pixels_to_span(frame.width_mm, @min_dpi), pixels_to_span(frame.height_mm, @min_dpi))
-  NeededPixels {
+
+  // The side that's cropped is rounded down, since one more pixel there could be too much to crop.
+  rounded = NeededPixels {
     width: max(width, height * pixels.width / pixels.height),
     height: max(height, width * pixels.height / pixels.width),
   }
+
+  larger = rounded.as_upload() else return rounded
+  if @suits_shape(larger, frame) { return rounded }
+
+  // Less than a pixel may be cropped, so the proportions have to be exact.
+  common = pixels.width.gcd(pixels.height)
+  (across, down) = (pixels.width / common, pixels.height / common)
+  times = max(width.ceil_div(across), height.ceil_div(down))
+  proof shape_is_kept(self, frame, across, down, common, times)
+  NeededPixels { width: times * across, height: times * down }
+}
+
+// If one multiple of some proportions suits a frame, then so does any other.
+proof fn shape_is_kept(
+  standard: Standard,
+  frame: Frame,
+  across: Int,
+  down: Int,
+  one: Int,
+  other: Int,
+) {
+  require across > 0, down > 0, one > 0, other > 0
+  claim if keeps_enough(standard, one * across * frame.height_mm, one * down * frame.width_mm) {
+    keeps_enough(standard, other * across * frame.height_mm, other * down * frame.width_mm)
+  }
+}
+
+spec fn keeps_enough(standard: Standard, across: Int, down: Int) -> Bool {
+  100 * across >= (100 - standard.max_crop_percent) * down
+    and 100 * down >= (100 - standard.max_crop_percent) * across
 }

@@ -48,3 +48,9 @@ test "a copy of just the size that's needed is accepted, even at the crop limit"
   needed = Standard {}.size_needed(tiny, frame)
   expect accepts(needed.width, needed.height, frame)
 }
+
+test "if nothing may be cropped, the size that's needed has exactly the frame's proportions" {
+  frame = Frame { page: 1, width_mm: 100, height_mm: 70 }
+  expect Standard { max_crop_percent: 0 }.size_needed(Pixels { width: 100, height: 70 }, frame)
+    == NeededPixels { width: 1190, height: 833 }
+}
