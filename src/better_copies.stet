@@ -12,9 +12,9 @@ pub data BetterCopy { photograph: Size, upload: Upload, needed: NeededPixels }
 pub fn wanted(album: Album, search: Search) -> List<BetterCopy> {
   var found = List<BetterCopy>()
   for photograph, frames in search.timeline.gainful_hopes(priority.real_gain) {
-    found.push(
+    better =
       smallest_for(album, photograph, frames) else panic("a hope is a frame of the right shape")
-    )
+    if better.needed.as_upload() is not none { found.push(better) }
   }
 
   found.sorted_by(it => {
@@ -32,9 +32,9 @@ pub fn smallest_for(album: Album, photograph: Size, frames: [Int]) -> BetterCopy
         .map(at => album.layout.frames[at])
         .filter(frame => standard.suits_shape(upload.pixels, frame))
         .map(frame => standard.size_needed(upload.pixels, frame))
-        .min_by(area)
+        .min_by(difficulty)
       else continue
-    if smallest is some((_, least)) and area(least) <= area(needed) { continue }
+    if smallest is some((_, least)) and difficulty(least) <= difficulty(needed) { continue }
     smallest = (upload, needed)
   }
 
@@ -42,4 +42,7 @@ pub fn smallest_for(album: Album, photograph: Size, frames: [Int]) -> BetterCopy
   BetterCopy { photograph, upload, needed }
 }
 
-fn area(size: NeededPixels) -> Int { size.width * size.height }
+// A size that's too large to upload comes last, even if it's a narrow one of few pixels.
+fn difficulty(size: NeededPixels) -> (Bool, Int) {
+  (size.as_upload() is none, size.width * size.height)
+}

@@ -1,7 +1,7 @@
-import random
-import ./album { Layout, Lock }
+import ./album { Layout, Lock, Photograph }
 import ./planner { Search }
-import ./sample_albums { album_of, favor, landscape, portrait, random_album, small, upload }
+import ./sample_albums { album_of, favor, landscape, portrait, random_albums, small, upload }
+import ./slow_model { looks_good, shows_enough }
 
 fn omitted(album: Album) -> List<Omission> {
   search = Search(album)
@@ -39,20 +39,61 @@ test "of two favorites that want one frame, one is crowded out" {
 }
 
 test "a favorite that's crowded out can be locked in, at the price that was given" (seed: u64) {
-  var rng = random.new(seed)
-  album = random_album(edit rng)
-  filled = planner.fill(album, Search(album)).placements.count(it => it is not none)
-  for omission in omitted(album) {
-    :crowded_out(frames) = omission.reason else continue
-    for at in frames {
-      fitting = album.photographs[omission.photograph].copies.first_where(
-        it => album.layout.standard.accepts(it.pixels, album.layout.frames[at])
-      ) else panic("no copy prints well there")
-      var locked = copy album
-      locked.lock(at, Lock { upload: fitting.id })
-      expect locked.lock_conflict() is none
-      expect omitted(locked).size >= omitted(album).size
-        or planner.fill(locked, Search(locked)).placements.count(it => it is not none) < filled
+  for album in random_albums(seed) {
+    filled = planner.fill(album, Search(album)).placements.count(it => it is not none)
+    for omission in omitted(album) {
+      :crowded_out(frames) = omission.reason else continue
+      for at in frames {
+        fitting = album.photographs[omission.photograph].copies.first_where(
+          it => album.layout.standard.accepts(it.pixels, album.layout.frames[at])
+        ) else panic("no copy prints well there")
+        var locked = copy album
+        locked.lock(at, Lock { upload: fitting.id })
+        expect locked.lock_conflict() is none
+        expect omitted(locked).size >= omitted(album).size
+          or planner.fill(locked, Search(locked)).placements.count(it => it is not none) < filled
+      }
+    }
+  }
+}
+
+// Whether a picture of this year, in this frame, would be in date order with every lock.
+fn keeps_order(album: Album, year: Int, frame: Int) -> Bool {
+  album.locks.all((at, lock) => {
+    locked = album.photographs.first_where(it => it.copies.any(sent => sent.id == lock.upload))
+      else panic("a locked upload is missing")
+    lock.ignores_date
+      or if at < frame { locked.details.year <= year } else { year <= locked.details.year }
+  })
+}
+
+test "each reason is true of its favorite, and is the first that applies" (seed: u64) {
+  for album in random_albums(seed) {
+    Layout { standard, frames } = album.layout
+    for omission in omitted(album) {
+      Photograph { details, copies } = album.photographs[omission.photograph]
+      shaped = frames.filter(frame => copies.any(it => shows_enough(standard, it.pixels, frame)))
+      printable = List
+        .filled_by(frames.size, at => at)
+        .filter(at => copies.any(it => looks_good(standard, it.pixels, frames[at])))
+      unlocked = printable.filter(at => not album.locks.has(at))
+      in_order = unlocked.filter(at => keeps_order(album, details.year, at))
+      expect details.is_favorite
+      match omission.reason {
+        :no_frames => expect frames.is_empty()
+        :wrong_shape => expect not frames.is_empty() and shaped.is_empty()
+        :too_small(needed) => {
+          expect not shaped.is_empty() and printable.is_empty()
+          if needed.as_upload() is some(larger) {
+            expect shaped.any(frame => looks_good(standard, larger, frame))
+          }
+        }
+        :frames_locked(named) =>
+          expect named == printable and not named.is_empty() and unlocked.is_empty()
+        :out_of_order(named) =>
+          expect named == unlocked and not named.is_empty() and in_order.is_empty()
+        :crowded_out(named) => expect named == in_order and not named.is_empty()
+      }
     }
   }
 }

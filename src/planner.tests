@@ -1,6 +1,6 @@
-import random
 import ./album { Lock }
-import ./sample_albums { album_of, favor, landscape, portrait, random_album, small, upload }
+import ./sample_albums { album_of, favor, landscape, portrait, random_albums, small, upload }
+import ./slow_model { best_score, looks_good, printed_dpi }
 
 // The upload in each frame, or a dash.
 fn filled(album: Album) -> Text {
@@ -83,41 +83,26 @@ test "a locked copy stays when a sharper copy or a favorite arrives" {
   expect filled(album) == "- fair"
 }
 
-// The rest is a slow model, written from the brief.
-
-fn looks_good(sent: Upload, frame: Frame) -> Bool {
-  (width, height) = (F64(sent.pixels.width), F64(sent.pixels.height))
-  pixels_per_mm = min(width / F64(frame.width_mm), height / F64(frame.height_mm))
-  shown = pixels_per_mm * pixels_per_mm * F64(frame.width_mm * frame.height_mm)
-  pixels_per_mm * 25.4 >= 300.0 and shown >= 0.8 * width * height
-}
-
-// The most frames that can be filled from `at` on, and then the most favorites, or none if the
-// locks can't be kept.
-fn best_score(album: Album, at: Int, used: List<Int>, earliest: Int) -> (Int, Int)? {
-  frame = album.layout.frames.get(at) else return (0, 0)
-  lock = album.locks.get(at)
-  var best = if lock is none { best_score(album, at + 1, used, earliest) } else { none }
-  for id, photograph in album.photographs {
-    is_allowed =
-      photograph.copies.any(it => looks_good(it, frame) and (lock?.upload else it.id) == it.id)
-    year = if lock?.ignores_date == true { earliest } else { photograph.details.year }
-    if used.has(id) or not is_allowed or year < earliest { continue }
-    (frames, favorites) = best_score(album, at + 1, used + [id], year) else continue
-    score = (frames + 1, favorites + if photograph.details.is_favorite { 1 } else { 0 })
-    best = max(best else score, score)
-  }
-
-  best
-}
-
 test "no allowed plan fills more frames, or as many with more favorites" (seed: u64) {
-  var rng = random.new(seed)
-  album = random_album(edit rng)
-  placements = fill(album, Search(album)).placements
-  placed = placements.filter_map(it => album.photographs[try it?.photograph])
-  expect best_score(album, 0, [], 0) == (placed.size, placed.count(it => it.details.is_favorite))
-  for at, slot in placements {
-    if slot is some(chosen) { expect looks_good(chosen.upload, album.layout.frames[at]) }
+  for album in random_albums(seed) {
+    placed =
+      fill(album, Search(album)).placements.filter_map(it => album.photographs[try it?.photograph])
+    expect best_score(album) == (placed.size, placed.count(it => it.details.is_favorite))
+  }
+}
+
+test "each picture looks good, and unless it's locked, no other copy would look better" (
+  seed: u64,
+) {
+  for album in random_albums(seed) {
+    for at, slot in fill(album, Search(album)).placements {
+      (chosen, frame) = (slot else continue, album.layout.frames[at])
+      expect looks_good(album.layout.standard, chosen.upload.pixels, frame)
+      if album.locks.has(at) { continue }
+      for other in album.photographs[chosen.photograph].copies {
+        expect not looks_good(album.layout.standard, other.pixels, frame)
+          or printed_dpi(other.pixels, frame) <= printed_dpi(chosen.upload.pixels, frame)
+      }
+    }
   }
 }

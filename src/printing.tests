@@ -1,3 +1,5 @@
+import ./slow_model
+
 const five_by_ten_inches = Frame { page: 1, width_mm: 127, height_mm: 254 }
 const square_inches = Frame { page: 1, width_mm: 127, height_mm: 127 }
 
@@ -40,6 +42,8 @@ test "the resolution that's reported agrees with the verdict" (
   frame: Frame,
 ) {
   expect standard.is_sharp(pixels, frame) == (dpi_in(pixels, frame) >= standard.min_dpi)
+  expect dpi_in(pixels, frame) == slow_model.printed_dpi(pixels, frame)
+  expect standard.accepts(pixels, frame) == slow_model.looks_good(standard, pixels, frame)
 }
 
 test "a copy of just the size that's needed is accepted, even at the crop limit" {

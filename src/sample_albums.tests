@@ -1,7 +1,7 @@
 // Albums for tests.
 import random
 import ./album { Album, Details, Layout, Lock, Upload }
-import ./printing { Frame, Pixels }
+import ./printing { Frame, max_pixels_across, Pixels, Standard }
 
 // At 300 dpi, the first two need 1772 by 1182 pixels, and the small one 886 by 591.
 pub const landscape = Frame { page: 1, width_mm: 150, height_mm: 100 }
@@ -30,27 +30,81 @@ pub fn favor(edit contents: Album, id: Str) {
   contents.describe(id, Details { ..contents.details_of(id), is_favorite: true })
 }
 
-// A small album with ties, copies of several shapes and sizes, favorites and locks.
-pub fn random_album(edit rng: random.Rng) -> Album {
-  shapes = [landscape, portrait, small]
-  sizes = [
-    (3000, 2000),
-    (2400, 1800),
-    (2000, 3000),
-    (900, 600),
-    (300, 200),
-    (200, 300),
-    (2500, 2500),
-  ]
-  var made = album_of([], List.filled_by(rng.below(6), _ => shapes[rng.below(shapes.size)]))
+fn one_of<T: Copy>(edit rng: random.Rng, choices: [T]) -> T { choices[rng.below(choices.size)] }
+
+fn random_standard(edit rng: random.Rng) -> Standard {
+  if rng.below(4) == 0 { return Standard {} }
+  (dpi, percent) = (rng.between(1, 2_400), rng.below(100))
+  Standard {
+    min_dpi: one_of(edit rng, [1, 72, 150, 300, 600, 2_400, dpi]),
+    max_crop_percent: one_of(edit rng, [0, 1, 10, 20, 35, 99, percent]),
+  }
+}
+
+fn random_frame(edit rng: random.Rng) -> Frame {
+  longest = one_of(edit rng, [5, 300, 300, 2_000])
+  Frame { page: 1, width_mm: rng.between(1, longest), height_mm: rng.between(1, longest) }
+}
+
+// Most of these sizes have the frame's shape, or are within a pixel of one of the limits.
+fn size_near(edit rng: random.Rng, standard: Standard, frame: Frame) -> (Int, Int) {
+  least = (standard.min_dpi * 10).ceil_div(254)
+  per_mm = one_of(edit rng, [least / 2, least, least, 2 * least])
+  var width = frame.width_mm * per_mm, height = frame.height_mm * per_mm
+  match rng.below(8) {
+    0 => width = width * 100 / (100 - standard.max_crop_percent) + rng.below(2)
+    1 => height = height * 100 / (100 - standard.max_crop_percent) + rng.below(2)
+    2 => {
+      width = frame.width_mm * standard.min_dpi * 10 / 254 + rng.below(2)
+      height = frame.height_mm * standard.min_dpi * 10 / 254 + rng.below(2)
+    }
+    else => {}
+  }
+
+  (width.clamp(1, max_pixels_across), height.clamp(1, max_pixels_across))
+}
+
+const usual_sizes: [(Int, Int)] = [
+  (3000, 2000),
+  (2400, 1800),
+  (2000, 3000),
+  (900, 600),
+  (300, 200),
+  (200, 300),
+  (2500, 2500),
+]
+
+// A small album with ties, copies, favorites and locks, under any standard. It has only three
+// kinds of frame, so that its pictures compete for them.
+fn random_album(edit rng: random.Rng) -> Album {
+  standard = random_standard(edit rng)
+  is_usual = rng.below(3) == 0
+  shapes: List<Frame> = if is_usual {
+    [landscape, portrait, small]
+  } else {
+    List.filled_by(3, _ => random_frame(edit rng))
+  }
+
+  var made = Album()
+  made.set_layout(Layout {
+    standard,
+    frames: List.filled_by(rng.below(6), _ => one_of(edit rng, shapes)),
+  })
+
   for at in 0..rng.below(9) {
-    (width, height) = sizes[rng.below(sizes.size)]
+    shape = one_of(edit rng, shapes)
+    (width, height) = if is_usual {
+      one_of(edit rng, usual_sizes)
+    } else {
+      size_near(edit rng, standard, shape)
+    }
+
     made.add(upload("{at}", 1950 + 7 * rng.below(4), width, height, "branch {rng.below(2)}"))
     if rng.below(3) == 0 { favor(edit made, "{at}") }
     if rng.below(5) == 0 { made.mark_as_copy("{at}", "{rng.below(at + 1)}") }
   }
 
-  for _ in 0..rng.below(8) {
+  for _ in 0..rng.below(24) {
     var locked = copy made
     locked.lock(rng.below(5), Lock {
       upload: "{rng.below(8)}",
@@ -63,4 +117,10 @@ pub fn random_album(edit rng: random.Rng) -> Album {
   }
 
   made
+}
+
+// Many albums are too bare to show much, so each run of a test gets several.
+pub fn random_albums(seed: u64) -> List<Album> {
+  var rng = random.new(seed)
+  List.filled_by(8, _ => random_album(edit rng))
 }
