@@ -8,7 +8,9 @@ import server/request_search
 import server/scenarios {
   Reply, TestClient, anonymous, as_user, day, kill, power_loss, start, wait,
 }
+import ./album { Layout }
 import ./printing
+import ./sample_albums
 import ./sample_files { jpeg, png, tiff }
 
 fn with_server(scenario: fn()) { scenarios.run(main, scenario) }
@@ -341,6 +343,38 @@ test "a tiny favorite is explained, and a better copy is asked for until one tak
     expect relative.get("{path}/wanted").int_at("wanted.size") == 0
     expect family.plan().text_at("frames.0.picture.upload") == scan
     expect family.plan().int_at("omitted_favorites.size") == 0
+  })
+}
+
+fn Family.omissions(self) -> List<Text> {
+  shown = @plan()
+  List.filled_by(shown.int_at("omitted_favorites.size"), at => {
+    item = "omitted_favorites.{at}"
+    id = shown.text_at("{item}.photograph.copies.0.id")
+    "{id} {shown.text_at("{item}.reason")}: {shown.text_at("{item}.explanation")}"
+  })
+}
+
+test "the organizer is sent every kind of reason, in words" with scenarios {
+  with_server(() => {
+    family = new_family()
+    ids = [(1950, 3000, 3000), (1951, 300, 200), (1952, 900, 600), (1990, 1200, 1800)].map(
+      ((year, width, height)) => family.upload(year, width, height)
+    ) + [family.upload(1970, 3000, 2000), family.upload(1971, 3000, 2000)]
+    for id in ids { family.favor(id) }
+    expect family.omissions() == ids.map(id => "{id} no_frames: The booklet has no frames yet.")
+
+    frames = [sample_albums.portrait, sample_albums.small, sample_albums.landscape]
+    _ = family.organizer.put("{family.path}/layout", json.encode(Layout { frames }))
+    expect family.lock(2, family.upload(1960, 900, 600)).status() == 204
+    expect family.plan().text_at("frames.2.picture.upload") == ids[4]
+    expect family.omissions() == [
+      "{ids[0]} wrong_shape: Every frame would crop too much of it. It needs a frame closer to its shape.",
+      "{ids[1]} too_small: It's too small to print well. The smallest frame of its shape needs a copy of 886 by 591 pixels.",
+      "{ids[2]} frames_locked: It only prints well in frame 2, where you've locked something else.",
+      "{ids[3]} out_of_order: It would print well in frame 1, but be out of date order with a locked picture.",
+      "{ids[5]} crowded_out: It would print well in frame 3, but with the pictures in date order, that would push out another favorite or leave one more frame empty. Lock it in to include it anyway.",
+    ]
   })
 }
 

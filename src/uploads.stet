@@ -137,7 +137,18 @@ pub data PhotographView is Json {
 
 data PhotographList is Json { photographs: List<PhotographView> }
 
+pub spec fn shows(view: PhotographView, photograph: Photograph) -> Bool {
+  view.year == photograph.details.year
+    and view.branch == photograph.details.branch
+    and view.caption == photograph.details.caption
+    and view.is_favorite == photograph.details.is_favorite
+    and view.copies.size == photograph.copies.size
+    and every at, sent in photograph.copies { view.copies[at].id == sent.id }
+}
+
 pub fn view_of(photograph: Photograph) -> PhotographView {
+  claim shows(result, photograph)
+
   Details { year, branch, caption, is_favorite } = photograph.details
   copies = photograph.copies.map(it => CopyView { id: it.id, pixels: it.pixels, sender: it.sender })
   PhotographView { year, branch, caption, is_favorite, copies }

@@ -1,0 +1,149 @@
+// What the organizer is shown of the plan.
+import json { Json }
+import ./album { Album, Lock, Photograph }
+import ./omissions { Omission }
+import ./plan { Placement, Plan }
+import ./planner { Search }
+import ./printing { Crop, Frame, Standard }
+import ./state { Booklet }
+import ./uploads { PhotographView }
+
+data PictureView is Json {
+  upload: Text,
+  year: Int,
+  branch: Text,
+  caption: Text,
+  is_favorite: Bool,
+  dpi: Int,
+  crop: Crop,
+}
+
+data FrameView {
+  number: Int,
+  page: Int,
+  width_mm: Int,
+  height_mm: Int,
+  picture: PictureView?,
+  lock: Lock?,
+}
+
+FrameView is Json { writes_null = true }
+
+data OmissionView is Json { photograph: PhotographView, reason: Text, explanation: Text }
+
+// The fields are private, so that a handler can only send what `new` is proved to give it.
+pub type PlanView {
+  revision: Int,
+  is_sent_to_print: Bool,
+  standard: Standard,
+  frames: List<FrameView>,
+  omitted_favorites: List<OmissionView>,
+}
+
+pub PlanView is Json
+
+pub fn PlanView.new(booklet: Booklet) -> PlanView {
+  claim result.revision == booklet.revision
+  claim shows_a_sound_plan(result, booklet.album)
+  claim accounts_for_favorites(result, booklet.album)
+
+  Booklet { album, revision, print_order, .. } = booklet
+  search = Search(album)
+  filled = planner.fill(album, search)
+  omitted = omissions.omitted_favorites(album, search.openings, filled)
+  view = PlanView {
+    revision,
+    is_sent_to_print: print_order is not none,
+    standard: album.layout.standard,
+    frames: List.filled_by(
+      filled.placements.size,
+      at => frame_view(album, at, filled.placements[at]),
+    ),
+    omitted_favorites: omitted.map(it => omission_view(album, it)),
+  }
+
+  prove shows_plan(view, album, filled.placements)
+  view
+}
+
+fn picture_view(album: Album, frame: Frame, placed: Placement) -> PictureView {
+  details = album.photographs[placed.photograph].details
+  PictureView {
+    upload: placed.upload.id,
+    year: details.year,
+    branch: details.branch,
+    caption: details.caption,
+    is_favorite: details.is_favorite,
+    dpi: printing.dpi_in(placed.upload.pixels, frame),
+    crop: placed.crop,
+  }
+}
+
+fn frame_view(album: Album, at: Size, slot: Placement?) -> FrameView {
+  frame = album.layout.frames[at]
+  FrameView {
+    number: at + 1,
+    page: frame.page,
+    width_mm: frame.width_mm,
+    height_mm: frame.height_mm,
+    picture: slot.map(placed => picture_view(album, frame, placed)),
+    lock: album.locks.get(at),
+  }
+}
+
+fn omission_view(album: Album, omission: Omission) -> OmissionView {
+  claim explains(result, album.photographs[omission.photograph])
+
+  OmissionView {
+    photograph: uploads.view_of(album.photographs[omission.photograph]),
+    reason: omission.reason.code(),
+    explanation: omission.reason.explanation(),
+  }
+}
+
+// ## What a view has to show
+
+// The frame is as it was laid out, and its picture is the one that was placed there.
+spec fn shows_frame(shown: FrameView, album: Album, at: Int, slot: Placement?) -> Bool {
+  album.layout.frames.get(at) is some(frame)
+    and shown.number == at + 1
+    and shown.page == frame.page
+    and shown.width_mm == frame.width_mm
+    and shown.height_mm == frame.height_mm
+    and shown.lock == album.locks.get(at)
+    and shown.picture?.upload == slot?.upload.id
+    and shown.picture?.crop == slot?.crop
+}
+
+spec fn shows_plan(view: PlanView, album: Album, placements: [Placement?]) -> Bool {
+  view.standard == album.layout.standard
+    and view.frames.size == placements.size
+    and every at, slot in placements { shows_frame(view.frames[at], album, at, slot) }
+}
+
+spec fn is_in_a_frame(view: PlanView, photograph: Photograph) -> Bool {
+  any shown in view.frames {
+    any sent in photograph.copies { shown.picture?.upload == sent.id }
+  }
+}
+
+spec fn explains(omitted: OmissionView, photograph: Photograph) -> Bool {
+  uploads.shows(omitted.photograph, photograph)
+    and omitted.reason != ""
+    and omitted.explanation != ""
+}
+
+spec fn accounts_for_favorites(view: PlanView, album: Album) -> Bool {
+  every photograph in album.photographs {
+    if photograph.details.is_favorite {
+      is_in_a_frame(view, photograph)
+        or any omitted in view.omitted_favorites { explains(omitted, photograph) }
+    }
+  }
+}
+
+spec fn shows_a_sound_plan(view: PlanView, album: Album) -> Bool {
+  any filled: Plan {
+    plan.keeps_the_rules(album, filled.placements) and shows_plan(view, album, filled.placements)
+  }
+}
