@@ -28,8 +28,19 @@ fn State.role(self, user_id: Str, booklet_id: Str) -> Role? {
   }
 }
 
+// These let other modules' claims say what's saved. No code can call them.
+pub spec fn State.saved_booklet(self, id: Str) -> Booklet? { @booklets.row(id) }
+
+pub spec fn State.saved_original(self, booklet_id: Str, id: Str) -> Original? {
+  @originals.row((booklet_id, id))
+}
+
 // Another family's booklet gets 404, as if it didn't exist.
 pub fn State.booklet(self, viewer: Viewer, id: Str, action: Action) -> Booklet {
+  claim if succeeds {
+    @saved_booklet(id) is some(saved) and identical(result, saved)
+  }
+
   claim if succeeds {
     result.organizer == viewer.id or @guests.row((id, viewer.id)) is not none
   }
@@ -125,6 +136,10 @@ pub fn State.remove_upload(edit self, tx: Tx, booklet_id: Str, id: Str) {
 
 // The printer gets only the originals in the print order.
 pub fn State.original(self, viewer: Viewer, booklet_id: Str, id: Str) -> Original {
+  claim if succeeds {
+    @saved_original(booklet_id, id) is some(saved) and identical(result, saved)
+  }
+
   claim if succeeds {
     @booklets.row(booklet_id) is some(owner)
       and (owner.organizer == viewer.id

@@ -8,10 +8,14 @@ import server/request_search
 import server/scenarios {
   Reply, TestClient, anonymous, as_user, day, kill, power_loss, start, wait,
 }
-import ./album { Layout }
+import ./album { Album, Details, Layout, Lock, Photograph }
+import ./better_copies
+import ./picture_files
+import ./planner { Search }
 import ./printing
 import ./sample_albums
 import ./sample_files { jpeg, png, tiff }
+import ./slow_model { best_score, looks_good, printed_dpi }
 
 fn with_server(scenario: fn()) { scenarios.run(main, scenario) }
 
@@ -407,6 +411,127 @@ test "the printer gets the approved originals, and no others" with scenarios {
     expect printer.delete("{path}/print-order").status() == 403
     expect organizer.delete("{path}/print-order").status() == 204
     expect printer.get("{path}/uploads/{chosen}").status() == 403
+  })
+}
+
+// Builds this album through the routes. Returns the file that was sent for each upload's id.
+fn Family.rebuild(self, model: Album) -> Map<Text, List<u8>> {
+  expect @organizer.put("{@path}/layout", json.encode(model.layout)).status() == 204
+  var ids = Map<Text, Text>(), files = Map<Text, List<u8>>()
+  for photograph in model.photographs {
+    for sent in photograph.copies {
+      file = png(sent.pixels.width, sent.pixels.height, exif: "upload {sent.id}")
+      id = send(@relative, @path, file).text_at("id")
+      ids[sent.id] = id
+      files[id] = file
+      expect @mark_as_copy(id, ids[photograph.copies[0].id]).status() == 204
+    }
+
+    details = Details { ..photograph.details, caption: photograph.copies[0].id }
+    address = "{@path}/photographs/{ids[photograph.copies[0].id]}"
+    expect @organizer.patch(address, json.encode(details)).status() == 204
+  }
+
+  for at, lock in model.locks {
+    body = json.encode(Lock { ..lock, upload: ids[lock.upload] })
+    expect @organizer.put("{@path}/locks/{at + 1}", body).status() == 204
+  }
+
+  files
+}
+
+// `rebuild` captions each photograph with the model's id for it.
+fn photograph_at(reply: Reply, item: Str, model: Album) -> Photograph {
+  found = model.photographs.first_where(it => it.copies[0].id == reply.text_at("{item}.caption"))
+    else panic("there's no such photograph")
+  expect reply.int_at("{item}.year") == found.details.year
+  expect reply.text_at("{item}.branch") == found.details.branch
+  expect reply.json_at("{item}.is_favorite") == "{found.details.is_favorite}"
+  found
+}
+
+// The plan and the order both have the layout's frames, with the same pictures and crops.
+fn expect_order_matches(plan: Reply, order: Reply, layout: Layout) {
+  expect order.int_at("revision") == plan.int_at("revision")
+  for reply in [plan, order] {
+    expect reply.json_at("standard") == json.encode(layout.standard)
+    expect reply.int_at("frames.size") == layout.frames.size
+    for at, frame in layout.frames {
+      shown =
+        ["number", "page", "width_mm", "height_mm"].map(it => reply.int_at("frames.{at}.{it}"))
+      expect shown == [at + 1, frame.page, frame.width_mm, frame.height_mm]
+    }
+  }
+
+  for at in 0..layout.frames.size {
+    (picture, original) = ("frames.{at}.picture", "frames.{at}.original")
+    expect (order.json_at(original) == "null") == (plan.json_at(picture) == "null")
+    if plan.json_at(picture) == "null" { continue }
+    for field in ["upload", "crop"] {
+      expect order.json_at("{original}.{field}") == plan.json_at("{picture}.{field}")
+    }
+  }
+}
+
+test "for any album, the printer gets the best plan, whole, as the organizer saw it" (seed: u64)
+    with scenarios {
+  set_time_limit(2m)
+  with_server(() => {
+    family = new_family()
+    model = sample_albums.random_albums(seed).max_by(it => best_score(it) else (0, 0))
+      else panic("there are several")
+    files = family.rebuild(model)
+    plan = family.plan()
+    expect family.approve(plan.int_at("revision")).status() == 204
+    order = family.printer.get("{family.path}/print-order")
+    expect_order_matches(plan, order, model.layout)
+
+    var placed = List<Photograph>()
+    for at, frame in model.layout.frames {
+      (picture, original) = ("frames.{at}.picture", "frames.{at}.original")
+      if order.json_at(original) == "null" { continue }
+      placed.push(photograph_at(plan, picture, model))
+
+      file = family.printer.get(order.text_at("{original}.url")).bytes()
+      expect file == files[plan.text_at("{picture}.upload")]
+      expect order.text_at("{original}.sha256") == codec.hex(sha256.sha256(file))
+      expect order.int_at("{original}.bytes") == file.size
+      expect order.text_at("{original}.media_type") == "image/png"
+
+      pixels = picture_files.measure(file).pixels
+      expect order.json_at("{original}.pixels") == json.encode(pixels)
+      expect looks_good(model.layout.standard, pixels, frame)
+      expect plan.int_at("{picture}.dpi") == printed_dpi(pixels, frame)
+    }
+
+    expect best_score(model) == (placed.size, placed.count(it => it.details.is_favorite))
+    omitted = List.filled_by(
+      plan.int_at("omitted_favorites.size"),
+      at => photograph_at(plan, "omitted_favorites.{at}.photograph", model),
+    )
+    expect omitted == model.photographs.filter(it => it.details.is_favorite and not placed.has(it))
+  })
+}
+
+test "for any album, relatives are sent every request for a better copy" (seed: u64)
+    with scenarios {
+  set_time_limit(2m)
+  with_server(() => {
+    family = new_family()
+    model = sample_albums.random_albums(seed)
+        .max_by(it => better_copies.wanted(it, Search(it)).size)
+      else panic("there are several")
+    files = family.rebuild(model)
+    requests = better_copies.wanted(model, Search(model))
+    reply = family.relative.get("{family.path}/wanted")
+    expect reply.int_at("wanted.size") == requests.size
+    for at, request in requests {
+      expect photograph_at(reply, "wanted.{at}", model) == model.photographs[request.photograph]
+      expect files[reply.text_at("wanted.{at}.upload")].contains("upload {request.upload.id}")
+      expect reply.text_at("wanted.{at}.sender") == "ann's cousin"
+      expect reply.json_at("wanted.{at}.pixels") == json.encode(request.upload.pixels)
+      expect reply.json_at("wanted.{at}.needed") == json.encode(request.needed)
+    }
   })
 }
 
