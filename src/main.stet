@@ -10,6 +10,7 @@ import server/http
 import server/members
 import server/saved_state
 import ./accounts
+import ./album
 import ./booklets
 import ./guests
 import ./organizing
@@ -17,6 +18,9 @@ import ./print_orders
 import ./reports
 import ./state { database }
 import ./uploads
+
+// `State.rules` lets a lock go only in a change that does nothing else. Only this route makes one.
+claim never uses album.Album.unlock except [organizing.unlock]
 
 fn add_routes(edit router: http.Router<Text>) {
   accounts.add_routes(edit router)

@@ -37,6 +37,8 @@ fn lock(
 }
 
 fn unlock(caller: SignedIn<Text>, request: Request, booklet: Str, frame: FrameNumber) -> Response {
+  claim before Album.unlock(_, at) { at == frame - 1 }
+
   database.write(request, caller, (state, tx) => {
     state.organize(tx, booklet, it => it.unlock(frame - 1))
     http.empty(204)

@@ -122,6 +122,21 @@ fn only_adds(was: Booklet, now: Booklet) -> Bool {
     and now.album.photographs.first_items(was.album.photographs.size) == was.album.photographs
 }
 
+// Whether a change removed one lock, and did nothing else.
+fn only_unlocks(was: Album, now: Album) -> Bool {
+  now.layout == was.layout
+    and now.photographs == was.photographs
+    and now.locks.size == was.locks.size - 1
+    and every at, lock in now.locks { was.locks.get(at) == lock }
+}
+
+// Whether every lock is still there, on a frame of the same page and size.
+fn leaves_locks(was: Album, now: Album) -> Bool {
+  every at, lock in was.locks {
+    now.locks.get(at) == lock and now.layout.frames.get(at) == was.layout.frames.get(at)
+  }
+}
+
 pub State is saved_state.Stored {
   keeps_members = true
   keeps_files = true
@@ -155,6 +170,18 @@ pub State is saved_state.Stored {
     locks_are_sound =
       booklets.all_changes(before.booklets, (_, _, now) => now?.album.lock_conflict() is none)
     tx.guard_rule("a locked picture keeps every rule", locks_are_sound)
+
+    locks_stay = booklets.all_changes(before.booklets, (_, was, now) => {
+      if was is some(old_row) and now is some(new_row) {
+        leaves_locks(old_row.album, new_row.album)
+          or (old_row.organizer == tx.user_id and only_unlocks(old_row.album, new_row.album))
+      } else {
+        true
+      }
+    })
+
+    kept_locks_stay = tx.keeps_rule("a lock stays unless the organizer unlocks it", locks_stay)
+    proved require kept_locks_stay
 
     is_settled = booklets.all_changes(before.booklets, (_, was, now) => {
       was?.print_order is none or now?.print_order is none or was == now

@@ -43,11 +43,16 @@ fn sample_state() -> State {
   state
 }
 
-fn is_allowed(before: State, user_id: Str, make_edit: fn(edit State)) -> Bool {
+// The first rule that the edit breaks.
+fn rule_broken(before: State, user_id: Str, make_edit: fn(edit State)) -> Text? {
   var after = copy before, tx = saved_state.fake_tx(user_id, Moment.epoch())
   make_edit(edit after)
   saved_state.run_rules(before, after, edit tx)
-  tx.broken_rule is none
+  tx.broken_rule.map(broken => "{broken.text()}")
+}
+
+fn is_allowed(before: State, user_id: Str, make_edit: fn(edit State)) -> Bool {
+  rule_broken(before, user_id, make_edit) is none
 }
 
 test "only its organizer can change a booklet" {
@@ -127,6 +132,44 @@ test "a locked picture keeps every rule, and a relative can't unlock it" {
   expect is_allowed(before, "ann", state => change_album(edit state, it => it.unlock(0)))
   expect not is_allowed(before, "cy", state => change_album(edit state, it => it.unlock(0)))
   expect not is_allowed(before, "ann", state => change_album(edit state, it => it.remove("first")))
+}
+
+type Slip =
+  | unlocks_another
+  | swaps_the_picture
+  | drops_the_frame
+  | moves_the_frame
+  | deletes_the_picture
+  | starts_again
+
+test "a lock stays unless the organizer unlocks it, and does nothing else" {
+  var before = sample_state()
+  for id in ["second", "spare"] { add_upload(edit before, id) }
+  frame = printing.Frame { page: 1, width_mm: 60, height_mm: 40 }
+  change_album(edit before, it => {
+    it.set_layout(album.Layout { frames: [frame, frame] })
+    it.lock(0, album.Lock { upload: "first" })
+    it.lock(1, album.Lock { upload: "second" })
+  })
+
+  expect is_allowed(before, "ann", state => change_album(edit state, it => it.unlock(1)))
+  expect is_allowed(before, "ann", state => add_upload(edit state, "late"))
+
+  slip = each(Slip.all)
+  expect rule_broken(before, "ann", state => change_album(edit state, it => {
+    it.unlock(1)
+    match slip {
+      :unlocks_another => it.unlock(0)
+      :swaps_the_picture => it.lock(1, album.Lock { upload: "spare" })
+      :drops_the_frame => it.set_layout(album.Layout { frames: [frame] })
+      :moves_the_frame => {
+        it.set_layout(album.Layout { frames: [frame, printing.Frame { ..frame, page: 2 }] })
+        it.lock(1, album.Lock { upload: "second" })
+      }
+      :deletes_the_picture => it.remove("second")
+      :starts_again => it = Album()
+    }
+  })) == "a lock stays unless the organizer unlocks it"
 }
 
 test "a booklet doesn't change while it's at the printer" {
