@@ -35,11 +35,30 @@ pub type Album {
   pub readonly locks: Map<Int, Lock> = Map(),       // by the frame's position, from 0
 }
   claim every method except [unlock] { keeps_locks(old self, self) }
+  claim every method except [add, remove] {
+    every sent: Upload { @holds(sent) == (old self).holds(sent) }
+  }
+  claim every method except [add] {
+    if (old self).has_each_once() { @has_each_once() }
+  }
 
 pub Album is store.Row
 pub Album is Equal
 
 pub fn Album.new() -> Album { Album {} }
+
+pub spec fn Album.holds(self, sent: Upload) -> Bool {
+  any photograph in @photographs { photograph.copies.has(sent) }
+}
+
+// No upload is a copy of two photographs, or it could be printed once as each.
+pub spec fn Album.has_each_once(self) -> Bool {
+  every at, photograph in @photographs {
+    every other_at, other in @photographs {
+      at == other_at or every sent in photograph.copies { other.copies.all(it => it.id != sent.id) }
+    }
+  }
+}
 
 pub type Refusal = no_such_upload | no_such_frame | too_many_uploads | lock(LockConflict)
 
@@ -51,6 +70,18 @@ fn Album.photograph_of(self, id: Str) -> Int {
 
 // Each upload is a photograph of its own until the organizer says otherwise.
 pub fn Album.add(edit self, take upload: Upload) {
+  claim if succeeds {
+    every sent: Upload {
+      @holds(sent) == ((old self).holds(sent) or sent == old upload)
+    }
+  }
+
+  claim if (old self).has_each_once() and every sent: Upload {
+    if (old self).holds(sent) { sent.id != (old upload).id }
+  } {
+    @has_each_once()
+  }
+
   if @photographs.sum(photograph => photograph.copies.size) >= max_uploads {
     fail Refusal.too_many_uploads
   }
@@ -60,6 +91,10 @@ pub fn Album.add(edit self, take upload: Upload) {
 
 // A photograph goes with its last copy.
 pub fn Album.remove(edit self, id: Str) {
+  claim if succeeds and (old self).has_each_once() {
+    every sent: Upload { @holds(sent) == ((old self).holds(sent) and sent.id != id) }
+  }
+
   at = @photograph_of(id)
   @photographs[at].copies.retain(upload => upload.id != id)
   if @photographs[at].copies.is_empty() { _ = @photographs.remove(at) }
@@ -74,6 +109,12 @@ pub fn Album.describe(edit self, id: Str, take details: Details) {
 
 // Makes two photographs one. It has the details of `other`, and is a favorite if either was.
 pub fn Album.mark_as_copy(edit self, id: Str, other: Str) {
+  claim if succeeds {
+    any photograph in @photographs {
+      photograph.copies.any(it => it.id == id) and photograph.copies.any(it => it.id == other)
+    }
+  }
+
   (source, target) = (@photograph_of(id), @photograph_of(other))
   if source == target { return }
   merged = @photographs[source]

@@ -112,6 +112,35 @@ fn State.erase_booklet(edit self, id: Str) {
   _ = @originals.remove_range(:under(id))
 }
 
+// The planner judges an upload by the size in the album, but it's the original that's printed.
+spec fn State.has_every_original(self) -> Bool {
+  every id: Text {
+    if @booklets.row(id) is some(booklet) {
+      booklet.album.has_each_once() and every sent: Upload {
+        if booklet.album.holds(sent) {
+          @originals.row((id, sent.id))?.measured.pixels == sent.pixels
+        }
+      }
+    }
+  }
+}
+
+// A picture that has been deleted can't still be downloaded.
+spec fn State.has_no_stray_original(self) -> Bool {
+  every id: Text {
+    every upload_id: Text {
+      if @originals.row((id, upload_id)) is not none {
+        @booklets.row(id) is some(booklet)
+          and any sent: Upload { sent.id == upload_id and booklet.album.holds(sent) }
+      }
+    }
+  }
+}
+
+spec fn State.is_valid(self) -> Bool { @has_every_original() and @has_no_stray_original() }
+
+pub proof fn new_state_is_valid() { claim State {}.is_valid() }
+
 // Whether a change did nothing but add photographs.
 fn only_adds(was: Booklet, now: Booklet) -> Bool {
   now.organizer == was.organizer
@@ -222,5 +251,10 @@ pub State is saved_state.Stored {
       within_limit,
       message: "You have too many booklets. Delete an old one first.",
     )
+
+    // This reads every row, so it's proved and never run.
+    if not tx.skips_proof {
+      proved require if before.is_valid() { after.is_valid() }
+    }
   }
 }
