@@ -156,6 +156,13 @@ pub fn State.original(self, viewer: Viewer, booklet_id: Str, id: Str) -> Origina
 
 // `plan` was made from the album as it was at `revision`. An order that's already placed is kept.
 pub fn State.send_to_print(edit self, tx: Tx, id: Str, revision: Int, plan: Plan) {
+  claim if succeeds {
+    (old self).saved_booklet(id) is some(was)
+      and was.revision == revision
+      and @saved_booklet(id)?.print_order is some(order)
+      and (was.print_order is not none or is_order_of(order, plan.placements))
+  }
+
   var booklet = @booklet(writer(tx), id, :organize)
   booklet.check_revision(revision)
   if booklet.print_order is not none { return }

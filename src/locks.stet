@@ -39,6 +39,8 @@ pub fn Album.unlock(edit self, at: Int) {
 
 // The position of the photograph that has this upload, and the upload.
 pub fn Album.find(self, id: Str) -> (Size, Upload)? {
+  claim if result is some((_, found)) { found.id == id }
+
   for at, photograph in @photographs {
     if photograph.copies.first_where(upload => upload.id == id) is some(found) {
       return (at, found)

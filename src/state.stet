@@ -8,7 +8,7 @@ import server/saved_state { Tx }
 import server/store
 import ./album { Album, Details, Refusal, Upload }
 import ./picture_files { Measured }
-import ./plan { Plan }
+import ./plan { Placement, Plan }
 import ./printing { Crop }
 import ./refusals
 
@@ -43,6 +43,36 @@ pub fn Booklet.check_revision(self, seen: Int) {
 
 fn Booklet.prints(self, upload: Str) -> Bool {
   @print_order is some(order) and order.any(chosen => chosen?.upload == upload)
+}
+
+// Whether this order is a plan that keeps every rule for the album.
+fn is_sound_order(album: Album, order: [ChosenPicture?]) -> Bool {
+  claim if result {
+    any filled: Plan {
+      plan.keeps_the_rules(album, filled.placements) and is_order_of(order, filled.placements)
+    }
+  }
+
+  var placements = List<Placement?>()
+  for at, choice in order {
+    invariant is_order_of(order[..at], placements)
+
+    chosen = choice else {
+      placements.push(none)
+      continue
+    }
+
+    (photograph, upload) = album.find(chosen.upload) else return false
+    placements.push(Placement { photograph, upload, crop: chosen.crop })
+  }
+
+  plan.checked(album, placements) is not none
+}
+
+spec fn is_order_of(order: [ChosenPicture?], placements: [Placement?]) -> Bool {
+  order.size == placements.size and every at, slot in placements {
+    order[at]?.upload == slot?.upload.id and order[at]?.crop == slot?.crop
+  }
 }
 
 data BookletIndexes { organizer: store.Index<Text> }
@@ -217,6 +247,30 @@ pub State is saved_state.Stored {
     })
 
     tx.guard_rule("a booklet doesn't change while it's at the printer", is_settled)
+
+    // An approval names the album by its revision.
+    is_counted = booklets.all_changes(before.booklets, (_, was, now) => {
+      if was is some(old_row) and now is some(new_row) {
+        new_row.revision > old_row.revision
+          or (new_row.revision == old_row.revision and new_row.album == old_row.album)
+      } else {
+        true
+      }
+    })
+
+    kept_is_counted = tx.keeps_rule("each change to an album has a new revision", is_counted)
+    proved require kept_is_counted
+
+    // The plan was made outside the change, so nothing else ties it to this album.
+    orders_are_sound = booklets.all_changes(before.booklets, (_, _, now) => {
+      if now is some(row) and row.print_order is some(order) {
+        is_sound_order(row.album, order)
+      } else {
+        true
+      }
+    })
+
+    tx.guard_rule("a print order keeps every rule", orders_are_sound)
 
     is_untouched = originals.all_changes(before.originals, ((booklet_id, _), was, now) => {
       role = before.role(tx.user_id, booklet_id)

@@ -24,7 +24,10 @@ fn put_original(edit state: State, id: Str, contents: Str) {
 }
 
 fn change_album(edit state: State, change: fn(edit Album) fails Refusal) {
-  _ = state.booklets.update("rose", booklet => change(edit booklet.album)) catch _ {
+  _ = state.booklets.update("rose", booklet => {
+    change(edit booklet.album)
+    booklet.revision += 1
+  }) catch _ {
     panic("it was refused")
   }
 }
@@ -175,12 +178,9 @@ test "a lock stays unless the organizer unlocks it, and does nothing else" {
 test "a booklet doesn't change while it's at the printer" {
   var before = sample_state()
   _ = before.booklets.update("rose", it => it.print_order = some([]))
-  expect not is_allowed(before, each("ann", "cy"), state => add_upload(edit state, "second"))
-  expect not is_allowed(
-    before,
-    "ann",
-    state => _ = state.booklets.update("rose", it => it.print_order = some([none])),
-  )
+  rule = "a booklet doesn't change while it's at the printer"
+  expect rule_broken(before, each("ann", "cy"), state => add_upload(edit state, "second")) == rule
+  expect rule_broken(before, "ann", state => order(edit state, [""])) == rule
 
   user = each("ann", "cy")
   expect is_allowed(
@@ -188,4 +188,56 @@ test "a booklet doesn't change while it's at the printer" {
     user,
     state => _ = state.booklets.update("rose", it => it.print_order = none),
   ) == (user == "ann")
+}
+
+test "each change to an album has a new revision" {
+  before = sample_state()
+  expect rule_broken(before, each("ann", "cy"), state => {
+    add_upload(edit state, "second")
+    _ = state.booklets.update("rose", it => it.revision -= 1)
+  }) == "each change to an album has a new revision"
+
+  expect rule_broken(
+    before,
+    "ann",
+    state => _ = state.booklets.update("rose", it => it.revision = 0),
+  ) == "each change to an album has a new revision"
+}
+
+// Orders these uploads, each in this crop. "" leaves a frame empty.
+fn order(
+  edit state: State,
+  ids: [Str],
+  crop: Crop = Crop { left: 0, top: 0, width: 900, height: 600 },
+) {
+  chosen = ids.map(id => if id == "" { none } else { some(ChosenPicture { upload: id, crop }) })
+  _ = state.booklets.update("rose", it => it.print_order = chosen)
+}
+
+test "a print order keeps every rule" {
+  var before = sample_state()
+  for id in ["second", "later"] { add_upload(edit before, id) }
+  frame = printing.Frame { page: 1, width_mm: 60, height_mm: 40 }
+  poster = printing.Frame { page: 2, width_mm: 600, height_mm: 400 }
+  change_album(edit before, it => {
+    it.set_layout(album.Layout { frames: [frame, frame, poster] })
+    it.describe("later", Details { ..it.details_of("later"), year: 1960 })
+    it.lock(1, album.Lock { upload: "second" })
+  })
+
+  expect is_allowed(before, "ann", state => order(edit state, [each("first", ""), "second", ""]))
+  for ids in [
+    ["", "second", "later"],  // blurry
+    ["second", "second", ""],
+    ["later", "second", ""],
+    ["first", "later", ""],  // without the locked picture
+    ["missing", "second", ""],
+  ] {
+    expect rule_broken(before, "ann", state => order(edit state, ids))
+      == "a print order keeps every rule"
+  }
+
+  corner = Crop { left: 0, top: 0, width: 750, height: 500 }
+  expect not is_allowed(before, "ann", state => order(edit state, ["", "second", ""], corner))
+  expect not is_allowed(before, "ann", state => order(edit state, ["", "second"]))
 }
