@@ -1,3 +1,4 @@
+import random
 import ./album { Lock }
 import ./sample_albums { album_of, favor, landscape, portrait, random_albums, small, upload }
 import ./slow_model { best_score, looks_good, printed_dpi }
@@ -104,5 +105,15 @@ test "each picture looks good, and unless it's locked, no other copy would look 
           or printed_dpi(other.pixels, frame) <= printed_dpi(chosen.upload.pixels, frame)
       }
     }
+  }
+}
+
+test "a lock is refused exactly when no allowed plan could keep it" (seed: u64) {
+  var rng = random.new(seed)
+  for album in random_albums(seed) {
+    var locked = copy album
+    lock = Lock { upload: "{rng.below(4)}", ignores_date: rng.below(3) == 0 }
+    locked.lock(rng.below(4), lock) catch _ { continue }
+    expect (locked.lock_conflict() is none) == (best_score(locked) is not none)
   }
 }

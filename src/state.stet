@@ -167,9 +167,19 @@ spec fn State.has_no_stray_original(self) -> Bool {
   }
 }
 
-spec fn State.is_valid(self) -> Bool { @has_every_original() and @has_no_stray_original() }
+// A guest's key doesn't outlast their booklet.
+spec fn State.has_no_stray_guest(self) -> Bool {
+  every id: Text {
+    every guest_id: Text {
+      if @guests.row((id, guest_id)) is not none { @booklets.row(id) is not none }
+    }
+  }
+}
 
-pub proof fn new_state_is_valid() { claim State {}.is_valid() }
+pub proof fn new_state_is_valid() {
+  claim State {}.has_every_original() and State {}.has_no_stray_original()
+  claim State {}.has_no_stray_guest()
+}
 
 // Whether a change did nothing but add photographs.
 fn only_adds(was: Booklet, now: Booklet) -> Bool {
@@ -246,7 +256,9 @@ pub State is saved_state.Stored {
       was?.print_order is none or now?.print_order is none or was == now
     })
 
-    tx.guard_rule("a booklet doesn't change while it's at the printer", is_settled)
+    kept_is_settled =
+      tx.keeps_rule("a booklet doesn't change while it's at the printer", is_settled)
+    proved require kept_is_settled
 
     // An approval names the album by its revision.
     is_counted = booklets.all_changes(before.booklets, (_, was, now) => {
@@ -281,13 +293,19 @@ pub State is saved_state.Stored {
       }
     })
 
-    tx.guard_rule("an original is never altered, and only the organizer deletes one", is_untouched)
+    kept_is_untouched = tx.keeps_rule(
+      "an original is never altered, and only the organizer deletes one",
+      is_untouched,
+    )
+    proved require kept_is_untouched
 
     organizer_invites = guests.all_changes(before.guests, ((booklet_id, _), _, _) => {
       before.role(tx.user_id, booklet_id) == :organizer
     })
 
-    tx.guard_rule("only its organizer can change a booklet's guests", organizer_invites)
+    kept_organizer_invites =
+      tx.keeps_rule("only its organizer can change a booklet's guests", organizer_invites)
+    proved require kept_organizer_invites
 
     few_guests = guests.all_changes(before.guests, ((booklet_id, _), _, _) => {
       guests.count_under(booklet_id) <= max_guests_per_booklet
@@ -306,9 +324,14 @@ pub State is saved_state.Stored {
       message: "You have too many booklets. Delete an old one first.",
     )
 
-    // This reads every row, so it's proved and never run.
+    // These read every row, so they're proved and never run.
     if not tx.skips_proof {
-      proved require if before.is_valid() { after.is_valid() }
+      proved require if before.has_every_original() { after.has_every_original() }
+      proved require if before.has_every_original() and before.has_no_stray_original() {
+        after.has_no_stray_original()
+      }
+
+      proved require if before.has_no_stray_guest() { after.has_no_stray_guest() and is_permitted }
     }
   }
 }

@@ -58,12 +58,17 @@ fn is_allowed(before: State, user_id: Str, make_edit: fn(edit State)) -> Bool {
   rule_broken(before, user_id, make_edit) is none
 }
 
+const who_may_change = "only its organizer can change a booklet, though a relative may add to it"
+
 test "only its organizer can change a booklet" {
   before = sample_state()
   expect is_allowed(before, "ann", state => state.booklets.remove("rose"))
   expect not is_allowed(before, "bo", state => state.booklets.remove("rose"))
-  expect not is_allowed(before, "bo", state => add_sample(edit state, "bo", "rose"))
+  expect rule_broken(before, each("ann", "bo"), state => add_sample(edit state, "bo", "rose"))
+    == who_may_change
   expect not is_allowed(before, "bo", state => add_sample(edit state, "ann", "other"))
+  expect rule_broken(before, each("bo", "cy", "pat"), state => order(edit state, []))
+    == who_may_change
 }
 
 test "an organizer has at most 1,000 booklets" {
@@ -133,7 +138,8 @@ test "a locked picture keeps every rule, and a relative can't unlock it" {
   })
 
   expect is_allowed(before, "ann", state => change_album(edit state, it => it.unlock(0)))
-  expect not is_allowed(before, "cy", state => change_album(edit state, it => it.unlock(0)))
+  expect rule_broken(before, "cy", state => change_album(edit state, it => it.unlock(0)))
+    == who_may_change
   expect not is_allowed(before, "ann", state => change_album(edit state, it => it.remove("first")))
 }
 
