@@ -35,17 +35,24 @@ pub spec fn State.saved_original(self, booklet_id: Str, id: Str) -> Original? {
   @originals.row((booklet_id, id))
 }
 
+spec fn State.is_organizer(self, user_id: Str, booklet_id: Str) -> Bool {
+  @booklets.row(booklet_id)?.organizer == user_id
+}
+
+spec fn State.is_guest(self, user_id: Str, booklet_id: Str, role: GuestRole) -> Bool {
+  @booklets.row(booklet_id) is not none and @guests.row((booklet_id, user_id))?.role == role
+}
+
 // Another family's booklet gets 404, as if it didn't exist.
 pub fn State.booklet(self, viewer: Viewer, id: Str, action: Action) -> Booklet {
   claim if succeeds {
     @saved_booklet(id) is some(saved) and identical(result, saved)
   }
 
-  claim if succeeds {
-    result.organizer == viewer.id or @guests.row((id, viewer.id)) is not none
-  }
-
-  claim if succeeds and action is :organize { result.organizer == viewer.id }
+  claim succeeds
+    == (@is_organizer(viewer.id, id)
+      or (@is_guest(viewer.id, id, :relative) and action is :see_title | :browse | :contribute)
+      or (@is_guest(viewer.id, id, :printer) and action is :see_title | :collect))
 
   role = error.found(@role(viewer.id, id))
   if not may(role, action) {
@@ -59,6 +66,10 @@ pub fn State.booklet(self, viewer: Viewer, id: Str, action: Action) -> Booklet {
 
 // The ids of the booklets that the viewer organizes, or of the one that they're invited to.
 pub fn State.booklet_ids(self, viewer: Viewer) -> List<Text> {
+  claim every id in result {
+    @is_organizer(viewer.id, id) or @guests.row((id, viewer.id)) is not none
+  }
+
   @booklets.all_with_key(it => it.organizer, viewer.id).keys()
     + @guests.all_with_key(it => it.id, viewer.id).keys().map(((booklet_id, _)) => booklet_id)
 }
@@ -147,6 +158,13 @@ pub fn State.original(self, viewer: Viewer, booklet_id: Str, id: Str) -> Origina
           and (guest.role is :relative or owner.prints(id))))
   }
 
+  // The printer is never refused a picture that's in the order.
+  claim if @is_guest(viewer.id, booklet_id, :printer)
+      and @saved_booklet(booklet_id)?.prints(id) == true
+      and @saved_original(booklet_id, id) is not none {
+    succeeds
+  }
+
   is_ordered = @booklet(viewer, booklet_id, :see_title).prints(id)
   if not is_ordered { _ = @booklet(viewer, booklet_id, :browse) }
   error.found(@originals.get((booklet_id, id)))
@@ -186,6 +204,8 @@ pub fn State.guest_with_key(self, key_hash: Str) -> Text? {
 }
 
 pub fn State.guests_of(self, viewer: Viewer, booklet_id: Str) -> List<(Text, Guest)> {
+  claim succeeds == @is_organizer(viewer.id, booklet_id)
+
   _ = @booklet(viewer, booklet_id, :organize)
   @guests.all().under(booklet_id).to_list().map((((_, id), guest)) => (id, guest))
 }

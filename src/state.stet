@@ -1,5 +1,5 @@
 // The stored data, and the rules that every change to it follows.
-part access
+part access, privacy
 
 import error
 import server/attachments
@@ -42,6 +42,10 @@ pub fn Booklet.check_revision(self, seen: Int) {
 }
 
 fn Booklet.prints(self, upload: Str) -> Bool {
+  claim result
+    == (@print_order is some(order)
+      and any choice in order { choice is some(chosen) and chosen.upload == upload })
+
   @print_order is some(order) and order.any(chosen => chosen?.upload == upload)
 }
 
