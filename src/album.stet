@@ -38,6 +38,11 @@ pub type Album {
   claim every method except [add, remove] {
     every sent: Upload { @holds(sent) == (old self).holds(sent) }
   }
+  claim every method except [describe, remove] {
+    every sent: Upload {
+      if (old self).favors(sent) { @favors(sent) }
+    }
+  }
   claim every method except [add] {
     if (old self).has_each_once() { @has_each_once() }
   }
@@ -49,6 +54,12 @@ pub fn Album.new() -> Album { Album {} }
 
 pub spec fn Album.holds(self, sent: Upload) -> Bool {
   any photograph in @photographs { photograph.copies.has(sent) }
+}
+
+spec fn Album.favors(self, sent: Upload) -> Bool {
+  any photograph in @photographs {
+    photograph.details.is_favorite and photograph.copies.has(sent)
+  }
 }
 
 // No upload is a copy of two photographs, or it could be printed once as each.

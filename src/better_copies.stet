@@ -8,8 +8,19 @@ import ./priority
 // favorite. `photograph` is a position in the album's list.
 pub data BetterCopy { photograph: Size, upload: Upload, needed: NeededPixels }
 
+// A copy of this size, if it can be uploaded, meets this booklet's standard in one of its frames.
+spec fn would_print(album: Album, needed: NeededPixels) -> Bool {
+  if needed.as_upload() is some(pixels) {
+    any frame in album.layout.frames { album.layout.standard.accepts(pixels, frame) }
+  }
+}
+
 // The favorites come first, and then the rest, each in life order.
 pub fn wanted(album: Album, search: Search) -> List<BetterCopy> {
+  claim every better in result {
+    better.needed.as_upload() is not none and would_print(album, better.needed)
+  }
+
   var found = List<BetterCopy>()
   for photograph, frames in search.timeline.gainful_hopes(priority.real_gain) {
     better =
@@ -25,6 +36,10 @@ pub fn wanted(album: Album, search: Search) -> List<BetterCopy> {
 
 // The least that's needed for any of these frames, or none if no copy has the shape for one.
 pub fn smallest_for(album: Album, photograph: Size, frames: [Int]) -> BetterCopy? {
+  claim if result is some(better) {
+    better.photograph == photograph and would_print(album, better.needed)
+  }
+
   standard = album.layout.standard
   var smallest: (Upload, NeededPixels)? = none
   for upload in album.photographs[photograph].copies {

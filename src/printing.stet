@@ -26,6 +26,9 @@ pub data NeededPixels is Json { width: Int, height: Int }
 
 // This is none if a picture of that size would be too large to upload.
 pub fn NeededPixels.as_upload(self) -> Pixels? {
+  claim (result is not none) == (1 <= @width <= 100_000 and 1 <= @height <= 100_000)
+  claim if result is some(pixels) { pixels.width == @width and pixels.height == @height }
+
   Pixels { width: try PixelCount.of(@width), height: try PixelCount.of(@height) }
 }
 
@@ -80,25 +83,34 @@ proof fn cut_side_prints_well(
   claim (side * whole - kept * whole) * 100 <= standard.max_crop_percent * side * whole
 }
 
-// The crop has enough pixels for each inch of the frame in both directions, and leaves out no more
-// of the picture than is allowed.
+// The crop is a true part of the picture, has enough pixels for each inch of the frame in both
+// directions, and leaves out no more than is allowed.
 pub spec fn prints_well(standard: Standard, pixels: Pixels, frame: Frame, crop: Crop) -> Bool {
   whole = pixels.width * pixels.height
-  crop.width * 254 >= standard.min_dpi * frame.width_mm * 10
+  is_inside(crop, pixels)
+    and fills_frame(crop, pixels, frame)
+    and crop.width * 254 >= standard.min_dpi * frame.width_mm * 10
     and crop.height * 254 >= standard.min_dpi * frame.height_mm * 10
     and (whole - crop.width * crop.height) * 100 <= standard.max_crop_percent * whole
 }
 
+spec fn is_inside(crop: Crop, pixels: Pixels) -> Bool {
+  0 <= crop.left
+    and crop.left + crop.width <= pixels.width
+    and 0 <= crop.top
+    and crop.top + crop.height <= pixels.height
+}
+
+// Nobody's face is stretched: one side is whole, and the other is true to within a pixel.
+spec fn fills_frame(crop: Crop, pixels: Pixels, frame: Frame) -> Bool {
+  excess = crop.width * frame.height_mm - crop.height * frame.width_mm
+  (crop.height == pixels.height and 0 <= excess < frame.height_mm)
+    or (crop.width == pixels.width and 0 <= -excess < frame.width_mm)
+}
+
 // The middle of the picture, in the frame's proportions. A pixel that's partly inside is kept.
 pub fn crop_to(pixels: Pixels, frame: Frame) -> Crop {
-  claim 0 <= result.left and result.left + result.width <= pixels.width
-  claim 0 <= result.top and result.top + result.height <= pixels.height
-
-  // Nobody's face is stretched: one side is whole, and the other is true to within a pixel.
-  claim (result.height == pixels.height
-      and 0 <= result.width * frame.height_mm - result.height * frame.width_mm < frame.height_mm)
-    or (result.width == pixels.width
-      and 0 <= result.height * frame.width_mm - result.width * frame.height_mm < frame.width_mm)
+  claim is_inside(result, pixels) and fills_frame(result, pixels, frame)
 
   (across, down) = (pixels.width * frame.height_mm, pixels.height * frame.width_mm)
   if across > down {

@@ -12,8 +12,25 @@ pub const real_gain = all_turns
 
 pub fn worth(photograph: Photograph, turn: Int) -> Int {
   require 0 <= turn < max_uploads
+  claim result == total_worth(1, if photograph.details.is_favorite { 1 } else { 0 }, turn)
 
   frame_worth + (if photograph.details.is_favorite { favorite_worth } else { 0 }) - turn
+}
+
+spec fn total_worth(frames: Int, favorites: Int, turns: Int) -> Int {
+  frames * frame_worth + favorites * favorite_worth - turns
+}
+
+// What a plan has placed: how many pictures, how many favorites, and the sum of their turns.
+pub data Tally { frames: Int, favorites: Int, turns: Int }
+  where 0 <= favorites <= frames <= max_frames and 0 <= turns <= frames * (max_uploads - 1)
+
+// The random albums are too small to show that the weights are far enough apart.
+pub proof fn weights_keep_their_rank(one: Tally, other: Tally) {
+  claim (one.frames > other.frames
+      or (one.frames == other.frames and one.favorites > other.favorites))
+    == (total_worth(one.frames, one.favorites, one.turns)
+      >= total_worth(other.frames, other.favorites, other.turns) + real_gain)
 }
 
 // Each photograph's place in its branch's queue. Every queue starts at 0, so a branch that sends
