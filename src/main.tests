@@ -6,7 +6,7 @@ import tasks
 import server/access_test { Customer }
 import server/request_search
 import server/scenarios {
-  Reply, TestClient, anonymous, as_user, day, kill, power_loss, start, wait,
+  Reply, TestClient, anonymous, as_user, becomes_true, day, kill, power_loss, start, wait,
 }
 import server/two_worlds
 import ./album { Album, Details, Layout, Lock, Photograph }
@@ -491,6 +491,11 @@ test "for any album, the printer gets the best plan, whole, as the organizer saw
     var placed = List<Photograph>()
     for at, frame in model.layout.frames {
       (picture, original) = ("frames.{at}.picture", "frames.{at}.original")
+      expect (plan.json_at("frames.{at}.lock") != "null") == model.locks.has(at)
+      if model.locks.get(at) is some(lock) {
+        expect files[order.text_at("{original}.upload")].contains("upload {lock.upload}")
+      }
+
       if order.json_at(original) == "null" { continue }
       placed.push(photograph_at(plan, picture, model))
 
@@ -582,6 +587,24 @@ test "when an upload arrives during an approval, one of them is refused" with sc
   })
 }
 
+test "whatever fails, an acknowledged approval is kept, and it's the plan that was seen"
+    with scenarios {
+  set_time_limit(5m)
+  with_server(() => {
+    family = new_family()
+    layout = Layout { frames: [sample_albums.landscape, sample_albums.portrait] }
+    _ = family.organizer.put("{family.path}/layout", json.encode(layout))
+    _ = family.upload(1950, 3000, 2250)
+    plan = family.plan()
+    approval = simulate(() => family.approve(plan.int_at("revision")))
+    if approval.end is not :status(204) {
+      expect family.approve(plan.int_at("revision")).status() == 204
+    }
+
+    expect_order_matches(plan, family.printer.get("{family.path}/print-order"), layout)
+  })
+}
+
 test "a booklet is started once for each idempotency key, even across a crash" with scenarios {
   with_server(() => {
     ann = sign_up("ann").with_header("idempotency-key", "k")
@@ -598,6 +621,21 @@ test "an old session needs the password to delete the account" with scenarios {
     wait(day)
     expect ann.delete("/me").status() == 403
     expect ann.call("DELETE", "/me", `{"password":"ann password"}`).status() == 204
+  })
+}
+
+test "deleting a picture, a booklet or an account erases the files, and no others" with scenarios {
+  with_server(() => {
+    (ours, theirs) = (new_family("ann"), new_family("bo"))
+    id = send(ours.relative, ours.path, jpeg(9, 6, "our picture")).text_at("id")
+    _ = send(theirs.relative, theirs.path, jpeg(9, 6, "their picture"))
+    expect scenarios.count_files_containing("our picture") == 1
+
+    (path, status) = each(("{ours.path}/uploads/{id}", 404), (ours.path, 401), ("/me", 401))
+    expect ours.organizer.delete(path).status() == 204
+    expect becomes_true(1h, () => scenarios.count_files_containing("our picture") == 0)
+    expect ours.relative.get("{ours.path}/uploads/{id}").status() == status
+    expect scenarios.count_files_containing("their picture") == 1
   })
 }
 
