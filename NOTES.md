@@ -28,9 +28,10 @@
 - Marking a copy joins its whole photograph to the other, whose year, branch and caption apply. The result is a favorite if either was.
 - When copies are separated, the first keeps the photograph's details, and the other side gets back those that it was sent with. Both stay favorites.
 - A change that would disturb a lock, or make it break a rule, gets 409. That includes locking another picture in the same frame.
-- A larger copy is wanted if it alone would fill one more frame or bring in one more favorite. Two requests may be for the same frame. The size is the least that would help.
+- A larger copy is wanted if it alone would fill one more frame or bring in one more favorite. Two requests may be for the same frame. The size is the least that would help, in the picture's proportions. Those are rounded to a pixel, unless the crop limit needs them exact. A copy that would be too large to upload isn't asked for.
 - An omitted favorite's reason is the first of these that applies: `no_frames`, `wrong_shape`, `too_small`, `frames_locked`, `out_of_order` and `crowded_out`.
 - An approval gets 409 if the album has changed since its revision. It may have empty frames. Until it's withdrawn, uploads and edits get 409, though the booklet can still be deleted.
+- If a key is revoked while its file is arriving, the file isn't added. The upload gets 401, or 504 if it's slow enough to be cut off.
 - Deleting an account deletes its booklets.
 - A booklet has at most 100 frames, 2,000 uploads and 500 guests. An organizer has at most 1,000 booklets, and 100 GiB and 100,000 files among them.
 - A file has at most 100 MiB and 100,000 pixels a side, and a year is from 1800 to 2200. If too many large files arrive at once, some get 503 and can be sent again.

@@ -61,19 +61,35 @@ A crop is in pixels of the upright picture, so the printer first applies the fil
 
 ## What's proved, checked and tested
 
-**Proved**
-- A picture that's accepted for a frame has the required resolution after cropping, and loses no more than the allowed share. Its crop is inside it, and has the frame's proportions to within a pixel.
-- No edit to a booklet's contents, other than unlocking, removes a lock, points it at another upload, or changes its frame's number, page or size.
-- Every favorite is either in the plan or in the list of omissions.
-- A booklet is only looked up for its organizer or one of its guests, and an original only for the organizer, a relative, or a printer whose order has it. Signing in is only tested.
+**Proved about pictures and replies.** These proofs stop at a reply's fields. Writing those as JSON, and passing in the right caller and booklet, are only tested.
+- A picture that's accepted for a frame has the required resolution after cropping, and loses no more than the allowed share. Its crop is inside it, and has the frame's proportions to within a pixel. That every such picture is accepted is only tested.
+- In the plan that the organizer is sent, every favorite is either in a frame or listed with a reason and an explanation. That the reason is the right one is only tested.
+- The order that the printer is sent has the booklet's standard and each frame's number, page, width and height. It has the upload and crop that were saved for each frame, with that original's checksum, pixel size and orientation. An approval saves just the plan that it's given, and only at the revision that it names.
+- Each size in the list of better copies can be uploaded, and meets the booklet's own standard in one of its frames. Copying that list into the reply is only tested.
+- Marking a copy puts both uploads in one photograph. Marking and separating copies never lose an upload or a favorite.
+
+**Proved about saved data, for every route.** These take the store's word for how it keeps rows. A server that refused every change would keep them too, so the tests show that each route works.
+- While a booklet exists, a lock keeps its upload, and its frame's number, page and size, unless the organizer unlocks it. Only the route for unlocking does that, and only for the frame that it names.
+- Each upload in an album has a stored original of the same recorded pixel size, and is in just one photograph. No original outlasts its upload, and no guest outlasts their booklet. That the recorded size is the file's is only tested.
+- Only its organizer changes a booklet or its guests, though a relative may add photographs. No original is altered, and only the organizer deletes one.
+- Each change to an album has a new revision, and a booklet doesn't change while it's at the printer.
+
+The second of those is proved from an empty store onward, and never checked at run time. The others are also checked as each change is saved.
+
+**Proved about who sees what.** These are about the lookups in src/access.stet, which are a handler's only way to the tables. Signing in is only tested, and so is that each route asks for the right purpose.
+- The organizer may look a booklet up for any purpose, a relative only to see its title, browse or contribute, and the printer only to see its title or collect. Nobody else may, and nobody else has it in their list of booklets.
+- Only the organizer gets the guest list. An original goes only to the organizer, a relative, or a printer whose order has it.
+- Someone who wasn't invited to a booklet gets the same answers and refusals when they look up a booklet, an original or a guest list, whatever that booklet and its originals hold, and whether or not they exist. That says nothing of timing or of writes.
 
 **Checked on every call**
-- Each plan is checked before it's shown or approved. It's proved that one that passes has only sharp pictures within the crop limit, has no photograph twice, keeps every lock, and is in date order apart from locks that ignore the date. A plan that failed would get a 500.
-- Each change is checked before it's saved: locked pictures still keep the rules, a relative only adds, no original is altered, and a booklet at the printer doesn't change.
+- Each plan is checked before it's shown or approved, and an order is checked again as it's saved. It's proved that one that passes has only sharp pictures within the crop limit, has no photograph twice, keeps every lock, and is in date order apart from locks that ignore the date. It's also proved that the organizer is shown the frames, uploads, crops and locks of such a plan. A plan that failed would get a 500.
+- Each change is checked before it's saved: locked pictures still keep the rules, and the limits on guests and booklets hold. That this check of the locks is right is only tested.
 
 **Only tested**
-- The plan fills as many frames as possible, and then has as many favorites as possible. That's compared with trying every plan, on small random albums.
-- Each copy that's asked for would help, and no other would. That's compared with planning again.
-- The reason that's given for an omitted favorite, and the turns that branches and decades take.
-- Reading a picture's size from its file, marking copies, and what each reply says.
-- Each route keeps families apart, and uploads and approvals survive crashes and races. test/largest.stet runs the largest booklet and file through the built server.
+- The plan fills as many frames as possible, and then has as many favorites as possible. That's compared with trying every plan, on small random albums of any standard and frame size. Of the search, it's only proved that its weights rank plans that way, up to the limits.
+- Each copy that's asked for would help, and no other would, nor a smaller one of the same proportions. That's compared with planning again.
+- The printer's whole order, and each file, match the plan that the organizer saw, for random albums that are built through the routes.
+- The turns that branches and decades take, reading a picture's size from its file, and the rest of what each reply says.
+- Each of a booklet's routes is tried as every role, another family, a revoked key and a stranger. A new route fails the tests until it's listed.
+- No reply tells another family that a picture was sent, a guest who else was invited, or the printer what's in a picture that isn't in the order.
+- Uploads and approvals survive crashes and races, and deleted files are erased. test/largest.stet runs the largest booklet and file through the built server.
