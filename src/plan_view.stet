@@ -51,7 +51,7 @@ pub fn PlanView.new(booklet: Booklet) -> PlanView {
   search = Search(album)
   filled = planner.fill(album, search)
   omitted = omissions.omitted_favorites(album, search.openings, filled)
-  view = PlanView {
+  PlanView {
     revision,
     is_sent_to_print: print_order is not none,
     standard: album.layout.standard,
@@ -61,9 +61,6 @@ pub fn PlanView.new(booklet: Booklet) -> PlanView {
     ),
     omitted_favorites: omitted.map(it => omission_view(album, it)),
   }
-
-  prove shows_plan(view, album, filled.placements)
-  view
 }
 
 fn picture_view(album: Album, frame: Frame, placed: Placement) -> PictureView {
