@@ -69,12 +69,12 @@ A crop is in pixels of the upright picture, so the printer first applies the fil
 - Marking a copy puts both uploads in one photograph. Marking and separating copies never lose an upload or a favorite.
 
 **Proved about saved data, for every route.** These take the store's word for how it keeps rows. A server that refused every change would keep them too, so the tests show that each route works.
-- While a booklet exists, a lock keeps its upload, and its frame's number, page and size, unless the organizer unlocks it. Only the route for unlocking does that, and only for the frame that it names.
+- While a booklet exists, a lock keeps its upload, and its frame's number, page and size, unless the organizer removes it and changes nothing else in the album. Only the route for unlocking calls `Album.unlock`, and only for the frame that it names.
 - Each upload in an album has a stored original of the same recorded pixel size, and is in just one photograph. No original outlasts its upload, and no guest outlasts their booklet. That the recorded size is the file's is only tested.
 - Only its organizer changes a booklet or its guests, though a relative may add photographs. No original is altered, and only the organizer deletes one.
 - Each change to an album has a new revision, and a booklet doesn't change while it's at the printer.
 
-The second of those is proved from an empty store onward, and never checked at run time. The others are also checked as each change is saved.
+The second of those is proved from an empty store onward, and never checked at run time. The others, apart from who calls `Album.unlock`, are also checked as each change is saved.
 
 **Proved about who sees what.** These are about the lookups in src/access.stet, which are a handler's only way to the tables. Signing in is only tested, and so is that each route asks for the right purpose.
 - The organizer may look a booklet up for any purpose, a relative only to see its title, browse or contribute, and the printer only to see its title or collect. Nobody else may, and nobody else has it in their list of booklets.
