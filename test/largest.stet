@@ -1,5 +1,6 @@
 // Takes the built server through the largest booklet and the largest file that it allows, and
-// checks that the printer can collect that file after a crash.
+// checks that the printer can collect that file after a crash, and that the booklet can be deleted.
+// slow/longest_texts.sh runs it with a long BRANCH and CAPTION for each upload.
 import exec
 import json { Json }
 import random
@@ -52,8 +53,9 @@ fn send(api: web.Client, method: Str, path: Url, body: Text) {
 }
 
 fn upload(api: web.Client, booklet: Str, year: Int, file: [u8]) -> Text {
+  (branch, caption) = (Env.get("BRANCH") else "b", Env.get("CAPTION") else "")
   reply = api.post(
-    "/booklets/{booklet}/uploads?year={year}&branch=b{year % 5}",
+    "/booklets/{booklet}/uploads?year={year}&branch={branch}{year % 5}&caption={caption}",
     :bytes("image/png", file),
   )
   reply.parse_json<Made>().id
@@ -123,5 +125,6 @@ fn main() {
     api.request("/booklets/{booklet}/uploads/{scan_id}", web.Request { max_body: largest_file })
   if collected.full_body() != scan { panic("the original has changed") }
 
+  _ = api.request("/booklets/{booklet}", web.Request { method: "DELETE" })
   if exec.stop(server, :term, 10s) is not :exited(0) { panic("the server didn't stop cleanly") }
 }
