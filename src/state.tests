@@ -1,5 +1,6 @@
 // These tests break each rule that `State.rules` runs, on purpose. The routes never do, so nothing
 // else would notice if a rule were weakened or removed.
+import tasks
 import ./printing
 
 fn add_sample(edit state: State, organizer: Str, id: Str) {
@@ -246,4 +247,39 @@ test "a print order keeps every rule" {
   corner = Crop { left: 0, top: 0, width: 750, height: 500 }
   expect not is_allowed(before, "ann", state => order(edit state, ["", "second", ""], corner))
   expect not is_allowed(before, "ann", state => order(edit state, ["", "second"]))
+}
+
+// Fills "rose" to every limit, with the longest texts that it takes.
+fn largest_state() -> State {
+  var state = sample_state()
+  name = "🌹".repeat(100)
+  as_sent = Details { year: 1950, branch: name, caption: name.repeat(3), is_favorite: false }
+  pixels = printing.Pixels { width: 900, height: 600 }
+  ids = List.filled_by(album.max_uploads - 1, at => "{at}")
+  change_album(
+    edit state,
+    it => for id in ids { it.add(Upload { id, pixels, sender: name, as_sent }) },
+  )
+
+  for id in ids { put_original(edit state, id, "file {id}") }
+  for at in 2..max_guests_per_booklet { invite(edit state, "{at}") }
+  state
+}
+
+// A rule looks up a role for each row that a change touches, and the printer's order looks up an
+// original for each frame. So if a lookup copied the album, they'd do that thousands of times.
+test "no lookup copies an album, whoever asks" {
+  set_time_limit(2m)
+  state = largest_state()
+  for id in ["ann", "cy", "pat", "bo"] {
+    // The album takes over 7 MB.
+    tasks.isolated(limits: tasks.Limits { memory: 1 << 20 }, () => {
+      viewer = Viewer { id }
+      _ = state.role(id, "rose")
+      _ = state.booklet_ids(viewer)
+      for action in Action.all {
+        _ = state.answers(viewer, Question { booklet_id: "rose", upload_id: "first", action })
+      }
+    })
+  }
 }
