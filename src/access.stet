@@ -100,11 +100,15 @@ fn State.edit_album(
 ) {
   booklet = @booklet(writer(tx), id, action)
   booklet.check_open()
-  var changed = booklet.album
+  var changed = booklet.album.value
   change(edit changed) catch Refusal(refusal) { fail refusals.error_for(refusal) }
   if changed.lock_conflict() is some(conflict) { fail refusals.error_for(:lock(conflict)) }
-  if changed == booklet.album { return }
-  @booklets.put(id, Booklet { ..booklet, album: changed, revision: booklet.revision + 1 })
+  if changed == booklet.album.value { return }
+  @booklets.put(id, Booklet {
+    ..booklet,
+    album: Frozen.of(changed),
+    revision: booklet.revision + 1,
+  })
 }
 
 pub fn State.organize(

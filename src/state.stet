@@ -17,11 +17,12 @@ pub type Title = Text where 1 <= it.char_count() <= 200
 pub data ChosenPicture { upload: Text, crop: Crop }
 
 // The album is one value, so that each change to it can be checked as a whole. Saving all of it
-// costs little beside the file that an upload brings.
+// costs little beside the file that an upload brings. It's frozen, since each lookup copies the
+// row.
 pub data Booklet {
   organizer: Text,
   title: Title,
-  album: Album = Album(),
+  album: Frozen<Album> = Frozen.of(Album()),
   revision: Int = 0,  // counts the changes to the album
 
   // What the organizer approved for each frame. It's saved, so that even a new version of the

@@ -26,7 +26,7 @@ fn put_original(edit state: State, id: Str, contents: Str) {
 
 fn change_album(edit state: State, change: fn(edit Album) fails Refusal) {
   _ = state.booklets.update("rose", booklet => {
-    change(edit booklet.album)
+    booklet.album.edit_value(change)
     booklet.revision += 1
   }) catch _ {
     panic("it was refused")
@@ -273,13 +273,16 @@ test "no lookup copies an album, whoever asks" {
   state = largest_state()
   for id in ["ann", "cy", "pat", "bo"] {
     // The album takes over 7 MB.
-    tasks.isolated(limits: tasks.Limits { memory: 1 << 20 }, () => {
+    has_role = tasks.isolated(limits: tasks.Limits { memory: 1 << 20 }, () => {
       viewer = Viewer { id }
-      _ = state.role(id, "rose")
       _ = state.booklet_ids(viewer)
       for action in Action.all {
         _ = state.answers(viewer, Question { booklet_id: "rose", upload_id: "first", action })
       }
+
+      state.role(id, "rose") is not none
     })
+
+    expect has_role == (id != "bo")
   }
 }
