@@ -639,6 +639,18 @@ test "deleting a picture, a booklet or an account erases the files, and no other
   })
 }
 
+test "a guest can't download a picture once the organizer's account is deleted" with scenarios {
+  with_server(() => {
+    family = new_family()
+    id = family.upload(1950, 3000, 2000)
+
+    // The booklets are erased after the reply, and this makes that take a while.
+    scenarios.set_disk_fault(:slow(1s))
+    expect family.organizer.delete("/me").status() == 204
+    expect family.relative.get("{family.path}/uploads/{id}").status() == 401
+  })
+}
+
 // A route, a body that works for it, the status that it then gets, and the guests who may use it.
 data Route { text: Text, status: Int, body: Text = "", guests: List<GuestRole> = [] }
 
