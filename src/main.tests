@@ -763,6 +763,30 @@ test "each of a booklet's routes admits the roles that it should, and nobody els
   })
 }
 
+test "however a guest's access is ended, no route admits them after the reply" with scenarios {
+  set_time_limit(2m)
+  with_server(() => {
+    family = busy_family("ann")
+    Family { path, organizer, .. } = family
+    (guest, id) = invite(organizer, path, "Dee", each("relative", "printer"))
+    plan = family.plan()
+    expect family.approve(plan.int_at("revision")).status() == 204
+
+    // Whatever is left to do after the reply has to wait for the disk.
+    scenarios.set_disk_fault(:slow(1s))
+    expect organizer.delete(each("{path}/guests/{id}", path, "/me")).status() == 204
+    for (method, pattern) in scenarios.served_routes() {
+      if not pattern.starts_with("/booklets") { continue }
+      address = pattern
+        .replace("/booklets/:booklet", path)
+        .replace(":guest", id)
+        .replace(":upload", plan.text_at("frames.0.picture.upload"))
+        .replace(":frame", "1")
+      expect (method, pattern, guest.call(method, address, "").status()) == (method, pattern, 401)
+    }
+  })
+}
+
 test "a guest's key is no account" with scenarios {
   with_server(() => {
     Family { path, organizer, relative, printer } = new_family()
