@@ -32,6 +32,6 @@
 - An omitted favorite's reason is the first of these that applies: `no_frames`, `wrong_shape`, `too_small`, `frames_locked`, `out_of_order` and `crowded_out`.
 - An approval gets 409 if the album has changed since its revision. It may have empty frames. Until it's withdrawn, uploads and edits get 409, though the booklet can still be deleted.
 - If a key is revoked while its file is arriving, the file isn't added. The upload gets 401, or 504 if it's slow enough to be cut off.
-- Deleting an account deletes its booklets.
+- Deleting an account ends its guests' keys at once. Its booklets are erased afterward.
 - A booklet has at most 100 frames, 2,000 uploads and 500 guests. An organizer has at most 1,000 booklets, and 100 GiB and 100,000 files among them.
 - A file has at most 100 MiB and 100,000 pixels a side, and a year is from 1800 to 2200. If too many large files arrive at once, some get 503 and can be sent again.

@@ -202,9 +202,11 @@ pub fn State.withdraw_from_print(edit self, tx: Tx, id: Str) {
 
 // ## Guests
 
-pub fn State.guest_with_key(self, key_hash: Str) -> Text? {
-  ((_, id), _) = try @guests.find(it => it.key_hash, key_hash)
-  id
+// A key ends with its organizer's account, though their booklets take a while to erase.
+pub fn State.guest_with_key(self, accounts: Members, key_hash: Str) -> Text? {
+  ((booklet_id, id), _) = try @guests.find(it => it.key_hash, key_hash)
+  organizer = try @booklets.get(booklet_id)?.organizer
+  if accounts.get(organizer) is none { none } else { id }
 }
 
 pub fn State.guests_of(self, viewer: Viewer, booklet_id: Str) -> List<(Text, Guest)> {

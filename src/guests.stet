@@ -15,7 +15,7 @@ pub fn add_routes(edit router: http.Router<Text>) {
 
 pub fn identify(request: http.SignInRequest) -> auth.SignIn<Text> {
   auth.by_hash(request.bearer(), hash => {
-    id = database.state().guest_with_key(codec.hex(hash)) else return :unknown
+    id = database.state().guest_with_key(database.members(), codec.hex(hash)) else return :unknown
     :found(id, 0)
   })
 }

@@ -4,6 +4,7 @@ part access, privacy
 import error
 import server/attachments
 import server/http
+import server/members { Members }
 import server/saved_state { Tx }
 import server/store
 import ./album { Album, Details, Refusal, Upload }
@@ -217,7 +218,7 @@ pub State is saved_state.Stored {
 
   // A guest's key may be revoked while their request is running.
   fn check_caller(self, user: saved_state.AppUser, _now: Moment) {
-    if user.key_hash is some(hash) and @guest_with_key(hash) is none {
+    if user.key_hash is some(hash) and @guests.find(it => it.key_hash, hash) is none {
       fail error.new(401, code: "key_revoked")
     }
   }
