@@ -95,6 +95,22 @@ test "a removed organizer's booklets are deleted, and nobody else's are" {
     and state.originals.size() == 0
 }
 
+// Every other family's writes wait for a change, so the store asks for 10,000 rows in one at most.
+test "a busy organizer's rows aren't all erased in one change" {
+  var state = State {}, tx = saved_state.fake_tx("ann", Moment.epoch())
+  for booklet in 0..25 {
+    add_sample(edit state, "ann", "{booklet}")
+    for at in 0..max_guests_per_booklet {
+      id = "{booklet} {at}"
+      state.guests.put(("{booklet}", id), Guest { name: id, role: :relative, key_hash: id })
+    }
+  }
+
+  before = state.guests.size()
+  _ = state.remove_member(edit tx, "ann")
+  expect 0 < before - state.guests.size() <= 10_000
+}
+
 test "only its organizer can change a booklet's guests" {
   before = sample_state()
   user = each("ann", "bo", "cy", "pat")
