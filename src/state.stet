@@ -323,6 +323,11 @@ pub State is saved_state.Stored {
       message: "This booklet has too many guests.",
     )
 
+    // Every family's writes wait for a change, and one booklet may have thousands of rows.
+    is_brief = booklets.size() >= before.booklets.size() - 1
+    kept_is_brief = tx.keeps_rule("a change erases one booklet at most", is_brief)
+    proved require kept_is_brief
+
     within_limit = booklets.count_by(it => it.organizer, tx.user_id) <= max_booklets_per_organizer
     tx.guard_rule(
       "an organizer has at most 1,000 booklets",

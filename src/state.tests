@@ -95,6 +95,17 @@ test "a removed organizer's booklets are deleted, and nobody else's are" {
     and state.originals.size() == 0
 }
 
+test "a change erases one booklet at most" {
+  var before = sample_state()
+  add_sample(edit before, "ann", "other")
+  expect is_allowed(before, "ann", state => state.erase_booklet("rose"))
+  expect rule_broken(
+    before,
+    "ann",
+    state => for id in ["rose", "other"] { state.erase_booklet(id) },
+  ) == "a change erases one booklet at most"
+}
+
 // Every other family's writes wait for a change, so the store asks for 10,000 rows in one at most.
 test "a busy organizer's rows aren't all erased in one change" {
   var state = State {}, tx = saved_state.fake_tx("ann", Moment.epoch())
