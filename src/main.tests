@@ -639,6 +639,27 @@ test "deleting a picture, a booklet or an account erases the files, and no other
   })
 }
 
+test "all of a deleted account's booklets are erased, even if the power fails partway"
+    with scenarios {
+  with_server(() => {
+    organizer = sign_up("ann")
+    for _ in 0..3 {
+      Family { path, relative, .. } = start_booklet(organizer, "ann")
+      expect send(relative, path, jpeg(9, 6, "a picture in {path}")).status() == 201
+    }
+
+    scenarios.set_disk_fault(:slow(1s))
+    expect organizer.delete("/me").status() == 204
+    expect becomes_true(1m, () => scenarios.stored_rows("booklets").size < 3)
+    expect not scenarios.stored_rows("booklets").is_empty()
+    power_loss()
+    scenarios.set_disk_fault(:ok)
+    start([])
+    expect becomes_true(1h, () => scenarios.count_files_containing("a picture in") == 0)
+    expect scenarios.stored_rows("booklets").is_empty()
+  })
+}
+
 test "a guest can't download a picture once the organizer's account is deleted" with scenarios {
   with_server(() => {
     family = new_family()

@@ -135,9 +135,12 @@ pub const store_options = saved_state.Options {
 const max_booklets_per_organizer = 1_000
 const max_guests_per_booklet = 500
 
-// Deletes the booklets of an organizer whose account is removed.
-pub fn State.remove_member(edit self, edit tx: Tx, _member_id: Str) {
-  for id in @booklets.all_with_key(it => it.organizer, tx.user_id).keys() { @erase_booklet(id) }
+// Erases one booklet of an organizer whose account is removed. Returns false if they had none left.
+pub fn State.erase_next_booklet(edit self, edit tx: Tx, _member_id: Str) -> Bool {
+  [id, ..] =
+    @booklets.all_with_key(it => it.organizer, tx.user_id).limit(1).keys() else return false
+  @erase_booklet(id)
+  true
 }
 
 fn State.erase_booklet(edit self, id: Str) {

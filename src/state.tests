@@ -89,7 +89,8 @@ test "an organizer has at most 1,000 booklets" {
 test "a removed organizer's booklets are deleted, and nobody else's are" {
   var state = sample_state(), tx = saved_state.fake_tx("ann", Moment.epoch())
   add_sample(edit state, "bo", "other")
-  state.remove_member(edit tx, "ann")
+  add_sample(edit state, "ann", "second")
+  while state.erase_next_booklet(edit tx, "ann") {}
   expect state.booklets.all().keys() == ["other"]
     and state.guests.size() == 0
     and state.originals.size() == 0
@@ -118,7 +119,7 @@ test "a busy organizer's rows aren't all erased in one change" {
   }
 
   before = state.guests.size()
-  _ = state.remove_member(edit tx, "ann")
+  _ = state.erase_next_booklet(edit tx, "ann")
   expect 0 < before - state.guests.size() <= 10_000
 }
 
