@@ -37,6 +37,14 @@ test "a file that's cut short anywhere is refused" {
   for size in 8..file.size { expect measure(file[..size]) fails :damaged }
 }
 
+// This is in libtiff's order: the pixels, then the directory, and then its long values.
+const palette_last: [u8] = embed "samples/palette_last.tif"
+
+test "a TIFF that has its pixels, but has lost the end of its palette, is refused" {
+  expect measure(palette_last).pixels == Pixels { width: 6, height: 4 }
+  expect measure(palette_last[..palette_last.size - 20]) fails :damaged
+}
+
 test "other files, and impossible sizes, are refused" {
   expect measure(each("", "GIF89a", "%PDF-1.7")) fails :unknown_format
   expect measure(each(jpeg(0, 30), png(40, 0), tiff(0, 0))) fails :damaged
