@@ -1,4 +1,5 @@
-import ./sample_files { jpeg, png, tiff }
+import random
+import ./sample_files { jpeg, png, random_tiff, tiff }
 
 // Go's and Java's libraries wrote these. The TIFF is big-endian.
 const real_jpeg: [u8] = embed "samples/six_by_four.jpg"
@@ -33,7 +34,7 @@ test "data after a JPEG's end is allowed" {
 }
 
 test "a file that's cut short anywhere is refused" {
-  file = each(copy real_jpeg, copy real_png, tiff(40, 30))
+  file = each(copy real_jpeg, copy real_png, copy real_tiff, tiff(40, 30))
   for size in 8..file.size { expect measure(file[..size]) fails :damaged }
 }
 
@@ -43,6 +44,19 @@ const palette_last: [u8] = embed "samples/palette_last.tif"
 test "a TIFF that has its pixels, but has lost the end of its palette, is refused" {
   expect measure(palette_last).pixels == Pixels { width: 6, height: 4 }
   expect measure(palette_last[..palette_last.size - 20]) fails :damaged
+}
+
+test "however a TIFF is laid out, it's accepted only if it's whole" (seed: u64) {
+  var rng = random.new(seed)
+  file = random_tiff(edit rng, 40, 30)
+  expect measure(file).pixels == Pixels { width: 40, height: 30 }
+  for size in 8..file.size { expect measure(file[..size]) fails :damaged }
+}
+
+test "a TIFF field of an unknown type is skipped" {
+  var file = copy palette_last
+  file[132] = 99  // This is the palette's type.
+  expect measure(file[..146]).pixels == Pixels { width: 6, height: 4 }
 }
 
 test "other files, and impossible sizes, are refused" {

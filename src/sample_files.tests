@@ -1,4 +1,5 @@
 // Picture files for tests. Their headers are real, and their pixels are whatever they're given.
+import random
 
 fn jpeg_segment(marker: u8, contents: [u8]) -> List<u8> {
   concat([[0xFF, marker], u16(contents.size + 2).be_bytes(), contents])
@@ -41,4 +42,44 @@ pub fn tiff(width: Int, height: Int, orientation: Int = 1) -> List<u8> {
   }
 
   concat([file, [0, 0, 0, 0], "pixels"])
+}
+
+// The bytes in one value of each type, from TIFF 6.0's BYTE, whose code is 1, to its DOUBLE.
+const tiff_type_sizes: [Int] = [1, 1, 2, 4, 8, 1, 1, 2, 4, 8, 4, 8]
+
+// A little-endian TIFF with a few extra fields of any type. Its directory, its pixels and those
+// fields' values come in any order.
+pub fn random_tiff(edit rng: random.Rng, width: Int, height: Int) -> List<u8> {
+  // Each is a type and a count.
+  extras = List.filled_by(rng.below(4), _ => (rng.between(1, tiff_type_sizes.size), rng.below(7)))
+  value_sizes = extras.map(((kind, count)) => tiff_type_sizes[kind - 1] * count)
+
+  // The parts are the directory, the pixels, and each value that doesn't fit in its entry.
+  var sizes: List<Int> = [2 + 12 * (4 + extras.size) + 4, 6]
+  sizes.extend(value_sizes.map(size => if size <= 4 { 0 } else { size }))
+  var order = List.filled_by(sizes.size, at => at), starts = List.filled(sizes.size, 0), end = 8
+  rng.shuffle(edit order)
+  for at in order {
+    starts[at] = end
+    end += sizes[at]
+  }
+
+  var entries: List<(Int, Int, Int, Int)> =
+    [(256, 4, 1, width), (257, 4, 1, height), (273, 4, 1, starts[1]), (279, 4, 1, sizes[1])]
+  for at, (kind, count) in extras {
+    value = if value_sizes[at] <= 4 { 0xFFFF_FFFF } else { starts[2 + at] }
+    entries.push((40_000 + at, kind, count, value))
+  }
+
+  var file: List<u8> = ['I', 'I', 42, 0]
+  file.put_le32(u32(starts[0]))
+  file.grow_to(starts[0], 0)
+  file.put_le16(u16(entries.size))
+  for (tag, kind, count, value) in entries {
+    for number in [tag, kind] { file.put_le16(u16(number)) }
+    for number in [count, value] { file.put_le32(u32(number)) }
+  }
+
+  file.grow_to(end, 0)
+  file
 }
