@@ -18,7 +18,7 @@
 ## Other rules
 - A picture fills its frame, is cropped equally from two opposite sides, and is never turned to fit. The allowed share is of its area.
 - Resolution counts pixels. A small picture that someone has enlarged can't be told from a good scan.
-- A file that's cut short is refused, but the pixels aren't decoded, so other damage goes unnoticed.
+- A file that's cut short is refused, unless all it lost follows its main picture, as a phone's video or a TIFF's second page does. The pixels aren't decoded, so other damage goes unnoticed.
 - Originals are kept as they were sent, with any record of where they were taken.
 - Pictures of the same year go in whichever order fits.
 - Among plans with as many filled frames and favorites, branches take turns, and each offers its favorites and then one picture from each decade. Branch names are compared without case or surrounding spaces.

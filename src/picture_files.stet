@@ -165,7 +165,31 @@ fn Tiff.number(self, tag: Tag) -> Int? { @item(try @field(tag), 0) }
 
 fn Tiff.orientation(self) -> Orientation? { Orientation.of(try @number(:orientation)) }
 
+// The bytes in one value of a field's type. Readers skip a type that they don't know.
+table value_size(type_code: Int) -> Int {
+  1 or 2 or 6 or 7   => 1
+  3 or 8             => 2
+  4 or 9 or 11 or 13 => 4
+  5 or 10 or 12      => 8
+  else               => 0
+}
+
+// Where the first directory and its values end. A palette or a color profile may follow the pixels.
+fn Tiff.directory_end(self) -> Int? {
+  directory = try @long(4)
+  entry_count = try @short(directory)
+  var end = directory + 2 + 12 * entry_count + 4
+  for index in 0..entry_count {
+    entry = directory + 2 + 12 * index
+    size = value_size(try @short(entry + 2)) * (try @long(entry + 4))
+    if size > 4 { end = max(end, (try @long(entry + 8)) + size) }
+  }
+
+  end
+}
+
 fn measure_tiff(tiff: Tiff) -> Measured? {
+  if (try tiff.directory_end()) > tiff.bytes.size { return none }
   starts = try (tiff.field(:strip_starts) else tiff.field(:tile_starts))
   sizes = try (tiff.field(:strip_sizes) else tiff.field(:tile_sizes))
   if starts.count == 0 { return none }

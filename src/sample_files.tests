@@ -64,8 +64,12 @@ pub fn random_tiff(edit rng: random.Rng, width: Int, height: Int) -> List<u8> {
     end += sizes[at]
   }
 
-  var entries: List<(Int, Int, Int, Int)> =
-    [(256, 4, 1, width), (257, 4, 1, height), (273, 4, 1, starts[1]), (279, 4, 1, sizes[1])]
+  var entries: List<(Int, Int, Int, Int)> = [
+    (256, 4, 1, width),
+    (257, 4, 1, height),
+    (273, 4, 1, starts[1]),
+    (279, 4, 1, sizes[1]),
+  ]
   for at, (kind, count) in extras {
     value = if value_sizes[at] <= 4 { 0xFFFF_FFFF } else { starts[2 + at] }
     entries.push((40_000 + at, kind, count, value))
