@@ -5,7 +5,7 @@ import ./omissions { Omission }
 import ./plan { Placement, Plan }
 import ./planner { Search }
 import ./printing { Crop, Frame, Standard }
-import ./state { Booklet }
+import ./state { Booklet, ChosenPicture }
 import ./uploads { PhotographView }
 
 data PictureView is Json {
@@ -46,6 +46,7 @@ pub fn PlanView.new(booklet: Booklet) -> PlanView {
   claim result.revision == booklet.revision
   claim shows_a_sound_plan(result, booklet.album)
   claim accounts_for_favorites(result, booklet.album)
+  claim if booklet.print_order is some(order) { shows_order(result, order) }
 
   Booklet { album, revision, print_order, .. } = booklet
   search = Search(album)
@@ -116,6 +117,14 @@ spec fn shows_plan(view: PlanView, album: Album, placements: [Placement?]) -> Bo
   view.standard == album.layout.standard
     and view.frames.size == placements.size
     and every at, slot in placements { shows_frame(view.frames[at], album, at, slot) }
+}
+
+// The organizer sees what the printer is told to print.
+spec fn shows_order(view: PlanView, order: [ChosenPicture?]) -> Bool {
+  view.frames.size == order.size and every at, choice in order {
+    view.frames[at].picture?.upload == choice?.upload
+      and view.frames[at].picture?.crop == choice?.crop
+  }
 }
 
 spec fn is_in_a_frame(view: PlanView, photograph: Photograph) -> Bool {
