@@ -52,7 +52,7 @@ Organizers have accounts: `POST /join`, `POST /login`, `POST /logout` and `DELET
 | `PATCH /photographs/ID` | | Changes `is_favorite`, `year`, `branch` or `caption`. The ID is that of any copy |
 | `PUT /uploads/ID/copy-of`, `DELETE` | | Marks it as the same picture as `{"upload": ID}`, or undoes that |
 | `PUT /locks/FRAME`, `DELETE` | | Locks `{"upload": ID}` in a frame, or unlocks it. Add `"ignores_date": true` for a cover |
-| `GET /plan` | | Shows each frame's picture, resolution and crop, and explains each omitted favorite |
+| `GET /plan` | | Shows each frame's picture, resolution and crop, and explains each omitted favorite. After an approval, it's the plan that was approved |
 | `GET /wanted` | relatives | Lists the pictures whose larger copy would help, with their branch, sender and the size needed |
 | `PUT /print-order`, `DELETE` | | Approves the plan of `{"revision": N}` and closes the booklet, or opens it again |
 | `GET /print-order` | printer | Lists each frame's original, with its address, checksum and crop |
@@ -64,7 +64,7 @@ A crop is in pixels of the upright picture, so the printer first applies the fil
 **Proved about pictures and replies.** These proofs stop at a reply's fields. Writing those as JSON, and passing in the right caller and booklet, are only tested.
 - A picture that's accepted for a frame has the required resolution after cropping, and loses no more than the allowed share. Its crop is inside it, and has the frame's proportions to within a pixel. That every such picture is accepted is only tested.
 - In the plan that the organizer is sent, every favorite is either in a frame or listed with a reason and an explanation. That the reason is the right one is only tested.
-- The order that the printer is sent has the booklet's standard and each frame's number, page, width and height. It has the upload and crop that were saved for each frame, with that original's checksum, pixel size and orientation. An approval saves just the plan that it's given, and only at the revision that it names.
+- The order that the printer is sent has the booklet's standard and each frame's number, page, width and height. It has the upload and crop that were saved for each frame, with that original's checksum, pixel size and orientation. An approval saves just the plan that it's given, and only at the revision that it names. From then on, the organizer's plan shows those same uploads and crops.
 - Each size in the list of better copies can be uploaded, and meets the booklet's own standard in one of its frames. Copying that list into the reply is only tested.
 - Marking a copy puts both uploads in one photograph. Marking and separating copies never lose an upload or a favorite.
 

@@ -2,6 +2,7 @@
 import json { Json }
 import ./album { Album, Lock, Photograph }
 import ./omissions { Omission }
+import ./openings { openings_of }
 import ./plan { Placement, Plan }
 import ./planner { Search }
 import ./printing { Crop, Frame, Standard }
@@ -49,9 +50,13 @@ pub fn PlanView.new(booklet: Booklet) -> PlanView {
   claim if booklet.print_order is some(order) { shows_order(result, order) }
 
   Booklet { album, revision, print_order, .. } = booklet
-  search = Search(album)
-  filled = planner.fill(album, search)
-  omitted = omissions.omitted_favorites(album, search.openings, filled)
+  filled = if print_order is some(order) {
+    state.ordered_plan(album, order) else panic("an order is checked as it's saved")
+  } else {
+    planner.fill(album, Search(album))
+  }
+
+  omitted = omissions.omitted_favorites(album, openings_of(album), filled)
   PlanView {
     revision,
     is_sent_to_print: print_order is not none,

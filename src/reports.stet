@@ -1,5 +1,5 @@
-// The routes that show how the booklet would look now. A plan is worked out for each request, so
-// it's never out of date.
+// The routes that show how the booklet would look now. Until a plan is approved, it's worked out
+// for each request, so it's never out of date.
 import json { Json }
 import server/http { Request, SignedIn }
 import server/verbs { Verbs }

@@ -51,12 +51,10 @@ fn Booklet.prints(self, upload: Str) -> Bool {
   @print_order is some(order) and order.any(chosen => chosen?.upload == upload)
 }
 
-// Whether this order is a plan that keeps every rule for the album.
-fn is_sound_order(album: Album, order: [ChosenPicture?]) -> Bool {
-  claim if result {
-    any filled: Plan {
-      plan.keeps_the_rules(album, filled.placements) and is_order_of(order, filled.placements)
-    }
+// The plan that an order was made from, or none if it would break a rule for this album.
+pub fn ordered_plan(album: Album, order: [ChosenPicture?]) -> Plan? {
+  claim if result is some(filled) {
+    plan.keeps_the_rules(album, filled.placements) and is_order_of(order, filled.placements)
   }
 
   var placements = List<Placement?>()
@@ -68,11 +66,11 @@ fn is_sound_order(album: Album, order: [ChosenPicture?]) -> Bool {
       continue
     }
 
-    (photograph, upload) = album.find(chosen.upload) else return false
+    (photograph, upload) = try album.find(chosen.upload)
     placements.push(Placement { photograph, upload, crop: chosen.crop })
   }
 
-  plan.checked(album, placements) is not none
+  plan.checked(album, placements)
 }
 
 spec fn is_order_of(order: [ChosenPicture?], placements: [Placement?]) -> Bool {
@@ -285,7 +283,7 @@ pub State is saved_state.Stored {
     // The plan was made outside the change, so nothing else ties it to this album.
     orders_are_sound = booklets.all_changes(before.booklets, (_, _, now) => {
       if now is some(row) and row.print_order is some(order) {
-        is_sound_order(row.album, order)
+        ordered_plan(row.album, order) is not none
       } else {
         true
       }
