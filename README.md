@@ -66,7 +66,7 @@ A crop is in pixels of the upright picture, so the printer first applies the fil
 - In the plan that the organizer is sent, every favorite is either in a frame or listed with a reason and an explanation. That the reason is the right one is only tested.
 - The order that the printer is sent has the booklet's standard and each frame's number, page, width and height. It has the upload and crop that were saved for each frame, with that original's checksum, pixel size and orientation. An approval saves just the plan that it's given, and only at the revision that it names. From then on, the organizer's plan shows those same uploads and crops.
 - Each size in the list of better copies can be uploaded, and meets the booklet's own standard in one of its frames. Copying that list into the reply is only tested.
-- Marking a copy puts both uploads in one photograph. Marking and separating copies never lose an upload or a favorite.
+- Marking a copy puts both uploads in one photograph. They stay together until one of the two is separated or deleted. Marking and separating copies never lose an upload or a favorite.
 
 **Proved about saved data, for every route.** These take the store's word for how it keeps rows. A server that refused every change would keep them too, so the tests show that each route works.
 - While a booklet exists, a lock keeps its upload, and its frame's number, page and size, unless the organizer removes it and changes nothing else in the album. Only the route for unlocking calls `Album.unlock`, and only for the frame that it names.

@@ -46,6 +46,13 @@ pub type Album {
   claim every method except [add] {
     if (old self).has_each_once() { @has_each_once() }
   }
+  claim every method except [separate, remove] {
+    every one: Upload {
+      every other: Upload {
+        if (old self).are_copies(one, other) { @are_copies(one, other) }
+      }
+    }
+  }
 
 pub Album is store.Row
 pub Album is Equal
@@ -59,6 +66,21 @@ pub spec fn Album.holds(self, sent: Upload) -> Bool {
 spec fn Album.favors(self, sent: Upload) -> Bool {
   any photograph in @photographs {
     photograph.details.is_favorite and photograph.copies.has(sent)
+  }
+}
+
+spec fn Album.are_copies(self, one: Upload, other: Upload) -> Bool {
+  any photograph in @photographs { photograph.copies.has(one) and photograph.copies.has(other) }
+}
+
+// Apart from this upload, those that were copies of each other still are.
+spec fn keeps_other_copies(was: Album, now: Album, id: Str) -> Bool {
+  every one: Upload {
+    every other: Upload {
+      if one.id != id and other.id != id and was.are_copies(one, other) {
+        now.are_copies(one, other)
+      }
+    }
   }
 }
 
@@ -106,6 +128,8 @@ pub fn Album.remove(edit self, id: Str) {
     every sent: Upload { @holds(sent) == ((old self).holds(sent) and sent.id != id) }
   }
 
+  claim keeps_other_copies(old self, self, id)
+
   at = @photograph_of(id)
   @photographs[at].copies.retain(upload => upload.id != id)
   if @photographs[at].copies.is_empty() { _ = @photographs.remove(at) }
@@ -137,6 +161,8 @@ pub fn Album.mark_as_copy(edit self, id: Str, other: Str) {
 // Makes an upload a photograph of its own again. The details stay with the first copy, since the
 // others were marked as copies of that one, and the other side gets back what its sender gave.
 pub fn Album.separate(edit self, id: Str) {
+  claim keeps_other_copies(old self, self, id)
+
   at = @photograph_of(id)
   Photograph { details, copies } = @photographs[at]
   (alone, rest) =
