@@ -4,7 +4,9 @@
 - **Which matters more, a favorite or a filled frame?** A filled frame does. Otherwise one recent favorite that only fits the first frame would leave the rest of the booklet empty. The plan explains the omission, and the organizer can lock the favorite in.
 - **Is the pixel size what the sender says, or what the file has?** It's read from the file, since forwarding shrinks pictures unnoticed. A size that's also given has to match. So only JPEG, PNG and TIFF are taken, and a phone's HEIC has to be exported first.
 - **May a locked picture break the rules?** It may be out of date order if its lock says `ignores_date`, as for a cover. It may never be too small, cropped too much or used twice.
-- **Who may be an organizer?** Anyone who can reach the server may sign up. A funeral home that puts it on the internet may want to keep `/join` to its staff.
+- **Who may be an organizer?** Anyone who can reach the server may sign up. A funeral home that puts it on the internet may want to keep `/join` to its staff. The limits below let one account keep over 350 MB of captions and names in memory, so a few could fill a 1 GB server.
+- **Should separating a copy undo the mark that joined it?** It takes out just that upload. If A and B are copies, and A is marked by mistake as a copy of C, separating A leaves B with C. A and B could then both be printed, until the organizer separates B and marks it again. A true undo would need each mark to be saved.
+- **Should relatives be asked for better copies while the booklet is at the printer?** They are, since the order can be withdrawn, but their uploads get 409 until it is. The list could be empty instead, or say that the booklet is closed.
 
 ## Rules that must always hold
 1. No picture is printed blurry: none is placed below the booklet's print resolution.
@@ -31,7 +33,7 @@
 - A larger copy is wanted if it alone would fill one more frame or bring in one more favorite. Two requests may be for the same frame. The size is the least that would help, in the picture's proportions. Those are rounded to a pixel, unless the crop limit needs them exact. A copy that would be too large to upload isn't asked for.
 - An omitted favorite's reason is the first of these that applies: `no_frames`, `wrong_shape`, `too_small`, `frames_locked`, `out_of_order` and `crowded_out`.
 - An approval gets 409 if the album has changed since its revision. It may have empty frames. Until it's withdrawn, uploads and edits get 409, though the booklet can still be deleted.
-- If a key is revoked while its file is arriving, the file isn't added. The upload gets 401, or 504 if it's slow enough to be cut off.
+- If a key is revoked while its file is arriving, the file isn't added. The upload gets 401, or 504 if it's slow enough to be cut off. A download that has begun may finish.
 - Deleting an account ends its guests' keys at once. Its booklets are erased afterward.
 - A booklet has at most 100 frames, 2,000 uploads and 500 guests. An organizer has at most 1,000 booklets, and 100 GiB and 100,000 files among them.
 - A file has at most 100 MiB and 100,000 pixels a side, and a year is from 1800 to 2200. If too many large files arrive at once, some get 503 and can be sent again.

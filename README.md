@@ -50,7 +50,7 @@ Organizers have accounts: `POST /join`, `POST /login`, `POST /logout` and `DELET
 | `GET /uploads/ID` | relatives, printer | Sends the original. The printer gets only those in the order |
 | `DELETE /uploads/ID` | | Deletes one copy |
 | `PATCH /photographs/ID` | | Changes `is_favorite`, `year`, `branch` or `caption`. The ID is that of any copy |
-| `PUT /uploads/ID/copy-of`, `DELETE` | | Marks it as the same picture as `{"upload": ID}`, or undoes that |
+| `PUT /uploads/ID/copy-of`, `DELETE` | | Marks it as the same picture as `{"upload": ID}`, or makes this one copy a photograph of its own |
 | `PUT /locks/FRAME`, `DELETE` | | Locks `{"upload": ID}` in a frame, or unlocks it. Add `"ignores_date": true` for a cover |
 | `GET /plan` | | Shows each frame's picture, resolution and crop, and explains each omitted favorite. After an approval, it's the plan that was approved |
 | `GET /wanted` | relatives | Lists the pictures whose larger copy would help, with their branch, sender and the size needed |
@@ -73,10 +73,11 @@ A crop is in pixels of the upright picture, so the printer first applies the fil
 - Each upload in an album has a stored original of the same recorded pixel size, and is in just one photograph. No original outlasts its upload, and no guest outlasts their booklet. That the recorded size is the file's is only tested.
 - Only its organizer changes a booklet or its guests, though a relative may add photographs. No original is altered, and only the organizer deletes one.
 - Each change to an album has a new revision, and a booklet doesn't change while it's at the printer.
+- One change erases one booklet at most, so deleting an account is done in short steps. That it finishes is only tested.
 
 The second of those is proved from an empty store onward, and never checked at run time. The others, apart from who calls `Album.unlock`, are also checked as each change is saved.
 
-**Proved about who sees what.** These are about the lookups in src/access.stet, which are a handler's only way to the tables. Signing in is only tested, and so is that each route asks for the right purpose.
+**Proved about who sees what.** These are about the lookups in src/access.stet, which are a handler's only way to the tables. Signing in is only tested, including that a key ends with its organizer's account, and so is that each route asks for the right purpose.
 - The organizer may look a booklet up for any purpose, a relative only to see its title, browse or contribute, and the printer only to see its title or collect. Nobody else may, and nobody else has it in their list of booklets.
 - Only the organizer gets the guest list. An original goes only to the organizer, a relative, or a printer whose order has it.
 - Someone who wasn't invited to a booklet gets the same answers and refusals when they look up a booklet, an original or a guest list, whatever that booklet and its originals hold, and whether or not they exist. That says nothing of timing or of writes.
@@ -91,5 +92,6 @@ The second of those is proved from an empty store onward, and never checked at r
 - The printer's whole order, and each file, match the plan that the organizer saw, for random albums that are built through the routes.
 - The turns that branches and decades take, reading a picture's size from its file, and the rest of what each reply says.
 - Each of a booklet's routes is tried as every role, another family, a revoked key and a stranger. A new route fails the tests until it's listed.
-- No reply tells another family that a picture was sent, a guest who else was invited, or the printer what's in a picture that isn't in the order.
-- Uploads and approvals survive crashes and races, and deleted files are erased. test/largest.stet runs the largest booklet and file through the built server.
+- No reply tells another family that a picture was sent, or the printer what's in a picture that isn't in the order. A guest isn't told who else was invited, though relatives see the name of each picture's sender.
+- Uploads and approvals survive crashes and races, and deleted files are erased. test/largest.stet runs the largest booklet and file through the built server. slow/longest_texts.sh does so with the longest captions, and isn't part of the gate.
+- No lookup copies an album, so checking a caller costs as little in a large booklet as in a small one.
