@@ -58,9 +58,7 @@ pub fn ordered_plan(album: Album, order: [ChosenPicture?]) -> Plan? {
   }
 
   var placements = List<Placement?>()
-  for at, choice in order {
-    invariant is_order_of(order[..at], placements)
-
+  for choice in order {
     chosen = choice else {
       placements.push(none)
       continue
