@@ -324,6 +324,92 @@ test "when an upload is locked and deleted at once, only one happens" with scena
   })
 }
 
+fn Family.separate(self, id: Str) -> Reply { @organizer.delete("{@path}/uploads/{id}/copy-of") }
+
+// Lays out three frames, and sends a wedding picture, its scan and a favorite of a retirement.
+fn Family.wedding_and_retirement(self) -> (Text, Text, Text) {
+  _ = @lay_out(3)
+  a = send(@relative, @path, jpeg(1800, 1200), "year=1962&branch=Hill&caption=Wedding")
+  b = send(@relative, @path, jpeg(3600, 2400), "year=1963&branch=Diaz&caption=Wedding+scan")
+  c = send(@relative, @path, jpeg(2400, 1600), "year=1990&branch=Lee&caption=Retirement")
+  @favor(c.text_at("id"))
+  (a.text_at("id"), b.text_at("id"), c.text_at("id"))
+}
+
+// Each photograph's copies and details, with a star if it's a favorite.
+fn Family.photographs(self) -> List<Text> {
+  listed = @relative.get("{@path}/photographs")
+  List.filled_by(listed.int_at("photographs.size"), at => {
+    item = "photographs.{at}"
+    count = listed.int_at("{item}.copies.size")
+    ids = List.filled_by(count, nth => listed.text_at("{item}.copies.{nth}.id"))
+    texts = ["branch", "caption"].map(it => listed.text_at("{item}.{it}"))
+    star = if listed.json_at("{item}.is_favorite") == "true" { "*" } else { "" }
+    "{ids.join("+")} {listed.int_at("{item}.year")} {texts.join(" ")}{star}"
+  })
+}
+
+test "taking back a mistaken mark leaves the true copies together" with scenarios {
+  with_server(() => {
+    family = new_family()
+    (a, b, c) = family.wedding_and_retirement()
+    _ = family.mark_as_copy(b, a)
+    _ = family.mark_as_copy(a, c)
+    expect family.separate(a).status() == 204
+    expect family.photographs() == ["{a}+{b} 1962 Hill Wedding*", "{c} 1990 Lee Retirement*"]
+
+    plan = family.plan()
+    expect plan.text_at("frames.0.picture.upload") == b
+    expect plan.text_at("frames.1.picture.upload") == c
+    expect plan.json_at("frames.2.picture") == "null"
+  })
+}
+
+test "an upload's marks are taken back latest first, and a repeated one doesn't count"
+    with scenarios {
+  with_server(() => {
+    family = new_family()
+    (a, b, c) = family.wedding_and_retirement()
+    for other in [b, c, b] { expect family.mark_as_copy(a, other).status() == 204 }
+    _ = family.separate(a)
+    expect family.photographs() == ["{b}+{a} 1963 Diaz Wedding scan*", "{c} 1990 Lee Retirement*"]
+    _ = family.separate(a)
+    expect family.photographs()
+      == ["{a} 1962 Hill Wedding*", "{b} 1963 Diaz Wedding scan*", "{c} 1990 Lee Retirement*"]
+  })
+}
+
+test "an upload with no mark of its own leaves alone" with scenarios {
+  with_server(() => {
+    family = new_family()
+    (a, b, c) = family.wedding_and_retirement()
+    for id in [b, c] { _ = family.mark_as_copy(id, a) }
+    _ = family.separate(a)
+    expect family.photographs() == ["{a} 1962 Hill Wedding*", "{b}+{c} 1963 Diaz Wedding scan*"]
+  })
+}
+
+test "a mark isn't taken back if a lock would then be out of date order" with scenarios {
+  with_server(() => {
+    family = new_family()
+    (a, b, c) = family.wedding_and_retirement()
+    _ = family.mark_as_copy(b, a)
+    _ = family.mark_as_copy(a, c)
+    e = family.upload(1975, 1800, 1200)
+    expect family.lock(1, e).status() == 204 and family.lock(2, b).status() == 204
+    before = (family.photographs(), family.plan().body)
+
+    refused = family.separate(a)
+    expect refused.status() == 409 and refused.text_at("error") == "out_of_order"
+    expect (family.photographs(), family.plan().body) == before
+
+    _ = family.organizer.delete("{family.path}/locks/2")
+    expect family.separate(a).status() == 204
+    expect family.photographs()
+      == ["{a}+{b} 1962 Hill Wedding*", "{e} 1975 Hill ", "{c} 1990 Lee Retirement*"]
+  })
+}
+
 test "a tiny favorite is explained, and a better copy is asked for until one takes its place"
     with scenarios {
   with_server(() => {
