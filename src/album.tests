@@ -66,3 +66,90 @@ test "however copies are marked, each upload is in exactly one photograph" (mark
     expect album.photographs.all(it => not it.copies.is_empty())
   }
 }
+
+type Sent = a | b | c | d | e | f
+
+// An upload that's deleted is sent again, so that there are always six.
+type Step = mark(Sent, Sent) | separate(Sent) | delete(Sent)
+
+// The first few of six uploads are one photograph, as it was saved before marks were.
+fn album_with_old_copies(count: Size) -> Album {
+  uploads = Sent.all.map(it => upload(it.name, 1950 + Int(it)))
+  joined = Photograph { details: uploads[0].as_sent, copies: copy uploads[..count] }
+  var album = Album { photographs: [joined] }
+  for sent in uploads[count..] { album.add(sent) }
+  album
+}
+
+fn Album.take_step(edit self, step: Step) {
+  match step {
+    :mark(one, other) => @mark_as_copy(one.name, other.name)
+    :separate(one) => @separate(one.name)
+    :delete(one) => {
+      @remove(one.name)
+      @add(upload(one.name, 1960 + Int(one)))
+    }
+  }
+}
+
+fn Album.copies_of(self, sent: Sent) -> List<Text> {
+  @photographs[@photograph_of(sent.name)].copies.map(it => it.id)
+}
+
+// A slow model, written from the ticket and NOTES.md. It has no photographs, only ties, oldest
+// first. `owner` is the upload that was marked, if the tie can be taken back.
+data Tie { ends: List<Sent>, owner: Sent? = none }
+data Ties { all: List<Tie> }
+
+fn Ties.copies_of(self, sent: Sent) -> List<Sent> {
+  var found: List<Sent> = [sent]
+  for _ in Sent.all {
+    for tie in @all {
+      if tie.ends.any(end => found.has(end)) { found.extend(tie.ends) }
+    }
+
+    found = Sent.all.filter(it => found.has(it))
+  }
+
+  found
+}
+
+fn Ties.leave_alone(edit self, sent: Sent) {
+  first = @all.remove(@all.find_where(it => it.ends.has(sent)) else return)
+  heir = first.ends.filter(end => end != sent)[0]
+  for edit tie in @all {
+    tie.ends = tie.ends.map(end => if end == sent { heir } else { end })
+    if tie.owner == sent { tie.owner = none }
+  }
+}
+
+fn Ties.take_step(edit self, step: Step) {
+  match step {
+    :mark(one, other) => if not @copies_of(one).has(other) {
+      @all.push(Tie { ends: [one, other], owner: one })
+    }
+    :separate(one) => if @all.find_last_where(it => it.owner == one) is some(at) {
+      _ = @all.remove(at)
+    } else {
+      @leave_alone(one)
+    }
+    :delete(one) => @leave_alone(one)
+  }
+}
+
+type OldCopyCount = Int where 1 <= it <= 4
+
+test "uploads are copies just if the marks that stand link them" (
+  old_copies: OldCopyCount,
+  steps: List<Step>,
+) {
+  var album = album_with_old_copies(old_copies)
+  var model = Ties { all: Sent.all[1..old_copies].map(it => Tie { ends: [it, :a] }) }
+  for step in steps {
+    album.take_step(step)
+    model.take_step(step)
+    for sent in Sent.all {
+      expect album.copies_of(sent).sorted() == model.copies_of(sent).map(it => copy it.name)
+    }
+  }
+}
