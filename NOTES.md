@@ -5,7 +5,6 @@
 - **Is the pixel size what the sender says, or what the file has?** It's read from the file, since forwarding shrinks pictures unnoticed. A size that's also given has to match. So only JPEG, PNG and TIFF are taken, and a phone's HEIC has to be exported first.
 - **May a locked picture break the rules?** It may be out of date order if its lock says `ignores_date`, as for a cover. It may never be too small, cropped too much or used twice.
 - **Who may be an organizer?** Anyone who can reach the server may sign up. A funeral home that puts it on the internet may want to keep `/join` to its staff. The limits below let one account keep over 350 MB of captions and names in memory, so a few could fill a 1 GB server.
-- **Should separating a copy undo the mark that joined it?** It takes out just that upload. If A and B are copies, and A is marked by mistake as a copy of C, separating A leaves B with C. A and B could then both be printed, until the organizer separates B and marks it again. A true undo would need each mark to be saved.
 - **Should relatives be asked for better copies while the booklet is at the printer?** They are, since the order can be withdrawn, but their uploads get 409 until it is. The list could be empty instead, or say that the booklet is closed.
 
 ## Rules that must always hold
@@ -16,6 +15,7 @@
 5. A picture that the organizer has locked stays in its frame.
 6. No favorite is left out without an explanation.
 7. The printer gets exactly the originals that the organizer approved, and nobody who wasn't invited sees a family's pictures.
+8. Taking back one mark never parts copies that the organizer's other marks link.
 
 ## Other rules
 - A picture fills its frame, is cropped equally from two opposite sides, and is never turned to fit. The allowed share is of its area.
@@ -27,8 +27,10 @@
 - Of the copies that print well in a frame, the sharpest is used. A lock is on one copy, which stays even if a sharper one arrives.
 - A file that the booklet already has isn't added again. It gets 200 and the first upload's id, and its year, branch and caption are ignored.
 - Any other upload is a separate photograph until the organizer marks it as a copy, even if it answers a request for a better one.
-- Marking a copy joins its whole photograph to the other, whose year, branch and caption apply. The result is a favorite if either was.
-- When copies are separated, the first keeps the photograph's details, and the other side gets back those that it was sent with. Both stay favorites.
+- Marking a copy joins its whole photograph to the other, whose year, branch and caption apply. The result is a favorite if either was. Marking two that are already copies changes nothing, and isn't a mark.
+- Separating an upload takes back the latest standing mark that was made on it, and no other, so a second request takes back a second mark. An upload with no mark of its own leaves alone. Copies that were joined before marks were saved have none, and count as linked with their first copy.
+- When a copy is deleted or leaves alone, the rest stay together, and the copy that it was first linked with takes its place. A mark between those two ends, and other marks that named it name that copy instead. Its own marks can no longer be taken back.
+- When copies are separated, the side with the first copy keeps the photograph's details, and the other side gets those that its own first copy was sent with. Both stay favorites.
 - A change that would disturb a lock, or make it break a rule, gets 409. That includes locking another picture in the same frame.
 - A larger copy is wanted if it alone would fill one more frame or bring in one more favorite. Two requests may be for the same frame. The size is the least that would help, in the picture's proportions. Those are rounded to a pixel, unless the crop limit needs them exact. A copy that would be too large to upload isn't asked for.
 - An omitted favorite's reason is the first of these that applies: `no_frames`, `wrong_shape`, `too_small`, `frames_locked`, `out_of_order` and `crowded_out`.

@@ -50,7 +50,7 @@ Organizers have accounts: `POST /join`, `POST /login`, `POST /logout` and `DELET
 | `GET /uploads/ID` | relatives, printer | Sends the original. The printer gets only those in the order |
 | `DELETE /uploads/ID` | | Deletes one copy |
 | `PATCH /photographs/ID` | | Changes `is_favorite`, `year`, `branch` or `caption`. The ID is that of any copy |
-| `PUT /uploads/ID/copy-of`, `DELETE` | | Marks it as the same picture as `{"upload": ID}`, or makes this one copy a photograph of its own |
+| `PUT /uploads/ID/copy-of`, `DELETE` | | Marks it as the same picture as `{"upload": ID}`, or takes back its latest mark. With no mark of its own, it leaves alone |
 | `PUT /locks/FRAME`, `DELETE` | | Locks `{"upload": ID}` in a frame, or unlocks it. Add `"ignores_date": true` for a cover |
 | `GET /plan` | | Shows each frame's picture, resolution and crop, and explains each omitted favorite. After an approval, it's the plan that was approved |
 | `GET /wanted` | relatives | Lists the pictures whose larger copy would help, with their branch, sender and the size needed |
@@ -66,7 +66,8 @@ A crop is in pixels of the upright picture, so the printer first applies the fil
 - In the plan that the organizer is sent, every favorite is either in a frame or listed with a reason and an explanation. That the reason is the right one is only tested.
 - The order that the printer is sent has the booklet's standard and each frame's number, page, width and height. It has the upload and crop that were saved for each frame, with that original's checksum, pixel size and orientation. An approval saves just the plan that it's given, and only at the revision that it names. From then on, the organizer's plan shows those same uploads and crops.
 - Each size in the list of better copies can be uploaded, and meets the booklet's own standard in one of its frames. Copying that list into the reply is only tested.
-- Marking a copy puts both uploads in one photograph. They stay together until one of the two is separated or deleted. Marking and separating copies never lose an upload or a favorite.
+- Marking a copy puts both uploads in one photograph. If they weren't already, the mark is saved. Only a separation or a deletion parts copies. Marking and separating never lose an upload or a favorite.
+- Taking back an upload's latest saved mark leaves every other mark saved, with both of its uploads in one photograph. When a copy is deleted or leaves alone, the rest stay together, and so do the marks that don't name it. That a separation parts anything, and what becomes of the marks that name such a copy, are only tested.
 
 **Proved about saved data, for every route.** These take the store's word for how it keeps rows. A server that refused every change would keep them too, so the tests show that each route works.
 - While a booklet exists, a lock keeps its upload, and its frame's number, page and size, unless the organizer removes it and changes nothing else in the album. Only the route for unlocking calls `Album.unlock`, and only for the frame that it names.
@@ -90,6 +91,7 @@ The second of those is proved from an empty store onward, and never checked at r
 - The plan fills as many frames as possible, and then has as many favorites as possible. That's compared with trying every plan, on small random albums of any standard and frame size. Of the search, it's only proved that its weights rank plans that way, up to the limits.
 - Each copy that's asked for would help, and no other would, nor a smaller one of the same proportions. That's compared with planning again.
 - The printer's whole order, and each file, match the plan that the organizer saw, for random albums that are built through the routes.
+- Uploads are copies just if the standing marks link them. That's compared with a plain list of marks, over random marks, separations and deletions, including of copies that were joined before marks were saved.
 - The turns that branches and decades take, reading a picture's size from its file, and the rest of what each reply says.
 - Each of a booklet's routes is tried as every role, another family, a revoked key and a stranger. A new route fails the tests until it's listed.
 - No reply tells another family that a picture was sent, or the printer what's in a picture that isn't in the order. A guest isn't told who else was invited, though relatives see the name of each picture's sender.

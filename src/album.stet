@@ -1,7 +1,8 @@
 // A booklet's contents: the photographs that the family has sent, and what the organizer has
 // decided about them.
-part locks
+part links, locks
 
+import graph
 import json { Json }
 import unicode
 import server/store
@@ -20,7 +21,11 @@ pub data Details is Json { year: Year, branch: Branch, caption: Caption, is_favo
 pub data Upload { id: Text, pixels: Pixels, sender: Text, as_sent: Details }
 
 // One picture, however many times it was sent. It's named by the id of any of its copies.
-pub data Photograph { details: Details, copies: List<Upload> }
+pub data Photograph {
+  details: Details,
+  copies: List<Upload>,
+  links: List<Link> = [],  // Those that name the same upload are oldest first.
+}
 
 // The frames are in reading order.
 pub type Frames = List<Frame>
@@ -51,6 +56,11 @@ pub type Album {
       every other: Upload {
         if (old self).are_copies(one, other) { @are_copies(one, other) }
       }
+    }
+  }
+  claim every method except [separate, remove] {
+    every link: Link {
+      if (old self).stands(link) { @stands(link) }
     }
   }
 
@@ -128,9 +138,11 @@ pub fn Album.remove(edit self, id: Str) {
     every sent: Upload { @holds(sent) == ((old self).holds(sent) and sent.id != id) }
   }
 
-  claim keeps_other_copies(old self, self, id)
+  claim keeps_other_copies(old self, self, id) and keeps_other_links(old self, self, id)
 
   at = @photograph_of(id)
+  @photographs[at].links = @photographs[at].all_links()
+  bypass(edit @photographs[at].links, id)
   @photographs[at].copies.retain(upload => upload.id != id)
   if @photographs[at].copies.is_empty() { _ = @photographs.remove(at) }
 }
@@ -150,29 +162,38 @@ pub fn Album.mark_as_copy(edit self, id: Str, other: Str) {
     }
   }
 
+  claim if succeeds and (old self).photograph_of(id) != (old self).photograph_of(other) {
+    @stands(Link { upload: id, other, is_mark: true })
+  }
+
   (source, target) = (@photograph_of(id), @photograph_of(other))
   if source == target { return }
   merged = @photographs[source]
   if merged.details.is_favorite { @photographs[target].details.is_favorite = true }
+  mark = Link { upload: id, other, is_mark: true }
+  @photographs[target].links = @photographs[target].all_links() + merged.all_links() + [mark]
   @photographs[target].copies.extend(merged.copies)
   _ = @photographs.remove(source)
 }
 
-// Makes an upload a photograph of its own again. The details stay with the first copy, since the
-// others were marked as copies of that one, and the other side gets back what its sender gave.
+// Takes back the upload's latest mark. If it has none, it leaves alone. The details stay with the
+// first copy, since the others were marked as copies of that one, and the other side gets back what
+// its sender gave.
 pub fn Album.separate(edit self, id: Str) {
-  claim keeps_other_copies(old self, self, id)
+  claim if (old self).latest_mark(id) is some(mark) {
+    every link: Link {
+      if link != mark and (old self).stands(link) { @stands(link) }
+    }
+  } else {
+    keeps_other_copies(old self, self, id) and keeps_other_links(old self, self, id)
+  }
 
   at = @photograph_of(id)
-  Photograph { details, copies } = @photographs[at]
-  (alone, rest) =
-    (copies.filter(upload => upload.id == id), copies.filter(upload => upload.id != id))
-  if rest.is_empty() { return }
-
-  (staying, leaving) = if copies[0].id == id { (alone, rest) } else { (rest, alone) }
-  restored = Details { ..leaving[0].as_sent, is_favorite: details.is_favorite }
-  @photographs[at].copies = staying
-  @photographs.push(Photograph { details: restored, copies: leaving })
+  (staying, leaving) = @photographs[at].split(id)
+  [first, ..] = leaving.copies else return
+  restored = Details { ..first.as_sent, is_favorite: staying.details.is_favorite }
+  @photographs[at] = staying
+  @photographs.push(Photograph { ..leaving, details: restored })
 }
 
 pub fn Album.set_layout(edit self, take layout: Layout) {

@@ -44,6 +44,15 @@ test "a photograph goes with its last copy" {
   expect album.remove("a") fails :no_such_upload
 }
 
+test "a mistaken mark can be taken back after the copy that it named is deleted" {
+  var album = three_uploads()
+  album.add(upload("d", 1980))
+  for (one, other) in [("b", "a"), ("d", "c"), ("a", "c")] { album.mark_as_copy(one, other) }
+  album.remove("c")
+  album.separate("a")
+  expect album.summary() == "d 1970, a+b 1950"
+}
+
 test "an album takes 2,000 uploads, counting copies" {
   var album = album_of(List.filled_by(2_000, i => upload("{i}", 1950)))
   album.mark_as_copy("0", "1")

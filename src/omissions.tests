@@ -71,7 +71,7 @@ test "each reason is true of its favorite, and is the first that applies" (seed:
   for album in random_albums(seed) {
     Layout { standard, frames } = album.layout
     for omission in omitted(album) {
-      Photograph { details, copies } = album.photographs[omission.photograph]
+      Photograph { details, copies, .. } = album.photographs[omission.photograph]
       shaped = frames.filter(frame => copies.any(it => shows_enough(standard, it.pixels, frame)))
       printable = List
         .filled_by(frames.size, at => at)
