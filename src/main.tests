@@ -365,6 +365,23 @@ test "taking back a mistaken mark leaves the true copies together" with scenario
   })
 }
 
+test "taking back a mark gives back a corrected year, even after a restart" with scenarios {
+  with_server(() => {
+    family = new_family()
+    (a, b, c) = family.wedding_and_retirement()
+    _ = family.mark_as_copy(b, a)
+    _ = family.organizer.patch("{family.path}/photographs/{a}", `{"year":1958}`)
+    _ = family.mark_as_copy(a, c)
+    d = family.upload(1964, 900, 600)
+    _ = family.mark_as_copy(d, b)
+
+    kill()
+    start([])
+    expect family.separate(a).status() == 204
+    expect family.photographs() == ["{a}+{b}+{d} 1958 Hill Wedding*", "{c} 1990 Lee Retirement*"]
+  })
+}
+
 test "an upload's marks are taken back latest first, and a repeated one doesn't count"
     with scenarios {
   with_server(() => {
