@@ -79,7 +79,7 @@ test "however copies are marked, each upload is in exactly one photograph" (mark
 type Sent = a | b | c | d | e | f
 
 // An upload that's deleted is sent again, so that there are always six.
-type Step = mark(Sent, Sent) | separate(Sent) | delete(Sent)
+type Step = mark(Sent, Sent) | separate(Sent) | delete(Sent) | correct(Sent, Year)
 
 // The first few of six uploads are one photograph, as it was saved before marks were.
 fn album_with_old_copies(count: Size) -> Album {
@@ -98,6 +98,12 @@ fn Album.take_step(edit self, step: Step) {
       @remove(one.name)
       @add(upload(one.name, 1960 + Int(one)))
     }
+    :correct(one, year) => @describe(one.name, Details {
+      ..@details_of(one.name),
+      year,
+      branch: "Branch of {year}",
+      caption: "Taken in {year}",
+    })
   }
 }
 
@@ -143,6 +149,7 @@ fn Ties.take_step(edit self, step: Step) {
       @leave_alone(one)
     }
     :delete(one) => @leave_alone(one)
+    :correct(_, _) => {}
   }
 }
 
@@ -159,6 +166,44 @@ test "uploads are copies just if the marks that stand link them" (
     model.take_step(step)
     for sent in Sent.all {
       expect album.copies_of(sent).sorted() == model.copies_of(sent).map(it => copy it.name)
+    }
+  }
+}
+
+test "a mark that's taken back at once leaves each photograph as it was" (
+  old_copies: OldCopyCount,
+  steps: List<Step>,
+) {
+  var before = album_with_old_copies(old_copies)
+  for step in steps { before.take_step(step) }
+  for one in Sent.all {
+    for other in Sent.all.filter(it => not before.copies_of(one).has(it.name)) {
+      var after = copy before
+      after.mark_as_copy(one.name, other.name)
+      after.separate(one.name)
+      for sent in Sent.all {
+        expect after.copies_of(sent) == before.copies_of(sent)
+        expect after.details_of(sent.name) == before.details_of(sent.name)
+      }
+    }
+  }
+}
+
+test "a photograph's first copy keeps its details, and the other side gets its own back" (
+  old_copies: OldCopyCount,
+  steps: List<Step>,
+) {
+  var album = album_with_old_copies(old_copies)
+
+  // What each upload had when it was last a photograph's first copy, or else what it was sent with.
+  var own = Map.of(album.photographs.flat_map(it => it.copies), it => (it.id, it.as_sent))
+  for step in steps {
+    for photograph in album.photographs { own[photograph.copies[0].id] = photograph.details }
+    album.take_step(step)
+    if step is :separate(_) {
+      for photograph in album.photographs {
+        expect photograph.details == own[photograph.copies[0].id]
+      }
     }
   }
 }
