@@ -92,6 +92,7 @@ The second of those is proved from an empty store onward, and never checked at r
 - Each copy that's asked for would help, and no other would, nor a smaller one of the same proportions. That's compared with planning again.
 - The printer's whole order, and each file, match the plan that the organizer saw, for random albums that are built through the routes.
 - Uploads are copies just if the standing marks link them. That's compared with a plain list of marks, over random marks, separations and deletions, including of copies that were joined before marks were saved.
+- A mark that's taken back at once leaves each photograph with the copies, year, branch and caption that it had. That's tried for every pair of uploads after such random steps. Each side's details are checked after any other separation too.
 - The turns that branches and decades take, reading a picture's size from its file, and the rest of what each reply says.
 - Each of a booklet's routes is tried as every role, another family, a revoked key and a stranger. A new route fails the tests until it's listed.
 - No reply tells another family that a picture was sent, or the printer what's in a picture that isn't in the order. A guest isn't told who else was invited, though relatives see the name of each picture's sender.

@@ -25,6 +25,9 @@ pub data Photograph {
   details: Details,
   copies: List<Upload>,
   links: List<Link> = [],  // Those that name the same upload are oldest first.
+
+  // For each copy that was the first of a photograph, what that had as it was joined to another.
+  before_joining: Map<Text, Details> = Map(),
 }
 
 // The frames are in reading order.
@@ -143,6 +146,7 @@ pub fn Album.remove(edit self, id: Str) {
   at = @photograph_of(id)
   @photographs[at].links = @photographs[at].all_links()
   bypass(edit @photographs[at].links, id)
+  _ = @photographs[at].before_joining.swap_remove(id)
   @photographs[at].copies.retain(upload => upload.id != id)
   if @photographs[at].copies.is_empty() { _ = @photographs.remove(at) }
 }
@@ -169,16 +173,13 @@ pub fn Album.mark_as_copy(edit self, id: Str, other: Str) {
   (source, target) = (@photograph_of(id), @photograph_of(other))
   if source == target { return }
   merged = @photographs[source]
-  if merged.details.is_favorite { @photographs[target].details.is_favorite = true }
-  mark = Link { upload: id, other, is_mark: true }
-  @photographs[target].links = @photographs[target].all_links() + merged.all_links() + [mark]
-  @photographs[target].copies.extend(merged.copies)
+  @photographs[target].join(merged, Link { upload: id, other, is_mark: true })
   _ = @photographs.remove(source)
 }
 
 // Takes back the upload's latest mark. If it has none, it leaves alone. The details stay with the
 // first copy, since the others were marked as copies of that one, and the other side gets back what
-// its sender gave.
+// its own first copy had before it was joined.
 pub fn Album.separate(edit self, id: Str) {
   claim if (old self).latest_mark(id) is some(mark) {
     every link: Link {
@@ -191,7 +192,10 @@ pub fn Album.separate(edit self, id: Str) {
   at = @photograph_of(id)
   (staying, leaving) = @photographs[at].split(id)
   [first, ..] = leaving.copies else return
-  restored = Details { ..first.as_sent, is_favorite: staying.details.is_favorite }
+
+  // Copies that were joined before marks were saved have only what their sender gave.
+  earlier = leaving.before_joining.get(first.id) else first.as_sent
+  restored = Details { ..earlier, is_favorite: staying.details.is_favorite }
   @photographs[at] = staying
   @photographs.push(Photograph { ..leaving, details: restored })
 }

@@ -207,3 +207,18 @@ test "a photograph's first copy keeps its details, and the other side gets its o
     }
   }
 }
+
+test "a photograph keeps nothing of a copy that has left it or been deleted" (
+  old_copies: OldCopyCount,
+  steps: List<Step>,
+) {
+  var album = album_with_old_copies(old_copies)
+  for step in steps {
+    album.take_step(step)
+    for photograph in album.photographs {
+      named =
+        photograph.before_joining.keys() + photograph.links.flat_map(it => [it.upload, it.other])
+      expect named.all(id => photograph.copies.any(sent => sent.id == id))
+    }
+  }
+}

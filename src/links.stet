@@ -14,6 +14,19 @@ fn Photograph.all_links(self) -> List<Link> {
   @copies[1..].map(it => Link { upload: it.id, other: first.id, is_mark: false })
 }
 
+// Takes in another photograph's copies, and remembers its details in case `mark` is taken back.
+fn Photograph.join(edit self, merged: Photograph, take mark: Link) {
+  claim every sent: Upload {
+    @copies.has(sent) == ((old @copies).has(sent) or merged.copies.has(sent))
+  }
+
+  if merged.details.is_favorite { @details.is_favorite = true }
+  @links = @all_links() + merged.all_links() + [mark]
+  @copies.extend(merged.copies)
+  for id, details in merged.before_joining { @before_joining[id] = details }
+  @before_joining[merged.copies[0].id] = merged.details
+}
+
 // This upload, and those that are linked with it, directly or through others.
 fn linked_with(id: Text, links: [Link]) -> Set<Text> {
   claim every link in links { result.has(link.upload) == result.has(link.other) }
@@ -84,19 +97,21 @@ fn Photograph.split(self, id: Str) -> (Photograph, Photograph) {
     is_ended or (links.has(link) and side.has(link.upload) == side.has(link.other))
   }
 
-  inside = Photograph {
-    ..self,
-    copies: @copies.filter(it => side.has(it.id)),
-    links: links.filter(it => side.has(it.upload)),
-  }
+  has_first = side.has(@copies[0].id)
+  (
+    @portion(links, sent => side.has(sent) == has_first),
+    @portion(links, sent => side.has(sent) != has_first),
+  )
+}
 
-  outside = Photograph {
-    ..self,
-    copies: @copies.filter(it => not side.has(it.id)),
-    links: links.filter(it => not side.has(it.upload)),
+// The photograph with just some of its copies, and those of `links` that join them.
+fn Photograph.portion(self, links: [Link], is_kept: fn(Text) -> Bool) -> Photograph {
+  Photograph {
+    details: @details,
+    copies: @copies.filter(it => is_kept(it.id)),
+    links: links.filter(it => is_kept(it.upload)),
+    before_joining: @before_joining.filter((id, _) => is_kept(id)),
   }
-
-  if side.has(@copies[0].id) { (inside, outside) } else { (outside, inside) }
 }
 
 // ## What the claims mean
