@@ -671,6 +671,28 @@ test "only the plan that the organizer saw is approved, and then nothing changes
   })
 }
 
+test "nobody is asked for a copy while the booklet is at the printer" with scenarios {
+  with_server(() => {
+    family = new_family()
+    Family { path, organizer, relative, .. } = family
+    _ = family.lay_out(1)
+    _ = family.upload(1950, 600, 400)
+    asked = relative.get("{path}/wanted")
+    expect asked.json_at("wanted.0.needed") == `{"width":1773,"height":1182}`
+
+    expect family.approve(family.plan().int_at("revision")).status() == 204
+    for caller in [relative, organizer] {
+      reply = caller.get("{path}/wanted")
+      expect reply.status() == 200 and reply.int_at("wanted.size") == 0
+      expect reply.json_at("is_sent_to_print") == "true"
+    }
+
+    _ = organizer.delete("{path}/print-order")
+    expect relative.get("{path}/wanted").body == asked.body
+    expect asked.json_at("is_sent_to_print") == "false"
+  })
+}
+
 test "when an upload arrives during an approval, one of them is refused" with scenarios {
   with_server(() => {
     family = new_family()
