@@ -8,7 +8,7 @@ import ./better_copies { BetterCopy }
 import ./plan_view { PlanView }
 import ./planner { Search }
 import ./printing { NeededPixels, Pixels }
-import ./state { database, viewer }
+import ./state { Booklet, database, viewer }
 
 pub fn add_routes(edit router: http.Router<Text>) {
   router.with(http.Options { cpu: 10s }, group => {
@@ -50,11 +50,17 @@ fn better_copy_view(album: Album, better: BetterCopy) -> BetterCopyView {
   }
 }
 
+fn wanted_view(booklet: Booklet) -> WantedView {
+  // Nobody is sent to look for a copy that the booklet is closed to.
+  claim if not result.wanted.is_empty() { booklet.check_open() succeeds }
+
+  album = booklet.album
+  WantedView {
+    wanted: better_copies.wanted(album, Search(album)).map(it => better_copy_view(album, it)),
+  }
+}
+
 fn show_wanted(caller: SignedIn<Text>, request: Request, booklet: Str) -> WantedView {
-  album = database.state().booklet(viewer(caller), booklet, :browse).album
-  request.compute(() => {
-    WantedView {
-      wanted: better_copies.wanted(album, Search(album)).map(it => better_copy_view(album, it)),
-    }
-  })
+  found = database.state().booklet(viewer(caller), booklet, :browse)
+  request.compute(() => wanted_view(found))
 }
