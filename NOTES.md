@@ -5,7 +5,6 @@
 - **Is the pixel size what the sender says, or what the file has?** It's read from the file, since forwarding shrinks pictures unnoticed. A size that's also given has to match. So only JPEG, PNG and TIFF are taken, and a phone's HEIC has to be exported first.
 - **May a locked picture break the rules?** It may be out of date order if its lock says `ignores_date`, as for a cover. It may never be too small, cropped too much or used twice.
 - **Who may be an organizer?** Anyone who can reach the server may sign up. A funeral home that puts it on the internet may want to keep `/join` to its staff. The limits below let one account keep over 350 MB of captions and names in memory, so a few could fill a 1 GB server.
-- **Should relatives be asked for better copies while the booklet is at the printer?** They are, since the order can be withdrawn, but their uploads get 409 until it is. The list could be empty instead, or say that the booklet is closed.
 
 ## Rules that must always hold
 1. No picture is printed blurry: none is placed below the booklet's print resolution.
@@ -17,6 +16,7 @@
 7. The printer gets exactly the originals that the organizer approved, and nobody who wasn't invited sees a family's pictures.
 8. Taking back one mark never parts copies that the organizer's other marks link.
 9. A mark that's taken back at once leaves each photograph with the copies, year, branch and caption that it had.
+10. Nobody is asked for a copy while the booklet is at the printer.
 
 ## Other rules
 - A picture fills its frame, is cropped equally from two opposite sides, and is never turned to fit. The allowed share is of its area.
@@ -33,7 +33,7 @@
 - When a copy is deleted or leaves alone, the rest stay together, and the copy that it was first linked with takes its place. A mark between those two ends, and other marks that named it name that copy instead. Its own marks can no longer be taken back.
 - When copies are separated, the side with the first copy keeps the photograph's details, and the other side gets back the year, branch and caption that its own first copy had just before it was joined, with the organizer's corrections. That's the last time that it was a photograph's first copy. If it was joined before marks were saved, it gets those that it was sent with. Both sides stay favorites.
 - A change that would disturb a lock, or make it break a rule, gets 409. That includes locking another picture in the same frame.
-- A larger copy is wanted if it alone would fill one more frame or bring in one more favorite. Two requests may be for the same frame. The size is the least that would help, in the picture's proportions. Those are rounded to a pixel, unless the crop limit needs them exact. A copy that would be too large to upload isn't asked for.
+- A larger copy is wanted if it alone would fill one more frame or bring in one more favorite. Two requests may be for the same frame. The size is the least that would help, in the picture's proportions. Those are rounded to a pixel, unless the crop limit needs them exact. A copy that would be too large to upload isn't asked for. A booklet that has 2,000 uploads still asks, though the organizer has to delete one before it takes another.
 - An omitted favorite's reason is the first of these that applies: `no_frames`, `wrong_shape`, `too_small`, `frames_locked`, `out_of_order` and `crowded_out`.
 - An approval gets 409 if the album has changed since its revision. It may have empty frames. Until it's withdrawn, uploads and edits get 409, though the booklet can still be deleted.
 - If a key is revoked while its file is arriving, the file isn't added. The upload gets 401, or 504 if it's slow enough to be cut off. A download that has begun may finish.

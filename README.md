@@ -53,7 +53,7 @@ Organizers have accounts: `POST /join`, `POST /login`, `POST /logout` and `DELET
 | `PUT /uploads/ID/copy-of`, `DELETE` | | Marks it as the same picture as `{"upload": ID}`, or takes back its latest mark. With no mark of its own, it leaves alone |
 | `PUT /locks/FRAME`, `DELETE` | | Locks `{"upload": ID}` in a frame, or unlocks it. Add `"ignores_date": true` for a cover |
 | `GET /plan` | | Shows each frame's picture, resolution and crop, and explains each omitted favorite. After an approval, it's the plan that was approved |
-| `GET /wanted` | relatives | Lists the pictures whose larger copy would help, with their branch, sender and the size needed |
+| `GET /wanted` | relatives | Lists the pictures whose larger copy would help, with their branch, sender and the size needed. While the booklet is at the printer, the list is empty and `is_sent_to_print` is true |
 | `PUT /print-order`, `DELETE` | | Approves the plan of `{"revision": N}` and closes the booklet, or opens it again |
 | `GET /print-order` | printer | Lists each frame's original, with its address, checksum and crop |
 
@@ -65,7 +65,7 @@ A crop is in pixels of the upright picture, so the printer first applies the fil
 - A picture that's accepted for a frame has the required resolution after cropping, and loses no more than the allowed share. Its crop is inside it, and has the frame's proportions to within a pixel. That every such picture is accepted is only tested.
 - In the plan that the organizer is sent, every favorite is either in a frame or listed with a reason and an explanation. That the reason is the right one is only tested.
 - The order that the printer is sent has the booklet's standard and each frame's number, page, width and height. It has the upload and crop that were saved for each frame, with that original's checksum, pixel size and orientation. An approval saves just the plan that it's given, and only at the revision that it names. From then on, the organizer's plan shows those same uploads and crops.
-- Each size in the list of better copies can be uploaded, and meets the booklet's own standard in one of its frames. Copying that list into the reply is only tested.
+- Each size in the list of better copies can be uploaded, and meets the booklet's own standard in one of its frames. The reply's list is empty while the booklet is at the printer. That it otherwise has each of those requests is only tested.
 - Marking a copy puts both uploads in one photograph. If they weren't already, the mark is saved. Only a separation or a deletion parts copies. Marking and separating never lose an upload or a favorite.
 - Taking back an upload's latest saved mark leaves every other mark saved, with both of its uploads in one photograph. When a copy is deleted or leaves alone, the rest stay together, and so do the marks that don't name it. That a separation parts anything, and what becomes of the marks that name such a copy, are only tested.
 

@@ -33,7 +33,7 @@ data BetterCopyView is Json {
   needed: NeededPixels,
 }
 
-data WantedView is Json { wanted: List<BetterCopyView> }
+data WantedView is Json { is_sent_to_print: Bool, wanted: List<BetterCopyView> }
 
 fn better_copy_view(album: Album, better: BetterCopy) -> BetterCopyView {
   Details { year, branch, caption, is_favorite } = album.photographs[better.photograph].details
@@ -54,8 +54,10 @@ fn wanted_view(booklet: Booklet) -> WantedView {
   // Nobody is sent to look for a copy that the booklet is closed to.
   claim if not result.wanted.is_empty() { booklet.check_open() succeeds }
 
-  album = booklet.album
+  Booklet { album, print_order, .. } = booklet
+  if print_order is not none { return WantedView { is_sent_to_print: true, wanted: [] } }
   WantedView {
+    is_sent_to_print: false,
     wanted: better_copies.wanted(album, Search(album)).map(it => better_copy_view(album, it)),
   }
 }
