@@ -150,6 +150,20 @@ test "a bad upload is refused, and isn't kept" with scenarios {
   })
 }
 
+test "a JPEG that's cut short is refused, even if a comment looks like its end" with scenarios {
+  with_server(() => {
+    Family { path, relative, .. } = new_family()
+    file = sample_files.jpeg_with_comment(1800, 1200, [0xFF, 0xD9])
+    expect send(relative, path, file).status() == 201
+
+    refused = send(relative, path, file[..file.size - 20])
+    expect refused.status() == 422 and refused.text_at("error") == "damaged"
+    expect relative.get("{path}/photographs").int_at("photographs.size") == 1
+
+    expect send(relative, path, concat([file, "video".repeat(200)])).status() == 201
+  })
+}
+
 test "a file that two people send at once is kept once" with scenarios {
   with_server(() => {
     Family { path, organizer, relative, .. } = new_family()

@@ -17,6 +17,19 @@ pub fn jpeg(width: Int, height: Int, pixels: Str = "pixels", exif: [u8] = []) ->
   ])
 }
 
+// A progressive JPEG with two scans of 50 bytes, and a comment between them.
+pub fn jpeg_with_comment(width: Int, height: Int, comment: [u8]) -> List<u8> {
+  scan = "pixel".repeat(10)
+  one_scan = jpeg(width, height, scan)
+  concat([
+    one_scan[..one_scan.size - 2],
+    jpeg_segment(0xFE, comment),
+    jpeg_segment(0xDA, [1, 1, 0, 1, 63, 0]),
+    scan,
+    [0xFF, 0xD9],
+  ])
+}
+
 fn png_chunk(name: Str, contents: [u8]) -> List<u8> {
   concat([u32(contents.size).be_bytes(), name, contents, [0, 0, 0, 0]])
 }
