@@ -1,5 +1,5 @@
 import random
-import ./sample_files { jpeg, png, random_tiff, tiff }
+import ./sample_files { jpeg, png, random_jpeg, random_tiff, tiff }
 
 // Go's and Java's libraries wrote these. The TIFF is big-endian.
 const real_jpeg: [u8] = embed "samples/six_by_four.jpg"
@@ -36,6 +36,20 @@ test "data after a JPEG's end is allowed" {
 test "a file that's cut short anywhere is refused" {
   file = each(copy real_jpeg, copy real_png, copy real_tiff, tiff(40, 30))
   for size in 8..file.size { expect measure(file[..size]) fails :damaged }
+}
+
+test "however a JPEG is laid out, it's accepted only if it's whole, whatever follows it" (
+  seed: u64,
+  video: List<u8>,
+) {
+  var rng = random.new(seed)
+  file = random_jpeg(edit rng, 40, 30)
+  for after in [video, copy file[..file.size - 1]] {
+    expect measure(concat([file, after])).pixels == Pixels { width: 40, height: 30 }
+  }
+
+  expect measure(file).pixels == Pixels { width: 40, height: 30 }
+  for size in 3..file.size { expect measure(file[..size]) fails :damaged }
 }
 
 // This is in libtiff's order: the pixels, then the directory, and then its long values.

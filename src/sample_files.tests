@@ -5,12 +5,16 @@ fn jpeg_segment(marker: u8, contents: [u8]) -> List<u8> {
   concat([[0xFF, marker], u16(contents.size + 2).be_bytes(), contents])
 }
 
+fn jpeg_frame(width: Int, height: Int) -> List<u8> {
+  jpeg_segment(0xC2, concat([[8], u16(height).be_bytes(), u16(width).be_bytes(), [1, 1, 17, 0]]))
+}
+
 pub fn jpeg(width: Int, height: Int, pixels: Str = "pixels", exif: [u8] = []) -> List<u8> {
   concat([
     [0xFF, 0xD8],
     jpeg_segment(0xE1, concat(["Exif", [0, 0], exif])),
     jpeg_segment(0xC4, "a table, and not a frame"),
-    jpeg_segment(0xC2, concat([[8], u16(height).be_bytes(), u16(width).be_bytes(), [1, 1, 17, 0]])),
+    jpeg_frame(width, height),
     jpeg_segment(0xDA, [1, 1, 0, 0, 63, 0]),
     pixels,
     [0xFF, 0xD9],
@@ -28,6 +32,57 @@ pub fn jpeg_with_comment(width: Int, height: Int, comment: [u8]) -> List<u8> {
     scan,
     [0xFF, 0xD9],
   ])
+}
+
+// Most of these bytes look like part of a marker.
+fn marker_like_bytes(edit rng: random.Rng) -> List<u8> {
+  choices: [u8] = [0xFF, 0xFF, 0xFF, 0xD9, 0xD9, 0xD8, 0xDA, 0xFE, 0, u8(rng.below(256))]
+  List.filled_by(rng.below(8), _ => choices[rng.below(choices.size)])
+}
+
+// Any marker may be padded.
+fn jpeg_padding(edit rng: random.Rng) -> List<u8> { List.filled(rng.below(3), u8(0xFF)) }
+
+// A few tables, comments or applications' segments.
+fn random_jpeg_segments(edit rng: random.Rng) -> List<u8> {
+  markers: [u8] = [0xC4, 0xCC, 0xDB, 0xDC, 0xDD, 0xE0, 0xE1, 0xEF, 0xFE]
+  var bytes = List<u8>()
+  for _ in 0..rng.below(3) {
+    bytes.extend(jpeg_padding(edit rng))
+    bytes.extend(jpeg_segment(markers[rng.below(markers.size)], marker_like_bytes(edit rng)))
+  }
+
+  bytes
+}
+
+// A scan's pixels have a zero after each FF, and may have restart markers among them.
+fn random_jpeg_scan(edit rng: random.Rng) -> List<u8> {
+  var bytes = jpeg_segment(0xDA, marker_like_bytes(edit rng))
+  for _ in 0..rng.below(4) {
+    for byte in marker_like_bytes(edit rng) {
+      bytes.push(byte)
+      if byte == 0xFF { bytes.push(0) }
+    }
+
+    if rng.below(2) == 0 {
+      bytes.extend(jpeg_padding(edit rng))
+      bytes.extend([0xFF, u8(0xD0 + rng.below(8))])
+    }
+  }
+
+  bytes
+}
+
+// A JPEG of up to four scans, with other segments before, between and after them.
+pub fn random_jpeg(edit rng: random.Rng, width: Int, height: Int) -> List<u8> {
+  var file = concat([[0xFF, 0xD8], random_jpeg_segments(edit rng), jpeg_frame(width, height)])
+  for _ in 0..rng.between(1, 4) {
+    file.extend(random_jpeg_segments(edit rng))
+    file.extend(random_jpeg_scan(edit rng))
+  }
+
+  file.extend(random_jpeg_segments(edit rng))
+  concat([file, jpeg_padding(edit rng), [0xFF, 0xD9]])
 }
 
 fn png_chunk(name: Str, contents: [u8]) -> List<u8> {
