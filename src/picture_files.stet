@@ -47,7 +47,6 @@ fn exif_orientation(exif: [u8]) -> Orientation { open_tiff(exif)?.orientation() 
 // ## JPEG
 
 const exif_header: [u8] = ['E', 'x', 'i', 'f', 0, 0]
-const end_of_image: [u8] = [0xFF, 0xD9]
 
 fn measure_jpeg(file: [u8]) -> Measured? {
   var at = 2, size: (Int, Int)? = none, orientation: Orientation? = none
@@ -71,7 +70,7 @@ fn measure_jpeg(file: [u8]) -> Measured? {
         orientation = exif_orientation(exif)
       }
       0xDA => {  // The pixels start here. Phones put a video or other data after their end.
-        if not file[end..].contains(end_of_image) { return none }
+        if jpeg_end(file, end) is none { return none }
         (width, height) = try size
         return upright(:jpeg, width, height, orientation else 1)
       }
@@ -79,6 +78,22 @@ fn measure_jpeg(file: [u8]) -> Measured? {
     }
 
     at = end
+  }
+}
+
+// Finds the marker that ends the picture, starting from its first scan's pixels. The segments
+// between scans are skipped by their lengths, since they may hold any bytes.
+fn jpeg_end(file: [u8], start: Int) -> Int? {
+  var at = start
+  loop {
+    at += try (try file.slice(at, file.size)).find(0xFF)
+    match try file.get(at + 1) {
+      0xD9 => return at
+      0xD8 => return none                   // Another picture starts before this one has ended.
+      0xFF => at += 1                       // padding
+      0x00..=0xBF | 0xD0..=0xD7 => at += 2  // an FF in the pixels, or a marker with no length
+      else => at += 2 + Int(try file.be16(at + 2))
+    }
   }
 }
 

@@ -33,6 +33,11 @@ test "data after a JPEG's end is allowed" {
   expect measure(concat([jpeg(40, 30), "a video"])).pixels.width == 40
 }
 
+test "a JPEG that's cut short can't borrow the end of one that follows it" {
+  file = jpeg(4000, 3000)
+  expect measure(concat([file[..file.size - 4], jpeg(160, 120)])) fails :damaged
+}
+
 test "a file that's cut short anywhere is refused" {
   file = each(copy real_jpeg, copy real_png, copy real_tiff, tiff(40, 30))
   for size in 8..file.size { expect measure(file[..size]) fails :damaged }
