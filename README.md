@@ -96,5 +96,5 @@ The second of those is proved from an empty store onward, and never checked at r
 - The turns that branches and decades take, reading a picture's size from its file, and the rest of what each reply says.
 - Each of a booklet's routes is tried as every role, another family, a revoked key and a stranger. A new route fails the tests until it's listed.
 - No reply tells another family that a picture was sent, or the printer what's in a picture that isn't in the order. A guest isn't told who else was invited, though relatives see the name of each picture's sender.
-- Uploads and approvals survive crashes and races, and deleted files are erased. test/largest.stet runs the largest booklet and file through the built server. slow/longest_texts.sh does so with the longest captions, and isn't part of the gate.
+- Uploads and approvals survive crashes and races, and deleted files are erased. test/largest.stet runs the largest booklet, file and chain of marks through the built server. slow/longest_texts.sh does so with the longest captions, and isn't part of the gate.
 - No lookup copies an album, which would make deleting a large booklet too slow.

@@ -1,6 +1,6 @@
 #!/bin/sh
 # Runs test/largest.stet with branches and captions of as many bytes as they can have. It can take
-# a minute. Run `stet build` first, and then this from the project's top.
+# over a minute. Run `stet build` first, and then this from the project's top.
 set -eu
 folder=$(mktemp -d)
 trap 'rm -rf "$folder"' EXIT

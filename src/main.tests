@@ -441,6 +441,20 @@ test "a mark isn't taken back if a lock would then be out of date order" with sc
   })
 }
 
+test "when a mark is taken back as another is made, true copies end up together" with scenarios {
+  with_server(() => {
+    family = new_family()
+    (a, b, c) = family.wedding_and_retirement()
+    _ = family.mark_as_copy(a, c)
+    replies = simulate(only: [], () => tasks.map_index(2, i => {
+      if i == 0 { family.separate(a) } else { family.mark_as_copy(b, a) }
+    }))
+
+    expect replies.all(reply => reply.status() == 204)
+    expect family.photographs() == ["{a}+{b} 1962 Hill Wedding*", "{c} 1990 Lee Retirement*"]
+  })
+}
+
 test "a tiny favorite is explained, and a better copy is asked for until one takes its place"
     with scenarios {
   with_server(() => {

@@ -1,5 +1,6 @@
 // Takes the built server through the largest booklet and the largest file that it allows, and
-// checks that the printer can collect that file after a crash, and that the booklet can be deleted.
+// checks that the printer can collect that file after a crash, that a mark can be taken back from
+// the longest chain of them, and that the booklet can be deleted.
 // slow/longest_texts.sh runs it with a long BRANCH and CAPTION for each upload.
 import exec
 import json { Json }
@@ -61,6 +62,23 @@ fn upload(api: web.Client, booklet: Str, year: Int, file: [u8]) -> Text {
   reply.parse_json<Made>().id
 }
 
+// Marks each upload as a copy of the one before, and takes back the mark in the middle.
+fn take_back_from_chain(api: web.Client, booklet: Str, ids: [Text]) {
+  for at in 1..ids.size {
+    body = json.object().put("upload", ids[at - 1]).finish()
+    send(api, "PUT", "/booklets/{booklet}/uploads/{ids[at]}/copy-of", body)
+  }
+
+  half = ids.size / 2
+  _ = api.request("/booklets/{booklet}/uploads/{ids[half]}/copy-of", web.Request {
+    method: "DELETE",
+  })
+
+  listed = api.get("/booklets/{booklet}/photographs").json()
+  sizes = listed.at("photographs").items().map(it => it.at("copies").items().count())
+  if sizes != [half, half] { panic("the wrong copies were parted") }
+}
+
 fn main() {
   url = settings.url("URL") else panic("URL isn't set")
   var api = web.Client { site: web.site(url) }, server = start(), rng = random.new(1)
@@ -86,6 +104,7 @@ fn main() {
   )
 
   // Half of these are too small, and a few of those are favorites.
+  var ids: List<Text> = [scan_id]
   for at in 1..most_uploads {
     height = if at % 2 == 0 { 300 } else { 1500 }
     id = upload(
@@ -94,6 +113,7 @@ fn main() {
       1930 + rng.below(95),
       png(height * (80 + rng.below(60)) / 100, height, 100 + at),
     )
+    ids.push(id)
     if at % 200 == 0 {
       send(api, "PATCH", "/booklets/{booklet}/photographs/{id}", `{"is_favorite":true}`)
     }
@@ -125,6 +145,8 @@ fn main() {
     api.request("/booklets/{booklet}/uploads/{scan_id}", web.Request { max_body: largest_file })
   if collected.full_body() != scan { panic("the original has changed") }
 
+  _ = api.request("/booklets/{booklet}/print-order", web.Request { method: "DELETE" })
+  take_back_from_chain(api, booklet, ids)
   _ = api.request("/booklets/{booklet}", web.Request { method: "DELETE" })
   if exec.stop(server, :term, 10s) is not :exited(0) { panic("the server didn't stop cleanly") }
 }
