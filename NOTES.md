@@ -1,10 +1,7 @@
 # Notes
 
 ## Open questions
-- **Which matters more, a favorite or a filled frame?** A filled frame does. Otherwise one recent favorite that only fits the first frame would leave the rest of the booklet empty. The plan explains the omission, and the organizer can lock the favorite in.
-- **Is the pixel size what the sender says, or what the file has?** It's read from the file, since forwarding shrinks pictures unnoticed. A size that's also given has to match. So only JPEG, PNG and TIFF are taken, and a phone's HEIC has to be exported first.
-- **May a locked picture break the rules?** It may be out of date order if its lock says `ignores_date`, as for a cover. It may never be too small, cropped too much or used twice.
-- **Who may be an organizer?** Anyone who can reach the server may sign up. A funeral home that puts it on the internet may want to keep `/join` to its staff. The limits below let one account keep over 350 MB of captions and names in memory, so a few could fill a 1 GB server.
+None.
 
 ## Rules that must always hold
 1. No picture is printed blurry: none is placed below the booklet's print resolution.
@@ -19,6 +16,10 @@
 10. Nobody is asked for a copy while the booklet is at the printer.
 
 ## Other rules
+- A filled frame matters more than a favorite. Otherwise one recent favorite that only fits the first frame would leave the rest of the booklet empty. The plan explains the omission, and the organizer can lock the favorite in.
+- The pixel size is read from the file, since forwarding shrinks pictures unnoticed. A size that's also given has to match. So only JPEG, PNG and TIFF are taken, and a phone's HEIC has to be exported first.
+- A lock may ignore the date, as for a cover, and nothing else. Its picture may never be too small, cropped too much or used twice.
+- Anyone who can reach the server may sign up as an organizer.
 - A picture fills its frame, is cropped equally from two opposite sides, and is never turned to fit. The allowed share is of its area.
 - Resolution counts pixels. A small picture that someone has enlarged can't be told from a good scan.
 - A file that's cut short is refused, unless all it lost follows its main picture, as a phone's video or a TIFF's second page does. The pixels aren't decoded, so other damage goes unnoticed.

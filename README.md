@@ -9,6 +9,8 @@ An HTTP drop box for a family's photographs. It fills a booklet's frames with th
 
 It listens on 127.0.0.1:8080 and keeps its data in data/. `HOST`, `PORT` and `DATA` change those, and `HOSTS` lists the names that it answers to. Give it 1 GB of memory or more, since a file is held in memory while it arrives.
 
+**If you put it on the internet, keep `/join` to your staff,** at the proxy in front of it. Anyone who can reach that route may sign up, and one account can store 100 GiB of files and keep over 350 MB of captions and names in memory. So a few strangers could fill the disk or the memory, and stop every family's booklet. Have the proxy match the decoded path, since `/%6Aoin` is the same route. Relatives and printers use keys, and never need it.
+
 This takes one picture, wedding.jpg, from a relative to the printer:
 
 ```sh
@@ -93,7 +95,7 @@ The second of those is proved from an empty store onward, and never checked at r
 - The printer's whole order, and each file, match the plan that the organizer saw, for random albums that are built through the routes.
 - Uploads are copies just if the standing marks link them. That's compared with a plain list of marks, over random marks, separations and deletions, including of copies that were joined before marks were saved.
 - A mark that's taken back at once leaves each photograph with the copies, year, branch and caption that it had. That's tried for every pair of uploads after such random steps. Each side's details are checked after any other separation too.
-- The turns that branches and decades take, reading a picture's size from its file, and the rest of what each reply says.
+- The turns that branches and decades take, reading a picture's size from its file, refusing a file that's cut short, and the rest of what each reply says.
 - Each of a booklet's routes is tried as every role, another family, a revoked key and a stranger. A new route fails the tests until it's listed.
 - No reply tells another family that a picture was sent, or the printer what's in a picture that isn't in the order. A guest isn't told who else was invited, though relatives see the name of each picture's sender.
 - Uploads and approvals survive crashes and races, and deleted files are erased. test/largest.stet runs the largest booklet, file and chain of marks through the built server. slow/longest_texts.sh does so with the longest captions, and isn't part of the gate.
