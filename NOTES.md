@@ -32,7 +32,7 @@ None.
 - Marking a copy joins its whole photograph to the other, whose year, branch and caption apply. The result is a favorite if either was. Marking two that are already copies changes nothing, and isn't a mark.
 - Separating an upload takes back the latest standing mark that was made on it, and no other, so a second request takes back a second mark. An upload with no mark of its own leaves alone. Copies that were joined before marks were saved have none, and count as linked with their first copy.
 - When a copy is deleted or leaves alone, the rest stay together, and the copy that it was first linked with takes its place. A mark between those two ends, and other marks that named it name that copy instead. Its own marks can no longer be taken back.
-- When copies are separated, the side with the first copy keeps the photograph's details, and the other side gets back the year, branch and caption that its own first copy had just before it was joined, with the organizer's corrections. That's the last time that it was a photograph's first copy. If it was joined before marks were saved, it gets those that it was sent with. Both sides stay favorites.
+- When copies are separated, the side with the first copy keeps the photograph's details, and the other side gets back the year, branch and caption that its own first copy had just before it was joined, with the organizer's corrections. If that copy was joined more than once, what counts is the last time that it was its photograph's first copy. If it was joined before marks were saved, it gets those that it was sent with. Both sides stay favorites if the photograph was one.
 - A change that would disturb a lock, or make it break a rule, gets 409. That includes locking another picture in the same frame.
 - A larger copy is wanted if it alone would fill one more frame or bring in one more favorite. Two requests may be for the same frame. The size is the least that would help, in the picture's proportions. Those are rounded to a pixel, unless the crop limit needs them exact. A copy that would be too large to upload isn't asked for. A booklet that has 2,000 uploads still asks, though the organizer has to delete one before it takes another.
 - An omitted favorite's reason is the first of these that applies: `no_frames`, `wrong_shape`, `too_small`, `frames_locked`, `out_of_order` and `crowded_out`.

@@ -69,7 +69,7 @@ A crop is in pixels of the upright picture, so the printer first applies the fil
 - The order that the printer is sent has the booklet's standard and each frame's number, page, width and height. It has the upload and crop that were saved for each frame, with that original's checksum, pixel size and orientation. An approval saves just the plan that it's given, and only at the revision that it names. From then on, the organizer's plan shows those same uploads and crops.
 - Each size in the list of better copies can be uploaded, and meets the booklet's own standard in one of its frames. The reply's list is empty while the booklet is at the printer. That it otherwise has each of those requests is only tested.
 - Marking a copy puts both uploads in one photograph. If they weren't already, the mark is saved. Only a separation or a deletion parts copies. Marking and separating never lose an upload or a favorite.
-- Taking back an upload's latest saved mark leaves every other mark saved, with both of its uploads in one photograph. When a copy is deleted or leaves alone, the rest stay together, and so do the marks that don't name it. That a separation parts anything, and what becomes of the marks that name such a copy, are only tested.
+- Taking back an upload's latest saved mark leaves every other mark saved, with both of its uploads in one photograph. When a copy is deleted or leaves alone, the rest stay together, and the marks that don't name it still stand. That a separation parts anything, and what becomes of the marks that name such a copy, are only tested.
 
 **Proved about saved data, for every route.** These take the store's word for how it keeps rows. A server that refused every change would keep them too, so the tests show that each route works.
 - While a booklet exists, a lock keeps its upload, and its frame's number, page and size, unless the organizer removes it and changes nothing else in the album. Only the route for unlocking calls `Album.unlock`, and only for the frame that it names.
