@@ -8,14 +8,16 @@ None.
 2. No picture loses more than the allowed share to cropping.
 3. No photograph appears twice, however many copies of it were sent.
 4. The pictures run in life order, apart from any that the organizer has locked regardless of date.
-5. A picture that the organizer has locked stays in its frame.
+5. A picture that the organizer has locked stays in its frame, and keeps its size.
 6. No favorite is left out without an explanation.
-7. The printer gets exactly the originals that the organizer approved, and nobody who wasn't invited sees a family's pictures.
+7. The printer gets exactly the originals and sizes that the organizer approved, and nobody who wasn't invited sees a family's pictures.
 8. Taking back one mark never parts copies that the organizer's other marks link.
 9. A mark that's taken back at once leaves each photograph with the copies, year, branch and caption that it had.
 10. Nobody is asked for a copy while the booklet is at the printer.
+11. A picture is only printed at a size that its frame offers, and rules 1 and 2 hold at that size.
 
 ## Other rules
+- A frame has a main size, and up to three other sizes in order of preference. They have the main size's limits, and needn't fit inside it. More than three, or the same size twice, gets 400.
 - A filled frame matters more than a favorite. Otherwise one recent favorite that only fits the first frame would leave the rest of the booklet empty. The plan explains the omission, and the organizer can lock the favorite in.
 - The pixel size is read from the file, since forwarding shrinks pictures unnoticed. A size that's also given has to match. So only JPEG, PNG and TIFF are taken, and a phone's HEIC has to be exported first.
 - A lock may ignore the date, as for a cover, and nothing else. Its picture may never be too small, cropped too much or used twice.
@@ -25,8 +27,12 @@ None.
 - A file that's cut short is refused, unless all it lost follows its main picture, as a phone's video or a TIFF's second page does. The pixels aren't decoded, so other damage goes unnoticed.
 - Originals are kept as they were sent, with any record of where they were taken.
 - Pictures of the same year go in whichever order fits.
-- Among plans with as many filled frames and favorites, branches take turns, and each offers its favorites and then one picture from each decade. Branch names are compared without case or surrounding spaces.
-- Of the copies that print well in a frame, the sharpest is used. A lock is on one copy, which stays even if a sharper one arrives.
+- Among plans with as many filled frames and favorites, the fewest frames are at a size other than their main one. All other sizes count the same for that. Then branches take turns, and each offers its favorites and then one picture from each decade. Branch names are compared without case or surrounding spaces.
+- In its frame, an unlocked photograph takes the first size, main and then the others, at which any of its copies prints well. The sharpest such copy is used. An empty frame shows its main size.
+- A lock is on one copy, which stays even if a sharper one arrives. Without a `size`, it takes the first at which that copy prints well. If there's none, it gets 409 `too_small` if any size has the copy's shape, and otherwise `cropped_too_much`. A size that the frame doesn't offer gets 409 `size_not_offered`.
+- Repeating a lock, with its size or with none, changes nothing. With another size, it gets 409 `locked`.
+- A new layout may add, drop and reorder a locked frame's sizes, the main one included. It gets 409 `locked` unless that frame keeps its number and page, and still offers the locked size.
+- The plan shows a lock's `size` if it was given one, or once its frame has offered more than one. Any other lock is at its frame's only size, and looks as it did before frames had several.
 - A file that the booklet already has isn't added again. It gets 200 and the first upload's id, and its year, branch and caption are ignored.
 - Any other upload is a separate photograph until the organizer marks it as a copy, even if it answers a request for a better one.
 - Marking a copy joins its whole photograph to the other, whose year, branch and caption apply. The result is a favorite if either was. Marking two that are already copies changes nothing, and isn't a mark.
@@ -34,8 +40,9 @@ None.
 - When a copy is deleted or leaves alone, the rest stay together, and the copy that it was first linked with takes its place. A mark between those two ends, and other marks that named it name that copy instead. Its own marks can no longer be taken back.
 - When copies are separated, the side with the first copy keeps the photograph's details, and the other side gets back the year, branch and caption that its own first copy had just before it was joined, with the organizer's corrections. If that copy was joined more than once, what counts is the last time that it was its photograph's first copy. If it was joined before marks were saved, it gets those that it was sent with. Both sides stay favorites if the photograph was one.
 - A change that would disturb a lock, or make it break a rule, gets 409. That includes locking another picture in the same frame.
-- A larger copy is wanted if it alone would fill one more frame or bring in one more favorite. Two requests may be for the same frame. The size is the least that would help, in the picture's proportions. Those are rounded to a pixel, unless the crop limit needs them exact. A copy that would be too large to upload isn't asked for. A booklet that has 2,000 uploads still asks, though the organizer has to delete one before it takes another.
-- An omitted favorite's reason is the first of these that applies: `no_frames`, `wrong_shape`, `too_small`, `frames_locked`, `out_of_order` and `crowded_out`.
+- A larger copy is wanted, with `helps` `include`, if it alone would fill one more frame or bring in one more favorite, at any size. Two requests may be for the same frame. The size is the least that would help, in the picture's proportions. Those are rounded to a pixel, unless the crop limit needs them exact. A copy that would be too large to upload isn't asked for. A booklet that has 2,000 uploads still asks, though the organizer has to delete one before it takes another.
+- Any other photograph that's placed, unlocked, at a size other than the main one is wanted with `helps` `main_size`, if a larger copy would print well at that frame's main size. These come last, in the order of their frames. A photograph has one request at most, and gets this one if the copy that it needs for `include` would be too large to upload.
+- An omitted favorite's reason takes every size into account, and is the first of these that applies: `no_frames`, `wrong_shape`, `too_small`, `frames_locked`, `out_of_order` and `crowded_out`.
 - An approval gets 409 if the album has changed since its revision. It may have empty frames. Until it's withdrawn, uploads and edits get 409, though the booklet can still be deleted.
 - If a key is revoked while its file is arriving, the file isn't added. The upload gets 401, or 504 if it's slow enough to be cut off. A download that has begun may finish.
 - Deleting an account ends its guests' keys at once. Its booklets are erased afterward.
