@@ -11,7 +11,7 @@ pub data BetterCopy { photograph: Size, upload: Upload, needed: NeededPixels }
 // A copy of this size, if it can be uploaded, meets this booklet's standard in one of its frames.
 spec fn would_print(album: Album, needed: NeededPixels) -> Bool {
   if needed.as_upload() is some(pixels) {
-    any frame in album.layout.frames { album.layout.standard.accepts(pixels, frame) }
+    any frame in album.layout.frames { album.layout.standard.accepts(pixels, frame.main_size()) }
   }
 }
 
@@ -44,9 +44,9 @@ pub fn smallest_for(album: Album, photograph: Size, frames: [Int]) -> BetterCopy
   var smallest: (Upload, NeededPixels)? = none
   for upload in album.photographs[photograph].copies {
     needed = frames
-        .map(at => album.layout.frames[at])
-        .filter(frame => standard.suits_shape(upload.pixels, frame))
-        .map(frame => standard.size_needed(upload.pixels, frame))
+        .map(at => album.layout.frames[at].main_size())
+        .filter(size => standard.suits_shape(upload.pixels, size))
+        .map(size => standard.size_needed(upload.pixels, size))
         .min_by(difficulty)
       else continue
     if smallest is some((_, least)) and difficulty(least) <= difficulty(needed) { continue }

@@ -56,8 +56,9 @@ pub fn Album.lock_conflict(self) -> LockConflict? {
   for at, frame in @layout.frames {
     lock = @locks.get(at) else continue
     (photograph, upload) = @find(lock.upload) else return :disturbed(at)
-    if not @layout.standard.suits_shape(upload.pixels, frame) { return :cropped_too_much(at) }
-    if not @layout.standard.is_sharp(upload.pixels, frame) { return :too_small(at) }
+    size = frame.main_size()
+    if not @layout.standard.suits_shape(upload.pixels, size) { return :cropped_too_much(at) }
+    if not @layout.standard.is_sharp(upload.pixels, size) { return :too_small(at) }
     if frame_of.get(photograph) is some(other) { return :used_twice(other, at) }
     frame_of[photograph] = at
 

@@ -638,8 +638,8 @@ test "for any album, the printer gets the best plan, whole, as the organizer saw
 
       pixels = picture_files.measure(file).pixels
       expect order.json_at("{original}.pixels") == json.encode(pixels)
-      expect looks_good(model.layout.standard, pixels, frame)
-      expect plan.int_at("{picture}.dpi") == printed_dpi(pixels, frame)
+      expect looks_good(model.layout.standard, pixels, frame.main_size())
+      expect plan.int_at("{picture}.dpi") == printed_dpi(pixels, frame.main_size())
     }
 
     expect best_score(model) == (placed.size, placed.count(it => it.details.is_favorite))

@@ -41,7 +41,9 @@ fn reason_for(album: Album, openings: [Opening], at: Size) -> Reason {
   if frames.is_empty() { return :no_frames }
 
   printable = frames.filter(
-    frame => photograph.copies.any(it => layout.standard.accepts(it.pixels, layout.frames[frame]))
+    frame => photograph.copies.any(
+      it => layout.standard.accepts(it.pixels, layout.frames[frame].main_size())
+    )
   )
   if printable.is_empty() {
     better = better_copies.smallest_for(album, at, frames) else return :wrong_shape

@@ -45,7 +45,7 @@ test "a favorite that's crowded out can be locked in, at the price that was give
       :crowded_out(frames) = omission.reason else continue
       for at in frames {
         fitting = album.photographs[omission.photograph].copies.first_where(
-          it => album.layout.standard.accepts(it.pixels, album.layout.frames[at])
+          it => album.layout.standard.accepts(it.pixels, album.layout.frames[at].main_size())
         ) else panic("no copy prints well there")
         var locked = copy album
         locked.lock(at, Lock { upload: fitting.id })
@@ -72,10 +72,12 @@ test "each reason is true of its favorite, and is the first that applies" (seed:
     Layout { standard, frames } = album.layout
     for omission in omitted(album) {
       Photograph { details, copies, .. } = album.photographs[omission.photograph]
-      shaped = frames.filter(frame => copies.any(it => shows_enough(standard, it.pixels, frame)))
+      shaped = frames.filter(
+        frame => copies.any(it => shows_enough(standard, it.pixels, frame.main_size()))
+      )
       printable = List
         .filled_by(frames.size, at => at)
-        .filter(at => copies.any(it => looks_good(standard, it.pixels, frames[at])))
+        .filter(at => copies.any(it => looks_good(standard, it.pixels, frames[at].main_size())))
       unlocked = printable.filter(at => not album.locks.has(at))
       in_order = unlocked.filter(at => keeps_order(album, details.year, at))
       expect details.is_favorite
@@ -85,7 +87,7 @@ test "each reason is true of its favorite, and is the first that applies" (seed:
         :too_small(needed) => {
           expect not shaped.is_empty() and printable.is_empty()
           if needed.as_upload() is some(larger) {
-            expect shaped.any(frame => looks_good(standard, larger, frame))
+            expect shaped.any(frame => looks_good(standard, larger, frame.main_size()))
           }
         }
         :frames_locked(named) =>

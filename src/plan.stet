@@ -1,12 +1,12 @@
 // What goes in each frame. The only way to get a Plan is through the check in this module.
 import ./album { Album, Upload }
-import ./printing { Crop, crop_to, Frame, prints_well }
+import ./printing { Crop, crop_to, FrameSize, prints_well }
 
 // `photograph` is a position in the album's list.
-pub data Placement { photograph: Size, upload: Upload, crop: Crop }
+pub data Placement { photograph: Size, upload: Upload, size: FrameSize, crop: Crop }
 
-pub fn Placement.new(photograph: Size, take upload: Upload, frame: Frame) -> Placement {
-  Placement { photograph, crop: crop_to(upload.pixels, frame), upload }
+pub fn Placement.new(photograph: Size, take upload: Upload, size: FrameSize) -> Placement {
+  Placement { photograph, size, crop: crop_to(upload.pixels, size), upload }
 }
 
 // There's an item for each frame, which is none if the frame stays empty.
@@ -30,7 +30,8 @@ spec fn all_print_well(album: Album, placements: [Placement?]) -> Bool {
       album.photographs.get(placed.photograph) is some(photograph)
         and photograph.copies.has(placed.upload)
         and album.layout.frames.get(at) is some(frame)
-        and prints_well(album.layout.standard, placed.upload.pixels, frame, placed.crop)
+        and placed.size == frame.main_size()
+        and prints_well(album.layout.standard, placed.upload.pixels, placed.size, placed.crop)
     }
   }
 }
@@ -86,8 +87,9 @@ fn is_printable(album: Album, at: Size, slot: Placement?) -> Bool {
   frame = album.layout.frames[at]
   album.photographs.get(placed.photograph) is some(photograph)
     and photograph.copies.has(placed.upload)
-    and album.layout.standard.accepts(placed.upload.pixels, frame)
-    and placed.crop == crop_to(placed.upload.pixels, frame)
+    and placed.size == frame.main_size()
+    and album.layout.standard.accepts(placed.upload.pixels, placed.size)
+    and placed.crop == crop_to(placed.upload.pixels, placed.size)
 }
 
 fn may_both_stand(album: Album, placements: [Placement?], earlier: Size, later: Size) -> Bool {

@@ -20,7 +20,7 @@ fn sample() -> Album {
 fn place(album: Album, id: Str) -> Placement? {
   for at, photograph in album.photographs {
     if photograph.copies.first_where(it => it.id == id) is some(found) {
-      return Placement(at, found, landscape)
+      return Placement(at, found, landscape.main_size())
     }
   }
 

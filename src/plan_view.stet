@@ -5,7 +5,7 @@ import ./omissions { Omission }
 import ./openings { openings_of }
 import ./plan { Placement, Plan }
 import ./planner { Search }
-import ./printing { Crop, Frame, Standard }
+import ./printing { Crop, Standard }
 import ./state { Booklet, ChosenPicture }
 import ./uploads { PhotographView }
 
@@ -69,7 +69,7 @@ pub fn PlanView.new(booklet: Booklet) -> PlanView {
   }
 }
 
-fn picture_view(album: Album, frame: Frame, placed: Placement) -> PictureView {
+fn picture_view(album: Album, placed: Placement) -> PictureView {
   details = album.photographs[placed.photograph].details
   PictureView {
     upload: placed.upload.id,
@@ -77,7 +77,7 @@ fn picture_view(album: Album, frame: Frame, placed: Placement) -> PictureView {
     branch: details.branch,
     caption: details.caption,
     is_favorite: details.is_favorite,
-    dpi: printing.dpi_in(placed.upload.pixels, frame),
+    dpi: printing.dpi_in(placed.upload.pixels, placed.size),
     crop: placed.crop,
   }
 }
@@ -89,7 +89,7 @@ fn frame_view(album: Album, at: Size, slot: Placement?) -> FrameView {
     page: frame.page,
     width_mm: frame.width_mm,
     height_mm: frame.height_mm,
-    picture: slot.map(placed => picture_view(album, frame, placed)),
+    picture: slot.map(placed => picture_view(album, placed)),
     lock: album.locks.get(at),
   }
 }

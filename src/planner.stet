@@ -2,7 +2,7 @@
 import ./album { Album, Photograph, Upload }
 import ./openings { Opening, openings_of }
 import ./plan { Placement, Plan }
-import ./printing { Frame, Standard }
+import ./printing { FrameSize, Standard }
 import ./priority
 import ./seating { Candidate }
 import ./timeline { Timeline }
@@ -21,13 +21,13 @@ pub fn fill(album: Album, search: Search) -> Plan {
   Album { photographs, layout, .. } = album
   var placements = List<Placement?>()
   for at, chosen in search.timeline.arrangement() {
-    frame = layout.frames[at]
+    size = layout.frames[at].main_size()
     placements.push(match search.openings[at] {
       :locked(placement) => placement
       :open(_) => chosen.map(photograph => {
-        upload = best_copy(photographs[photograph], frame, layout.standard)
+        upload = best_copy(photographs[photograph], size, layout.standard)
           else panic("a photograph is only offered frames that one of its copies fits")
-        Placement(photograph, upload, frame)
+        Placement(photograph, upload, size)
       })
     })
   }
@@ -45,9 +45,11 @@ fn candidates_of(album: Album, openings: [Opening]) -> List<Candidate> {
     var fits = List.filled(openings.size, false), hopes = List<Int>()
     for at, frame in layout.frames {
       if not openings[at].admits(year) { continue }
-      if photograph.copies.any(it => layout.standard.accepts(it.pixels, frame)) {
+      if photograph.copies.any(it => layout.standard.accepts(it.pixels, frame.main_size())) {
         fits[at] = true
-      } else if photograph.copies.any(it => layout.standard.suits_shape(it.pixels, frame)) {
+      } else if photograph.copies.any(
+        it => layout.standard.suits_shape(it.pixels, frame.main_size())
+      ) {
         hopes.push(at)
       }
     }
@@ -65,9 +67,9 @@ fn candidates_of(album: Album, openings: [Opening]) -> List<Candidate> {
   candidates
 }
 
-// The sharpest of the copies that print well in the frame.
-fn best_copy(photograph: Photograph, frame: Frame, standard: Standard) -> Upload? {
+// The sharpest of the copies that print well at this size.
+fn best_copy(photograph: Photograph, size: FrameSize, standard: Standard) -> Upload? {
   photograph.copies
-    .filter(it => standard.accepts(it.pixels, frame))
-    .max_by(it => printing.dpi_in(it.pixels, frame))
+    .filter(it => standard.accepts(it.pixels, size))
+    .max_by(it => printing.dpi_in(it.pixels, size))
 }

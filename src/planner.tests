@@ -97,12 +97,13 @@ test "each picture looks good, and unless it's locked, no other copy would look 
 ) {
   for album in random_albums(seed) {
     for at, slot in fill(album, Search(album)).placements {
-      (chosen, frame) = (slot else continue, album.layout.frames[at])
-      expect looks_good(album.layout.standard, chosen.upload.pixels, frame)
+      chosen = slot else continue
+      expect looks_good(album.layout.standard, chosen.upload.pixels, chosen.size)
       if album.locks.has(at) { continue }
       for other in album.photographs[chosen.photograph].copies {
-        expect not looks_good(album.layout.standard, other.pixels, frame)
-          or printed_dpi(other.pixels, frame) <= printed_dpi(chosen.upload.pixels, frame)
+        expect not looks_good(album.layout.standard, other.pixels, chosen.size)
+          or printed_dpi(other.pixels, chosen.size)
+            <= printed_dpi(chosen.upload.pixels, chosen.size)
       }
     }
   }

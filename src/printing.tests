@@ -1,9 +1,9 @@
 import ./slow_model
 
-const five_by_ten_inches = Frame { page: 1, width_mm: 127, height_mm: 254 }
-const square_inches = Frame { page: 1, width_mm: 127, height_mm: 127 }
+const five_by_ten_inches = FrameSize { width_mm: 127, height_mm: 254 }
+const square_inches = FrameSize { width_mm: 127, height_mm: 127 }
 
-fn accepts(width: PixelCount, height: PixelCount, frame: Frame) -> Bool {
+fn accepts(width: PixelCount, height: PixelCount, frame: FrameSize) -> Bool {
   Standard { min_dpi: 300, max_crop_percent: 20 }.accepts(Pixels { width, height }, frame)
 }
 
@@ -39,7 +39,7 @@ test "the size that's needed keeps the picture's proportions" {
 test "the resolution that's reported agrees with the verdict" (
   standard: Standard,
   pixels: Pixels,
-  frame: Frame,
+  frame: FrameSize,
 ) {
   expect standard.is_sharp(pixels, frame) == (dpi_in(pixels, frame) >= standard.min_dpi)
   expect dpi_in(pixels, frame) == slow_model.printed_dpi(pixels, frame)
@@ -47,14 +47,14 @@ test "the resolution that's reported agrees with the verdict" (
 }
 
 test "a copy of just the size that's needed is accepted, even at the crop limit" {
-  frame = Frame { page: 1, width_mm: 100, height_mm: 100 }
+  frame = FrameSize { width_mm: 100, height_mm: 100 }
   tiny = each(Pixels { width: 500, height: 400 }, Pixels { width: 400, height: 500 })
   needed = Standard {}.size_needed(tiny, frame)
   expect accepts(needed.width, needed.height, frame)
 }
 
 test "if nothing may be cropped, the size that's needed has exactly the frame's proportions" {
-  frame = Frame { page: 1, width_mm: 100, height_mm: 70 }
+  frame = FrameSize { width_mm: 100, height_mm: 70 }
   expect Standard { max_crop_percent: 0 }.size_needed(Pixels { width: 100, height: 70 }, frame)
     == NeededPixels { width: 1190, height: 833 }
 }

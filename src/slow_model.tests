@@ -1,31 +1,31 @@
 // A slow model, written from the brief. It mustn't call the code that it's compared with.
 import ./album { Album }
-import ./printing { Frame, Pixels, Standard }
+import ./printing { FrameSize, Pixels, Standard }
 
 // A picture is scaled until it covers the frame. It then has this many pixels in this many mm.
-fn scale(pixels: Pixels, frame: Frame) -> (Int, Int) {
-  if pixels.width * frame.height_mm <= pixels.height * frame.width_mm {
-    (pixels.width, frame.width_mm)
+fn scale(pixels: Pixels, size: FrameSize) -> (Int, Int) {
+  if pixels.width * size.height_mm <= pixels.height * size.width_mm {
+    (pixels.width, size.width_mm)
   } else {
-    (pixels.height, frame.height_mm)
+    (pixels.height, size.height_mm)
   }
 }
 
 // Rounded down.
-pub fn printed_dpi(pixels: Pixels, frame: Frame) -> Int {
-  (dots, mm) = scale(pixels, frame)
+pub fn printed_dpi(pixels: Pixels, size: FrameSize) -> Int {
+  (dots, mm) = scale(pixels, size)
   dots * 254 / (mm * 10)
 }
 
-pub fn shows_enough(standard: Standard, pixels: Pixels, frame: Frame) -> Bool {
-  (dots, mm) = scale(pixels, frame)
-  shown = (frame.width_mm * dots) * (frame.height_mm * dots)
+pub fn shows_enough(standard: Standard, pixels: Pixels, size: FrameSize) -> Bool {
+  (dots, mm) = scale(pixels, size)
+  shown = (size.width_mm * dots) * (size.height_mm * dots)
   whole = (pixels.width * mm) * (pixels.height * mm)
   100 * (whole - shown) <= standard.max_crop_percent * whole
 }
 
-pub fn looks_good(standard: Standard, pixels: Pixels, frame: Frame) -> Bool {
-  printed_dpi(pixels, frame) >= standard.min_dpi and shows_enough(standard, pixels, frame)
+pub fn looks_good(standard: Standard, pixels: Pixels, size: FrameSize) -> Bool {
+  printed_dpi(pixels, size) >= standard.min_dpi and shows_enough(standard, pixels, size)
 }
 
 // The most frames that can be filled from `at` on, and then the most favorites, or none if the
@@ -36,7 +36,8 @@ pub fn best_score(album: Album, at: Int = 0, used: [Int] = [], earliest: Int = 0
   var best = if lock is none { best_score(album, at + 1, used, earliest) } else { none }
   for id, photograph in album.photographs {
     is_allowed = photograph.copies.any(it => {
-      looks_good(album.layout.standard, it.pixels, frame) and (lock?.upload else it.id) == it.id
+      looks_good(album.layout.standard, it.pixels, frame.main_size())
+        and (lock?.upload else it.id) == it.id
     })
 
     year = if lock?.ignores_date == true { earliest } else { photograph.details.year }

@@ -58,14 +58,15 @@ pub fn ordered_plan(album: Album, order: [ChosenPicture?]) -> Plan? {
   }
 
   var placements = List<Placement?>()
-  for choice in order {
+  for at, choice in order {
     chosen = choice else {
       placements.push(none)
       continue
     }
 
     (photograph, upload) = try album.find(chosen.upload)
-    placements.push(Placement { photograph, upload, crop: chosen.crop })
+    size = (try album.layout.frames.get(at)).main_size()
+    placements.push(Placement { photograph, upload, size, crop: chosen.crop })
   }
 
   plan.checked(album, placements)
