@@ -245,7 +245,7 @@ test "the plan shows each frame's picture, resolution and crop" with scenarios {
     expect plan.json_at("frames.1.picture.crop")
       == `{"left":0,"top":125,"width":3000,"height":2000}`
     expect plan.json_at("frames.2")
-      == `{"number":3,"page":3,"width_mm":150,"height_mm":100,"picture":null,"lock":null}`
+      == `{"number":3,"page":3,"width_mm":150,"height_mm":100,"sizes":[{"width_mm":150,"height_mm":100}],"picture":null,"lock":null}`
     expect family.relative.get("{family.path}/plan").status() == 403
   })
 }
@@ -266,6 +266,50 @@ test "a layout sets the standard, and has to make sense" with scenarios {
     }
 
     expect family.lay_out(100).status() == 204 and family.lay_out(101).status() == 400
+  })
+}
+
+fn size_json(size: (Int, Int)) -> Text { "\{\"width_mm\":{size.0},\"height_mm\":{size.1}}" }
+
+// Sets a frame for each list of sizes, whose first is the main one. They're all on page 1.
+fn Family.offer(self, frames: [List<(Int, Int)>], min_dpi: Int = 300) -> Reply {
+  items = frames.map(
+    sizes => json.object()
+      .put("page", 1)
+      .put("width_mm", sizes[0].0)
+      .put("height_mm", sizes[0].1)
+      .raw("other_sizes", "[{sizes[1..].map(size_json).join(",")}]")
+      .finish()
+  )
+  layout = json.object().object("standard", json.object().put("min_dpi", min_dpi))
+  @organizer.put("{@path}/layout", layout.raw("frames", "[{items.join(",")}]").finish())
+}
+
+const three_sizes: List<(Int, Int)> = [(150, 100), (70, 100), (75, 50)]
+
+test "a frame may offer three other sizes, which needn't fit inside its main one" with scenarios {
+  with_server(() => {
+    family = new_family()
+    expect family.offer([[(150, 100), (100, 150), (2_000, 2_000), (1, 1)]]).status() == 204
+    expect family.plan().json_at("frames.0.sizes")
+      == `[{"width_mm":150,"height_mm":100},{"width_mm":100,"height_mm":150},{"width_mm":2000,"height_mm":2000},{"width_mm":1,"height_mm":1}]`
+  })
+}
+
+test "too many sizes, a repeated size or one that's out of range is refused" with scenarios {
+  with_server(() => {
+    family = new_family()
+    _ = family.offer([three_sizes])
+    before = family.plan().body
+    refused: List<List<(Int, Int)>> = [
+      [(70, 100), (75, 50), (60, 40), (30, 20)],
+      [(150, 100)],
+      [(70, 100), (75, 50), (70, 100)],
+      [(0, 50)],
+      [(75, 2_001)],
+    ]
+    for others in refused { expect family.offer([[(150, 100)] + others]).status() == 400 }
+    expect family.plan().body == before
   })
 }
 

@@ -5,7 +5,7 @@ import ./omissions { Omission }
 import ./openings { openings_of }
 import ./plan { Placement, Plan }
 import ./planner { Search }
-import ./printing { Crop, Standard }
+import ./printing { Crop, FrameSize, Standard }
 import ./state { Booklet, ChosenPicture }
 import ./uploads { PhotographView }
 
@@ -24,6 +24,7 @@ data FrameView {
   page: Int,
   width_mm: Int,
   height_mm: Int,
+  sizes: List<FrameSize>,
   picture: PictureView?,
   lock: Lock?,
 }
@@ -89,6 +90,7 @@ fn frame_view(album: Album, at: Size, slot: Placement?) -> FrameView {
     page: frame.page,
     width_mm: frame.width_mm,
     height_mm: frame.height_mm,
+    sizes: frame.sizes(),
     picture: slot.map(placed => picture_view(album, placed)),
     lock: album.locks.get(at),
   }
@@ -113,6 +115,7 @@ spec fn shows_frame(shown: FrameView, album: Album, at: Int, slot: Placement?) -
     and shown.page == frame.page
     and shown.width_mm == frame.width_mm
     and shown.height_mm == frame.height_mm
+    and shown.sizes == [frame.main_size()] + frame.other_sizes
     and shown.lock == album.locks.get(at)
     and shown.picture?.upload == slot?.upload.id
     and shown.picture?.crop == slot?.crop

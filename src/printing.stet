@@ -16,11 +16,25 @@ pub data Pixels is Json { width: PixelCount, height: PixelCount }
 // A size at which a frame can be printed.
 pub data FrameSize is Json { width_mm: Millimeters, height_mm: Millimeters }
 
-pub data Frame is Json { page: PageNumber, width_mm: Millimeters, height_mm: Millimeters }
+pub type OtherSizes = List<FrameSize> where it.size <= 3, "must be at most three sizes"
+
+// The width and height are its main size. The others are in the organizer's order of preference.
+pub data Frame is Json {
+  page: PageNumber,
+  width_mm: Millimeters,
+  height_mm: Millimeters,
+  other_sizes: OtherSizes = [],
+}
+  where every at, size in other_sizes {
+    size != FrameSize { width_mm, height_mm } and not other_sizes[..at].has(size)
+  }, "can't offer the same size twice"
 
 pub fn Frame.main_size(self) -> FrameSize {
   FrameSize { width_mm: @width_mm, height_mm: @height_mm }
 }
+
+// All that it offers, from the most preferred down.
+pub fn Frame.sizes(self) -> List<FrameSize> { [@main_size()] + @other_sizes }
 
 // What the printer requires of every picture. The crop is a share of the picture's area.
 pub data Standard is Json { min_dpi: Dpi = 300, max_crop_percent: CropPercent = 20 }
