@@ -182,7 +182,9 @@ pub fn State.send_to_print(edit self, tx: Tx, id: Str, revision: Int, plan: Plan
     (old self).saved_booklet(id) is some(was)
       and was.revision == revision
       and @saved_booklet(id)?.print_order is some(order)
-      and (was.print_order is not none or is_order_of(order, plan.placements))
+      and (was.print_order is not none
+        or (is_order_of(order, plan.placements)
+          and every at, slot in plan.placements { order[at]?.size == slot?.size }))
   }
 
   var booklet = @booklet(writer(tx), id, :organize)
@@ -191,6 +193,7 @@ pub fn State.send_to_print(edit self, tx: Tx, id: Str, revision: Int, plan: Plan
   booklet.print_order = plan.placements.map(slot => slot.map(it => ChosenPicture {
     upload: it.upload.id,
     crop: it.crop,
+    size: it.size,
   }))
 
   @booklets.put(id, booklet)

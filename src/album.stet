@@ -6,7 +6,7 @@ import graph
 import json { Json }
 import unicode
 import server/store
-import ./printing { Frame, Pixels, Standard }
+import ./printing { Frame, FrameSize, Pixels, Standard }
 
 pub const max_uploads = 2_000
 pub const max_frames = 100
@@ -201,9 +201,15 @@ pub fn Album.separate(edit self, id: Str) {
 }
 
 pub fn Album.set_layout(edit self, take layout: Layout) {
-  for at, _ in @locks {
-    if layout.frames.get(at) != @layout.frames.get(at) { fail Refusal.lock(:disturbed(at)) }
+  var locks = Map<Int, Lock>()
+  for at, lock in @locks {
+    was = @layout.frames.get(at) else panic("a locked frame can't be removed")
+    size = lock.size_in(was)
+    now = layout.frames.get(at) else fail Refusal.lock(:disturbed(at))
+    if now.page != was.page or not now.offers(size) { fail Refusal.lock(:disturbed(at)) }
+    locks[at] = if now.other_sizes.is_empty() { lock } else { Lock { ..lock, size } }
   }
 
+  @locks = locks
   @layout = layout
 }

@@ -362,6 +362,118 @@ test "a change that would disturb a lock is refused until it's unlocked" with sc
   })
 }
 
+fn Family.lock_at(self, frame: Int, id: Str, size: (Int, Int)) -> Reply {
+  body = json.object().put("upload", id).raw("size", size_json(size)).finish()
+  @organizer.put("{@path}/locks/{frame}", body)
+}
+
+// Each frame's size, and then its upload and resolution if it has a picture.
+fn Family.frames(self) -> List<Text> {
+  shown = @plan()
+  List.filled_by(shown.int_at("frames.size"), at => {
+    size = "{shown.int_at("frames.{at}.width_mm")}x{shown.int_at("frames.{at}.height_mm")}"
+    picture = "frames.{at}.picture"
+    if shown.json_at(picture) == "null" { return size }
+    "{size} {shown.text_at("{picture}.upload")} {shown.int_at("{picture}.dpi")}"
+  })
+}
+
+test "a lock takes the first size that prints well, and keeps it until it's unlocked"
+    with scenarios {
+  with_server(() => {
+    family = new_family()
+    _ = family.offer([three_sizes])
+    small = family.upload(1950, 900, 600)
+    expect family.lock(1, small).status() == 204
+    expect family.frames() == ["75x50 {small} 304"]
+    expect family.plan().json_at("frames.0.lock.size") == size_json((75, 50))
+    expect family.relative.get("{family.path}/wanted").int_at("wanted.size") == 0
+
+    expect family.offer([three_sizes], min_dpi: 150).status() == 204
+    expect family.frames() == ["75x50 {small} 304"]
+
+    before = family.plan().body
+    expect family.lock(1, small).status() == 204
+    expect family.lock_at(1, small, (75, 50)).status() == 204
+    for refused in [
+      family.lock_at(1, small, (150, 100)),
+      family.offer([[(150, 100), (70, 100)]], 150),
+    ] {
+      expect refused.status() == 409 and refused.text_at("error") == "locked"
+    }
+
+    expect family.plan().body == before
+    expect family.offer([[(150, 100), (75, 50)]], min_dpi: 150).status() == 204
+    expect family.frames() == ["75x50 {small} 304"]
+
+    _ = family.organizer.delete("{family.path}/locks/1")
+    expect family.frames() == ["150x100 {small} 152"]
+  })
+}
+
+test "a lock's size has to be one that the frame offers and the picture prints well at"
+    with scenarios {
+  with_server(() => {
+    family = new_family()
+    _ = family.offer([three_sizes])
+    (upright, wide) = (family.upload(1950, 1200, 1800), family.upload(1960, 1800, 1200))
+    refusals = [
+      (family.lock_at(1, upright, (150, 100)), "cropped_too_much"),
+      (family.lock_at(1, wide, (120, 80)), "size_not_offered"),
+      (family.lock(1, family.upload(1950, 400, 600)), "too_small"),
+      (family.lock(1, family.upload(1950, 3000, 3000)), "cropped_too_much"),
+    ]
+    for (reply, code) in refusals {
+      expect reply.status() == 409 and reply.text_at("error") == code
+    }
+
+    expect family.lock_at(1, wide, (0, 50)).status() == 400
+
+    expect family.lock_at(1, wide, (75, 50)).status() == 204
+    expect family.frames() == ["75x50 {wide} 609"]
+  })
+}
+
+test "a lock in a frame of one size keeps that size when the frame gets a new main one"
+    with scenarios {
+  with_server(() => {
+    family = new_family()
+    _ = family.offer([[(75, 50)]])
+    wide = family.upload(1960, 1800, 1200)
+    _ = family.lock(1, wide)
+    before = family.plan()
+    expect before.json_at("frames.0.lock")
+      == json.object().put("upload", wide).put("ignores_date", false).finish()
+    expect family.lock_at(1, wide, (75, 50)).status() == 204
+    expect family.offer([[(75, 50)]]).status() == 204
+    expect family.offer([[(150, 100)]]).status() == 409
+    expect family.plan().body == before.body
+
+    expect family.offer([three_sizes]).status() == 204
+    kill()
+    start([])
+    expect family.frames() == ["75x50 {wide} 609"]
+    expect family.approve(family.plan().int_at("revision")).status() == 204
+    order = family.printer.get("{family.path}/print-order")
+    expect (order.int_at("frames.0.width_mm"), order.int_at("frames.0.height_mm")) == (75, 50)
+  })
+}
+
+test "when a size is locked and withdrawn at once, only one happens" with scenarios {
+  with_server(() => {
+    family = new_family()
+    _ = family.offer([three_sizes])
+    wide = family.upload(1960, 1800, 1200)
+    statuses = simulate(only: [], () => tasks.map_index(2, i => {
+      reply = if i == 0 { family.lock_at(1, wide, (75, 50)) } else { family.offer([[(150, 100)]]) }
+      reply.status()
+    }))
+
+    expect (statuses, family.frames()) == ([204, 409], ["75x50 {wide} 609"])
+      or (statuses, family.frames()) == ([409, 204], ["150x100 {wide} 304"])
+  })
+}
+
 test "when an upload is locked and deleted at once, only one happens" with scenarios {
   with_server(() => {
     family = new_family()
@@ -1096,14 +1208,14 @@ test "the printer learns nothing of a picture that isn't in the order" with scen
 fn set_up_customer(name: Str) -> Customer {
   family = new_family(name)
   Family { path, organizer, relative, .. } = family
-  _ = family.lay_out(2)
+  _ = family.offer([three_sizes, three_sizes])
   spare_session = log_in(name)
   (spare_guest, id) = invite(organizer, path, "{name}'s uncle", "relative")
 
   // The access test sends this same file to the other family's booklet, so it mustn't hold the
   // name.
   sent = send(spare_guest, path, jpeg(1800, 1200), "year=1950&branch={name}&caption={name}")
-  _ = family.lock(1, sent.text_at("id"))
+  _ = family.lock_at(1, sent.text_at("id"), (75, 50))
   _ = organizer.delete("{path}/locks/1")
   tiny = send(relative, path, jpeg(180, 120), "year=1960&branch={name}").text_at("id")
   _ = family.mark_as_copy(tiny, sent.text_at("id"))
@@ -1111,7 +1223,7 @@ fn set_up_customer(name: Str) -> Customer {
 
   // A second booklet is at the printer.
   finished = start_booklet(organizer, "{name}'s niece")
-  _ = finished.lay_out(1)
+  _ = finished.offer([three_sizes])
   _ = finished.upload(1950, 3000, 2000)
   _ = finished.approve(finished.plan().int_at("revision"))
   Customer {

@@ -21,7 +21,7 @@ pub fn openings_of(album: Album) -> List<Opening> {
     }
 
     (photograph, upload) = album.find(lock.upload) else panic("a locked upload can't be deleted")
-    openings.push(:locked(Placement(photograph, upload, frame.main_size())))
+    openings.push(:locked(Placement(photograph, upload, lock.size_in(frame))))
     if lock.ignores_date { continue }
 
     year = album.photographs[photograph].details.year

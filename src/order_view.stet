@@ -31,7 +31,7 @@ pub fn OrderView.new(state: State, viewer: Viewer, booklet_id: Str) -> OrderView
       and result.frames.size == booklet.album.layout.frames.size
       and every at, frame in booklet.album.layout.frames {
         at < order.size
-          and shows_frame(result.frames[at], at, frame)
+          and shows_frame(result.frames[at], at, frame, order[at])
           and shows_choice(result.frames[at].original, state, booklet_id, order[at])
       }
   }
@@ -46,11 +46,12 @@ pub fn OrderView.new(state: State, viewer: Viewer, booklet_id: Str) -> OrderView
       original_view(booklet_id, chosen, state.original(viewer, booklet_id, chosen.upload))
     })
 
+    size = order[at]?.size else frame.main_size()
     frames.push(FrameView {
       number: at + 1,
       page: frame.page,
-      width_mm: frame.width_mm,
-      height_mm: frame.height_mm,
+      width_mm: size.width_mm,
+      height_mm: size.height_mm,
       original,
     })
   }
@@ -78,11 +79,11 @@ fn original_view(booklet_id: Str, chosen: ChosenPicture, original: Original) -> 
 
 // ## What a view has to show
 
-spec fn shows_frame(shown: FrameView, at: Int, frame: Frame) -> Bool {
+spec fn shows_frame(shown: FrameView, at: Int, frame: Frame, choice: ChosenPicture?) -> Bool {
   shown.number == at + 1
     and shown.page == frame.page
-    and shown.width_mm == frame.width_mm
-    and shown.height_mm == frame.height_mm
+    and shown.width_mm == (choice?.size?.width_mm else frame.width_mm)
+    and shown.height_mm == (choice?.size?.height_mm else frame.height_mm)
 }
 
 spec fn shows_choice(

@@ -30,7 +30,7 @@ spec fn all_print_well(album: Album, placements: [Placement?]) -> Bool {
       album.photographs.get(placed.photograph) is some(photograph)
         and photograph.copies.has(placed.upload)
         and album.layout.frames.get(at) is some(frame)
-        and placed.size == frame.main_size()
+        and (placed.size == frame.main_size() or frame.other_sizes.has(placed.size))
         and prints_well(album.layout.standard, placed.upload.pixels, placed.size, placed.crop)
     }
   }
@@ -38,7 +38,11 @@ spec fn all_print_well(album: Album, placements: [Placement?]) -> Bool {
 
 spec fn locks_hold(album: Album, placements: [Placement?]) -> Bool {
   every at, lock in album.locks {
-    0 <= at < placements.size and placements[at] is some(placed) and placed.upload.id == lock.upload
+    0 <= at < placements.size
+      and placements[at] is some(placed)
+      and placed.upload.id == lock.upload
+      and album.layout.frames.get(at) is some(frame)
+      and placed.size == (lock.size else frame.main_size())
   }
 }
 
@@ -73,7 +77,9 @@ pub fn checked(album: Album, take placements: List<Placement?>) -> Plan? {
   is_sound = placements.size == album.layout.frames.size
     and (every at in 0..placements.size { is_printable(album, at, placements[at]) })
     and (every at, lock in album.locks {
-      0 <= at < placements.size and placements[at]?.upload.id == lock.upload
+      0 <= at < placements.size
+        and placements[at]?.upload.id == lock.upload
+        and placements[at]?.size == lock.size_in(album.layout.frames[at])
     })
     and (every later in 0..placements.size {
       every earlier in 0..later { may_both_stand(album, placements, earlier, later) }
@@ -87,7 +93,7 @@ fn is_printable(album: Album, at: Size, slot: Placement?) -> Bool {
   frame = album.layout.frames[at]
   album.photographs.get(placed.photograph) is some(photograph)
     and photograph.copies.has(placed.upload)
-    and placed.size == frame.main_size()
+    and frame.offers(placed.size)
     and album.layout.standard.accepts(placed.upload.pixels, placed.size)
     and placed.crop == crop_to(placed.upload.pixels, placed.size)
 }

@@ -1,6 +1,7 @@
 // The search never proposes a bad plan, so these hand the check some.
-import ./album { Lock }
-import ./sample_albums { album_of, landscape, upload }
+import ./album { Layout, Lock }
+import ./printing { Frame }
+import ./sample_albums { album_of, landscape, portrait, small, upload }
 
 fn sample() -> Album {
   var album = album_of(
@@ -48,4 +49,20 @@ test "a plan has to keep a lock, and only a lock that ignores the date may be ou
   expect passes(album, ["b", ""]) and not passes(album, [each("", "a", "b2"), ""])
   expect passes(album, ["b", "a"]) == ignores_date
   expect not passes(album, ["b", "b2"])
+}
+
+fn passes_at(album: Album, id: Str, frame: Frame) -> Bool {
+  (photograph, found) = album.find(id) else panic("there's no such upload")
+  checked(album, [Placement(photograph, found, frame.main_size())]) is not none
+}
+
+test "a picture has to be at a size that's offered, print well at it, and keep a locked one" {
+  var album = sample()
+  album.set_layout(Layout { frames: [Frame { ..landscape, other_sizes: [portrait.main_size()] }] })
+  expect passes_at(album, "a", landscape) and passes_at(album, "tall", portrait)
+  expect not passes_at(album, "a", each(small, portrait))
+
+  album.set_layout(Layout { frames: [Frame { ..landscape, other_sizes: [small.main_size()] }] })
+  album.lock(0, Lock { upload: "a", size: small.main_size() })
+  expect passes_at(album, "a", small) and not passes_at(album, "a", landscape)
 }

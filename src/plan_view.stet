@@ -48,7 +48,7 @@ pub fn PlanView.new(booklet: Booklet) -> PlanView {
   claim result.revision == booklet.revision
   claim shows_a_sound_plan(result, booklet.album)
   claim accounts_for_favorites(result, booklet.album)
-  claim if booklet.print_order is some(order) { shows_order(result, order) }
+  claim if booklet.print_order is some(order) { shows_order(result, booklet.album, order) }
 
   Booklet { album, revision, print_order, .. } = booklet
   filled = if print_order is some(order) {
@@ -85,11 +85,12 @@ fn picture_view(album: Album, placed: Placement) -> PictureView {
 
 fn frame_view(album: Album, at: Size, slot: Placement?) -> FrameView {
   frame = album.layout.frames[at]
+  size = slot?.size else frame.main_size()
   FrameView {
     number: at + 1,
     page: frame.page,
-    width_mm: frame.width_mm,
-    height_mm: frame.height_mm,
+    width_mm: size.width_mm,
+    height_mm: size.height_mm,
     sizes: frame.sizes(),
     picture: slot.map(placed => picture_view(album, placed)),
     lock: album.locks.get(at),
@@ -108,13 +109,13 @@ fn omission_view(album: Album, omission: Omission) -> OmissionView {
 
 // ## What a view has to show
 
-// The frame is as it was laid out, and its picture is the one that was placed there.
+// The frame is as it was laid out, and its picture and size are those that were placed there.
 spec fn shows_frame(shown: FrameView, album: Album, at: Int, slot: Placement?) -> Bool {
   album.layout.frames.get(at) is some(frame)
     and shown.number == at + 1
     and shown.page == frame.page
-    and shown.width_mm == frame.width_mm
-    and shown.height_mm == frame.height_mm
+    and shown.width_mm == (slot?.size.width_mm else frame.width_mm)
+    and shown.height_mm == (slot?.size.height_mm else frame.height_mm)
     and shown.sizes == [frame.main_size()] + frame.other_sizes
     and shown.lock == album.locks.get(at)
     and shown.picture?.upload == slot?.upload.id
@@ -128,10 +129,13 @@ spec fn shows_plan(view: PlanView, album: Album, placements: [Placement?]) -> Bo
 }
 
 // The organizer sees what the printer is told to print.
-spec fn shows_order(view: PlanView, order: [ChosenPicture?]) -> Bool {
+spec fn shows_order(view: PlanView, album: Album, order: [ChosenPicture?]) -> Bool {
   view.frames.size == order.size and every at, choice in order {
     view.frames[at].picture?.upload == choice?.upload
       and view.frames[at].picture?.crop == choice?.crop
+      and album.layout.frames.get(at) is some(frame)
+      and view.frames[at].width_mm == (choice?.size?.width_mm else frame.width_mm)
+      and view.frames[at].height_mm == (choice?.size?.height_mm else frame.height_mm)
   }
 }
 

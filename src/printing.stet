@@ -36,6 +36,10 @@ pub fn Frame.main_size(self) -> FrameSize {
 // All that it offers, from the most preferred down.
 pub fn Frame.sizes(self) -> List<FrameSize> { [@main_size()] + @other_sizes }
 
+pub fn Frame.offers(self, size: FrameSize) -> Bool {
+  size == @main_size() or @other_sizes.has(size)
+}
+
 // What the printer requires of every picture. The crop is a share of the picture's area.
 pub data Standard is Json { min_dpi: Dpi = 300, max_crop_percent: CropPercent = 20 }
 

@@ -17,6 +17,8 @@ pub fn error_for(refusal: Refusal) -> error.Error {
 fn error_for_lock(conflict: LockConflict) -> error.Error {
   match conflict {
     :disturbed(at) => error.conflict("Frame {at + 1} is locked. Unlock it first.", code: "locked")
+    :size_not_offered(at) =>
+      error.conflict("Frame {at + 1} doesn't offer that size.", code: "size_not_offered")
     :too_small(at) => error.conflict(
       "The picture locked in frame {at + 1} would print below the required resolution.",
       code: "too_small",

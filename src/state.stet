@@ -10,12 +10,13 @@ import server/store
 import ./album { Album, Details, Refusal, Upload }
 import ./picture_files { Measured }
 import ./plan { Placement, Plan }
-import ./printing { Crop }
+import ./printing { Crop, FrameSize }
 import ./refusals
 
 pub type Title = Text where 1 <= it.char_count() <= 200
 
-pub data ChosenPicture { upload: Text, crop: Crop }
+// An order that was saved before frames had other sizes names none, and is at their main ones.
+pub data ChosenPicture { upload: Text, crop: Crop, size: FrameSize? = none }
 
 // The album is one value, so that each change to it can be checked as a whole. Saving all of it
 // costs little beside the file that an upload brings. It's frozen, since each lookup copies the
@@ -54,7 +55,13 @@ fn Booklet.prints(self, upload: Str) -> Bool {
 // The plan that an order was made from, or none if it would break a rule for this album.
 pub fn ordered_plan(album: Album, order: [ChosenPicture?]) -> Plan? {
   claim if result is some(filled) {
-    plan.keeps_the_rules(album, filled.placements) and is_order_of(order, filled.placements)
+    plan.keeps_the_rules(album, filled.placements)
+      and is_order_of(order, filled.placements)
+      and every at, choice in order {
+        if choice is some(chosen) {
+          filled.placements[at]?.size == (chosen.size else album.layout.frames[at].main_size())
+        }
+      }
   }
 
   var placements = List<Placement?>()
@@ -65,7 +72,7 @@ pub fn ordered_plan(album: Album, order: [ChosenPicture?]) -> Plan? {
     }
 
     (photograph, upload) = try album.find(chosen.upload)
-    size = (try album.layout.frames.get(at)).main_size()
+    size = chosen.size else (try album.layout.frames.get(at)).main_size()
     placements.push(Placement { photograph, upload, size, crop: chosen.crop })
   }
 
@@ -205,10 +212,16 @@ fn only_unlocks(was: Album, now: Album) -> Bool {
     and every at, lock in now.locks { was.locks.get(at) == lock }
 }
 
-// Whether every lock is still there, on a frame of the same page and size.
+// Whether every lock is still there, on the same page and at the same size.
 fn leaves_locks(was: Album, now: Album) -> Bool {
   every at, lock in was.locks {
-    now.locks.get(at) == lock and now.layout.frames.get(at) == was.layout.frames.get(at)
+    old_frame = was.layout.frames.get(at)
+    new_frame = now.layout.frames.get(at)
+    now.locks.get(at) is some(kept)
+      and kept.upload == lock.upload
+      and kept.ignores_date == lock.ignores_date
+      and new_frame?.page == old_frame?.page
+      and (kept.size else new_frame?.main_size()) == (lock.size else old_frame?.main_size())
   }
 }
 

@@ -175,6 +175,8 @@ test "a locked picture keeps every rule, and a relative can't unlock it" {
 type Slip =
   | unlocks_another
   | swaps_the_picture
+  | changes_the_size
+  | changes_the_main_size
   | drops_the_frame
   | moves_the_frame
   | deletes_the_picture
@@ -183,7 +185,14 @@ type Slip =
 test "a lock stays unless the organizer unlocks it, and does nothing else" {
   var before = sample_state()
   for id in ["second", "spare"] { add_upload(edit before, id) }
-  frame = printing.Frame { page: 1, width_mm: 60, height_mm: 40 }
+  smaller = printing.Frame { page: 1, width_mm: 30, height_mm: 20 }
+  frame = printing.Frame {
+    page: 1,
+    width_mm: 60,
+    height_mm: 40,
+    other_sizes: [smaller.main_size()],
+  }
+
   change_album(edit before, it => {
     it.set_layout(album.Layout { frames: [frame, frame] })
     it.lock(0, album.Lock { upload: "first" })
@@ -199,6 +208,11 @@ test "a lock stays unless the organizer unlocks it, and does nothing else" {
     match slip {
       :unlocks_another => it.unlock(0)
       :swaps_the_picture => it.lock(1, album.Lock { upload: "spare" })
+      :changes_the_size => it.lock(1, album.Lock { upload: "second", size: smaller.main_size() })
+      :changes_the_main_size => {
+        it.set_layout(album.Layout { frames: [frame, smaller] })
+        it.lock(1, album.Lock { upload: "second" })
+      }
       :drops_the_frame => it.set_layout(album.Layout { frames: [frame] })
       :moves_the_frame => {
         it.set_layout(album.Layout { frames: [frame, printing.Frame { ..frame, page: 2 }] })
@@ -239,13 +253,15 @@ test "each change to an album has a new revision" {
   ) == "each change to an album has a new revision"
 }
 
-// Orders these uploads, each in this crop. "" leaves a frame empty.
+// Orders these uploads, each in this crop and size. "" leaves a frame empty.
 fn order(
   edit state: State,
   ids: [Str],
   crop: Crop = Crop { left: 0, top: 0, width: 900, height: 600 },
+  size: FrameSize? = none,
 ) {
-  chosen = ids.map(id => if id == "" { none } else { some(ChosenPicture { upload: id, crop }) })
+  chosen =
+    ids.map(id => if id == "" { none } else { some(ChosenPicture { upload: id, crop, size }) })
   _ = state.booklets.update("rose", it => it.print_order = chosen)
 }
 
@@ -275,6 +291,15 @@ test "a print order keeps every rule" {
   corner = Crop { left: 0, top: 0, width: 750, height: 500 }
   expect not is_allowed(before, "ann", state => order(edit state, ["", "second", ""], corner))
   expect not is_allowed(before, "ann", state => order(edit state, ["", "second"]))
+
+  // The poster would be sharp at this size, but doesn't offer it.
+  size = frame.main_size()
+  expect is_allowed(before, "ann", state => order(edit state, ["", "second", ""], size: size))
+  expect not is_allowed(
+    before,
+    "ann",
+    state => order(edit state, ["", "second", "later"], size: size),
+  )
 }
 
 // Fills "rose" to every limit, with the longest texts that it takes.
