@@ -52,10 +52,20 @@ pub fn Timeline.arrangement(self) -> List<Int?> {
 
 // For each candidate's id, those of its hopes that would each, by itself, let an arrangement be
 // worth at least `min_gain` more than the best one is. This is exact, and much faster than
-// arranging everything again for each hope.
+// arranging everything again for each hope. Both arrangements are valued without penalties.
 pub fn Timeline.gainful_hopes(self, min_gain: Int) -> Map<Int, List<Int>> {
   require min_gain > 0
 
+  if @cohorts.all(cohort => cohort.members.all(it => it.penalties.is_empty())) {
+    return @hopes_without_penalties(min_gain)
+  }
+
+  plain =
+    @cohorts.flat_map(cohort => cohort.members.map(it => Candidate { ..it, penalties: Map() }))
+  Timeline(plain, @frame_count).hopes_without_penalties(min_gain)
+}
+
+fn Timeline.hopes_without_penalties(self, min_gain: Int) -> Map<Int, List<Int>> {
   target = @best_from[0][0] + min_gain
   var found = Map<Int, List<Int>>()
 

@@ -23,6 +23,16 @@ test "of two that would be out of order, the worthier is kept" {
   expect arrange([(1950, 2, ".x"), (1970, 1, "x.")]) == [none, 0]
 }
 
+test "a picture moves to a frame where it's worth more, even if that lets nobody in" {
+  penalties = Map.of_pairs([(0, 1)])
+  moving = Candidate { id: 0, year: 1950, worth: 5, fits: [true, true], penalties }
+  expect Timeline([moving], 2).arrangement() == [none, 0]
+}
+
+fn worth_in(candidate: Candidate, frame: Int) -> Int {
+  candidate.worth - (candidate.penalties.get(frame) else 0)
+}
+
 // Tries every way to fill the frames from `frame` on.
 fn most_worth(candidates: [Candidate], frame_count: Int, frame: Int = 0, earliest: Int = 0) -> Int {
   if frame == frame_count { return 0 }
@@ -30,7 +40,8 @@ fn most_worth(candidates: [Candidate], frame_count: Int, frame: Int = 0, earlies
   for chosen in candidates {
     if not chosen.fits[frame] or chosen.year < earliest { continue }
     others = candidates.filter(it => it.id != chosen.id)
-    most = max(most, chosen.worth + most_worth(others, frame_count, frame + 1, chosen.year))
+    worth = worth_in(chosen, frame)
+    most = max(most, worth + most_worth(others, frame_count, frame + 1, chosen.year))
   }
 
   most
@@ -48,21 +59,69 @@ fn random_candidates(edit rng: random.Rng, frame_count: Size, limit: Int) -> Lis
   candidates
 }
 
-test "the arrangement is allowed, and no other is worth more" (seed: u64) {
-  var rng = random.new(seed)
-  frame_count = rng.below(7)
-  candidates = random_candidates(edit rng, frame_count, 8)
+fn with_penalties(edit rng: random.Rng, take candidates: List<Candidate>) -> List<Candidate> {
+  for edit candidate in candidates {
+    for frame, fits in candidate.fits {
+      if fits and rng.below(2) == 0 { candidate.penalties[frame] = rng.below(candidate.worth) }
+    }
+  }
+
+  candidates
+}
+
+fn expect_best_arrangement(candidates: [Candidate], frame_count: Size) {
   ids = Timeline(candidates, frame_count).arrangement()
   expect ids.size == frame_count
+  var worth = 0
   for frame, id in ids {
     if id is some(placed) {
+      worth += worth_in(candidates[placed], frame)
       expect candidates[placed].fits[frame] and ids.count(it => it == id) == 1
     }
   }
 
   chosen = ids.filter_map(id => candidates[try id])
   expect chosen.map(it => it.year).is_sorted()
-  expect chosen.sum(it => it.worth) == most_worth(candidates, frame_count)
+  expect worth == most_worth(candidates, frame_count)
+}
+
+test "the arrangement is allowed, and no other is worth more" (seed: u64) {
+  var rng = random.new(seed)
+  frame_count = rng.below(7)
+  candidates = random_candidates(edit rng, frame_count, 8)
+  expect_best_arrangement(candidates, frame_count)
+  for _ in 0..5 {
+    expect_best_arrangement(with_penalties(edit rng, candidates), frame_count)
+  }
+}
+
+// What one year is worth at most, found by trying each candidate with every set of used frames.
+fn most_worth_in_any_order(candidates: [Candidate], frame_count: Size) -> Int {
+  var most = List.filled(1 << frame_count, 0)
+  for candidate in candidates {
+    for used in reverse 0..most.size {
+      for frame, fits in candidate.fits {
+        if not fits or (used & (1 << frame)) == 0 { continue }
+        most[used] = max(most[used], most[used - (1 << frame)] + worth_in(candidate, frame))
+      }
+    }
+  }
+
+  most[most.size - 1]
+}
+
+test "a year that needs long chains of moves is seated as well as it can be" (seed: u64) {
+  var rng = random.new(seed)
+  for _ in 0..5 {
+    same_year = random_candidates(edit rng, 10, 16).map(it => Candidate { ..it, year: 1950 })
+    candidates = with_penalties(edit rng, same_year)
+    var worth = 0
+    for frame, id in Timeline(candidates, 10).arrangement() {
+      worth += worth_in(candidates[id else continue], frame)
+    }
+
+    expect worth == most_worth_in_any_order(candidates, 10)
+  }
 }
 
 test "a hope is gainful exactly when arranging everything again would gain enough" (seed: u64) {
@@ -78,6 +137,8 @@ test "a hope is gainful exactly when arranging everything again would gain enoug
 
     timeline = Timeline(candidates, frame_count)
     found = timeline.gainful_hopes(min_gain)
+    expect Timeline(with_penalties(edit rng, candidates), frame_count).gainful_hopes(min_gain)
+      == found
     for id, candidate in candidates {
       expected = candidate.hopes.filter(frame => {
         var improved = copy candidates
