@@ -30,6 +30,10 @@ pub data Photograph {
   before_joining: Map<Text, Details> = Map(),
 }
 
+pub fn Photograph.prints_at(self, size: FrameSize, standard: Standard) -> Bool {
+  @copies.any(it => standard.accepts(it.pixels, size))
+}
+
 // The frames are in reading order.
 pub type Frames = List<Frame>
   where it.size <= max_frames and it.map(frame => frame.page).is_sorted(),

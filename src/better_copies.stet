@@ -1,17 +1,20 @@
 // Which photographs are worth a relative's search for a larger copy.
 import ./album { Album, Upload }
 import ./planner { Search }
-import ./printing { NeededPixels }
+import ./printing { FrameSize, NeededPixels }
 import ./priority
 
 // A copy like `upload`, but of the `needed` size, would fill one more frame or bring in one more
 // favorite. `photograph` is a position in the album's list.
 pub data BetterCopy { photograph: Size, upload: Upload, needed: NeededPixels }
 
-// A copy of this size, if it can be uploaded, meets this booklet's standard in one of its frames.
+// A copy of this size, if it can be uploaded, meets this booklet's standard at a size that one of
+// its frames offers.
 spec fn would_print(album: Album, needed: NeededPixels) -> Bool {
   if needed.as_upload() is some(pixels) {
-    any frame in album.layout.frames { album.layout.standard.accepts(pixels, frame.main_size()) }
+    any frame in album.layout.frames {
+      any size in frame.sizes() { album.layout.standard.accepts(pixels, size) }
+    }
   }
 }
 
@@ -34,17 +37,17 @@ pub fn wanted(album: Album, search: Search) -> List<BetterCopy> {
   })
 }
 
-// The least that's needed for any of these frames, or none if no copy has the shape for one.
+// The least that's needed for any size of these frames, or none if no copy has the shape for one.
 pub fn smallest_for(album: Album, photograph: Size, frames: [Int]) -> BetterCopy? {
   claim if result is some(better) {
     better.photograph == photograph and would_print(album, better.needed)
   }
 
   standard = album.layout.standard
+  sizes = frames.flat_map(at => album.layout.frames[at].sizes())
   var smallest: (Upload, NeededPixels)? = none
   for upload in album.photographs[photograph].copies {
-    needed = frames
-        .map(at => album.layout.frames[at].main_size())
+    needed = sizes
         .filter(size => standard.suits_shape(upload.pixels, size))
         .map(size => standard.size_needed(upload.pixels, size))
         .min_by(difficulty)

@@ -16,7 +16,7 @@ import ./planner { Search }
 import ./printing
 import ./sample_albums
 import ./sample_files { jpeg, png, tiff }
-import ./slow_model { best_score, looks_good, printed_dpi }
+import ./slow_model { best_score, looks_good, printed_dpi, sizes_of }
 import ./state { GuestRole }
 
 fn with_server(scenario: fn()) { scenarios.run(main, scenario) }
@@ -671,6 +671,53 @@ test "the organizer is sent every kind of reason, in words" with scenarios {
   })
 }
 
+test "a favorite counts for more than a main size" with scenarios {
+  with_server(() => {
+    family = new_family()
+    _ = family.offer([three_sizes])
+    (upright, wide) = (family.upload(1950, 1200, 1800), family.upload(1960, 1800, 1200))
+    expect family.frames() == ["150x100 {wide} 304"]
+    family.favor(upright)
+    expect family.frames() == ["70x100 {upright} 435"]
+    family.favor(wide)
+    expect family.frames() == ["150x100 {wide} 304"]
+    expect family.omissions().size == 1
+      and family.omissions()[0].starts_with("{upright} crowded_out")
+  })
+}
+
+test "pictures of one year go where they have the main size, but life order comes first"
+    with scenarios {
+  with_server(() => {
+    family = new_family()
+    Family { path, organizer, relative, .. } = family
+    _ = family.offer([[(150, 100), (70, 100)], [(70, 100), (150, 100)]])
+    (upright, wide) = (family.upload(1950, 1200, 1800), family.upload(1950, 1800, 1200))
+    expect family.frames() == ["150x100 {wide} 304", "70x100 {upright} 435"]
+    expect relative.get("{path}/wanted").int_at("wanted.size") == 0
+
+    _ = organizer.patch("{path}/photographs/{upright}", `{"year":1949}`)
+    expect family.frames() == ["70x100 {upright} 435", "150x100 {wide} 304"]
+    expect relative.get("{path}/wanted").int_at("wanted.size") == 0
+  })
+}
+
+test "a favorite that's too small for every size is asked for at the least that would do"
+    with scenarios {
+  with_server(() => {
+    family = new_family()
+    _ = family.offer([three_sizes])
+    family.favor(family.upload(1950, 600, 400))
+    expect family.frames() == ["150x100"]
+    expect family.plan().text_at("omitted_favorites.0.reason") == "too_small"
+    expect family.plan().text_at("omitted_favorites.0.explanation").contains("886 by 591")
+
+    wanted = family.relative.get("{family.path}/wanted")
+    expect wanted.int_at("wanted.size") == 1
+    expect wanted.json_at("wanted.0.needed") == `{"width":886,"height":591}`
+  })
+}
+
 fn Family.approve(self, revision: Int) -> Reply {
   @organizer.put("{@path}/print-order", json.object().put("revision", revision).finish())
 }
@@ -700,6 +747,32 @@ test "the printer gets the approved originals, and no others" with scenarios {
     expect printer.delete("{path}/print-order").status() == 403
     expect organizer.delete("{path}/print-order").status() == 204
     expect printer.get("{path}/uploads/{chosen}").status() == 403
+  })
+}
+
+test "the printer gets the sizes and crops that were approved, even after a restart"
+    with scenarios {
+  with_server(() => {
+    family = new_family()
+    _ = family.offer([three_sizes, three_sizes])
+    (upright, wide) = (family.upload(1950, 1200, 1800), family.upload(1960, 1800, 1200))
+    placed = ["70x100 {upright} 435", "150x100 {wide} 304"]
+    expect family.frames() == placed
+    for at in 0..2 { expect family.plan().int_at("frames.{at}.sizes.size") == 3 }
+    expect family.approve(family.plan().int_at("revision")).status() == 204
+
+    kill()
+    start([])
+    expect family.frames() == placed
+    (plan, order) = (family.plan(), family.printer.get("{family.path}/print-order"))
+    for at, (size, crop) in [
+      ((70, 100), `{"left":0,"top":42,"width":1200,"height":1715}`),
+      ((150, 100), `{"left":0,"top":0,"width":1800,"height":1200}`),
+    ] {
+      expect json.encode(size_at(order, at)) == size_json(size)
+      expect plan.json_at("frames.{at}.picture.crop") == crop
+      expect order.json_at("frames.{at}.original.crop") == crop
+    }
   })
 }
 
@@ -739,23 +812,33 @@ fn photograph_at(reply: Reply, item: Str, model: Album) -> Photograph {
   found
 }
 
-// The plan and the order both have the layout's frames, with the same pictures and crops.
+fn size_at(reply: Reply, at: Int) -> printing.FrameSize {
+  (width_mm, height_mm) =
+    (reply.int_at("frames.{at}.width_mm"), reply.int_at("frames.{at}.height_mm"))
+  printing.FrameSize { width_mm, height_mm }
+}
+
+// The plan and the order both have the layout's frames, with the same pictures, sizes and crops.
 fn expect_order_matches(plan: Reply, order: Reply, layout: Layout) {
   expect order.int_at("revision") == plan.int_at("revision")
   for reply in [plan, order] {
     expect reply.json_at("standard") == json.encode(layout.standard)
     expect reply.int_at("frames.size") == layout.frames.size
     for at, frame in layout.frames {
-      shown =
-        ["number", "page", "width_mm", "height_mm"].map(it => reply.int_at("frames.{at}.{it}"))
-      expect shown == [at + 1, frame.page, frame.width_mm, frame.height_mm]
+      expect ["number", "page"].map(it => reply.int_at("frames.{at}.{it}")) == [at + 1, frame.page]
     }
   }
 
-  for at in 0..layout.frames.size {
+  for at, frame in layout.frames {
+    expect plan.json_at("frames.{at}.sizes") == json.encode(sizes_of(frame))
+    expect size_at(order, at) == size_at(plan, at) and sizes_of(frame).has(size_at(order, at))
     (picture, original) = ("frames.{at}.picture", "frames.{at}.original")
     expect (order.json_at(original) == "null") == (plan.json_at(picture) == "null")
-    if plan.json_at(picture) == "null" { continue }
+    if plan.json_at(picture) == "null" {
+      expect size_at(order, at) == sizes_of(frame)[0]
+      continue
+    }
+
     for field in ["upload", "crop"] {
       expect order.json_at("{original}.{field}") == plan.json_at("{picture}.{field}")
     }
@@ -767,7 +850,7 @@ test "for any album, the printer gets the best plan, whole, as the organizer saw
   set_time_limit(2m)
   with_server(() => {
     family = new_family()
-    model = sample_albums.random_albums(seed).max_by(it => best_score(it) else (0, 0))
+    model = sample_albums.random_albums(seed).max_by(it => best_score(it) else (0, 0, 0))
       else panic("there are several")
     files = family.rebuild(model)
     plan = family.plan()
@@ -775,16 +858,18 @@ test "for any album, the printer gets the best plan, whole, as the organizer saw
     order = family.printer.get("{family.path}/print-order")
     expect_order_matches(plan, order, model.layout)
 
-    var placed = List<Photograph>()
+    var placed = List<Photograph>(), mains = 0
     for at, frame in model.layout.frames {
       (picture, original) = ("frames.{at}.picture", "frames.{at}.original")
       expect (plan.json_at("frames.{at}.lock") != "null") == model.locks.has(at)
       if model.locks.get(at) is some(lock) {
         expect files[order.text_at("{original}.upload")].contains("upload {lock.upload}")
+        expect size_at(order, at) == (lock.size else sizes_of(frame)[0])
       }
 
       if order.json_at(original) == "null" { continue }
       placed.push(photograph_at(plan, picture, model))
+      if size_at(order, at) == sizes_of(frame)[0] { mains += 1 }
 
       file = family.printer.get(order.text_at("{original}.url")).bytes()
       expect file == files[plan.text_at("{picture}.upload")]
@@ -794,11 +879,11 @@ test "for any album, the printer gets the best plan, whole, as the organizer saw
 
       pixels = picture_files.measure(file).pixels
       expect order.json_at("{original}.pixels") == json.encode(pixels)
-      expect looks_good(model.layout.standard, pixels, frame.main_size())
-      expect plan.int_at("{picture}.dpi") == printed_dpi(pixels, frame.main_size())
+      expect looks_good(model.layout.standard, pixels, size_at(order, at))
+      expect plan.int_at("{picture}.dpi") == printed_dpi(pixels, size_at(order, at))
     }
 
-    expect best_score(model) == (placed.size, placed.count(it => it.details.is_favorite))
+    expect best_score(model) == (placed.size, placed.count(it => it.details.is_favorite), mains)
     omitted = List.filled_by(
       plan.int_at("omitted_favorites.size"),
       at => photograph_at(plan, "omitted_favorites.{at}.photograph", model),

@@ -40,11 +40,10 @@ fn reason_for(album: Album, openings: [Opening], at: Size) -> Reason {
   frames = List.filled_by(layout.frames.size, frame => frame)
   if frames.is_empty() { return :no_frames }
 
-  printable = frames.filter(
-    frame => photograph.copies.any(
-      it => layout.standard.accepts(it.pixels, layout.frames[frame].main_size())
-    )
-  )
+  printable = frames.filter(frame => {
+    layout.frames[frame].sizes().any(size => photograph.prints_at(size, layout.standard))
+  })
+
   if printable.is_empty() {
     better = better_copies.smallest_for(album, at, frames) else return :wrong_shape
     return :too_small(better.needed)

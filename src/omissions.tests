@@ -1,7 +1,7 @@
 import ./album { Layout, Lock, Photograph }
 import ./planner { Search }
 import ./sample_albums { album_of, favor, landscape, portrait, random_albums, small, upload }
-import ./slow_model { looks_good, shows_enough }
+import ./slow_model { looks_good, shows_enough, sizes_of }
 
 fn omitted(album: Album) -> List<Omission> {
   search = Search(album)
@@ -44,8 +44,9 @@ test "a favorite that's crowded out can be locked in, at the price that was give
     for omission in omitted(album) {
       :crowded_out(frames) = omission.reason else continue
       for at in frames {
+        sizes = sizes_of(album.layout.frames[at])
         fitting = album.photographs[omission.photograph].copies.first_where(
-          it => album.layout.standard.accepts(it.pixels, album.layout.frames[at].main_size())
+          it => sizes.any(size => album.layout.standard.accepts(it.pixels, size))
         ) else panic("no copy prints well there")
         var locked = copy album
         locked.lock(at, Lock { upload: fitting.id })
@@ -72,12 +73,12 @@ test "each reason is true of its favorite, and is the first that applies" (seed:
     Layout { standard, frames } = album.layout
     for omission in omitted(album) {
       Photograph { details, copies, .. } = album.photographs[omission.photograph]
-      shaped = frames.filter(
-        frame => copies.any(it => shows_enough(standard, it.pixels, frame.main_size()))
-      )
-      printable = List
-        .filled_by(frames.size, at => at)
-        .filter(at => copies.any(it => looks_good(standard, it.pixels, frames[at].main_size())))
+      shaped = frames.flat_map(sizes_of)
+        .filter(size => copies.any(it => shows_enough(standard, it.pixels, size)))
+      printable = List.filled_by(frames.size, at => at).filter(at => {
+        sizes_of(frames[at]).any(size => copies.any(it => looks_good(standard, it.pixels, size)))
+      })
+
       unlocked = printable.filter(at => not album.locks.has(at))
       in_order = unlocked.filter(at => keeps_order(album, details.year, at))
       expect details.is_favorite
@@ -87,7 +88,7 @@ test "each reason is true of its favorite, and is the first that applies" (seed:
         :too_small(needed) => {
           expect not shaped.is_empty() and printable.is_empty()
           if needed.as_upload() is some(larger) {
-            expect shaped.any(frame => looks_good(standard, larger, frame.main_size()))
+            expect shaped.any(size => looks_good(standard, larger, size))
           }
         }
         :frames_locked(named) =>

@@ -1,7 +1,7 @@
 // The search never proposes a bad plan, so these hand the check some.
 import ./album { Layout, Lock }
 import ./printing { Frame }
-import ./sample_albums { album_of, landscape, portrait, small, upload }
+import ./sample_albums { album_of, landscape, offering, portrait, small, upload }
 
 fn sample() -> Album {
   var album = album_of(
@@ -58,11 +58,11 @@ fn passes_at(album: Album, id: Str, frame: Frame) -> Bool {
 
 test "a picture has to be at a size that's offered, print well at it, and keep a locked one" {
   var album = sample()
-  album.set_layout(Layout { frames: [Frame { ..landscape, other_sizes: [portrait.main_size()] }] })
+  album.set_layout(Layout { frames: [offering(landscape, [portrait])] })
   expect passes_at(album, "a", landscape) and passes_at(album, "tall", portrait)
   expect not passes_at(album, "a", each(small, portrait))
 
-  album.set_layout(Layout { frames: [Frame { ..landscape, other_sizes: [small.main_size()] }] })
+  album.set_layout(Layout { frames: [offering(landscape, [small])] })
   album.lock(0, Lock { upload: "a", size: small.main_size() })
   expect passes_at(album, "a", small) and not passes_at(album, "a", landscape)
 }

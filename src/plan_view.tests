@@ -1,5 +1,4 @@
-import ./printing { Frame }
-import ./sample_albums { album_of, favor, landscape, small, upload }
+import ./sample_albums { album_of, favor, landscape, offering, small, upload }
 import ./state { ChosenPicture }
 
 test "a booklet at the printer shows what was ordered, whatever the planner would choose now" {
@@ -17,7 +16,7 @@ test "a booklet at the printer shows what was ordered, whatever the planner woul
 }
 
 test "a booklet at the printer shows the size that was ordered, or in an old order the main one" {
-  album = album_of([upload("a", 1950)], [Frame { ..landscape, other_sizes: [small.main_size()] }])
+  album = album_of([upload("a", 1950)], [offering(landscape, [small])])
   crop = Crop { left: 0, top: 0, width: 3000, height: 2000 }
   for (size, expected) in [(some(small.main_size()), (75, 50, 1016)), (none, (150, 100, 508))] {
     print_order: List<ChosenPicture?> = [ChosenPicture { upload: "a", crop, size }]

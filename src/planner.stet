@@ -2,7 +2,7 @@
 import ./album { Album, Photograph, Upload }
 import ./openings { Opening, openings_of }
 import ./plan { Placement, Plan }
-import ./printing { FrameSize, Standard }
+import ./printing { Frame, FrameSize, Standard }
 import ./priority
 import ./seating { Candidate }
 import ./timeline { Timeline }
@@ -21,11 +21,10 @@ pub fn fill(album: Album, search: Search) -> Plan {
   Album { photographs, layout, .. } = album
   var placements = List<Placement?>()
   for at, chosen in search.timeline.arrangement() {
-    size = layout.frames[at].main_size()
     placements.push(match search.openings[at] {
       :locked(placement) => placement
       :open(_) => chosen.map(photograph => {
-        upload = best_copy(photographs[photograph], size, layout.standard)
+        (upload, size) = best_fit(photographs[photograph], layout.frames[at], layout.standard)
           else panic("a photograph is only offered frames that one of its copies fits")
         Placement(photograph, upload, size)
       })
@@ -38,23 +37,27 @@ pub fn fill(album: Album, search: Search) -> Plan {
 // A candidate's id is its photograph's position in the album.
 fn candidates_of(album: Album, openings: [Opening]) -> List<Candidate> {
   Album { photographs, layout, .. } = album
+  sizes = layout.frames.map(it => it.sizes())
   var candidates = List<Candidate>()
   for id, photograph in photographs {
     if openings.any(it => it is :locked(placed) and placed.photograph == id) { continue }
     year = photograph.details.year
     var fits = List.filled(openings.size, false), hopes = List<Int>()
-    for at, frame in layout.frames {
+    var penalties = Map<Int, Int>()
+    for at, offered in sizes {
       if not openings[at].admits(year) { continue }
-      if photograph.copies.any(it => layout.standard.accepts(it.pixels, frame.main_size())) {
+      if offered.find_where(size => photograph.prints_at(size, layout.standard)) is some(choice) {
         fits[at] = true
-      } else if photograph.copies.any(
-        it => layout.standard.suits_shape(it.pixels, frame.main_size())
+        if choice > 0 { penalties[at] = priority.other_size_penalty }
+      } else if offered.any(
+        size => photograph.copies.any(it => layout.standard.suits_shape(it.pixels, size))
       ) {
         hopes.push(at)
       }
     }
 
-    candidates.push(Candidate { id, year, worth: priority.worth(photograph, 0), fits, hopes })
+    worth = priority.worth(photograph, 0)
+    candidates.push(Candidate { id, year, worth, fits, hopes, penalties })
   }
 
   // A picture that can't be printed doesn't use up one of its branch's turns.
@@ -67,9 +70,11 @@ fn candidates_of(album: Album, openings: [Opening]) -> List<Candidate> {
   candidates
 }
 
-// The sharpest of the copies that print well at this size.
-fn best_copy(photograph: Photograph, size: FrameSize, standard: Standard) -> Upload? {
-  photograph.copies
+// The frame's first size at which any copy prints well, and the sharpest of those that do.
+fn best_fit(photograph: Photograph, frame: Frame, standard: Standard) -> (Upload, FrameSize)? {
+  size = try frame.sizes().first_where(it => photograph.prints_at(it, standard))
+  sharpest = try photograph.copies
     .filter(it => standard.accepts(it.pixels, size))
     .max_by(it => printing.dpi_in(it.pixels, size))
+  (sharpest, size)
 }

@@ -1,7 +1,9 @@
 import random
-import ./album { Lock }
-import ./sample_albums { album_of, favor, landscape, portrait, random_albums, small, upload }
-import ./slow_model { best_score, looks_good, printed_dpi }
+import ./album { Layout, Lock }
+import ./sample_albums {
+  album_of, favor, landscape, offering, portrait, random_albums, small, upload,
+}
+import ./slow_model { best_score, looks_good, printed_dpi, sizes_of }
 
 // The upload in each frame, or a dash.
 fn filled(album: Album) -> Text {
@@ -84,11 +86,90 @@ test "a locked copy stays when a sharper copy or a favorite arrives" {
   expect filled(album) == "- fair"
 }
 
-test "no allowed plan fills more frames, or as many with more favorites" (seed: u64) {
+test "a main size counts for more than a branch's turn" {
+  uploads = [upload("hill0", 1950), upload("hill1", 1960), upload("diaz", 1970, 900, 600, "Diaz")]
+  expect filled(album_of(uploads, [small, small])) == "hill0 diaz"
+  expect filled(album_of(uploads, List.filled(2, offering(landscape, [small])))) == "hill0 hill1"
+}
+
+test "a photograph takes the first size that any copy suits, though another is sharper at a later one" {
+  uploads = [upload("wide", 1960, 9000, 6000), upload("tall", 1960, 1200, 1800)]
+  var album = album_of(uploads, [offering(portrait, [small])])
+  album.mark_as_copy("tall", "wide")
+  expect filled(album) == "tall"
+}
+
+test "no allowed plan fills more frames, then has more favorites, or then more main sizes" (
+  seed: u64,
+) {
   for album in random_albums(seed) {
-    placed =
-      fill(album, Search(album)).placements.filter_map(it => album.photographs[try it?.photograph])
-    expect best_score(album) == (placed.size, placed.count(it => it.details.is_favorite))
+    placements = fill(album, Search(album)).placements
+    placed = placements.filter_map(it => album.photographs[try it?.photograph])
+    mains = List
+      .filled_by(placements.size, at => at)
+      .count(at => placements[at]?.size == sizes_of(album.layout.frames[at])[0])
+    expect best_score(album) == (placed.size, placed.count(it => it.details.is_favorite), mains)
+  }
+}
+
+test "each picture is at a size that's offered, and unless it's locked, no earlier one would do" (
+  seed: u64,
+) {
+  for album in random_albums(seed) {
+    for at, slot in fill(album, Search(album)).placements {
+      (chosen, sizes) = (slot else continue, sizes_of(album.layout.frames[at]))
+      expect sizes.has(chosen.size)
+      if album.locks.has(at) { continue }
+      copies = album.photographs[chosen.photograph].copies
+      expect sizes.first_where(
+        size => copies.any(it => looks_good(album.layout.standard, it.pixels, size))
+      ) == chosen.size
+    }
+  }
+}
+
+test "a lock with no size takes the first at which its copy looks good" (seed: u64) {
+  for album in random_albums(seed) {
+    for at, lock in album.locks {
+      var again = copy album
+      again.unlock(at)
+      again.lock(at, Lock { ..lock, size: none })
+      chosen = fill(again, Search(again)).placements[at] else panic("a locked frame is empty")
+      sizes = sizes_of(album.layout.frames[at])
+      expect sizes.first_where(it => looks_good(album.layout.standard, chosen.upload.pixels, it))
+        == chosen.size
+    }
+  }
+}
+
+test "a new layout is taken just if it offers each locked size, and then no lock changes" (
+  seed: u64,
+) {
+  var rng = random.new(seed)
+  for album in random_albums(seed) {
+    before = fill(album, Search(album)).placements
+    frames = album.layout.frames.map(frame => {
+      var sizes = sizes_of(frame)
+      sizes.push_unique(small.main_size())
+      rng.shuffle(edit sizes)
+      sizes.truncate(rng.between(1, 4))
+      Frame {
+        page: 1,
+        width_mm: sizes[0].width_mm,
+        height_mm: sizes[0].height_mm,
+        other_sizes: copy sizes[1..],
+      }
+    })
+
+    var changed = copy album
+    layout = Layout { ..album.layout, frames }
+    if album.locks.all((at, _) => sizes_of(frames[at]).any(it => it == before[at]?.size)) {
+      changed.set_layout(layout)
+      after = fill(changed, Search(changed)).placements
+      for at, _ in album.locks { expect after[at] == before[at] }
+    } else {
+      expect changed.set_layout(layout) fails :lock(:disturbed(_))
+    }
   }
 }
 
@@ -113,7 +194,9 @@ test "a lock is refused exactly when no allowed plan could keep it" (seed: u64) 
   var rng = random.new(seed)
   for album in random_albums(seed) {
     var locked = copy album
-    lock = Lock { upload: "{rng.below(4)}", ignores_date: rng.below(3) == 0 }
+    sizes = album.layout.frames.flat_map(sizes_of)
+    size = if rng.below(2) == 0 { none } else { rng.choice(sizes) }
+    lock = Lock { upload: "{rng.below(4)}", ignores_date: rng.below(3) == 0, size }
     locked.lock(rng.below(4), lock) catch _ { continue }
     expect (locked.lock_conflict() is none) == (best_score(locked) is not none)
   }

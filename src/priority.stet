@@ -1,36 +1,51 @@
 // How much a booklet gains by each photograph. A filled frame counts for more than any number of
-// favorites, and a favorite for more than any amount of variety.
+// favorites, a favorite for more than any number of main sizes, and a main size for more than any
+// amount of variety.
 import unicode
 import ./album { max_frames, max_uploads, Photograph }
 
 const all_turns = max_frames * max_uploads
-const favorite_worth = 2 * all_turns
-const frame_worth = (max_frames + 1) * favorite_worth
 
-// Any more frames or favorites gain at least this much, and variety alone never does.
-pub const real_gain = all_turns
+// A photograph is worth this much less in a frame whose main size it can't take.
+pub const other_size_penalty = all_turns
+
+// Any more frames or favorites gain at least this much, and sizes and variety alone never do.
+pub const real_gain = (max_frames + 1) * other_size_penalty
+
+const favorite_worth = 2 * real_gain
+const frame_worth = (max_frames + 1) * favorite_worth
 
 pub fn worth(photograph: Photograph, turn: Int) -> Int {
   require 0 <= turn < max_uploads
-  claim result == total_worth(1, if photograph.details.is_favorite { 1 } else { 0 }, turn)
+  claim result == total_worth(1, if photograph.details.is_favorite { 1 } else { 0 }, 0, turn)
 
   frame_worth + (if photograph.details.is_favorite { favorite_worth } else { 0 }) - turn
 }
 
-spec fn total_worth(frames: Int, favorites: Int, turns: Int) -> Int {
-  frames * frame_worth + favorites * favorite_worth - turns
+spec fn total_worth(frames: Int, favorites: Int, other_sizes: Int, turns: Int) -> Int {
+  frames * frame_worth + favorites * favorite_worth - other_sizes * other_size_penalty - turns
 }
 
-// What a plan has placed: how many pictures, how many favorites, and the sum of their turns.
-pub data Tally { frames: Int, favorites: Int, turns: Int }
-  where 0 <= favorites <= frames <= max_frames and 0 <= turns <= frames * (max_uploads - 1)
+// What a plan has placed: how many pictures, how many favorites, how many that aren't at their
+// frame's main size, and the sum of their turns.
+pub data Tally { frames: Int, favorites: Int, other_sizes: Int, turns: Int }
+  where 0 <= favorites <= frames <= max_frames
+    and 0 <= other_sizes <= frames
+    and 0 <= turns <= frames * (max_uploads - 1)
+
+spec fn Tally.worth(self) -> Int { total_worth(@frames, @favorites, @other_sizes, @turns) }
 
 // The random albums are too small to show that the weights are far enough apart.
 pub proof fn weights_keep_their_rank(one: Tally, other: Tally) {
   claim (one.frames > other.frames
       or (one.frames == other.frames and one.favorites > other.favorites))
-    == (total_worth(one.frames, one.favorites, one.turns)
-      >= total_worth(other.frames, other.favorites, other.turns) + real_gain)
+    == (one.worth() >= other.worth() + real_gain)
+
+  claim if one.frames == other.frames and one.favorites == other.favorites {
+    (one.worth() > other.worth())
+      == (one.other_sizes < other.other_sizes
+        or (one.other_sizes == other.other_sizes and one.turns < other.turns))
+  }
 }
 
 // Each photograph's place in its branch's queue. Every queue starts at 0, so a branch that sends

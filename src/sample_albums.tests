@@ -8,6 +8,11 @@ pub const landscape = Frame { page: 1, width_mm: 150, height_mm: 100 }
 pub const portrait = Frame { page: 1, width_mm: 100, height_mm: 150 }
 pub const small = Frame { page: 1, width_mm: 75, height_mm: 50 }
 
+// The frame has the main sizes of the others too.
+pub fn offering(frame: Frame, others: [Frame]) -> Frame {
+  Frame { ..frame, other_sizes: others.map(it => it.main_size()) }
+}
+
 pub fn upload(
   id: Str,
   year: Int,
@@ -74,22 +79,32 @@ const usual_sizes: [(Int, Int)] = [
   (2500, 2500),
 ]
 
-// A small album with ties, copies, favorites and locks, under any standard. It has only three
-// kinds of frame, so that its pictures compete for them.
-fn random_album(edit rng: random.Rng) -> Album {
+// One of these frames, which offers the sizes of up to three of the rest, in any order.
+fn with_other_sizes(edit rng: random.Rng, shapes: [Frame]) -> Frame {
+  var distinct = List<Frame>()
+  for shape in shapes { distinct.push_unique(shape) }
+  rng.shuffle(edit distinct)
+  offering(distinct[0], distinct[1..].first_items(rng.below(4)))
+}
+
+// A small album with ties, copies, favorites and locks, under any standard. It has only three or
+// four sizes of frame, so that its pictures compete for them.
+fn random_album(edit rng: random.Rng, has_other_sizes: Bool) -> Album {
   standard = random_standard(edit rng)
   is_usual = rng.below(3) == 0
-  shapes: List<Frame> = if is_usual {
+  var shapes: List<Frame> = if is_usual {
     [landscape, portrait, small]
   } else {
     List.filled_by(3, _ => random_frame(edit rng))
   }
 
-  var made = Album()
-  made.set_layout(Layout {
-    standard,
-    frames: List.filled_by(rng.below(6), _ => one_of(edit rng, shapes)),
+  if has_other_sizes { shapes.push(random_frame(edit rng)) }
+  frames = List.filled_by(rng.below(6), _ => {
+    if has_other_sizes { with_other_sizes(edit rng, shapes) } else { one_of(edit rng, shapes) }
   })
+
+  var made = Album()
+  made.set_layout(Layout { standard, frames })
 
   for at in 0..rng.below(9) {
     shape = one_of(edit rng, shapes)
@@ -106,9 +121,11 @@ fn random_album(edit rng: random.Rng) -> Album {
 
   for _ in 0..rng.below(24) {
     var locked = copy made
+    names_size = has_other_sizes and rng.below(2) == 0
     locked.lock(rng.below(5), Lock {
       upload: "{rng.below(8)}",
       ignores_date: rng.below(3) == 0,
+      size: if names_size { one_of(edit rng, shapes).main_size() } else { none },
     }) catch _ {
       continue
     }
@@ -119,8 +136,9 @@ fn random_album(edit rng: random.Rng) -> Album {
   made
 }
 
-// Many albums are too bare to show much, so each run of a test gets several.
+// Many albums are too bare to show much, so each run of a test gets several. In the first half,
+// each frame has just one size.
 pub fn random_albums(seed: u64) -> List<Album> {
   var rng = random.new(seed)
-  List.filled_by(8, _ => random_album(edit rng))
+  List.filled_by(16, at => random_album(edit rng, has_other_sizes: at >= 8))
 }

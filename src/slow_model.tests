@@ -1,6 +1,6 @@
 // A slow model, written from the brief. It mustn't call the code that it's compared with.
 import ./album { Album }
-import ./printing { FrameSize, Pixels, Standard }
+import ./printing { Frame, FrameSize, Pixels, Standard }
 
 // A picture is scaled until it covers the frame. It then has this many pixels in this many mm.
 fn scale(pixels: Pixels, size: FrameSize) -> (Int, Int) {
@@ -28,22 +28,37 @@ pub fn looks_good(standard: Standard, pixels: Pixels, size: FrameSize) -> Bool {
   printed_dpi(pixels, size) >= standard.min_dpi and shows_enough(standard, pixels, size)
 }
 
-// The most frames that can be filled from `at` on, and then the most favorites, or none if the
-// locks can't be kept.
-pub fn best_score(album: Album, at: Int = 0, used: [Int] = [], earliest: Int = 0) -> (Int, Int)? {
-  frame = album.layout.frames.get(at) else return (0, 0)
-  lock = album.locks.get(at)
+// The main size comes first.
+pub fn sizes_of(frame: Frame) -> List<FrameSize> {
+  [FrameSize { width_mm: frame.width_mm, height_mm: frame.height_mm }] + frame.other_sizes
+}
+
+// The most frames that can be filled from `at` on, then the most favorites, and then the most
+// pictures at their frame's main size, or none if the locks can't be kept.
+pub fn best_score(
+  album: Album,
+  at: Int = 0,
+  used: [Int] = [],
+  earliest: Int = 0,
+) -> (Int, Int, Int)? {
+  frame = album.layout.frames.get(at) else return (0, 0, 0)
+  (lock, sizes) = (album.locks.get(at), sizes_of(frame))
   var best = if lock is none { best_score(album, at + 1, used, earliest) } else { none }
   for id, photograph in album.photographs {
-    is_allowed = photograph.copies.any(it => {
-      looks_good(album.layout.standard, it.pixels, frame.main_size())
-        and (lock?.upload else it.id) == it.id
-    })
+    allowed = sizes.filter(
+      size => (lock?.size else size) == size and photograph.copies.any(it => {
+        looks_good(album.layout.standard, it.pixels, size) and (lock?.upload else it.id) == it.id
+      })
+    )
 
     year = if lock?.ignores_date == true { earliest } else { photograph.details.year }
-    if used.has(id) or not is_allowed or year < earliest { continue }
-    (frames, favorites) = best_score(album, at + 1, used + [id], year) else continue
-    score = (frames + 1, favorites + if photograph.details.is_favorite { 1 } else { 0 })
+    if used.has(id) or allowed.is_empty() or year < earliest { continue }
+    (frames, favorites, mains) = best_score(album, at + 1, used + [id], year) else continue
+    score = (
+      frames + 1,
+      favorites + if photograph.details.is_favorite { 1 } else { 0 },
+      mains + if allowed.has(sizes[0]) { 1 } else { 0 },
+    )
     best = max(best else score, score)
   }
 
