@@ -1,12 +1,17 @@
 // Which photographs are worth a relative's search for a larger copy.
 import ./album { Album, Upload }
+import ./plan { Placement, Plan }
 import ./planner { Search }
 import ./printing { FrameSize, NeededPixels }
 import ./priority
 
-// A copy like `upload`, but of the `needed` size, would fill one more frame or bring in one more
-// favorite. `photograph` is a position in the album's list.
-pub data BetterCopy { photograph: Size, upload: Upload, needed: NeededPixels }
+// What a larger copy would do: fill one more frame or bring in one more favorite, or else let a
+// picture that's placed take its frame's main size.
+pub type Help = include | main_size
+
+// A copy like `upload`, but of the `needed` size, is wanted. `photograph` is a position in the
+// album's list.
+pub data BetterCopy { photograph: Size, upload: Upload, needed: NeededPixels, helps: Help }
 
 // A copy of this size, if it can be uploaded, meets this booklet's standard at a size that one of
 // its frames offers.
@@ -18,17 +23,28 @@ spec fn would_print(album: Album, needed: NeededPixels) -> Bool {
   }
 }
 
-// The favorites come first, and then the rest, each in life order.
 pub fn wanted(album: Album, search: Search) -> List<BetterCopy> {
+  claim every better in result {
+    better.needed.as_upload() is not none and would_print(album, better.needed)
+  }
+
+  first = to_include(album, search)
+  then = for_main_sizes(album, planner.fill(album, search))
+  first + then.filter(later => first.all(it => it.photograph != later.photograph))
+}
+
+// The favorites come first, and then the rest, each in life order.
+fn to_include(album: Album, search: Search) -> List<BetterCopy> {
   claim every better in result {
     better.needed.as_upload() is not none and would_print(album, better.needed)
   }
 
   var found = List<BetterCopy>()
   for photograph, frames in search.timeline.gainful_hopes(priority.real_gain) {
-    better =
+    (upload, needed) =
       smallest_for(album, photograph, frames) else panic("a hope is a frame of the right shape")
-    if better.needed.as_upload() is not none { found.push(better) }
+    if needed.as_upload() is none { continue }
+    found.push(BetterCopy { photograph, upload, needed, helps: :include })
   }
 
   found.sorted_by(it => {
@@ -37,14 +53,44 @@ pub fn wanted(album: Album, search: Search) -> List<BetterCopy> {
   })
 }
 
+// These are in the order of their frames.
+fn for_main_sizes(album: Album, plan: Plan) -> List<BetterCopy> {
+  claim every better in result {
+    better.needed.as_upload() is some(pixels) and any at, frame in album.layout.frames {
+      plan.placements.get(at) is some(some(placed))
+        and placed.photograph == better.photograph
+        and placed.size != frame.main_size()
+        and not album.locks.has(at)
+        and album.layout.standard.accepts(pixels, frame.main_size())
+    }
+  }
+
+  var found = List<BetterCopy>()
+  for at, frame in album.layout.frames {
+    Placement { photograph, size, .. } = plan.placements[at] else continue
+    if size == frame.main_size() or album.locks.has(at) { continue }
+    (upload, needed) = smallest_at(album, photograph, [frame.main_size()]) else continue
+    if needed.as_upload() is none { continue }
+    found.push(BetterCopy { photograph, upload, needed, helps: :main_size })
+  }
+
+  found
+}
+
 // The least that's needed for any size of these frames, or none if no copy has the shape for one.
-pub fn smallest_for(album: Album, photograph: Size, frames: [Int]) -> BetterCopy? {
-  claim if result is some(better) {
-    better.photograph == photograph and would_print(album, better.needed)
+pub fn smallest_for(album: Album, photograph: Size, frames: [Int]) -> (Upload, NeededPixels)? {
+  claim if result is some((_, needed)) { would_print(album, needed) }
+
+  smallest_at(album, photograph, frames.flat_map(at => album.layout.frames[at].sizes()))
+}
+
+// The copy that needs the least to print well at any of these sizes, and what it needs.
+fn smallest_at(album: Album, photograph: Size, sizes: [FrameSize]) -> (Upload, NeededPixels)? {
+  claim if result is some((_, needed)) and needed.as_upload() is some(pixels) {
+    any size in sizes { album.layout.standard.accepts(pixels, size) }
   }
 
   standard = album.layout.standard
-  sizes = frames.flat_map(at => album.layout.frames[at].sizes())
   var smallest: (Upload, NeededPixels)? = none
   for upload in album.photographs[photograph].copies {
     needed = sizes
@@ -56,8 +102,7 @@ pub fn smallest_for(album: Album, photograph: Size, frames: [Int]) -> BetterCopy
     smallest = (upload, needed)
   }
 
-  (upload, needed) = try smallest
-  BetterCopy { photograph, upload, needed }
+  smallest
 }
 
 // A size that's too large to upload comes last, even if it's a narrow one of few pixels.

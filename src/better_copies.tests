@@ -1,6 +1,9 @@
-import ./album { Layout }
-import ./printing { Frame, Standard }
-import ./sample_albums { album_of, favor, landscape, random_albums, small, upload }
+import ./album { Layout, Lock }
+import ./printing { Frame, Pixels, Standard }
+import ./sample_albums {
+  album_of, favor, landscape, offering, portrait, random_albums, small, upload,
+}
+import ./slow_model { looks_good, shows_enough, sizes_of }
 
 fn requests(album: Album) -> List<Text> {
   wanted(album, Search(album)).map(it => "{it.upload.id} {it.needed.width}x{it.needed.height}")
@@ -45,6 +48,47 @@ test "nobody is asked for a copy that's too large to upload" {
   expect requests(album) == []
 }
 
+fn purposes(album: Album) -> List<Text> {
+  wanted(album, Search(album)).map(it => "{it.upload.id} {it.helps.name}")
+}
+
+test "requests for a main size come last, in the order of their frames" {
+  uploads = [
+    upload("late", 1970, 900, 600),
+    upload("early", 1950, 900, 600),
+    upload("tiny", 1990, 200, 300),
+  ]
+  choice = offering(landscape, [small])
+  var album = album_of(uploads, [choice, choice, portrait])
+  favor(edit album, "late")
+  expect purposes(album) == ["tiny include", "early main_size", "late main_size"]
+
+  album.lock(0, Lock { upload: "early" })
+  expect purposes(album) == ["tiny include", "late main_size"]
+}
+
+test "a photograph that would help in both ways is asked for once" {
+  uploads = [upload("first", 1950, 900, 600), upload("second", 1960, 900, 600)]
+  var album = album_of(uploads, [offering(landscape, [small]), landscape])
+  favor(edit album, "second")
+  expect purposes(album) == ["second include"]
+}
+
+test "a copy that's too large to upload isn't asked for, whichever way it would help" {
+  banner = Frame { page: 1, width_mm: 1_100, height_mm: 5 }
+  (short, shorter) =
+    (Frame { ..banner, width_mm: 1_000 }, Frame { ..banner, width_mm: 200, height_mm: 1 })
+  standard = Standard { min_dpi: 2_400, max_crop_percent: 99 }
+  var album = album_of([upload("first", 1950, 20_000, 100), upload("second", 1960, 20_000, 100)])
+  favor(edit album, "second")
+  album.set_layout(Layout { standard, frames: [offering(banner, [shorter])] })
+  expect purposes(album) == []
+
+  // Only the banner would let both in, but a copy for the first frame's main size can be uploaded.
+  album.set_layout(Layout { standard, frames: [offering(short, [shorter]), banner] })
+  expect purposes(album) == ["second main_size"]
+}
+
 // How many frames are filled, and how many of them by favorites.
 fn score(album: Album) -> (Int, Int) {
   placed = planner.fill(album, Search(album)).placements
@@ -60,19 +104,24 @@ fn with_copy(take album: Album, like: Upload, width: Int, height: Int) -> Album 
   grown
 }
 
-// Adds the largest copy that has exactly the proportions of `like`, and at most this many pixels.
-fn with_largest_copy(album: Album, like: Upload, most_pixels: Int = Int.max_value()) -> Album {
+// The largest upload that has exactly the proportions of `like`, and at most this many pixels.
+fn largest_like(like: Upload, most_pixels: Int = Int.max_value()) -> Pixels? {
   common = like.pixels.width.gcd(like.pixels.height)
   (across, down) = (like.pixels.width / common, like.pixels.height / common)
   times = min((most_pixels / (across * down)).isqrt(), 100_000 / max(across, down))
-  if times == 0 { album } else { with_copy(album, like, times * across, times * down) }
+  if times == 0 { none } else { Pixels { width: times * across, height: times * down } }
+}
+
+fn with_largest_copy(album: Album, like: Upload, most_pixels: Int = Int.max_value()) -> Album {
+  Pixels { width, height } = largest_like(like, most_pixels) else return album
+  with_copy(album, like, width, height)
 }
 
 test "each copy that's asked for would help, and no other or smaller one would" (seed: u64) {
   for album in random_albums(seed) {
     found = wanted(album, Search(album))
     for at, photograph in album.photographs {
-      request = found.first_where(it => it.photograph == at) else {
+      request = found.first_where(it => it.photograph == at and it.helps is :include) else {
         for sent in photograph.copies {
           expect score(with_largest_copy(album, sent)) == score(album)
         }
@@ -86,5 +135,35 @@ test "each copy that's asked for would help, and no other or smaller one would" 
         expect score(with_largest_copy(album, sent, width * height - 1)) == score(album)
       }
     }
+  }
+}
+
+test "any other picture that a larger copy would bring to its main size is asked for, at the least" (
+  seed: u64,
+) {
+  for album in random_albums(seed) {
+    (found, standard) = (wanted(album, Search(album)), album.layout.standard)
+    included = found.filter(it => it.helps is :include)
+    var expected = copy included
+    for at, slot in planner.fill(album, Search(album)).placements {
+      (placed, main) = (slot else continue, sizes_of(album.layout.frames[at])[0])
+      is_included = included.any(it => it.photograph == placed.photograph)
+      if is_included or album.locks.has(at) or placed.size == main { continue }
+
+      var most_pixels = Int.max_value()
+      if found.first_where(it => it.photograph == placed.photograph) is some(request) {
+        pixels = request.needed.as_upload() else panic("it can't be uploaded")
+        expect looks_good(standard, pixels, main)
+          and shows_enough(standard, request.upload.pixels, main)
+        most_pixels = pixels.width * pixels.height - 1
+        expected.push(request)
+      }
+
+      for sent in album.photographs[placed.photograph].copies {
+        expect not looks_good(standard, largest_like(sent, most_pixels) else continue, main)
+      }
+    }
+
+    expect found == expected
   }
 }

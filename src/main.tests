@@ -715,6 +715,27 @@ test "a favorite that's too small for every size is asked for at the least that 
     wanted = family.relative.get("{family.path}/wanted")
     expect wanted.int_at("wanted.size") == 1
     expect wanted.json_at("wanted.0.needed") == `{"width":886,"height":591}`
+    expect wanted.text_at("wanted.0.helps") == "include"
+  })
+}
+
+test "a picture at a small size is still asked for, until a scan gives it the main one"
+    with scenarios {
+  with_server(() => {
+    family = new_family()
+    _ = family.offer([three_sizes])
+    small = family.upload(1950, 900, 600)
+    expect family.frames() == ["75x50 {small} 304"]
+
+    wanted = family.relative.get("{family.path}/wanted")
+    expect wanted.int_at("wanted.size") == 1 and wanted.text_at("wanted.0.upload") == small
+    expect wanted.json_at("wanted.0.needed") == `{"width":1773,"height":1182}`
+    expect wanted.text_at("wanted.0.helps") == "main_size"
+
+    scan = family.upload(1950, 1800, 1200)
+    _ = family.mark_as_copy(scan, small)
+    expect family.frames() == ["150x100 {scan} 304"]
+    expect family.relative.get("{family.path}/wanted").int_at("wanted.size") == 0
   })
 }
 
@@ -910,6 +931,7 @@ test "for any album, relatives are sent every request for a better copy" (seed: 
       expect reply.text_at("wanted.{at}.sender") == "ann's cousin"
       expect reply.json_at("wanted.{at}.pixels") == json.encode(request.upload.pixels)
       expect reply.json_at("wanted.{at}.needed") == json.encode(request.needed)
+      expect reply.text_at("wanted.{at}.helps") == request.helps.name
     }
   })
 }

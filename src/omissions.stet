@@ -45,8 +45,8 @@ fn reason_for(album: Album, openings: [Opening], at: Size) -> Reason {
   })
 
   if printable.is_empty() {
-    better = better_copies.smallest_for(album, at, frames) else return :wrong_shape
-    return :too_small(better.needed)
+    (_, needed) = better_copies.smallest_for(album, at, frames) else return :wrong_shape
+    return :too_small(needed)
   }
 
   unlocked = printable.filter(frame => openings[frame] is :open(_))

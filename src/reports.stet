@@ -31,6 +31,7 @@ data BetterCopyView is Json {
   is_favorite: Bool,
   pixels: Pixels,
   needed: NeededPixels,
+  helps: Text,
 }
 
 data WantedView is Json { is_sent_to_print: Bool, wanted: List<BetterCopyView> }
@@ -47,6 +48,7 @@ fn better_copy_view(album: Album, better: BetterCopy) -> BetterCopyView {
     is_favorite,
     pixels,
     needed: better.needed,
+    helps: better.helps.name,
   }
 }
 
