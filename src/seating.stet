@@ -113,28 +113,29 @@ pub fn Seating.grow(edit self) {
 
 fn Seating.worth_at(self, seat: Int) -> Int { @holders[seat]?.worth else 0 }
 
-// Reports each member and frame among their hopes that would, if they fitted it, add at least
-// `min_gain` to what the run is worth. No member may have a penalty.
+// `hopes` has a list of frames for each member. This removes each frame that would, if they fitted
+// it, add at least `min_gain` to what the run is worth. No member may have a penalty.
 //
 // Moving a member there starts two chains of moves: one makes room, and the other fills the seat
 // that they leave. If the chains crossed, together they couldn't gain anything, or the seating
 // wouldn't be the best. So each can be valued alone.
-pub fn Seating.each_gainful_hope(self, min_gain: Int, report: fn(Int, Int)) {
+pub fn Seating.remove_gainful(self, edit hopes: [List<Int>], min_gain: Int) {
   require min_gain > 0
+
+  // Nobody gains more than they're worth, which rules out most runs before any chain is valued.
+  first = hopes.find_where(it => not it.is_empty()) else return
+  most = @cohort.members[first].worth
+  if most < min_gain { return }
 
   costs = @costs_of_vacating()
   cheapest = costs.min() else return
-  if @cohort.members.all(it => it.hopes.is_empty() or it.worth - cheapest < min_gain) { return }
+  if most - cheapest < min_gain { return }
 
   refills = @gains_of_refilling()
   for member, candidate in @cohort.members {
     gain = if @seats[member] is some(seat) { refills[seat] } else { candidate.worth }
     if gain - cheapest < min_gain { continue }
-    for frame in candidate.hopes {
-      if costs.get(frame - @start) is some(cost) and gain - cost >= min_gain {
-        report(member, frame)
-      }
-    }
+    hopes[member].retain(frame => gain - (costs.get(frame - @start) else return true) < min_gain)
   }
 }
 

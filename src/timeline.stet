@@ -73,7 +73,7 @@ fn Timeline.hopes_without_penalties(self, min_gain: Int) -> Map<Int, List<Int>> 
   var best_before = List.filled(@frame_count + 1, 0)
   for at, cohort in @cohorts {
     var best_through = copy best_before
-    var is_gainful = List.filled(cohort.members.size, List.filled(@frame_count, false))
+    var vain = cohort.members.map(it => it.hopes)  // those not yet found to gain enough
     for start in 0..@frame_count {
       var run = Seating(cohort, start)
       while run.end() < @frame_count {
@@ -81,12 +81,12 @@ fn Timeline.hopes_without_penalties(self, min_gain: Int) -> Map<Int, List<Int>> 
         so_far = best_before[start] + run.worth
         best_through[run.end()] = max(best_through[run.end()], so_far)
         shortfall = target - so_far - @best_from[at + 1][run.end()]
-        run.each_gainful_hope(shortfall, (member, frame) => is_gainful[member][frame] = true)
+        run.remove_gainful(edit vain, shortfall)
       }
     }
 
     for member, candidate in cohort.members {
-      frames = candidate.hopes.filter(frame => is_gainful[member][frame])
+      frames = candidate.hopes.filter(frame => not vain[member].has(frame))
       if not frames.is_empty() { found[candidate.id] = frames }
     }
 

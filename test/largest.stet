@@ -1,7 +1,9 @@
 // Takes the built server through the largest booklet and the largest file that it allows, and
-// checks that the printer can collect that file after a crash, that a mark can be taken back from
-// the longest chain of them, and that the booklet can be deleted.
-// slow/longest_texts.sh runs it with a long BRANCH and CAPTION for each upload.
+// checks that the printer can collect that file after a crash, that frames of four sizes are
+// planned in time, that a mark can be taken back from the longest chain of them, and that the
+// booklet can be deleted.
+// slow/longest_texts.sh runs it with a long BRANCH and CAPTION for each upload, and
+// slow/year_spreads.sh with the uploads spread over other numbers of YEARS.
 import exec
 import json { Json }
 import random
@@ -11,7 +13,8 @@ import web
 data Login is Json { name: Text, password: Text }
 data Joined is Json { token: Text }
 data Made is Json { id: Text }
-data Frame is Json { page: Int, width_mm: Int, height_mm: Int }
+data FrameSize is Json { width_mm: Int, height_mm: Int }
+data Frame is Json { page: Int, width_mm: Int, height_mm: Int, other_sizes: List<FrameSize> = [] }
 data Layout is Json { frames: List<Frame> }
 
 const most_frames = 100
@@ -79,6 +82,34 @@ fn take_back_from_chain(api: web.Client, booklet: Str, ids: [Text]) {
   if sizes != [half, half] { panic("the wrong copies were parted") }
 }
 
+fn plan_with_four_sizes(api: web.Client, booklet: Str, frames: [Frame]) {
+  other_sizes: List<FrameSize> = [
+    FrameSize { width_mm: 20, height_mm: 25 },
+    FrameSize { width_mm: 25, height_mm: 25 },
+    FrameSize { width_mm: 30, height_mm: 23 },
+  ]
+  layout = Layout { frames: frames.map(frame => Frame { ..frame, other_sizes }) }
+  send(api, "PUT", "/booklets/{booklet}/layout", json.encode(layout))
+
+  plan = get_in_time(api, "/booklets/{booklet}/plan")
+  for frame in plan.at("frames").items() {
+    if frame.at("picture").at("dpi").int() < 300 { panic("a picture is blurry") }
+  }
+
+  // The small favorites now fit, so a larger copy of one could only give it a main size.
+  if plan.at("omitted_favorites").items().count() != 0 { panic("a favorite is left out") }
+  wanted = get_in_time(api, "/booklets/{booklet}/wanted")
+  helps = wanted.at("wanted").items().map(it => copy it.at("helps").text())
+  if helps.is_empty() or helps.any(it => it != "main_size") { panic("the wrong copies are wanted") }
+}
+
+fn get_in_time(api: web.Client, path: Url) -> json.Doc {
+  began = Clock.monotonic()
+  reply = api.get(path)
+  if Clock.monotonic() - began > 5s { panic("an answer took over five seconds") }
+  reply.json()
+}
+
 fn main() {
   url = settings.url("URL") else panic("URL isn't set")
   var api = web.Client { site: web.site(url) }, server = start(), rng = random.new(1)
@@ -105,12 +136,13 @@ fn main() {
 
   // Half of these are too small, and a few of those are favorites.
   var ids: List<Text> = [scan_id]
+  years = (Env.get("YEARS") else "95").to_int() else panic("YEARS isn't a number")
   for at in 1..most_uploads {
     height = if at % 2 == 0 { 300 } else { 1500 }
     id = upload(
       api,
       booklet,
-      1930 + rng.below(95),
+      1800 + rng.below(years),
       png(height * (80 + rng.below(60)) / 100, height, 100 + at),
     )
     ids.push(id)
@@ -146,6 +178,7 @@ fn main() {
   if collected.full_body() != scan { panic("the original has changed") }
 
   _ = api.request("/booklets/{booklet}/print-order", web.Request { method: "DELETE" })
+  plan_with_four_sizes(api, booklet, frames)
   take_back_from_chain(api, booklet, ids)
   _ = api.request("/booklets/{booklet}", web.Request { method: "DELETE" })
   if exec.stop(server, :term, 10s) is not :exited(0) { panic("the server didn't stop cleanly") }
