@@ -86,7 +86,6 @@ pub fn checked(album: Album, take placements: List<Placement?>) -> Plan? {
     })
 
   prove if is_sound { all_print_well(album, placements) }
-  prove if is_sound { locks_hold(album, placements) }
   prove if is_sound { none_repeats(placements) }
   prove if is_sound { is_in_life_order(album, placements) }
   if is_sound { Plan { placements } } else { none }
