@@ -22,7 +22,8 @@ as() { key=$1; shift; curl -sS -H "Authorization: Bearer $key" "$@"; }
 ann=$(curl -sS $url/join --json '{"name": "ann", "password": "a long password"}' | field token)
 booklet=$url/booklets/$(as $ann $url/booklets --json '{"title": "Rose Hill"}' | field id)
 as $ann -X PUT $booklet/layout --json '{"standard": {"min_dpi": 300, "max_crop_percent": 20},
-  "frames": [{"page": 1, "width_mm": 150, "height_mm": 100}, {"page": 2, "width_mm": 60, "height_mm": 80}]}'
+  "frames": [{"page": 1, "width_mm": 150, "height_mm": 100}, {"page": 2, "width_mm": 60, "height_mm": 80,
+    "other_sizes": [{"width_mm": 60, "height_mm": 40}]}]}'
 cousin=$(as $ann $booklet/guests --json '{"name": "Cy", "role": "relative"}' | field key)
 printer=$(as $ann $booklet/guests --json '{"name": "Pat", "role": "printer"}' | field key)
 
@@ -46,33 +47,33 @@ Organizers have accounts: `POST /join`, `POST /login`, `POST /logout` and `DELET
 |-|-|-|
 | `DELETE` (the booklet itself) | | Deletes it, with its files and keys |
 | `POST /guests`, `GET /guests`, `DELETE /guests/ID` | | Makes a guest's key, which is shown once; lists the guests; revokes a key |
-| `PUT /layout` | | Sets the frames, in reading order, and the standard, which is 300 dpi and 20% if it's left out |
+| `PUT /layout` | | Sets the frames, in reading order, and the standard, which is 300 dpi and 20% if it's left out. A frame's `width_mm` and `height_mm` are its main size, and it may have up to three `other_sizes`, in order of preference |
 | `POST /uploads?year=&branch=` | relatives | Takes a JPEG, PNG or TIFF as the body. `caption`, `width` and `height` are optional |
 | `GET /photographs` | relatives | Lists the photographs and their copies |
 | `GET /uploads/ID` | relatives, printer | Sends the original. The printer gets only those in the order |
 | `DELETE /uploads/ID` | | Deletes one copy |
 | `PATCH /photographs/ID` | | Changes `is_favorite`, `year`, `branch` or `caption`. The ID is that of any copy |
 | `PUT /uploads/ID/copy-of`, `DELETE` | | Marks it as the same picture as `{"upload": ID}`, or takes back its latest mark. With no mark of its own, it leaves alone |
-| `PUT /locks/FRAME`, `DELETE` | | Locks `{"upload": ID}` in a frame, or unlocks it. Add `"ignores_date": true` for a cover |
-| `GET /plan` | | Shows each frame's picture, resolution and crop, and explains each omitted favorite. After an approval, it's the plan that was approved |
-| `GET /wanted` | relatives | Lists the pictures whose larger copy would help, with their branch, sender and the size needed. While the booklet is at the printer, the list is empty and `is_sent_to_print` is true |
+| `PUT /locks/FRAME`, `DELETE` | | Locks `{"upload": ID}` in a frame, or unlocks it. Add `"ignores_date": true` for a cover. It keeps the `size` that's given, or else the first at which it prints well |
+| `GET /plan` | | Shows each frame's picture, the size used, its resolution and crop, and all the `sizes` on offer, and explains each omitted favorite. After an approval, it's the plan that was approved |
+| `GET /wanted` | relatives | Lists the pictures whose larger copy would help, with their branch, sender and the size needed. `helps` is `include` if the copy would fill a frame or bring in a favorite, and `main_size` if it would let a placed picture take its frame's main size. While the booklet is at the printer, the list is empty and `is_sent_to_print` is true |
 | `PUT /print-order`, `DELETE` | | Approves the plan of `{"revision": N}` and closes the booklet, or opens it again |
-| `GET /print-order` | printer | Lists each frame's original, with its address, checksum and crop |
+| `GET /print-order` | printer | Lists each frame's approved size and its original, with its address, checksum and crop |
 
 A crop is in pixels of the upright picture, so the printer first applies the file's Exif `orientation`. A refusal looks like `{"error": "locked", "message": "Frame 2 is locked. Unlock it first."}`. NOTES.md has the finer rules and the limits.
 
 ## What's proved, checked and tested
 
 **Proved about pictures and replies.** These proofs stop at a reply's fields. Writing those as JSON, and passing in the right caller and booklet, are only tested.
-- A picture that's accepted for a frame has the required resolution after cropping, and loses no more than the allowed share. Its crop is inside it, and has the frame's proportions to within a pixel. That every such picture is accepted is only tested.
+- A picture that's accepted for one of a frame's sizes has the required resolution there after cropping, and loses no more than the allowed share. Its crop is inside it, and has that size's proportions to within a pixel. That every such picture is accepted is only tested.
 - In the plan that the organizer is sent, every favorite is either in a frame or listed with a reason and an explanation. That the reason is the right one is only tested.
-- The order that the printer is sent has the booklet's standard and each frame's number, page, width and height. It has the upload and crop that were saved for each frame, with that original's checksum, pixel size and orientation. An approval saves just the plan that it's given, and only at the revision that it names. From then on, the organizer's plan shows those same uploads and crops.
-- Each size in the list of better copies can be uploaded, and meets the booklet's own standard in one of its frames. The reply's list is empty while the booklet is at the printer. That it otherwise has each of those requests is only tested.
+- The order that the printer is sent has the booklet's standard and each frame's number and page. It has the upload, size and crop that were saved for each frame, with that original's checksum, pixel size and orientation. An empty frame has its main size, as does each in an order that was saved before frames had others. An approval saves just the plan that it's given, and only at the revision that it names. From then on, the organizer's plan shows those same uploads, sizes and crops.
+- Each size in the list of better copies can be uploaded, and meets the booklet's own standard at a size that one of its frames offers. The reply's list is empty while the booklet is at the printer. That it otherwise has each of those requests is only tested.
 - Marking a copy puts both uploads in one photograph. If they weren't already, the mark is saved. Only a separation or a deletion parts copies. Marking and separating never lose an upload or a favorite.
 - Taking back an upload's latest saved mark leaves every other mark saved, with both of its uploads in one photograph. When a copy is deleted or leaves alone, the rest stay together, and the marks that don't name it still stand. That a separation parts anything, and what becomes of the marks that name such a copy, are only tested.
 
 **Proved about saved data, for every route.** These take the store's word for how it keeps rows. A server that refused every change would keep them too, so the tests show that each route works.
-- While a booklet exists, a lock keeps its upload, and its frame's number, page and size, unless the organizer removes it and changes nothing else in the album. Only the route for unlocking calls `Album.unlock`, and only for the frame that it names.
+- While a booklet exists, a lock keeps its upload, its size, and its frame's number and page, unless the organizer removes it and changes nothing else in the album. Only the route for unlocking calls `Album.unlock`, and only for the frame that it names.
 - Each upload in an album has a stored original of the same recorded pixel size, and is in just one photograph. No original outlasts its upload, and no guest outlasts their booklet. That the recorded size is the file's is only tested.
 - Only its organizer changes a booklet or its guests, though a relative may add photographs. No original is altered, and only the organizer deletes one.
 - Each change to an album has a new revision, and a booklet doesn't change while it's at the printer.
@@ -86,17 +87,18 @@ The second of those is proved from an empty store onward, and never checked at r
 - Someone who wasn't invited to a booklet gets the same answers and refusals when they look up a booklet, an original or a guest list, whatever that booklet and its originals hold, and whether or not they exist. That says nothing of timing or of writes.
 
 **Checked on every call**
-- Each plan is checked before it's shown or approved, and an order is checked again as it's saved. It's proved that one that passes has only sharp pictures within the crop limit, has no photograph twice, keeps every lock, and is in date order apart from locks that ignore the date. It's also proved that the organizer is shown the frames, uploads, crops and locks of such a plan. A plan that failed would get a 500.
-- Each change is checked before it's saved: locked pictures still keep the rules, and the limits on guests and booklets hold. That this check of the locks is right is only tested.
+- Each plan is checked before it's shown or approved, and an order is checked again as it's saved. It's proved that one that passes has each picture at a size that its frame offers, sharp and within the crop limit at that size, has no photograph twice, keeps every lock at its size, and is in date order apart from locks that ignore the date. It's also proved that the organizer is shown the frames, uploads, sizes, crops and locks of such a plan. A plan that failed would get a 500.
+- Each change is checked before it's saved: locked pictures still keep the rules, at sizes that their frames offer, and the limits on guests and booklets hold. That this check of the locks is right is only tested.
 
 **Only tested**
-- The plan fills as many frames as possible, and then has as many favorites as possible. That's compared with trying every plan, on small random albums of any standard and frame size. Of the search, it's only proved that its weights rank plans that way, up to the limits.
-- Each copy that's asked for would help, and no other would, nor a smaller one of the same proportions. That's compared with planning again.
+- The plan fills as many frames as possible, then has as many favorites as possible, and then has as few frames as possible at another size than their main one. That's compared with trying every plan, on small random albums of any standard and frame sizes. Of the search, it's only proved that its weights rank plans that way, up to the limits.
+- An unlocked photograph, or a lock that names no size, takes the first size at which it prints well. A new layout is taken if it still offers each locked size.
+- Each copy that's asked for to `include` would help, and no other would, nor a smaller one of the same proportions. That's compared with planning again. The requests for a `main_size`, their order, and that no photograph is asked for twice are checked on the same random albums.
 - The printer's whole order, and each file, match the plan that the organizer saw, for random albums that are built through the routes.
 - Uploads are copies just if the standing marks link them. That's compared with a plain list of marks, over random marks, separations and deletions, including of copies that were joined before marks were saved.
 - A mark that's taken back at once leaves each photograph with the copies, year, branch and caption that it had. That's tried for every pair of uploads after such random steps. Each side's details are checked after any other separation too.
 - The turns that branches and decades take, reading a picture's size from its file, refusing a file that's cut short, and the rest of what each reply says.
 - Each of a booklet's routes is tried as every role, another family, a revoked key and a stranger. A new route fails the tests until it's listed.
 - No reply tells another family that a picture was sent, or the printer what's in a picture that isn't in the order. A guest isn't told who else was invited, though relatives see the name of each picture's sender.
-- Uploads and approvals survive crashes and races, and deleted files are erased. test/largest.stet runs the largest booklet, file and chain of marks through the built server. slow/longest_texts.sh does so with the longest captions, and isn't part of the gate.
+- Uploads and approvals survive crashes and races, and deleted files are erased. test/largest.stet runs the largest booklet, file and chain of marks through the built server, and checks that with four sizes in each frame, the plan and `wanted` each answer within five seconds. slow/longest_texts.sh does so with the longest captions, and slow/year_spreads.sh with 1, 40 and 401 different years. Those two aren't part of the gate.
 - No lookup copies an album, which would make deleting a large booklet too slow.
