@@ -1,6 +1,6 @@
 #!/bin/sh
 # Runs test/largest.stet with the uploads all in one year, in years of about 50, which are the
-# slowest to plan, and in every year that's allowed. It takes about two minutes. Run `stet build`
+# slowest to plan, and in every year that's allowed. It takes about a minute. Run `stet build`
 # first, and then this from the project's top.
 set -eu
 folder=$(mktemp -d)

@@ -204,6 +204,7 @@ pub fn Album.separate(edit self, id: Str) {
   @photographs.push(Photograph { ..leaving, details: restored })
 }
 
+// A lock whose frame now offers a choice has its size written down, since the main one may change.
 pub fn Album.set_layout(edit self, take layout: Layout) {
   var locks = Map<Int, Lock>()
   for at, lock in @locks {
