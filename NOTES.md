@@ -15,6 +15,8 @@ None.
 9. A mark that's taken back at once leaves each photograph with the copies, year, branch and caption that it had.
 10. Nobody is asked for a copy while the booklet is at the printer.
 11. A picture is only printed at a size that its frame offers, and rules 1 and 2 hold at that size.
+12. A photograph that's set aside is never printed, and nobody is asked for a copy of it.
+13. Setting a photograph aside deletes nothing.
 
 ## Other rules
 - A frame has a main size, and up to three other sizes in order of preference. They have the main size's limits, and needn't fit inside it. More than three, or the same size twice, gets 400.
@@ -33,16 +35,20 @@ None.
 - Repeating a lock, with its size or with none, changes nothing. With another size, it gets 409 `locked`.
 - A new layout may add, drop and reorder a locked frame's sizes, the main one included. It gets 409 `locked` unless that frame keeps its number and page, and still offers the locked size.
 - The plan shows a lock's `size` if it was given one, or once its frame has offered more than one. Any other lock is at its frame's only size, and looks as it did before frames had several.
-- A file that the booklet already has isn't added again. It gets 200 and the first upload's id, and its year, branch and caption are ignored.
-- Any other upload is a separate photograph until the organizer marks it as a copy, even if it answers a request for a better one.
-- Marking a copy joins its whole photograph to the other, whose year, branch and caption apply. The result is a favorite if either was. Marking two that are already copies changes nothing, and isn't a mark.
+- A file that the booklet already has isn't added again. It gets 200 and the first upload's id, and its year, branch and caption are ignored. If its photograph is set aside, it stays so.
+- Any other upload is a separate photograph until the organizer marks it as a copy, even if it answers a request for a better one, or is a new scan of one that's set aside.
+- Marking a copy joins its whole photograph to the other, whose year, branch and caption apply. The result is a favorite if either was, and set aside if either was. Marking two that are already copies changes nothing, and isn't a mark.
 - Separating an upload takes back the latest standing mark that was made on it, and no other, so a second request takes back a second mark. An upload with no mark of its own leaves alone. Copies that were joined before marks were saved have none, and count as linked with their first copy.
 - When a copy is deleted or leaves alone, the rest stay together, and the copy that it was first linked with takes its place. A mark between those two ends, and other marks that named it name that copy instead. Its own marks can no longer be taken back.
-- When copies are separated, the side with the first copy keeps the photograph's details, and the other side gets back the year, branch and caption that its own first copy had just before it was joined, with the organizer's corrections. If that copy was joined more than once, what counts is the last time that it was its photograph's first copy. If it was joined before marks were saved, it gets those that it was sent with. Both sides stay favorites if the photograph was one.
+- When copies are separated, the side with the first copy keeps the photograph's details, and the other side gets back the year, branch and caption that its own first copy had just before it was joined, with the organizer's corrections. If that copy was joined more than once, what counts is the last time that it was its photograph's first copy. If it was joined before marks were saved, it gets those that it was sent with. Both sides stay favorites if the photograph was one. Both are set aside if it was, and neither is if it wasn't.
+- While a photograph is set aside, the frames and the requests are what they'd be if none of its copies had been sent, even if that leaves a frame empty. It still counts toward the limits on uploads and files.
+- A locked photograph can't be set aside until it's unlocked, because of rule 5. Trying gets 409 `locked`, whichever copy is named, and so does a mark that would join it with one that's set aside. Locking one that's set aside gets 409 `set_aside`.
+- A favorite that's set aside is still a favorite, so the plan explains its omission, because of rule 6.
+- A relative is never told that a photograph is set aside, though they may notice that the requests have changed.
 - A change that would disturb a lock, or make it break a rule, gets 409. That includes locking another picture in the same frame.
 - A larger copy is wanted, with `helps` `include`, if it alone would fill one more frame or bring in one more favorite, at any size. Two requests may be for the same frame. The size is the least that would help, in the picture's proportions. Those are rounded to a pixel, unless the crop limit needs them exact. A copy that would be too large to upload isn't asked for. A booklet that has 2,000 uploads still asks, though the organizer has to delete one before it takes another.
 - Any other photograph that's placed, unlocked, at a size other than the main one is wanted with `helps` `main_size`, if a larger copy would print well at that frame's main size. These come last, in the order of their frames. A photograph has one request at most, and gets this one if the copy that it needs for `include` would be too large to upload.
-- An omitted favorite's reason takes every size into account, and is the first of these that applies: `no_frames`, `wrong_shape`, `too_small`, `frames_locked`, `out_of_order` and `crowded_out`.
+- An omitted favorite's reason takes every size into account, and is the first of these that applies: `set_aside`, `no_frames`, `wrong_shape`, `too_small`, `frames_locked`, `out_of_order` and `crowded_out`.
 - An approval gets 409 if the album has changed since its revision. It may have empty frames. Until it's withdrawn, uploads and edits get 409, though the booklet can still be deleted.
 - If a key is revoked while its file is arriving, the file isn't added. The upload gets 401, or 504 if it's slow enough to be cut off. A download that has begun may finish.
 - Deleting an account ends its guests' keys at once. Its booklets are erased afterward.
