@@ -62,6 +62,13 @@ pub fn State.booklet(self, viewer: Viewer, id: Str, action: Action) -> Booklet {
   error.found(@booklets.get(id))
 }
 
+// Only the organizer is told, so that a sender isn't hurt.
+pub fn State.may_see_set_aside(self, viewer: Viewer, booklet_id: Str) -> Bool {
+  claim result == @is_organizer(viewer.id, booklet_id)
+
+  @role(viewer.id, booklet_id) == :organizer
+}
+
 // ## Booklets
 
 // The ids of the booklets that the viewer organizes, or of the one that they're invited to.

@@ -15,7 +15,13 @@ pub type Year = Int where 1800 <= it <= 2200
 pub type Branch = Text where it.char_count() <= 100 and not unicode.trim(it).is_empty()
 pub type Caption = Text where it.char_count() <= 300
 
-pub data Details is Json { year: Year, branch: Branch, caption: Caption, is_favorite: Bool }
+pub data Details is Json {
+  year: Year,
+  branch: Branch,
+  caption: Caption,
+  is_favorite: Bool,
+  is_set_aside: Bool = false,
+}
 
 // One file that someone sent, and what they said about it.
 pub data Upload { id: Text, pixels: Pixels, sender: Text, as_sent: Details }

@@ -1021,6 +1021,69 @@ test "whatever fails, an acknowledged approval is kept, and it's the plan that w
   })
 }
 
+fn Family.set_aside(self, id: Str, is_set_aside: Bool = true) -> Reply {
+  body = json.object().put("is_set_aside", is_set_aside).finish()
+  @organizer.patch("{@path}/photographs/{id}", body)
+}
+
+// What the organizer's list says of each photograph, in life order.
+fn Family.are_set_aside(self) -> List<Bool> {
+  listed = @organizer.get("{@path}/photographs")
+  List.filled_by(
+    listed.int_at("photographs.size"),
+    at => json.decode<Bool>(listed.json_at("photographs.{at}.is_set_aside")),
+  )
+}
+
+test "a photograph that's set aside is kept, and only the organizer's list says so" with scenarios {
+  with_server(() => {
+    family = new_family()
+    Family { path, relative, .. } = family
+    file = png(1800, 1200)
+    _ = family.upload(1950, 1800, 1200)
+    x = send(relative, path, file, "year=1960&branch=Hill").text_at("id")
+    before = relative.get("{path}/photographs")
+    expect family.are_set_aside() == [false, false]
+    expect before.int_at("photographs.size") == 2 and not before.contains("aside")
+
+    expect family.set_aside(x).status() == 204
+    for _ in 0..2 {
+      expect family.are_set_aside() == [false, true]
+      expect relative.get("{path}/photographs").body == before.body
+      expect relative.get("{path}/uploads/{x}").bytes() == file
+      power_loss()
+      start([])
+    }
+
+    expect family.set_aside(x, false).status() == 204
+    expect family.are_set_aside() == [false, false]
+  })
+}
+
+test "only the organizer sets a photograph aside, with true or false, alone or with other fields"
+    with scenarios {
+  with_server(() => {
+    family = new_family()
+    Family { path, organizer, relative, printer } = family
+    _ = family.lay_out(1)
+    w = family.upload(1950, 1800, 1200)
+    address = "{path}/photographs/{w}"
+    for guest in [relative, printer] {
+      expect guest.patch(address, `{"is_set_aside":true}`).status() == 403
+    }
+
+    expect organizer.patch(address, `{"is_set_aside":"yes"}`).status() == 400
+    expect family.frames() == ["150x100 {w} 304"]
+
+    expect organizer.patch(address, `{"is_set_aside":true,"year":1951}`).status() == 204
+    for value in ["null", "0", `"false"`] {
+      expect organizer.patch(address, "\{\"is_set_aside\":{value}}").status() == 400
+    }
+
+    expect family.are_set_aside() == [true] and family.photographs() == ["{w} 1951 Hill "]
+  })
+}
+
 test "a booklet is started once for each idempotency key, even across a crash" with scenarios {
   with_server(() => {
     ann = sign_up("ann").with_header("idempotency-key", "k")
@@ -1292,6 +1355,24 @@ test "a guest can't tell who else was invited, or that their organizer has anoth
     })
 
     id = relative.get("{path}/photographs").text_at("photographs.1.copies.0.id")
+    for guest in [relative, printer] { _ = guest.delete("{path}/uploads/{id}") }
+  })
+}
+
+test "a guest can't tell that a photograph was set aside, unless it changes the requests"
+    with scenarios {
+  set_time_limit(5m)
+  two_worlds.run(with_server, worlds => {
+    family = busy_family("ann")
+    Family { path, organizer, relative, printer } = family
+
+    // The one open frame comes after a lock of 1940, so this picture doesn't compete for it.
+    id = family.upload(1930, 1800, 1200)
+    _ = worlds.secretly(
+      owner: organizer,
+      outsiders: [relative, printer],
+      () => family.set_aside(id),
+    )
     for guest in [relative, printer] { _ = guest.delete("{path}/uploads/{id}") }
   })
 }

@@ -16,6 +16,7 @@ type Answers {
   booklet: Outcome<Booklet>,
   original: Outcome<Original>,
   guests: Outcome<List<(Text, Guest)>>,
+  may_see_set_aside: Bool,
 }
 
 fn State.answers(self, viewer: Viewer, asked: Question) -> Answers {
@@ -23,6 +24,7 @@ fn State.answers(self, viewer: Viewer, asked: Question) -> Answers {
     booklet: outcome(() => @booklet(viewer, asked.booklet_id, asked.action)),
     original: outcome(() => @original(viewer, asked.booklet_id, asked.upload_id)),
     guests: outcome(() => @guests_of(viewer, asked.booklet_id)),
+    may_see_set_aside: @may_see_set_aside(viewer, asked.booklet_id),
   }
 }
 

@@ -37,7 +37,7 @@ data BetterCopyView is Json {
 data WantedView is Json { is_sent_to_print: Bool, wanted: List<BetterCopyView> }
 
 fn better_copy_view(album: Album, better: BetterCopy) -> BetterCopyView {
-  Details { year, branch, caption, is_favorite } = album.photographs[better.photograph].details
+  Details { year, branch, caption, is_favorite, .. } = album.photographs[better.photograph].details
   Upload { id, sender, pixels, .. } = better.upload
   BetterCopyView {
     upload: id,

@@ -8,7 +8,7 @@ import server/verbs { Verbs }
 import ./album { Branch, Caption, Details, Photograph, Year }
 import ./picture_files { Measured }
 import ./printing { PixelCount, Pixels }
-import ./state { database, Original, viewer }
+import ./state { database, Original, State, Viewer, viewer }
 
 // Enough for an uncompressed scan of an 8 by 10 inch print at 600 dpi.
 const max_file_bytes = 100 << 20
@@ -132,6 +132,7 @@ pub data PhotographView is Json {
   branch: Text,
   caption: Text,
   is_favorite: Bool,
+  is_set_aside: Bool? = none,  // only in the organizer's list
   copies: List<CopyView>,
 }
 
@@ -149,14 +150,28 @@ pub spec fn shows(view: PhotographView, photograph: Photograph) -> Bool {
 pub fn view_of(photograph: Photograph) -> PhotographView {
   claim shows(result, photograph)
 
-  Details { year, branch, caption, is_favorite } = photograph.details
+  Details { year, branch, caption, is_favorite, .. } = photograph.details
   copies = photograph.copies.map(it => CopyView { id: it.id, pixels: it.pixels, sender: it.sender })
   PhotographView { year, branch, caption, is_favorite, copies }
 }
 
-fn list(caller: SignedIn<Text>, request: Request, booklet: Str) -> PhotographList {
-  database.read(request, state => {
-    photographs = state.booklet(viewer(caller), booklet, :browse).album.photographs
-    PhotographList { photographs: photographs.map(view_of).sorted_by(it => it.year) }
+fn list_for(state: State, asker: Viewer, booklet: Str) -> PhotographList {
+  claim if succeeds {
+    every view in result.photographs {
+      (view.is_set_aside is not none) == state.may_see_set_aside(asker, booklet)
+    }
+  }
+
+  photographs = state.booklet(asker, booklet, :browse).album.photographs
+  shows_set_aside = state.may_see_set_aside(asker, booklet)
+  views = photographs.map(it => PhotographView {
+    ..view_of(it),
+    is_set_aside: if shows_set_aside { it.details.is_set_aside } else { none },
   })
+
+  PhotographList { photographs: views.sorted_by(it => it.year) }
+}
+
+fn list(caller: SignedIn<Text>, request: Request, booklet: Str) -> PhotographList {
+  database.read(request, state => list_for(state, viewer(caller), booklet))
 }
