@@ -61,6 +61,11 @@ pub type Album {
       if (old self).favors(sent) { @favors(sent) }
     }
   }
+  claim every method except [describe, remove] {
+    every sent: Upload {
+      if (old self).sets_aside(sent) { @sets_aside(sent) }
+    }
+  }
   claim every method except [add] {
     if (old self).has_each_once() { @has_each_once() }
   }
@@ -89,6 +94,12 @@ pub spec fn Album.holds(self, sent: Upload) -> Bool {
 spec fn Album.favors(self, sent: Upload) -> Bool {
   any photograph in @photographs {
     photograph.details.is_favorite and photograph.copies.has(sent)
+  }
+}
+
+spec fn Album.sets_aside(self, sent: Upload) -> Bool {
+  any photograph in @photographs {
+    photograph.details.is_set_aside and photograph.copies.has(sent)
   }
 }
 
@@ -168,7 +179,8 @@ pub fn Album.describe(edit self, id: Str, take details: Details) {
   @photographs[at].details = details
 }
 
-// Makes two photographs one. It has the details of `other`, and is a favorite if either was.
+// Makes two photographs one. It has the details of `other`, and is a favorite or set aside if
+// either was.
 pub fn Album.mark_as_copy(edit self, id: Str, other: Str) {
   claim if succeeds {
     any photograph in @photographs {
@@ -205,7 +217,8 @@ pub fn Album.separate(edit self, id: Str) {
 
   // Copies that were joined before marks were saved have only what their sender gave.
   earlier = leaving.before_joining.get(first.id) else first.as_sent
-  restored = Details { ..earlier, is_favorite: staying.details.is_favorite }
+  Details { is_favorite, is_set_aside, .. } = staying.details
+  restored = Details { ..earlier, is_favorite, is_set_aside }
   @photographs[at] = staying
   @photographs.push(Photograph { ..leaving, details: restored })
 }

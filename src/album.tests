@@ -1,4 +1,4 @@
-import ./sample_albums { album_of, favor, upload }
+import ./sample_albums { album_of, favor, set_aside, upload }
 
 // Each photograph's copies and year, with a star if it's a favorite.
 fn Album.summary(self) -> Text {
@@ -32,6 +32,16 @@ test "separating either of two copies gives each its year back, and loses no fav
   album.separate(each("a", "b"))
   album.separate("c")
   expect album.summary() == "b 1960*, c 1970, a 1950*"
+}
+
+test "a photograph that was brought back isn't set aside again when its copies are separated" {
+  var album = three_uploads()
+  set_aside(edit album, each("a", "b"))
+  album.mark_as_copy("a", "b")
+  expect album.details_of("a").is_set_aside
+  set_aside(edit album, "a", false)
+  album.separate(each("a", "b"))
+  expect album.photographs.all(it => not it.details.is_set_aside)
 }
 
 test "a photograph goes with its last copy" {
@@ -220,5 +230,26 @@ test "a photograph keeps nothing of a copy that has left it or been deleted" (
         photograph.before_joining.keys() + photograph.links.flat_map(it => [it.upload, it.other])
       expect named.all(id => photograph.copies.any(sent => sent.id == id))
     }
+  }
+}
+
+test "a mark sets aside both photographs if either was, and no other step changes what's set aside" (
+  old_copies: OldCopyCount,
+  steps: List<(Step, Sent, Bool)>,
+) {
+  var album = album_with_old_copies(old_copies)
+  var model = Map.of(Sent.all, it => (copy it.name, false))
+  for (step, chosen, is_set_aside) in steps {
+    set_aside(edit album, chosen.name, is_set_aside)
+    for id in album.copies_of(chosen) { model[id] = is_set_aside }
+
+    album.take_step(step)
+    if step is :mark(one, other) and (model[one.name] or model[other.name]) {
+      for id in album.copies_of(one) { model[id] = true }
+    }
+
+    // What's sent again after a deletion is a new photograph.
+    if step is :delete(one) { model[one.name] = false }
+    for id, expected in model { expect album.details_of(id).is_set_aside == expected }
   }
 }

@@ -21,6 +21,7 @@ fn Photograph.join(edit self, merged: Photograph, take mark: Link) {
   }
 
   if merged.details.is_favorite { @details.is_favorite = true }
+  if merged.details.is_set_aside { @details.is_set_aside = true }
   @links = @all_links() + merged.all_links() + [mark]
   @copies.extend(merged.copies)
   for id, details in merged.before_joining { @before_joining[id] = details }

@@ -35,6 +35,10 @@ pub fn favor(edit contents: Album, id: Str) {
   contents.describe(id, Details { ..contents.details_of(id), is_favorite: true })
 }
 
+pub fn set_aside(edit contents: Album, id: Str, is_set_aside: Bool = true) {
+  contents.describe(id, Details { ..contents.details_of(id), is_set_aside })
+}
+
 fn one_of<T: Copy>(edit rng: random.Rng, choices: [T]) -> T { choices[rng.below(choices.size)] }
 
 fn random_standard(edit rng: random.Rng) -> Standard {
