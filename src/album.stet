@@ -127,7 +127,12 @@ pub spec fn Album.has_each_once(self) -> Bool {
   }
 }
 
-pub type Refusal = no_such_upload | no_such_frame | too_many_uploads | lock(LockConflict)
+pub type Refusal =
+  | no_such_upload
+  | no_such_frame
+  | too_many_uploads
+  | set_aside
+  | lock(LockConflict)
 
 // The position of the photograph that has this upload as a copy.
 fn Album.photograph_of(self, id: Str) -> Int {

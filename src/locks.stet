@@ -46,7 +46,7 @@ pub fn Album.lock(edit self, at: Int, take lock: Lock) {
   claim if (old @locks).has(at) { identical(self, old self) }
 
   frame = @layout.frames.get(at) else fail Refusal.no_such_frame
-  (_, upload) = @find(lock.upload) else fail Refusal.no_such_upload
+  (photograph, upload) = @find(lock.upload) else fail Refusal.no_such_upload
   if @locks.get(at) is some(current) {
     is_repeat = lock.upload == current.upload
       and lock.ignores_date == current.ignores_date
@@ -55,6 +55,7 @@ pub fn Album.lock(edit self, at: Int, take lock: Lock) {
     fail Refusal.lock(:disturbed(at))
   }
 
+  if @photographs[photograph].details.is_set_aside { fail Refusal.set_aside }
   if lock.size is none and not frame.other_sizes.is_empty() {
     lock.size = size_to_lock(@layout.standard, upload.pixels, frame)
   }
@@ -97,6 +98,7 @@ pub fn Album.lock_conflict(self) -> LockConflict? {
   for at, frame in @layout.frames {
     lock = @locks.get(at) else continue
     (photograph, upload) = @find(lock.upload) else return :disturbed(at)
+    if @photographs[photograph].details.is_set_aside { return :disturbed(at) }
     size = lock.size_in(frame)
     if not frame.offers(size) { return :size_not_offered(at) }
     if not @layout.standard.suits_shape(upload.pixels, size) { return :cropped_too_much(at) }

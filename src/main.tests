@@ -1084,6 +1084,64 @@ test "only the organizer sets a photograph aside, with true or false, alone or w
   })
 }
 
+test "a locked photograph isn't set aside, by any copy or by a mark, until it's unlocked"
+    with scenarios {
+  with_server(() => {
+    family = new_family()
+    (a, b, c) = family.wedding_and_retirement()
+    _ = family.mark_as_copy(b, a)
+    expect family.lock(2, a).status() == 204 and family.set_aside(c).status() == 204
+    before = (family.photographs(), family.plan().body)
+    for refused in [
+      family.set_aside(a),
+      family.set_aside(b),
+      family.mark_as_copy(c, b),
+      family.mark_as_copy(a, c),
+    ] {
+      expect refused.status() == 409 and refused.text_at("error") == "locked"
+    }
+
+    expect family.set_aside(a, false).status() == 204
+    expect (family.photographs(), family.plan().body) == before
+
+    _ = family.organizer.delete("{family.path}/locks/2")
+    expect family.set_aside(b).status() == 204 and family.are_set_aside() == [true, true]
+  })
+}
+
+test "no copy of a photograph that's set aside can be locked until it's brought back"
+    with scenarios {
+  with_server(() => {
+    family = new_family()
+    (a, b, _) = family.wedding_and_retirement()
+    _ = family.mark_as_copy(b, a)
+    _ = family.set_aside(a)
+    cover = json.encode(Lock { upload: a, ignores_date: true })
+    for refused in [family.lock(1, b), family.organizer.put("{family.path}/locks/1", cover)] {
+      expect refused.status() == 409 and refused.text_at("error") == "set_aside"
+    }
+
+    _ = family.set_aside(a, false)
+    expect family.lock(1, b).status() == 204
+  })
+}
+
+test "when a photograph is locked and set aside at once, only one happens" with scenarios {
+  with_server(() => {
+    family = new_family()
+    _ = family.lay_out(1)
+    id = family.upload(1950, 1800, 1200)
+    statuses = simulate(only: [], () => tasks.map_index(2, i => {
+      reply = if i == 0 { family.lock(1, id) } else { family.set_aside(id) }
+      reply.status()
+    }))
+
+    is_locked = family.plan().json_at("frames.0.lock") != "null"
+    expect statuses == if is_locked { [204, 409] } else { [409, 204] }
+    expect family.are_set_aside() == [not is_locked]
+  })
+}
+
 test "a booklet is started once for each idempotency key, even across a crash" with scenarios {
   with_server(() => {
     ann = sign_up("ann").with_header("idempotency-key", "k")

@@ -6,6 +6,8 @@ pub fn error_for(refusal: Refusal) -> error.Error {
   match refusal {
     :no_such_upload | :no_such_frame => error.not_found()
     :lock(conflict) => error_for_lock(conflict)
+    :set_aside =>
+      error.conflict("That photograph is set aside. Bring it back first.", code: "set_aside")
     :too_many_uploads => error.conflict(
       "This booklet has 2,000 uploads, and can't take more.",
       code: "too_many_uploads",

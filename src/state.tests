@@ -2,6 +2,7 @@
 // else would notice if a rule were weakened or removed.
 import tasks
 import ./printing
+import ./sample_albums
 
 fn add_sample(edit state: State, organizer: Str, id: Str) {
   state.booklets.put(id, Booklet { organizer, title: "Rose" })
@@ -31,6 +32,10 @@ fn change_album(edit state: State, change: fn(edit Album) fails Refusal) {
   }) catch _ {
     panic("it was refused")
   }
+}
+
+fn set_aside(edit state: State, id: Str) {
+  change_album(edit state, it => sample_albums.set_aside(edit it, id))
 }
 
 fn invite(edit state: State, id: Str, role: GuestRole = :relative) {
@@ -141,6 +146,7 @@ test "a relative can add photographs, and change nothing else" {
   expect is_allowed(before, "cy", state => add_upload(edit state, "second"))
   expect not is_allowed(before, each("bo", "pat"), state => add_upload(edit state, "second"))
   expect not is_allowed(before, "cy", state => change_album(edit state, it => it.remove("first")))
+  expect rule_broken(before, "cy", state => set_aside(edit state, "first")) == who_may_change
   layout = album.Layout { standard: printing.Standard { min_dpi: 72 }, frames: [] }
   expect not is_allowed(
     before,
@@ -170,6 +176,8 @@ test "a locked picture keeps every rule, and a relative can't unlock it" {
   expect rule_broken(before, "cy", state => change_album(edit state, it => it.unlock(0)))
     == who_may_change
   expect not is_allowed(before, "ann", state => change_album(edit state, it => it.remove("first")))
+  expect rule_broken(before, "ann", state => set_aside(edit state, "first"))
+    == "a locked picture keeps every rule"
 }
 
 type Slip =
