@@ -1084,6 +1084,106 @@ test "only the organizer sets a photograph aside, with true or false, alone or w
   })
 }
 
+test "another photograph takes the frame of one that's set aside, until it's brought back"
+    with scenarios {
+  with_server(() => {
+    family = new_family()
+    _ = family.offer([[(150, 100), (70, 100)]])
+    (w, u) = (family.upload(1950, 1800, 1200), family.upload(1950, 1200, 1800))
+    expect family.frames() == ["150x100 {w} 304"]
+    expect family.set_aside(w).status() == 204
+    expect family.frames() == ["70x100 {u} 435"]
+    _ = family.set_aside(w, false)
+    expect family.frames() == ["150x100 {w} 304"]
+  })
+}
+
+test "a photograph that's set aside leaves a frame empty, and the printer can't get it"
+    with scenarios {
+  with_server(() => {
+    family = new_family()
+    Family { path, printer, .. } = family
+    _ = family.lay_out(2)
+    (w, x) = (family.upload(1950, 1800, 1200), family.upload(1960, 1800, 1200))
+    _ = family.set_aside(x)
+    expect family.frames() == ["150x100 {w} 304", "150x100"]
+    kill()
+    start([])
+    expect family.frames() == ["150x100 {w} 304", "150x100"]
+
+    expect family.approve(family.plan().int_at("revision")).status() == 204
+    order = printer.get("{path}/print-order")
+    expect order.text_at("frames.0.original.upload") == w
+    expect order.json_at("frames.1.original") == "null"
+    expect printer.get("{path}/uploads/{x}").status() == 403
+    expect family.set_aside(w).text_at("error") == "sent_to_print"
+  })
+}
+
+test "a photograph stays set aside when it's sent again, or its caption changes" with scenarios {
+  with_server(() => {
+    family = new_family()
+    Family { path, organizer, relative, .. } = family
+    _ = family.lay_out(1)
+    w = send(organizer, path, jpeg(1800, 1200)).text_at("id")
+    _ = family.set_aside(w)
+    again = send(relative, path, jpeg(1800, 1200))
+    expect again.status() == 200 and again.text_at("id") == w
+    expect family.frames() == ["150x100"]
+
+    expect organizer.patch("{path}/photographs/{w}", `{"caption":"Ward 4"}`).status() == 204
+    expect family.are_set_aside() == [true] and family.frames() == ["150x100"]
+  })
+}
+
+test "a mark sets aside every copy, and both sides stay so when it's taken back" with scenarios {
+  with_server(() => {
+    family = new_family()
+    _ = family.lay_out(1)
+    (w, x) = (family.upload(1950, 1800, 1200), family.upload(1960, 1800, 1200))
+    _ = family.set_aside(w)
+    expect family.frames() == ["150x100 {x} 304"]
+    _ = family.mark_as_copy(w, x)
+    expect family.frames() == ["150x100"]
+    _ = family.separate(w)
+    expect family.are_set_aside() == [true, true]
+    _ = family.set_aside(x, false)
+    expect family.frames() == ["150x100 {x} 304"]
+  })
+}
+
+test "a favorite that's set aside is explained, before any other reason" with scenarios {
+  with_server(() => {
+    family = new_family()
+    _ = family.lay_out(each(0, 1))
+    id = family.upload(1950, 1800, 1200)
+    family.favor(id)
+    before = family.omissions()
+    _ = family.set_aside(id)
+    expect family.omissions() == ["{id} set_aside: You've set it aside."]
+
+    _ = family.set_aside(id, false)
+    expect family.omissions() == before and not family.plan().contains("aside")
+  })
+}
+
+test "when a photograph is set aside during an approval, one of them is refused" with scenarios {
+  with_server(() => {
+    family = new_family()
+    _ = family.lay_out(1)
+    id = family.upload(1950, 1800, 1200)
+    seen = family.plan().int_at("revision")
+    statuses = simulate(only: [], () => tasks.map_index(2, i => {
+      reply = if i == 0 { family.approve(seen) } else { family.set_aside(id) }
+      reply.status()
+    }))
+
+    is_printed = family.printer.get("{family.path}/uploads/{id}").status() == 200
+    expect statuses == if is_printed { [204, 409] } else { [409, 204] }
+    expect family.are_set_aside() == [not is_printed]
+  })
+}
+
 test "a locked photograph isn't set aside, by any copy or by a mark, until it's unlocked"
     with scenarios {
   with_server(() => {

@@ -8,6 +8,7 @@ import ./printing { NeededPixels }
 // A reason is the first test that leaves a favorite no frame. The lists have the positions of the
 // frames that passed the tests before it.
 pub type Reason =
+  | set_aside
   | no_frames
   | wrong_shape
   | too_small(NeededPixels)
@@ -37,6 +38,8 @@ pub fn omitted_favorites(album: Album, openings: [Opening], plan: Plan) -> List<
 
 fn reason_for(album: Album, openings: [Opening], at: Size) -> Reason {
   (photograph, layout) = (album.photographs[at], album.layout)
+  if photograph.details.is_set_aside { return :set_aside }
+
   frames = List.filled_by(layout.frames.size, frame => frame)
   if frames.is_empty() { return :no_frames }
 
@@ -61,6 +64,7 @@ fn reason_for(album: Album, openings: [Opening], at: Size) -> Reason {
 
 pub fn Reason.code(self) -> Str {
   match self {
+    :set_aside => "set_aside"
     :no_frames => "no_frames"
     :wrong_shape => "wrong_shape"
     :too_small(_) => "too_small"
@@ -72,6 +76,7 @@ pub fn Reason.code(self) -> Str {
 
 pub fn Reason.explanation(self) -> Text {
   match self {
+    :set_aside => "You've set it aside."
     :no_frames => "The booklet has no frames yet."
     :wrong_shape => "Every frame would crop too much of it. It needs a frame closer to its shape."
     :too_small(needed) => "It's too small to print well. The smallest frame of its shape needs a copy of {needed.width} by {needed.height} pixels."

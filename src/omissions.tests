@@ -82,7 +82,9 @@ test "each reason is true of its favorite, and is the first that applies" (seed:
       unlocked = printable.filter(at => not album.locks.has(at))
       in_order = unlocked.filter(at => keeps_order(album, details.year, at))
       expect details.is_favorite
+      expect details.is_set_aside == (omission.reason is :set_aside)
       match omission.reason {
+        :set_aside => {}
         :no_frames => expect frames.is_empty()
         :wrong_shape => expect not frames.is_empty() and shaped.is_empty()
         :too_small(needed) => {

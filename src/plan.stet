@@ -19,6 +19,7 @@ pub fn Plan.places(self, photograph: Int) -> Bool {
 pub spec fn keeps_the_rules(album: Album, placements: [Placement?]) -> Bool {
   placements.size == album.layout.frames.size
     and all_print_well(album, placements)
+    and none_is_set_aside(album, placements)
     and locks_hold(album, placements)
     and none_repeats(placements)
     and is_in_life_order(album, placements)
@@ -32,6 +33,14 @@ spec fn all_print_well(album: Album, placements: [Placement?]) -> Bool {
         and album.layout.frames.get(at) is some(frame)
         and (placed.size == frame.main_size() or frame.other_sizes.has(placed.size))
         and prints_well(album.layout.standard, placed.upload.pixels, placed.size, placed.crop)
+    }
+  }
+}
+
+spec fn none_is_set_aside(album: Album, placements: [Placement?]) -> Bool {
+  every slot in placements {
+    if slot is some(placed) {
+      album.photographs.get(placed.photograph)?.details.is_set_aside == false
     }
   }
 }
@@ -95,6 +104,7 @@ fn is_printable(album: Album, at: Size, slot: Placement?) -> Bool {
   placed = slot else return true
   frame = album.layout.frames[at]
   album.photographs.get(placed.photograph) is some(photograph)
+    and not photograph.details.is_set_aside
     and photograph.copies.has(placed.upload)
     and frame.offers(placed.size)
     and album.layout.standard.accepts(placed.upload.pixels, placed.size)

@@ -1,7 +1,7 @@
 // The search never proposes a bad plan, so these hand the check some.
 import ./album { Layout, Lock }
 import ./printing { Frame }
-import ./sample_albums { album_of, landscape, offering, portrait, small, upload }
+import ./sample_albums { album_of, landscape, offering, portrait, set_aside, small, upload }
 
 fn sample() -> Album {
   var album = album_of(
@@ -40,6 +40,12 @@ test "a plan that breaks any rule is rejected" {
   expect not passes(sample(), ["a", each("tiny", "tall", "a")])
   expect not passes(sample(), ["b", each("b2", "a")])
   expect not passes(sample(), ["a"])
+}
+
+test "a plan with any copy of a photograph that's set aside is rejected" {
+  var album = sample()
+  set_aside(edit album, "b")
+  expect passes(album, ["a", ""]) and not passes(album, ["a", each("b", "b2")])
 }
 
 test "a plan has to keep a lock, and only a lock that ignores the date may be out of order" {

@@ -1,7 +1,7 @@
 import random
 import ./album { Layout, Lock }
 import ./sample_albums {
-  album_of, favor, landscape, offering, portrait, random_albums, small, upload,
+  album_of, favor, landscape, offering, portrait, random_albums, set_aside, small, upload,
 }
 import ./slow_model { best_score, looks_good, printed_dpi, sizes_of }
 
@@ -58,6 +58,14 @@ test "a branch that sends many pictures doesn't crowd out one that sends few" {
   for i in 0..3 { uploads.push(upload("blur{i}", 2000, 30, 20, "Diaz")) }
   uploads.extend([upload("diaz0", 2001, branch: "Diaz"), upload("diaz1", 2002, branch: "Diaz")])
   expect filled(album_of(uploads, List.filled(4, landscape))) == "hill0 hill1 diaz0 diaz1"
+}
+
+test "a photograph that's set aside doesn't use up its branch's turn" {
+  hills = List.filled_by(3, i => upload("hill{i}", 1950 + 10 * i))
+  diazes = List.filled_by(2, i => upload("diaz{i}", 1980 + 10 * i, branch: "Diaz"))
+  var album = album_of(hills + diazes, [landscape, landscape])
+  for id in ["hill0", "hill1"] { set_aside(edit album, id) }
+  expect filled(album) == "hill2 diaz0"
 }
 
 test "a branch's pictures are spread over the decades" {

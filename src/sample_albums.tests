@@ -140,9 +140,22 @@ fn random_album(edit rng: random.Rng, has_other_sizes: Bool) -> Album {
   made
 }
 
-// Many albums are too bare to show much, so each run of a test gets several. In the first half,
-// each frame has just one size.
+// Sets aside about a third of the photographs that aren't locked.
+fn with_some_set_aside(edit rng: random.Rng, take made: Album) -> Album {
+  for photograph in copy made.photographs {
+    is_locked = made.locks.any((_, lock) => photograph.copies.any(it => it.id == lock.upload))
+    if not is_locked and rng.below(3) == 0 { set_aside(edit made, photograph.copies[0].id) }
+  }
+
+  made
+}
+
+// Many albums are too bare to show much, so each run of a test gets several. In the first eight,
+// each frame has just one size. Only the last eight have anything set aside.
 pub fn random_albums(seed: u64) -> List<Album> {
   var rng = random.new(seed)
-  List.filled_by(16, at => random_album(edit rng, has_other_sizes: at >= 8))
+  List.filled_by(24, at => {
+    made = random_album(edit rng, has_other_sizes: at >= 8)
+    if at >= 16 { with_some_set_aside(edit rng, made) } else { made }
+  })
 }

@@ -45,6 +45,7 @@ pub fn best_score(
   (lock, sizes) = (album.locks.get(at), sizes_of(frame))
   var best = if lock is none { best_score(album, at + 1, used, earliest) } else { none }
   for id, photograph in album.photographs {
+    if photograph.details.is_set_aside { continue }
     allowed = sizes.filter(
       size => (lock?.size else size) == size and photograph.copies.any(it => {
         looks_good(album.layout.standard, it.pixels, size) and (lock?.upload else it.id) == it.id

@@ -296,6 +296,11 @@ test "a print order keeps every rule" {
       == "a print order keeps every rule"
   }
 
+  var without_first = copy before
+  set_aside(edit without_first, "first")
+  expect rule_broken(without_first, "ann", state => order(edit state, ["first", "second", ""]))
+    == "a print order keeps every rule"
+
   corner = Crop { left: 0, top: 0, width: 750, height: 500 }
   expect not is_allowed(before, "ann", state => order(edit state, ["", "second", ""], corner))
   expect not is_allowed(before, "ann", state => order(edit state, ["", "second"]))
