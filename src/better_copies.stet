@@ -1,6 +1,6 @@
 // Which photographs are worth a relative's search for a larger copy.
 import ./album { Album, Upload }
-import ./plan { Placement, Plan }
+import ./plan { keeps_the_rules, Placement, Plan }
 import ./planner { Search }
 import ./printing { FrameSize, NeededPixels }
 import ./priority
@@ -23,10 +23,19 @@ spec fn would_print(album: Album, needed: NeededPixels) -> Bool {
   }
 }
 
+// The request is for a copy of a photograph that isn't set aside.
+spec fn may_ask_for(album: Album, better: BetterCopy) -> Bool {
+  album.photographs.get(better.photograph) is some(photograph)
+    and photograph.copies.has(better.upload)
+    and not photograph.details.is_set_aside
+}
+
 pub fn wanted(album: Album, search: Search) -> List<BetterCopy> {
   claim every better in result {
     better.needed.as_upload() is not none and would_print(album, better.needed)
   }
+
+  claim every better in result { may_ask_for(album, better) }
 
   first = to_include(album, search)
   then = for_main_sizes(album, planner.fill(album, search))
@@ -39,8 +48,14 @@ fn to_include(album: Album, search: Search) -> List<BetterCopy> {
     better.needed.as_upload() is not none and would_print(album, better.needed)
   }
 
+  claim every better in result { may_ask_for(album, better) }
+
   var found = List<BetterCopy>()
   for photograph, frames in search.timeline.gainful_hopes(priority.real_gain) {
+    if album.photographs[photograph].details.is_set_aside {
+      panic("a photograph that's set aside is no candidate, so it has no hopes")
+    }
+
     (upload, needed) =
       smallest_for(album, photograph, frames) else panic("a hope is a frame of the right shape")
     if needed.as_upload() is none { continue }
@@ -65,6 +80,10 @@ fn for_main_sizes(album: Album, plan: Plan) -> List<BetterCopy> {
     }
   }
 
+  claim if keeps_the_rules(album, plan.placements) {
+    every better in result { may_ask_for(album, better) }
+  }
+
   var found = List<BetterCopy>()
   for at, frame in album.layout.frames {
     Placement { photograph, size, .. } = plan.placements[at] else continue
@@ -80,6 +99,7 @@ fn for_main_sizes(album: Album, plan: Plan) -> List<BetterCopy> {
 // The least that's needed for any size of these frames, or none if no copy has the shape for one.
 pub fn smallest_for(album: Album, photograph: Size, frames: [Int]) -> (Upload, NeededPixels)? {
   claim if result is some((_, needed)) { would_print(album, needed) }
+  claim if result is some((upload, _)) { album.photographs[photograph].copies.has(upload) }
 
   smallest_at(album, photograph, frames.flat_map(at => album.layout.frames[at].sizes()))
 }
@@ -89,6 +109,8 @@ fn smallest_at(album: Album, photograph: Size, sizes: [FrameSize]) -> (Upload, N
   claim if result is some((_, needed)) and needed.as_upload() is some(pixels) {
     any size in sizes { album.layout.standard.accepts(pixels, size) }
   }
+
+  claim if result is some((upload, _)) { album.photographs[photograph].copies.has(upload) }
 
   standard = album.layout.standard
   var smallest: (Upload, NeededPixels)? = none

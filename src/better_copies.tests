@@ -167,3 +167,23 @@ test "any other picture that a larger copy would bring to its main size is asked
     expect found == expected
   }
 }
+
+// What's in each frame and what's asked for, apart from positions in the album's list.
+fn outcome(album: Album) -> (List<(Upload, FrameSize)?>, List<(Upload, NeededPixels, Help)>) {
+  search = Search(album)
+  (
+    planner.fill(album, search).placements.map(slot => slot.map(it => (it.upload, it.size))),
+    wanted(album, search).map(it => (it.upload, it.needed, it.helps)),
+  )
+}
+
+test "the frames and the requests are as if what's set aside had never been sent" (seed: u64) {
+  for album in random_albums(seed) {
+    var without = copy album
+    for photograph in album.photographs.filter(it => it.details.is_set_aside) {
+      for sent in photograph.copies { without.remove(sent.id) }
+    }
+
+    expect outcome(album) == outcome(without)
+  }
+}

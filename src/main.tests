@@ -1120,6 +1120,27 @@ test "a photograph that's set aside leaves a frame empty, and the printer can't 
   })
 }
 
+test "a photograph that's set aside isn't asked for, and those that would replace it are"
+    with scenarios {
+  with_server(() => {
+    family = new_family()
+    Family { path, relative, .. } = family
+    _ = family.lay_out(1)
+    (w, t) = (family.upload(1950, 1800, 1200), family.upload(1950, 600, 400))
+    expect relative.get("{path}/wanted").int_at("wanted.size") == 0
+
+    _ = family.set_aside(w)
+    expect family.frames() == ["150x100"]
+    wanted = relative.get("{path}/wanted")
+    expect wanted.int_at("wanted.size") == 1 and wanted.text_at("wanted.0.upload") == t
+    expect wanted.json_at("wanted.0.needed") == `{"width":1773,"height":1182}`
+    expect wanted.text_at("wanted.0.helps") == "include"
+
+    _ = family.set_aside(t)
+    expect relative.get("{path}/wanted").int_at("wanted.size") == 0
+  })
+}
+
 test "a photograph stays set aside when it's sent again, or its caption changes" with scenarios {
   with_server(() => {
     family = new_family()

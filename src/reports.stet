@@ -56,6 +56,12 @@ fn wanted_view(booklet: Booklet) -> WantedView {
   // Nobody is sent to look for a copy that the booklet is closed to.
   claim if not result.wanted.is_empty() { booklet.check_open() succeeds }
 
+  claim every asked in result.wanted {
+    any photograph in booklet.album.photographs {
+      not photograph.details.is_set_aside and photograph.copies.any(it => it.id == asked.upload)
+    }
+  }
+
   Booklet { album, print_order, .. } = booklet
   if print_order is not none { return WantedView { is_sent_to_print: true, wanted: [] } }
   WantedView {
