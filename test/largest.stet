@@ -1,7 +1,7 @@
 // Takes the built server through the largest booklet and the largest file that it allows, and
 // checks that the printer can collect that file after a crash, that frames of four sizes are
-// planned in time, that a mark can be taken back from the longest chain of them, and that the
-// booklet can be deleted.
+// planned in time, even with their pictures set aside, that a mark can be taken back from the
+// longest chain of them, and that the booklet can be deleted.
 // slow/longest_texts.sh runs it with a long BRANCH and CAPTION for each upload, and
 // slow/year_spreads.sh with the uploads spread over other numbers of YEARS.
 import exec
@@ -103,6 +103,37 @@ fn plan_with_four_sizes(api: web.Client, booklet: Str, frames: [Frame]) {
   if helps.is_empty() or helps.any(it => it != "main_size") { panic("the wrong copies are wanted") }
 }
 
+// The upload in each frame but the first, which is locked.
+fn unlocked_pictures(api: web.Client, booklet: Str) -> List<Text> {
+  plan = get_in_time(api, "/booklets/{booklet}/plan")
+  ids = plan.at("frames").items().map(it => copy it.at("picture").at("upload").text())
+  copy ids[1..]
+}
+
+fn set_aside(api: web.Client, booklet: Str, ids: [Text], is_set_aside: Bool) {
+  body = json.object().put("is_set_aside", is_set_aside).finish()
+  for id in ids {
+    send(api, "PATCH", "/booklets/{booklet}/photographs/{id}", body)
+  }
+}
+
+fn plan_with_pictures_set_aside(api: web.Client, booklet: Str) {
+  chosen = unlocked_pictures(api, booklet)
+  set_aside(api, booklet, chosen, true)
+  listed = get_in_time(api, "/booklets/{booklet}/photographs")
+  flags = listed.at("photographs").items().map(it => it.at("is_set_aside").bool())
+  if flags.count(it => it) != chosen.size { panic("the wrong photographs are set aside") }
+
+  wanted = get_in_time(api, "/booklets/{booklet}/wanted")
+  asked = wanted.at("wanted").items().map(it => copy it.at("upload").text())
+  if (unlocked_pictures(api, booklet) + asked).any(id => chosen.has(id)) {
+    panic("a photograph that's set aside is placed or asked for")
+  }
+
+  set_aside(api, booklet, chosen, false)
+  if unlocked_pictures(api, booklet) != chosen { panic("a photograph wasn't brought back") }
+}
+
 fn get_in_time(api: web.Client, path: Url) -> json.Doc {
   began = Clock.monotonic()
   reply = api.get(path)
@@ -179,6 +210,7 @@ fn main() {
 
   _ = api.request("/booklets/{booklet}/print-order", web.Request { method: "DELETE" })
   plan_with_four_sizes(api, booklet, frames)
+  plan_with_pictures_set_aside(api, booklet)
   take_back_from_chain(api, booklet, ids)
   _ = api.request("/booklets/{booklet}", web.Request { method: "DELETE" })
   if exec.stop(server, :term, 10s) is not :exited(0) { panic("the server didn't stop cleanly") }
