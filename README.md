@@ -49,10 +49,10 @@ Organizers have accounts: `POST /join`, `POST /login`, `POST /logout` and `DELET
 | `POST /guests`, `GET /guests`, `DELETE /guests/ID` | | Makes a guest's key, which is shown once; lists the guests; revokes a key |
 | `PUT /layout` | | Sets the frames, in reading order, and the standard, which is 300 dpi and 20% if it's left out. A frame's `width_mm` and `height_mm` are its main size, and it may have up to three `other_sizes`, in order of preference |
 | `POST /uploads?year=&branch=` | relatives | Takes a JPEG, PNG or TIFF as the body. `caption`, `width` and `height` are optional |
-| `GET /photographs` | relatives | Lists the photographs and their copies |
+| `GET /photographs` | relatives | Lists the photographs and their copies. Only the organizer's list has `is_set_aside` |
 | `GET /uploads/ID` | relatives, printer | Sends the original. The printer gets only those in the order |
 | `DELETE /uploads/ID` | | Deletes one copy |
-| `PATCH /photographs/ID` | | Changes `is_favorite`, `year`, `branch` or `caption`. The ID is that of any copy |
+| `PATCH /photographs/ID` | | Changes `is_favorite`, `is_set_aside`, `year`, `branch` or `caption`. The ID is that of any copy. A photograph that's set aside is kept, but goes in no frame and isn't asked for. A locked one has to be unlocked first |
 | `PUT /uploads/ID/copy-of`, `DELETE` | | Marks it as the same picture as `{"upload": ID}`, or takes back its latest mark. With no mark of its own, it leaves alone |
 | `PUT /locks/FRAME`, `DELETE` | | Locks `{"upload": ID}` in a frame, or unlocks it. Add `"ignores_date": true` for a cover. It keeps the `size` that's given, or else the first at which it prints well |
 | `GET /plan` | | Shows each frame's picture, the size used, its resolution and crop, and all the `sizes` on offer, and explains each omitted favorite. After an approval, it's the plan that was approved |
@@ -70,6 +70,8 @@ A crop is in pixels of the upright picture, so the printer first applies the fil
 - The order that the printer is sent has the booklet's standard and each frame's number and page. It has the upload, size and crop that were saved for each frame, with that original's checksum, pixel size and orientation. An empty frame has its main size, as does each in an order that was saved before frames had others. An approval saves just the plan that it's given, and only at the revision that it names. From then on, the organizer's plan shows those same uploads, sizes and crops.
 - Each size in the list of better copies can be uploaded, and meets the booklet's own standard at a size that one of its frames offers. The reply's list is empty while the booklet is at the printer. That it otherwise has each of those requests is only tested.
 - Marking a copy puts both uploads in one photograph. If they weren't already, the mark is saved. Only a separation or a deletion parts copies. Marking and separating never lose an upload or a favorite.
+- Setting a photograph aside loses no upload, and parts no copies. Marking and separating never bring back a copy that's set aside. That they set aside no others than they should, and that it stays set aside when one of its copies is deleted or sent again, are only tested.
+- The list of photographs has `is_set_aside` for each one if the organizer asks, and for none if anyone else does. That its value is right is only tested.
 - Taking back an upload's latest saved mark leaves every other mark saved, with both of its uploads in one photograph. When a copy is deleted or leaves alone, the rest stay together, and the marks that don't name it still stand. That a separation parts anything, and what becomes of the marks that name such a copy, are only tested.
 
 **Proved about saved data, for every route.** These take the store's word for how it keeps rows. A server that refused every change would keep them too, so the tests show that each route works.
@@ -87,18 +89,20 @@ The second of those is proved from an empty store onward, and never checked at r
 - Someone who wasn't invited to a booklet gets the same answers and refusals when they look up a booklet, an original or a guest list, whatever that booklet and its originals hold, and whether or not they exist. That says nothing of timing or of writes.
 
 **Checked on every call**
-- Each plan is checked before it's shown or approved, and an order is checked again as it's saved. It's proved that one that passes has each picture at a size that its frame offers, sharp and within the crop limit at that size, has no photograph twice, keeps every lock at its size, and is in date order apart from locks that ignore the date. It's also proved that the organizer is shown the frames, uploads, sizes, crops and locks of such a plan. A plan that failed would get a 500.
-- Each change is checked before it's saved: locked pictures still keep the rules, at sizes that their frames offer, and the limits on guests and booklets hold. That this check of the locks is right is only tested.
+- Each plan is checked before it's shown or approved, and an order is checked again as it's saved. It's proved that one that passes has each picture at a size that its frame offers, sharp and within the crop limit at that size, has no photograph twice and none that's set aside, keeps every lock at its size, and is in date order apart from locks that ignore the date. It's also proved that the organizer is shown the frames, uploads, sizes, crops and locks of such a plan. A plan that failed would get a 500.
+- No request in `wanted` is for a photograph that's set aside. That's proved from the check of the plan, and a check of each request to `include`, which would get a 500 if it failed.
+- Each change is checked before it's saved: locked pictures still keep the rules, at sizes that their frames offer, none of them is set aside, and the limits on guests and booklets hold. That this check of the locks is right is only tested.
 
 **Only tested**
 - The plan fills as many frames as possible, then has as many favorites as possible, and then has as few frames as possible at another size than their main one. That's compared with trying every plan, on small random albums of any standard and frame sizes. Of the search, it's only proved that its weights rank plans that way, up to the limits.
 - An unlocked photograph, or a lock that names no size, takes the first size at which it prints well. A new layout is taken if it still offers each locked size.
 - Each copy that's asked for to `include` would help, and no other would, nor a smaller one of the same proportions. That's compared with planning again. The requests for a `main_size`, their order, and that no photograph is asked for twice are checked on the same random albums.
+- The frames and the requests are the same as if the photographs that are set aside had never been sent. That's compared with deleting them from the same random albums.
 - The printer's whole order, and each file, match the plan that the organizer saw, for random albums that are built through the routes.
 - Uploads are copies just if the standing marks link them. That's compared with a plain list of marks, over random marks, separations and deletions, including of copies that were joined before marks were saved.
 - A mark that's taken back at once leaves each photograph with the copies, year, branch and caption that it had. That's tried for every pair of uploads after such random steps. Each side's details are checked after any other separation too.
 - The turns that branches and decades take, reading a picture's size from its file, refusing a file that's cut short, and the rest of what each reply says.
 - Each of a booklet's routes is tried as every role, another family, a revoked key and a stranger. A new route fails the tests until it's listed.
-- No reply tells another family that a picture was sent, or the printer what's in a picture that isn't in the order. A guest isn't told who else was invited, though relatives see the name of each picture's sender.
-- Uploads and approvals survive crashes and races, and deleted files are erased. test/largest.stet runs the largest booklet, file and chain of marks through the built server, and checks that with four sizes in each frame, the plan and `wanted` each answer within five seconds. slow/longest_texts.sh does so with the longest captions, and slow/year_spreads.sh with 1, 40 and 401 different years. Those two aren't part of the gate.
+- No reply tells another family that a picture was sent, or the printer what's in a picture that isn't in the order. A guest isn't told who else was invited, though relatives see the name of each picture's sender. No reply tells a relative that a photograph was set aside, unless that changes `wanted`.
+- Uploads and approvals survive crashes and races, a photograph isn't both set aside and locked or approved in a race, and deleted files are erased. test/largest.stet runs the largest booklet, file and chain of marks through the built server, and checks that with four sizes in each frame, the plan and `wanted` each answer within five seconds, before and after the placed pictures are set aside. slow/longest_texts.sh does so with the longest captions, and slow/year_spreads.sh with 1, 40 and 401 different years. Those two aren't part of the gate.
 - No lookup copies an album, which would make deleting a large booklet too slow.
