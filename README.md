@@ -64,33 +64,41 @@ A crop is in pixels of the upright picture, so the printer first applies the fil
 
 ## What's proved, checked and tested
 
-**Proved about pictures and replies.** These proofs stop at a reply's fields. Writing those as JSON, and passing in the right caller and booklet, are only tested.
+These rules go by what the service has been told. Two files count as one photograph only once the organizer has marked them as copies. Until then both can be printed, and setting one aside doesn't keep the other out.
+
+**Proved about pictures and replies.** These proofs cover the functions that the routes call, and stop at a reply's fields. That each route passes on the right caller, booklet and request, saves the change and writes the JSON is only tested.
 - A picture that's accepted for one of a frame's sizes has the required resolution there after cropping, and loses no more than the allowed share. Its crop is inside it, and has that size's proportions to within a pixel. That every such picture is accepted is only tested.
 - In the plan that the organizer is sent, every favorite is either in a frame or listed with a reason and an explanation. That the reason is the right one is only tested.
-- The order that the printer is sent has the booklet's standard and each frame's number and page. It has the upload, size and crop that were saved for each frame, with that original's checksum, pixel size and orientation. An empty frame has its main size, as does each in an order that was saved before frames had others. An approval saves just the plan that it's given, and only at the revision that it names. From then on, the organizer's plan shows those same uploads, sizes and crops.
-- Each size in the list of better copies can be uploaded, and meets the booklet's own standard at a size that one of its frames offers. The reply's list is empty while the booklet is at the printer. That it otherwise has each of those requests is only tested.
-- Marking a copy puts both uploads in one photograph. If they weren't already, the mark is saved. Only a separation or a deletion parts copies. Marking and separating never lose an upload or a favorite.
-- Setting a photograph aside loses no upload, and parts no copies. Marking and separating never bring back a copy that's set aside. That they set aside no others than they should, and that it stays set aside when one of its copies is deleted or sent again, are only tested.
+- An approval saves a plan's uploads, sizes and crops unchanged, and the organizer's plan shows those until it's withdrawn. That this is the plan that the organizer looked at, and that approving an out-of-date one is refused, are only tested.
+- The printer's order has the booklet's standard, and each frame's number, page and saved upload, size and crop, with that original's checksum, pixel size and orientation. A frame with no saved size, such as an empty one, has its main size. That each address in the order downloads the right file is only tested.
+- Each size that's worked out for a better copy can be uploaded, and would print well at a size that one of the booklet's frames offers. That `wanted` lists those requests, with those sizes, is only tested.
+- Nobody is asked for a copy while the booklet is at the printer.
+- Marking a copy puts both uploads in one photograph, and saves the mark unless they were already together. Only a separation or a deletion parts copies. Marking and separating never lose an upload or a favorite.
+- Taking back a mark leaves every other mark standing, with its two uploads together. When a copy is deleted, or is separated without a mark of its own, the other copies stay together and keep the marks between them. That a separation parts anything, and what becomes of that copy's marks, are only tested.
+- Setting a photograph aside loses no upload, and parts no copies. Marking and separating never bring it back. The rest is only tested: that the request does set it aside and keeps its details, that no other photograph is set aside by mistake, and that it stays aside when it's edited, or a copy is deleted or sent again.
 - The list of photographs has `is_set_aside` for each one if the organizer asks, and for none if anyone else does. That its value is right is only tested.
-- Taking back an upload's latest saved mark leaves every other mark saved, with both of its uploads in one photograph. When a copy is deleted or leaves alone, the rest stay together, and the marks that don't name it still stand. That a separation parts anything, and what becomes of the marks that name such a copy, are only tested.
 
-**Proved about saved data, for every route.** These take the store's word for how it keeps rows. A server that refused every change would keep them too, so the tests show that each route works.
-- While a booklet exists, a lock keeps its upload, its size, and its frame's number and page, unless the organizer removes it and changes nothing else in the album. Only the route for unlocking calls `Album.unlock`, and only for the frame that it names.
-- Each upload in an album has a stored original of the same recorded pixel size, and is in just one photograph. No original outlasts its upload, and no guest outlasts their booklet. That the recorded size is the file's is only tested.
+**Proved about saved data, for every route.** These assume that the store saves what it's given. A server that refused every change would keep them too, so the tests show that each route works.
+- A lock keeps its upload, its size, and its frame's number and page, until the organizer unlocks that frame or deletes the booklet. Unlocking changes no photograph, frame or other lock.
+- Each upload is in just one photograph, and has a stored original of the same recorded pixel size. A deleted upload leaves no original on record, and a deleted booklet no guest. That the recorded size is the file's, and that a deleted file is erased from the disk, are only tested.
 - Only its organizer changes a booklet or its guests, though a relative may add photographs. No original is altered, and only the organizer deletes one.
-- Each change to an album has a new revision, and a booklet doesn't change while it's at the printer.
+- Each change to a booklet's photographs, layout or locks gives it a new revision. None of those changes while its order stands. That an edit is then refused, and doesn't cancel the order, is only tested.
 - One change erases one booklet at most, so deleting an account is done in short steps. That it finishes is only tested.
 
-The second of those is proved from an empty store onward, and never checked at run time. The others, apart from who calls `Album.unlock`, are also checked as each change is saved.
+The rule about uploads and originals is proved from an empty store onward, and never checked at run time. The others are also checked as each change is saved, apart from which request removed a lock.
 
-**Proved about who sees what.** These are about the lookups in src/access.stet, which are a handler's only way to the tables. Signing in is only tested, including that a key ends with its organizer's account, and so is that each route asks for the right purpose.
-- The organizer may look a booklet up for any purpose, a relative only to see its title, browse or contribute, and the printer only to see its title or collect. Nobody else may, and nobody else has it in their list of booklets.
+**Proved about who sees what.** Routes can read a booklet, its guests and its originals only through the lookups in src/access.stet, and these proofs are about those. Signing in is only tested, including that a key ends with its organizer's account. So is that each route asks for the right permission, and shows no more of the booklet than that allows.
+- The organizer has every permission. A relative may only see the title, browse and send pictures, and the printer may only see the title and collect the order. Nobody else has any permission, or has the booklet in their list.
 - Only the organizer gets the guest list. An original goes only to the organizer, a relative, or a printer whose order has it.
-- Someone who wasn't invited to a booklet gets the same answers and refusals when they look up a booklet, an original or a guest list, whatever that booklet and its originals hold, and whether or not they exist. That says nothing of timing or of writes.
+- Someone who wasn't invited gets the same answer when they ask for a booklet, an original or a guest list, whatever it holds and whether or not it exists. That says nothing of how long the answer takes, or of requests that change something.
 
 **Checked on every call**
-- Each plan is checked before it's shown or approved, and an order is checked again as it's saved. It's proved that one that passes has each picture at a size that its frame offers, sharp and within the crop limit at that size, has no photograph twice and none that's set aside, keeps every lock at its size, and is in date order apart from locks that ignore the date. It's also proved that the organizer is shown the frames, uploads, sizes, crops and locks of such a plan. A plan that failed would get a 500.
-- No request in `wanted` is for a photograph that's set aside. That's proved from the check of the plan, and a check of each request to `include`, which would get a 500 if it failed.
+- Each plan is checked before it's shown or approved, and again as its order is saved. One that failed would get a 500. It's proved that the organizer is only shown a plan that passes, and that in such a plan:
+  - each picture is at a size that its frame offers, and is sharp and within the crop limit there;
+  - no photograph appears twice, and none is set aside;
+  - each locked picture is in its frame, at its size;
+  - the pictures are in date order, apart from locks that ignore the date.
+- No request in `wanted` is for a photograph that's set aside. It's proved that the checks let none through. If one failed, the caller would get a 500.
 - Each change is checked before it's saved: locked pictures still keep the rules, at sizes that their frames offer, none of them is set aside, and the limits on guests and booklets hold. That this check of the locks is right is only tested.
 
 **Only tested**
