@@ -739,6 +739,54 @@ test "a picture at a small size is still asked for, until a scan gives it the ma
   })
 }
 
+// A relative sends several different pictures of 1950. Returns their ids.
+fn Family.upload_many(self, count: Size, width: Int, height: Int, branch: Str) -> List<Text> {
+  List.filled_by(count, nth => {
+    file = jpeg(width, height, "{branch} {nth}")
+    send(@relative, @path, file, "year=1950&branch={branch}").text_at("id")
+  })
+}
+
+// The branch of each frame's picture.
+fn Family.branches(self) -> List<Text> {
+  shown = @plan()
+  List.filled_by(shown.int_at("frames.size"), at => shown.text_at("frames.{at}.picture.branch"))
+}
+
+test "a branch's tiny pictures don't shut its good ones out" with scenarios {
+  with_server(() => {
+    family = new_family()
+    sizes: List<(Int, Int)> = [(150, 100), (45, 30)]
+    _ = family.offer(List.filled(4, sizes))
+    _ = family.upload_many(4, 600, 400, "Hill")
+    for branch in ["Hill", "Lee"] { _ = family.upload_many(4, 1800, 1200, branch) }
+    expect family.branches().sorted() == ["Hill", "Hill", "Lee", "Lee"]
+    expect family.frames().all(it => it.starts_with("150x100"))
+  })
+}
+
+test "a branch's pictures of a shape that few frames have don't shut its others out"
+    with scenarios {
+  with_server(() => {
+    family = new_family()
+    _ = family.offer(List.filled_by(6, at => [if at == 0 { (100, 150) } else { (150, 100) }]))
+    _ = family.upload_many(6, 1200, 1800, "Hill")
+    for branch in ["Hill", "Lee"] { _ = family.upload_many(5, 1800, 1200, branch) }
+    expect family.branches().sorted() == ["Hill", "Hill", "Hill", "Lee", "Lee", "Lee"]
+  })
+}
+
+test "a branch's locked pictures count toward its share" with scenarios {
+  with_server(() => {
+    family = new_family()
+    _ = family.lay_out(4)
+    hills = family.upload_many(4, 1800, 1200, "Hill")
+    _ = family.upload_many(4, 1800, 1200, "Lee")
+    for at in 0..2 { expect family.lock(at + 1, hills[at]).status() == 204 }
+    expect family.branches() == ["Hill", "Hill", "Lee", "Lee"]
+  })
+}
+
 fn Family.approve(self, revision: Int) -> Reply {
   @organizer.put("{@path}/print-order", json.object().put("revision", revision).finish())
 }
