@@ -1,9 +1,12 @@
 import random
 import ./album { Layout, Lock }
 import ./sample_albums {
-  album_of, favor, landscape, offering, portrait, random_albums, set_aside, small, upload,
+  album_of, crowded_album, crowded_albums, favor, landscape, offering, portrait, random_albums,
+  set_aside, small, upload,
 }
-import ./slow_model { best_score, looks_good, printed_dpi, sizes_of }
+import ./slow_model {
+  best_score, is_in_date_order, looks_good, merit, printed_dpi, share_of, sizes_of, unused,
+}
 
 // The upload in each frame, or a dash.
 fn filled(album: Album) -> Text {
@@ -117,6 +120,51 @@ test "no allowed plan fills more frames, then has more favorites, or then more m
       .filled_by(placements.size, at => at)
       .count(at => placements[at]?.size == sizes_of(album.layout.frames[at])[0])
     expect best_score(album) == (placed.size, placed.count(it => it.details.is_favorite), mains)
+  }
+}
+
+// The position of each frame's photograph.
+fn photographs_placed(album: Album) -> List<Int?> {
+  fill(album, Search(album)).placements.map(slot => slot.map(it => Int(it.photograph)))
+}
+
+// Each unlocked frame, with each unused photograph that would do as well there if dates didn't
+// matter, and whose branch has at least two fewer frames than that of the picture there.
+fn rivals(album: Album, chosen: [Int?]) -> List<(Int, Int)> {
+  var found = List<(Int, Int)>()
+  for at, slot in chosen {
+    holder = slot else continue
+    if album.locks.has(at) { continue }
+    to_match = merit(album, holder, at) else panic("a picture doesn't print well")
+    for id in unused(album, chosen) {
+      if (merit(album, id, at) else continue) < to_match { continue }
+      if share_of(album, chosen, id) + 2 <= share_of(album, chosen, holder) { found.push((at, id)) }
+    }
+  }
+
+  found
+}
+
+test "no picture keeps a frame that a branch with two fewer could fill as well" (seed: u64) {
+  for album in random_albums(seed) + crowded_albums(seed) {
+    chosen = photographs_placed(album)
+    for (at, id) in rivals(album, chosen) {
+      var replaced = copy chosen
+      replaced[at] = id
+      expect not is_in_date_order(album, replaced)
+    }
+  }
+}
+
+test "where all frames are alike, branches share them evenly even if other pictures have to move" (
+  seed: u64,
+) {
+  var rng = random.new(seed)
+  for _ in 0..8 {
+    frames = List.filled(rng.between(2, 12), offering(landscape, [small]))
+    album = crowded_album(edit rng, frames, [(3000, 2000), (900, 600), (300, 200)])
+    if album.locks.any((_, lock) => not lock.ignores_date) { continue }
+    expect rivals(album, photographs_placed(album)) == []
   }
 }
 

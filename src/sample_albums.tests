@@ -159,3 +159,38 @@ pub fn random_albums(seed: u64) -> List<Album> {
     if at >= 16 { with_some_set_aside(edit rng, made) } else { made }
   })
 }
+
+// Far more pictures than frames, which branches send in batches of one size. It's too large to try
+// every plan. Some photographs are favorites, locked or set aside.
+pub fn crowded_album(edit rng: random.Rng, frames: [Frame], sizes: [(Int, Int)]) -> Album {
+  var made = album_of([], frames)
+  year_count = one_of(edit rng, [1, 3, 12])
+  for batch in 0..rng.between(2, 9) {
+    (width, height) = one_of(edit rng, sizes)
+    branch = one_of(edit rng, ["Hill", " hill", "Lee", "Diaz", "Wu"])
+    for nth in 0..rng.below(8) {
+      id = "{batch}.{nth}"
+      made.add(upload(id, 1930 + 7 * rng.below(year_count), width, height, branch))
+      if rng.below(12) == 0 { favor(edit made, id) }
+    }
+  }
+
+  for _ in 0..rng.below(8) {
+    var locked = copy made
+    lock = Lock { upload: "{rng.below(2)}.{rng.below(4)}", ignores_date: rng.below(2) == 0 }
+    locked.lock(rng.below(frames.size), lock) catch _ { continue }
+    if locked.lock_conflict() is none { made = locked }
+  }
+
+  if rng.below(4) == 0 { with_some_set_aside(edit rng, made) } else { made }
+}
+
+// Their frames and pictures are of mixed shapes and sizes.
+pub fn crowded_albums(seed: u64) -> List<Album> {
+  var rng = random.new(seed)
+  List.filled_by(8, _ => {
+    shapes = [landscape, portrait, small]
+    frames = List.filled_by(rng.between(2, 12), _ => with_other_sizes(edit rng, shapes))
+    crowded_album(edit rng, frames, usual_sizes)
+  })
+}

@@ -65,3 +65,35 @@ pub fn best_score(
 
   best
 }
+
+// `chosen` has the position of each frame's photograph.
+pub fn is_in_date_order(album: Album, chosen: [Int?]) -> Bool {
+  var years = List<Int>()
+  for at, slot in chosen {
+    if album.locks.get(at)?.ignores_date == true { continue }
+    years.push(album.photographs[slot else continue].details.year)
+  }
+
+  years.is_sorted()
+}
+
+// The positions of the photographs that are in no frame, and aren't set aside.
+pub fn unused(album: Album, chosen: [Int?]) -> List<Int> {
+  List.filled_by(album.photographs.size, id => id)
+    .filter(id => not chosen.has(id) and not album.photographs[id].details.is_set_aside)
+}
+
+// How well a photograph would do in a frame: whether it's a favorite, and then whether it has the
+// main size. It's none if it can't go there.
+pub fn merit(album: Album, id: Int, at: Int) -> (Bool, Bool)? {
+  photograph = album.photographs[id]
+  choice = try sizes_of(album.layout.frames[at])
+    .find_where(size => photograph.copies.any(it => looks_good(album.layout.standard, it.pixels, size)))
+  (photograph.details.is_favorite, choice == 0)
+}
+
+// How many frames this photograph's branch has.
+pub fn share_of(album: Album, chosen: [Int?], id: Int) -> Int {
+  branches = album.photographs.map(it => it.details.branch.trim().lower_ascii())
+  chosen.count(slot => slot is some(placed) and branches[placed] == branches[id])
+}
