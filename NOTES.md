@@ -17,6 +17,7 @@ None.
 11. A picture is only printed at a size that its frame offers, and rules 1 and 2 hold at that size.
 12. A photograph that's set aside is never printed, and nobody is asked for a copy of it.
 13. Setting a photograph aside deletes nothing.
+14. No picture keeps its frame when a branch with at least two fewer frames has an unused one that would do as well there, unless the organizer locked it.
 
 ## Other rules
 - A frame has a main size, and up to three other sizes in order of preference. They have the main size's limits, and needn't fit inside it. More than three, or the same size twice, gets 400.
@@ -29,7 +30,8 @@ None.
 - A file that's cut short is refused, unless all it lost follows its main picture, as a phone's video or a TIFF's second page does. The pixels aren't decoded, so other damage goes unnoticed.
 - Originals are kept as they were sent, with any record of where they were taken.
 - Pictures of the same year go in whichever order fits.
-- Among plans with as many filled frames and favorites, the fewest frames are at a size other than their main one. All other sizes count the same for that. Then branches take turns, and each offers its favorites and then one picture from each decade. Branch names are compared without case or surrounding spaces.
+- Among plans with as many filled frames and favorites, the fewest frames are at a size other than their main one. All other sizes count the same for that. Then branches take turns, and each offers its favorites and then one picture from each decade. Pictures that can't take any frame's main size are offered after those that can. Branch names are compared without case or surrounding spaces.
+- A branch's frames and turns include its locked pictures. For rule 14, an unused photograph does as well if it could take the frame with the rest staying put, at no cost in favorites or main sizes.
 - In its frame, an unlocked photograph takes the first size, main and then the others, at which any of its copies prints well. The sharpest such copy is used. An empty frame shows its main size.
 - A lock is on one copy, which stays even if a sharper one arrives. Without a `size`, it takes the first at which that copy prints well. If there's none, it gets 409 `too_small` if any size has the copy's shape, and otherwise `cropped_too_much`. A size that the frame doesn't offer gets 409 `size_not_offered`.
 - Repeating a lock, with its size or with none, changes nothing. With another size, it gets 409 `locked`.

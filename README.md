@@ -103,6 +103,7 @@ The rule about uploads and originals is proved from an empty store onward, and n
 
 **Only tested**
 - The plan fills as many frames as possible, then has as many favorites as possible, and then has as few frames as possible at another size than their main one. That's compared with trying every plan, on small random albums of any standard and frame sizes. Of the search, it's only proved that its weights rank plans that way, up to the limits.
+- No unlocked picture keeps a frame that a branch with at least two fewer could fill as well. Every such replacement is tried on crowded random albums.
 - An unlocked photograph, or a lock that names no size, takes the first size at which it prints well. A new layout is taken if it still offers each locked size.
 - Each copy that's asked for to `include` would help, and no other would, nor a smaller one of the same proportions. That's compared with planning again. The requests for a `main_size`, their order, and that no photograph is asked for twice are checked on the same random albums.
 - The frames and the requests are the same as if the photographs that are set aside had never been sent. That's compared with deleting them from the same random albums.

@@ -23,6 +23,9 @@ pub data Details is Json {
   is_set_aside: Bool = false,
 }
 
+// It's the same for every spelling of the branch's name.
+pub fn Details.branch_key(self) -> Text { unicode.name_key(@branch) }
+
 // One file that someone sent, and what they said about it.
 pub data Upload { id: Text, pixels: Pixels, sender: Text, as_sent: Details }
 

@@ -3,24 +3,31 @@ import ./album { Album, Photograph, Upload }
 import ./openings { Opening, openings_of }
 import ./plan { Placement, Plan }
 import ./printing { Frame, FrameSize, Standard }
-import ./priority
+import ./priority { Entrant }
 import ./seating { Candidate }
+import ./shares
 import ./timeline { Timeline }
 
 // What the plan and the advice about it both start from.
-pub type Search { pub readonly openings: List<Opening>, pub readonly timeline: Timeline }
+pub type Search {
+  pub readonly openings: List<Opening>,
+  pub readonly timeline: Timeline,
+  candidates: List<Candidate>,
+}
 
 pub fn Search.new(album: Album) -> Search {
   openings = openings_of(album)
-  Search { timeline: Timeline(candidates_of(album, openings), openings.size), openings }
+  candidates = candidates_of(album, openings)
+  Search { timeline: Timeline(candidates, openings.size), openings, candidates }
 }
 
 pub fn fill(album: Album, search: Search) -> Plan {
   claim plan.keeps_the_rules(album, result.placements)
 
   Album { photographs, layout, .. } = album
+  arranged = search.timeline.arrangement()
   var placements = List<Placement?>()
-  for at, chosen in search.timeline.arrangement() {
+  for at, chosen in shares.even_out(album, search.openings, search.candidates, arranged) {
     placements.push(match search.openings[at] {
       :locked(placement) => placement
       :open(_) => chosen.map(photograph => {
@@ -63,9 +70,18 @@ fn candidates_of(album: Album, openings: [Opening]) -> List<Candidate> {
 
   // A picture that can't be printed doesn't use up one of its branch's turns.
   printable = List.filled_by(candidates.size, at => at).filter(at => candidates[at].fits.has(true))
-  queued = printable.map(at => photographs[candidates[at].id])
-  for at, turn in priority.turns_of(queued) {
-    candidates[printable[at]].worth = priority.worth(queued[at], turn)
+  entrants = printable.map(at => Entrant {
+    details: photographs[candidates[at].id].details,
+    has_main_size: candidates[at].fits.count(it => it) > candidates[at].penalties.size,
+  })
+
+  locked = openings.filter_map(it => {
+    if it is :locked(placed) { photographs[placed.photograph].details } else { none }
+  })
+
+  for at, turn in priority.turns_of(entrants, locked) {
+    edit candidate = candidates[printable[at]]
+    candidate.worth = priority.worth(photographs[candidate.id], turn)
   }
 
   candidates

@@ -1,8 +1,7 @@
 // How much a booklet gains by each photograph. A filled frame counts for more than any number of
 // favorites, a favorite for more than any number of main sizes, and a main size for more than any
 // amount of variety.
-import unicode
-import ./album { max_frames, max_uploads, Photograph }
+import ./album { Details, max_frames, max_uploads, Photograph }
 
 const all_turns = max_frames * max_uploads
 
@@ -48,23 +47,30 @@ pub proof fn weights_keep_their_rank(one: Tally, other: Tally) {
   }
 }
 
-// Each photograph's place in its branch's queue. Every queue starts at 0, so a branch that sends
-// hundreds doesn't crowd out one that sends three. A queue has the branch's favorites, then one
-// picture from each decade, then a second from each, and so on.
-pub fn turns_of(photographs: [Photograph]) -> List<Int> {
-  branches = photographs.map(it => unicode.name_key(it.details.branch))
-  var queue = List.filled_by(photographs.size, at => at)
-  queue.sort_by(at => not photographs[at].details.is_favorite)
+// A photograph that could be placed, and whether any frame could print it at its main size.
+pub data Entrant { details: Details, has_main_size: Bool }
 
-  var rounds = List.filled(photographs.size, 0), per_decade = Map<(Text, Int), Int>()
+// Those that are likelier to get a frame come first.
+fn Entrant.tier(self) -> (Bool, Bool) { (not @details.is_favorite, not @has_main_size) }
+
+// Each entrant's place in its branch's queue. Every queue starts after the branch's locked
+// pictures, so a branch that sends hundreds doesn't crowd out one that sends three. Each tier of a
+// queue has one picture from each decade, then a second from each, and so on.
+pub fn turns_of(entrants: [Entrant], locked: [Details]) -> List<Int> {
+  branches = entrants.map(it => it.details.branch_key())
+  var queue = List.filled_by(entrants.size, at => at)
+  queue.sort_by(at => entrants[at].tier())
+
+  var rounds = List.filled(entrants.size, 0), per_decade = Map<(Text, Int), Int>()
   for at in queue {
-    edit seen = per_decade.get_or_insert((branches[at], photographs[at].details.year / 10), 0)
+    edit seen = per_decade.get_or_insert((branches[at], entrants[at].details.year / 10), 0)
     rounds[at] = seen
     seen += 1
   }
 
-  queue.sort_by(at => (not photographs[at].details.is_favorite, rounds[at]))
-  var turns = List.filled(photographs.size, 0), per_branch = Map<Text, Int>()
+  queue.sort_by(at => (entrants[at].tier(), rounds[at]))
+  var turns = List.filled(entrants.size, 0), per_branch = Map<Text, Int>()
+  for details in locked { per_branch.increment(details.branch_key()) }
   for at in queue {
     edit taken = per_branch.get_or_insert(branches[at], 0)
     turns[at] = taken

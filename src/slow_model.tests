@@ -79,7 +79,8 @@ pub fn is_in_date_order(album: Album, chosen: [Int?]) -> Bool {
 
 // The positions of the photographs that are in no frame, and aren't set aside.
 pub fn unused(album: Album, chosen: [Int?]) -> List<Int> {
-  List.filled_by(album.photographs.size, id => id)
+  List
+    .filled_by(album.photographs.size, id => id)
     .filter(id => not chosen.has(id) and not album.photographs[id].details.is_set_aside)
 }
 
@@ -87,8 +88,9 @@ pub fn unused(album: Album, chosen: [Int?]) -> List<Int> {
 // main size. It's none if it can't go there.
 pub fn merit(album: Album, id: Int, at: Int) -> (Bool, Bool)? {
   photograph = album.photographs[id]
-  choice = try sizes_of(album.layout.frames[at])
-    .find_where(size => photograph.copies.any(it => looks_good(album.layout.standard, it.pixels, size)))
+  choice = try sizes_of(album.layout.frames[at]).find_where(
+    size => photograph.copies.any(it => looks_good(album.layout.standard, it.pixels, size))
+  )
   (photograph.details.is_favorite, choice == 0)
 }
 
