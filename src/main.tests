@@ -787,6 +787,31 @@ test "a branch's locked pictures count toward its share" with scenarios {
   })
 }
 
+// The year of each frame's picture.
+fn Family.years(self) -> List<Int> {
+  shown = @plan()
+  List.filled_by(shown.int_at("frames.size"), at => shown.int_at("frames.{at}.picture.year"))
+}
+
+test "the booklet shows the whole life, when every branch has sent every decade" with scenarios {
+  with_server(() => {
+    family = new_family()
+    branches: List<Text> = ["Diaz", "Hill", "Lee", "Roy", "Wu"]
+    decades = List.filled_by(9, nth => 1930 + 10 * nth)
+    for branch in branches {
+      for year in decades { _ = family.upload(year, 1800, 1200, branch) }
+    }
+
+    _ = family.lay_out(10)
+    expect family.branches().sorted() == (branches + branches).sorted()
+    expect Set.of(family.years()).keys() == decades
+
+    _ = family.lay_out(3)
+    expect (family.years()[0], family.years()[2]) == (1930, 2010)
+    expect Set.of(family.branches()).size == 3
+  })
+}
+
 fn Family.approve(self, revision: Int) -> Reply {
   @organizer.put("{@path}/print-order", json.object().put("revision", revision).finish())
 }
