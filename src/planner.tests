@@ -168,6 +168,35 @@ test "where all frames are alike, branches share them evenly even if other pictu
   }
 }
 
+test "when all branches send the same decades, the frames span them and repeat none too soon" (
+  seed: u64,
+) {
+  var rng = random.new(seed)
+  var decades = List.filled_by(rng.between(1, 12), _ => rng.between(180, 219)).sorted()
+  decades.dedup()
+  var uploads = List<Upload>()
+  for branch in 0..rng.between(1, 6) {
+    for decade in decades {
+      for _ in 0..rng.between(1, 3) {
+        uploads.push(upload("{uploads.size}", 10 * decade + rng.below(10), branch: "{branch}"))
+      }
+    }
+  }
+
+  rng.shuffle(edit uploads)
+  for count in [1, 2, 3, decades.size, rng.between(1, 30)] {
+    album = album_of(uploads, List.filled(count, landscape))
+    chosen = photographs_placed(album)
+    shown = chosen.filter_map(slot => album.photographs[try slot].details.year / 10)
+    expect Set.of(shown).size == min(count, decades.size)
+    if count >= 2 {
+      expect (shown.first(), shown.last()) == (decades.first(), decades.last())
+    }
+
+    expect rivals(album, chosen) == []
+  }
+}
+
 test "each picture is at a size that's offered, and unless it's locked, no earlier one would do" (
   seed: u64,
 ) {
