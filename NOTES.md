@@ -30,7 +30,7 @@ None.
 - A file that's cut short is refused, unless all it lost follows its main picture, as a phone's video or a TIFF's second page does. The pixels aren't decoded, so other damage goes unnoticed.
 - Originals are kept as they were sent, with any record of where they were taken.
 - Pictures of the same year go in whichever order fits.
-- Among plans with as many filled frames and favorites, the fewest frames are at a size other than their main one. All other sizes count the same for that. Then branches take turns, and each offers its favorites and then one picture from each decade. Pictures that can't take any frame's main size are offered after those that can. Branch names are compared without case or surrounding spaces.
+- Among plans with as many filled frames and favorites, the fewest frames are at a size other than their main one. All other sizes count the same for that. Then branches take turns, and then the decades are spread as README.md says. Favorites have their turns first, and pictures that can't take any frame's main size have theirs after those that can. If all else is equal, the photograph that arrived first goes first. Branch names are compared without case or surrounding spaces.
 - A branch's frames and turns include its locked pictures. For rule 14, an unused photograph does as well if it could take the frame with the rest staying put, at no cost in favorites or main sizes.
 - In its frame, an unlocked photograph takes the first size, main and then the others, at which any of its copies prints well. The sharpest such copy is used. An empty frame shows its main size.
 - A lock is on one copy, which stays even if a sharper one arrives. Without a `size`, it takes the first at which that copy prints well. If there's none, it gets 409 `too_small` if any size has the copy's shape, and otherwise `cropped_too_much`. A size that the frame doesn't offer gets 409 `size_not_offered`.

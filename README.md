@@ -62,6 +62,14 @@ Organizers have accounts: `POST /join`, `POST /login`, `POST /logout` and `DELET
 
 A crop is in pixels of the upright picture, so the printer first applies the file's Exif `orientation`. A refusal looks like `{"error": "locked", "message": "Frame 2 is locked. Unlock it first."}`. NOTES.md has the finer rules and the limits.
 
+## How the pictures are chosen
+
+The plan fills as many frames as it can, then has as many favorites, and then as many main sizes. After that, branches take turns, counting their locked pictures. No unlocked picture keeps a frame that a branch with at least two fewer could fill as well, with the rest staying put.
+
+**Decades come last.** Of the pictures whose branch is due a turn, the next is from the decade that has had the fewest turns in the whole booklet. If several have, it's the one farthest from any decade that has had more, and then the earliest. So 1930 to 2010 go 1930, 2010, 1970, 1950, 1990 and so on.
+
+**That rule has a limit.** If all branches have sent the same decades, every picture suits every frame's main size, and nothing is locked or a favorite, then no decade gets a second frame while another has none, and two frames or more include the first and last decades. Otherwise a decade may be missed, since turns are given one at a time, without looking ahead, and a picture uses its decade's turn even if it then finds no frame. To be sure of a decade, lock one of its pictures.
+
 ## What's proved, checked and tested
 
 These rules go by what the service has been told. Two files count as one photograph only once the organizer has marked them as copies. Until then both can be printed, and setting one aside doesn't keep the other out.
@@ -110,7 +118,8 @@ The rule about uploads and originals is proved from an empty store onward, and n
 - The printer's whole order, and each file, match the plan that the organizer saw, for random albums that are built through the routes.
 - Uploads are copies just if the standing marks link them. That's compared with a plain list of marks, over random marks, separations and deletions, including of copies that were joined before marks were saved.
 - A mark that's taken back at once leaves each photograph with the copies, year, branch and caption that it had. That's tried for every pair of uploads after such random steps. Each side's details are checked after any other separation too.
-- The turns that branches and decades take, reading a picture's size from its file, refusing a file that's cut short, and the rest of what each reply says.
+- The turns that branches and decades take. The spread of the decades is tested on random albums within the limit above.
+- Reading a picture's size from its file, refusing a file that's cut short, and the rest of what each reply says.
 - Each of a booklet's routes is tried as every role, another family, a revoked key and a stranger. A new route fails the tests until it's listed.
 - No reply tells another family that a picture was sent, or the printer what's in a picture that isn't in the order. A guest isn't told who else was invited, though relatives see the name of each picture's sender. No reply tells a relative that a photograph was set aside, unless that changes `wanted`.
 - Uploads and approvals survive crashes and races, a photograph isn't both set aside and locked or approved in a race, and deleted files are erased. test/largest.stet runs the largest booklet, file and chain of marks through the built server, and checks that with four sizes in each frame, the plan and `wanted` each answer within five seconds, before and after the placed pictures are set aside. slow/longest_texts.sh does so with the longest captions, and slow/year_spreads.sh with 1, 40 and 401 different years. Those two aren't part of the gate.

@@ -23,9 +23,6 @@ pub data Details is Json {
   is_set_aside: Bool = false,
 }
 
-// It's the same for every spelling of the branch's name.
-pub fn Details.branch_key(self) -> Text { unicode.name_key(@branch) }
-
 // One file that someone sent, and what they said about it.
 pub data Upload { id: Text, pixels: Pixels, sender: Text, as_sent: Details }
 
@@ -178,6 +175,16 @@ pub fn Album.remove(edit self, id: Str) {
   _ = @photographs[at].before_joining.swap_remove(id)
   @photographs[at].copies.retain(upload => upload.id != id)
   if @photographs[at].copies.is_empty() { _ = @photographs.remove(at) }
+}
+
+// A number for each photograph's branch, however its name is spelled. They count from 0.
+pub fn Album.branch_numbers(self) -> List<Int> {
+  var numbers = Map<Text, Int>(), branches = List<Int>()
+  for photograph in @photographs {
+    branches.push(numbers.get_or_insert(unicode.name_key(photograph.details.branch), numbers.size))
+  }
+
+  branches
 }
 
 pub fn Album.details_of(self, id: Str) -> Details { @photographs[@photograph_of(id)].details }

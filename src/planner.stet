@@ -3,7 +3,7 @@ import ./album { Album, Photograph, Upload }
 import ./openings { Opening, openings_of }
 import ./plan { Placement, Plan }
 import ./printing { Frame, FrameSize, Standard }
-import ./priority { Entrant }
+import ./priority { Entrant, Turn }
 import ./seating { Candidate }
 import ./shares
 import ./timeline { Timeline }
@@ -64,22 +64,19 @@ fn candidates_of(album: Album, openings: [Opening]) -> List<Candidate> {
       }
     }
 
-    worth = priority.worth(photograph, 0)
+    worth = priority.worth(photograph, Turn { in_branch: 0, overall: 0 })
     candidates.push(Candidate { id, year, worth, fits, hopes, penalties })
   }
 
   // A picture that can't be printed doesn't use up one of its branch's turns.
   printable = List.filled_by(candidates.size, at => at).filter(at => candidates[at].fits.has(true))
   entrants = printable.map(at => Entrant {
-    details: photographs[candidates[at].id].details,
+    photograph: candidates[at].id,
     has_main_size: candidates[at].fits.count(it => it) > candidates[at].penalties.size,
   })
 
-  locked = openings.filter_map(it => {
-    if it is :locked(placed) { photographs[placed.photograph].details } else { none }
-  })
-
-  for at, turn in priority.turns_of(entrants, locked) {
+  locked = openings.filter_map(it => if it is :locked(placed) { placed.photograph } else { none })
+  for at, turn in priority.turns_of(album, entrants, locked) {
     edit candidate = candidates[printable[at]]
     candidate.worth = priority.worth(photographs[candidate.id], turn)
   }

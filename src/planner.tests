@@ -60,7 +60,7 @@ test "a branch that sends many pictures doesn't crowd out one that sends few" {
   )
   for i in 0..3 { uploads.push(upload("blur{i}", 2000, 30, 20, "Diaz")) }
   uploads.extend([upload("diaz0", 2001, branch: "Diaz"), upload("diaz1", 2002, branch: "Diaz")])
-  expect filled(album_of(uploads, List.filled(4, landscape))) == "hill0 hill1 diaz0 diaz1"
+  expect filled(album_of(uploads, List.filled(4, landscape))) == "hill0 hill4 diaz0 diaz1"
 }
 
 test "a photograph that's set aside doesn't use up its branch's turn" {
@@ -68,12 +68,25 @@ test "a photograph that's set aside doesn't use up its branch's turn" {
   diazes = List.filled_by(2, i => upload("diaz{i}", 1980 + 10 * i, branch: "Diaz"))
   var album = album_of(hills + diazes, [landscape, landscape])
   for id in ["hill0", "hill1"] { set_aside(edit album, id) }
-  expect filled(album) == "hill2 diaz0"
+  expect filled(album) == "hill2 diaz1"
 }
 
 test "a branch's pictures are spread over the decades" {
   uploads = [1951, 1952, 1953, 1975, 1976, 1999].map(year => upload("{year}", year))
   expect filled(album_of(uploads, List.filled(3, landscape))) == "1951 1975 1999"
+}
+
+test "the decades that locks and favorites already show are left until last" {
+  uploads = [1930, 1935, 1970, 1975, 2010].map(year => upload("{year}", year))
+  var album = album_of(uploads, List.filled(3, landscape))
+  album.lock(0, Lock { upload: "1935" })
+  favor(edit album, "1975")
+  expect filled(album) == "1935 1975 2010"
+}
+
+test "a branch's turn counts for more than another decade" {
+  uploads = [upload("hill0", 1930), upload("hill1", 2010), upload("diaz", 1931, branch: "Diaz")]
+  expect filled(album_of(uploads, [landscape, landscape])) == "hill0 diaz"
 }
 
 test "other pictures keep to their side of a lock, unless it ignores the date" {

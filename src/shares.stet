@@ -20,12 +20,8 @@ pub fn even_out(
   candidates: [Candidate],
   take chosen: List<Int?>,
 ) -> List<Int?> {
-  var numbers = Map<Text, Int>(), branches = List<Int>()
-  for photograph in album.photographs {
-    branches.push(numbers.get_or_insert(photograph.details.branch_key(), numbers.size))
-  }
-
-  var counts = List.filled(numbers.size, 0)
+  branches = album.branch_numbers()
+  var counts = List.filled(branches.size, 0)
   for at, opening in openings {
     placed = if opening is :locked(lock) { lock.photograph } else { chosen[at] else continue }
     counts[branches[placed]] += 1
