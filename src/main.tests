@@ -1246,6 +1246,60 @@ test "a mark sets aside every copy, and both sides stay so when it's taken back"
   })
 }
 
+test "taking a mistaken mark back leaves the favorite its frame" with scenarios {
+  with_server(() => {
+    family = new_family()
+    _ = family.lay_out(1)
+    [w, x] = family.upload_many(2, 1800, 1200, "Hill") else panic("two were sent")
+    family.favor(x)
+    expect family.mark_as_copy(x, w).status() == 204 and family.separate(x).status() == 204
+    expect family.photographs() == ["{w} 1950 Hill ", "{x} 1950 Hill *"]
+    expect family.frames() == ["150x100 {x} 304"] and family.omissions() == []
+  })
+}
+
+test "taking a mistaken mark back doesn't give the frame to the other picture" with scenarios {
+  with_server(() => {
+    family = new_family()
+    _ = family.lay_out(1)
+    [w, x] = family.upload_many(2, 1800, 1200, "Hill") else panic("two were sent")
+    before = family.frames()
+    for (one, other) in [(w, x), (x, w)] {
+      expect family.mark_as_copy(one, other).status() == 204
+        and family.separate(one).status() == 204
+      expect family.frames() == before
+    }
+  })
+}
+
+test "each copy keeps what it was given, even after a restart, and passes it on if it's deleted"
+    with scenarios {
+  with_server(() => {
+    family = new_family()
+    _ = family.lay_out(2)
+    (w, x) = (family.upload(1950, 1800, 1200), family.upload(1960, 1800, 1200))
+    _ = family.set_aside(w)
+    _ = family.mark_as_copy(x, w)
+    expect family.frames() == ["150x100", "150x100"]
+
+    kill()
+    start([])
+    _ = family.separate(x)
+    expect family.are_set_aside() == [true, false]
+    expect family.frames() == ["150x100 {x} 304", "150x100"]
+
+    _ = family.mark_as_copy(x, w)
+    family.favor(x)
+    _ = family.separate(x)
+    expect family.photographs() == ["{w} 1950 Hill *", "{x} 1960 Hill *"]
+    expect family.are_set_aside() == [true, false]
+
+    _ = family.mark_as_copy(x, w)
+    expect family.organizer.delete("{family.path}/uploads/{w}").status() == 204
+    expect family.are_set_aside() == [true]
+  })
+}
+
 test "a favorite that's set aside is explained, before any other reason" with scenarios {
   with_server(() => {
     family = new_family()
