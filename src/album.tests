@@ -180,21 +180,35 @@ test "uploads are copies just if the marks that stand link them" (
   }
 }
 
-test "a mark that's taken back at once leaves each photograph as it was" (
+// What a PATCH gives to the photograph that has this copy.
+data Given { to: Sent, is_favorite: Bool?, is_set_aside: Bool? }
+
+fn Album.give(edit self, given: Given) {
+  if given.is_favorite is some(value) { favor(edit self, given.to.name, value) }
+  if given.is_set_aside is some(value) { set_aside(edit self, given.to.name, value) }
+}
+
+// All that the plan and the replies are made from.
+fn Album.contents(self) -> List<(Details, List<Upload>)> {
+  @photographs.map(it => (it.details, it.copies))
+}
+
+test "a mark that's taken back at once leaves the photographs as they were, and in their order" (
   old_copies: OldCopyCount,
-  steps: List<Step>,
+  steps: List<(Given?, Step)>,
 ) {
   var before = album_with_old_copies(old_copies)
-  for step in steps { before.take_step(step) }
+  for (given, step) in steps {
+    if given is some(values) { before.give(values) }
+    before.take_step(step)
+  }
+
   for one in Sent.all {
     for other in Sent.all.filter(it => not before.copies_of(one).has(it.name)) {
       var after = copy before
       after.mark_as_copy(one.name, other.name)
       after.separate(one.name)
-      for sent in Sent.all {
-        expect after.copies_of(sent) == before.copies_of(sent)
-        expect after.details_of(sent.name) == before.details_of(sent.name)
-      }
+      expect after.contents() == before.contents()
     }
   }
 }
@@ -233,23 +247,37 @@ test "a photograph keeps nothing of a copy that has left it or been deleted" (
   }
 }
 
-test "a mark sets aside both photographs if either was, and no other step changes what's set aside" (
+test "a photograph is a favorite, or set aside, just if one of its copies was given true" (
   old_copies: OldCopyCount,
-  steps: List<(Step, Sent, Bool)>,
+  steps: List<(Given?, Step)>,
 ) {
   var album = album_with_old_copies(old_copies)
-  var model = Map.of(Sent.all, it => (copy it.name, false))
-  for (step, chosen, is_set_aside) in steps {
-    set_aside(edit album, chosen.name, is_set_aside)
-    for id in album.copies_of(chosen) { model[id] = is_set_aside }
-
-    album.take_step(step)
-    if step is :mark(one, other) and (model[one.name] or model[other.name]) {
-      for id in album.copies_of(one) { model[id] = true }
+  var favorites = Map.of(Sent.all, it => (copy it.name, false)), aside = copy favorites
+  for (given, step) in steps {
+    if given is some(values) {
+      album.give(values)
+      for id in album.copies_of(values.to) {
+        favorites[id] = values.is_favorite else favorites[id]
+        aside[id] = values.is_set_aside else aside[id]
+      }
     }
 
-    // What's sent again after a deletion is a new photograph.
-    if step is :delete(one) { model[one.name] = false }
-    for id, expected in model { expect album.details_of(id).is_set_aside == expected }
+    if step is :delete(one) {
+      for id in album.copies_of(one) {
+        if favorites[one.name] { favorites[id] = true }
+        if aside[one.name] { aside[id] = true }
+      }
+
+      // What's sent again after a deletion is a new photograph.
+      favorites[one.name] = false
+      aside[one.name] = false
+    }
+
+    album.take_step(step)
+    for sent in Sent.all {
+      (details, copies) = (album.details_of(sent.name), album.copies_of(sent))
+      expect details.is_favorite == copies.any(id => favorites[id])
+      expect details.is_set_aside == copies.any(id => aside[id])
+    }
   }
 }

@@ -1,7 +1,8 @@
+import random
 import ./album { Layout, Lock }
 import ./printing { Frame, Pixels, Standard }
 import ./sample_albums {
-  album_of, favor, landscape, offering, portrait, random_albums, small, upload,
+  album_of, crowded_albums, favor, landscape, offering, portrait, random_albums, small, upload,
 }
 import ./slow_model { looks_good, shows_enough, sizes_of }
 
@@ -185,5 +186,20 @@ test "the frames and the requests are as if what's set aside had never been sent
     }
 
     expect outcome(album) == outcome(without)
+  }
+}
+
+test "a mark that's taken back at once leaves the frames and the requests as they were" (
+  seed: u64,
+) {
+  var rng = random.new(seed)
+  for album in random_albums(seed) + crowded_albums(seed) {
+    var photographs = copy album.photographs
+    rng.shuffle(edit photographs)
+    [one, other, ..] = photographs.filter_map(it => rng.choice(it.copies)?.id) else continue
+    var undone = copy album
+    undone.mark_as_copy(one, other)
+    undone.separate(one)
+    expect outcome(undone) == outcome(album)
   }
 }

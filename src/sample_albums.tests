@@ -31,8 +31,8 @@ pub fn album_of(uploads: [Upload], frames: [Frame] = []) -> Album {
   made
 }
 
-pub fn favor(edit contents: Album, id: Str) {
-  contents.describe(id, Details { ..contents.details_of(id), is_favorite: true })
+pub fn favor(edit contents: Album, id: Str, is_favorite: Bool = true) {
+  contents.describe(id, Details { ..contents.details_of(id), is_favorite })
 }
 
 pub fn set_aside(edit contents: Album, id: Str, is_set_aside: Bool = true) {
