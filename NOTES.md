@@ -12,7 +12,7 @@ None.
 6. No favorite is left out without an explanation.
 7. The printer gets exactly the originals and sizes that the organizer approved, and nobody who wasn't invited sees a family's pictures.
 8. Taking back one mark never parts copies that the organizer's other marks link.
-9. A mark that's taken back at once leaves each photograph with the copies, year, branch and caption that it had.
+9. A mark that's taken back at once leaves the photographs, the plan and `wanted` as they were, apart from the revision.
 10. Nobody is asked for a copy while the booklet is at the printer.
 11. A picture is only printed at a size that its frame offers, and rules 1 and 2 hold at that size.
 12. A photograph that's set aside is never printed, and nobody is asked for a copy of it.
@@ -39,10 +39,11 @@ None.
 - The plan shows a lock's `size` if it was given one, or once its frame has offered more than one. Any other lock is at its frame's only size, and looks as it did before frames had several.
 - A file that the booklet already has isn't added again. It gets 200 and the first upload's id, and its year, branch and caption are ignored. If its photograph is set aside, it stays so.
 - Any other upload is a separate photograph until the organizer marks it as a copy, even if it answers a request for a better one, or is a new scan of one that's set aside.
-- Marking a copy joins its whole photograph to the other, whose year, branch and caption apply. The result is a favorite if either was, and set aside if either was. Marking two that are already copies changes nothing, and isn't a mark.
+- Marking a copy joins its whole photograph to the other, whose year, branch and caption apply. Marking two that are already copies changes nothing, and isn't a mark.
 - Separating an upload takes back the latest standing mark that was made on it, and no other, so a second request takes back a second mark. An upload with no mark of its own leaves alone. Copies that were joined before marks were saved have none, and count as linked with their first copy.
 - When a copy is deleted or leaves alone, the rest stay together, and the copy that it was first linked with takes its place. A mark between those two ends, and other marks that named it name that copy instead. Its own marks can no longer be taken back.
-- When copies are separated, the side with the first copy keeps the photograph's details, and the other side gets back the year, branch and caption that its own first copy had just before it was joined, with the organizer's corrections. If that copy was joined more than once, what counts is the last time that it was its photograph's first copy. If it was joined before marks were saved, it gets those that it was sent with. Both sides stay favorites if the photograph was one. Both are set aside if it was, and neither is if it wasn't.
+- When copies are separated, the side with the first copy keeps the photograph's details, and the other side gets back the year, branch and caption that its own first copy had just before it was joined, with the organizer's corrections. If that copy was joined more than once, what counts is the last time that it was its photograph's first copy. If it was joined before marks were saved, it gets those that it was sent with. It also gets back its place in the order of arrival, or comes last if it was joined before places were saved.
+- Each copy has its own `is_favorite` and `is_set_aside`, and a photograph has true just if one of its copies does. A `PATCH` that gives either gives it to each copy that the photograph has then, even if the photograph already has that value. Marking and separating change no copy's values. Deleting a copy that has true gives true to the remaining copies. In a photograph that was saved before copies had values, each has the photograph's.
 - While a photograph is set aside, the frames and the requests are what they'd be if none of its copies had been sent, even if that leaves a frame empty. It still counts toward the limits on uploads and files.
 - A locked photograph can't be set aside until it's unlocked, because of rule 5. Trying gets 409 `locked`, whichever copy is named, and so does a mark that would join it with one that's set aside. Locking one that's set aside gets 409 `set_aside`.
 - A favorite that's set aside is still a favorite, so the plan explains its omission, because of rule 6.

@@ -7,7 +7,7 @@ An HTTP drop box for a family's photographs. It fills a booklet's frames with th
     stet build
     tmp/main
 
-It listens on 127.0.0.1:8080 and keeps its data in data/. `HOST`, `PORT` and `DATA` change those, and `HOSTS` lists the names that it answers to. Give it 1 GB of memory or more, since a file is held in memory while it arrives.
+It listens on 127.0.0.1:8080 and keeps its data in data/. `HOST`, `PORT` and `DATA` change those, and `HOSTS` lists the names that it answers to. Give it 1 GB of memory or more, since a file is held in memory while it arrives. It opens the data of earlier versions, but they can't open it afterward, so back data/ up before you upgrade.
 
 **If you put it on the internet, keep `/join` to your staff,** at the proxy in front of it. Anyone who can reach that route may sign up, and one account can store 100 GiB of files and keep over 350 MB of captions and names in memory. So a few strangers could fill the disk or the memory, and stop every family's booklet. Have the proxy match the decoded path, since `/%6Aoin` is the same route. Relatives and printers use keys, and never need it.
 
@@ -52,7 +52,7 @@ Organizers have accounts: `POST /join`, `POST /login`, `POST /logout` and `DELET
 | `GET /photographs` | relatives | Lists the photographs and their copies. Only the organizer's list has `is_set_aside` |
 | `GET /uploads/ID` | relatives, printer | Sends the original. The printer gets only those in the order |
 | `DELETE /uploads/ID` | | Deletes one copy |
-| `PATCH /photographs/ID` | | Changes `is_favorite`, `is_set_aside`, `year`, `branch` or `caption`. The ID is that of any copy. A photograph that's set aside is kept, but goes in no frame and isn't asked for. A locked one has to be unlocked first |
+| `PATCH /photographs/ID` | | Changes `is_favorite`, `is_set_aside`, `year`, `branch` or `caption`. The ID is that of any copy, and the first two go to every copy that it has then. A photograph that's set aside is kept, but goes in no frame and isn't asked for. A locked one has to be unlocked first |
 | `PUT /uploads/ID/copy-of`, `DELETE` | | Marks it as the same picture as `{"upload": ID}`, or takes back its latest mark. With no mark of its own, it leaves alone |
 | `PUT /locks/FRAME`, `DELETE` | | Locks `{"upload": ID}` in a frame, or unlocks it. Add `"ignores_date": true` for a cover. It keeps the `size` that's given, or else the first at which it prints well |
 | `GET /plan` | | Shows each frame's picture, the size used, its resolution and crop, and all the `sizes` on offer, and explains each omitted favorite. After an approval, it's the plan that was approved |
@@ -81,9 +81,10 @@ These rules go by what the service has been told. Two files count as one photogr
 - The printer's order has the booklet's standard, and each frame's number, page and saved upload, size and crop, with that original's checksum, pixel size and orientation. A frame with no saved size, such as an empty one, has its main size. That each address in the order downloads the right file is only tested.
 - Each size that's worked out for a better copy can be uploaded, and would print well at a size that one of the booklet's frames offers. That `wanted` lists those requests, with those sizes, is only tested.
 - Nobody is asked for a copy while the booklet is at the printer.
-- Marking a copy puts both uploads in one photograph, and saves the mark unless they were already together. Only a separation or a deletion parts copies. Marking and separating never lose an upload or a favorite.
+- Marking a copy puts both uploads in one photograph, and saves the mark unless they were already together. Only a separation or a deletion parts copies. Marking and separating never lose an upload.
+- Marking and separating change no copy's `is_favorite` or `is_set_aside`, and every change to an album keeps each photograph a favorite, or set aside, just if one of its copies has true. The values that a `PATCH`, a deletion or an upgrade gives to the copies are only tested.
 - Taking back a mark leaves every other mark standing, with its two uploads together. When a copy is deleted, or is separated without a mark of its own, the other copies stay together and keep the marks between them. That a separation parts anything, and what becomes of that copy's marks, are only tested.
-- Setting a photograph aside loses no upload, and parts no copies. Marking and separating never bring it back. The rest is only tested: that the request does set it aside and keeps its details, that no other photograph is set aside by mistake, and that it stays aside when it's edited, or a copy is deleted or sent again.
+- Setting a photograph aside loses no upload, and parts no copies. The rest is only tested: that the request does set it aside and keeps its details, that no other photograph is set aside by mistake, and that it stays aside when it's edited, or a copy is deleted or sent again.
 - The list of photographs has `is_set_aside` for each one if the organizer asks, and for none if anyone else does. That its value is right is only tested.
 
 **Proved about saved data, for every route.** These assume that the store saves what it's given. A server that refused every change would keep them too, so the tests show that each route works.
@@ -117,7 +118,7 @@ The rule about uploads and originals is proved from an empty store onward, and n
 - The frames and the requests are the same as if the photographs that are set aside had never been sent. That's compared with deleting them from the same random albums.
 - The printer's whole order, and each file, match the plan that the organizer saw, for random albums that are built through the routes.
 - Uploads are copies just if the standing marks link them. That's compared with a plain list of marks, over random marks, separations and deletions, including of copies that were joined before marks were saved.
-- A mark that's taken back at once leaves each photograph with the copies, year, branch and caption that it had. That's tried for every pair of uploads after such random steps. Each side's details are checked after any other separation too.
+- A mark that's taken back at once leaves the photographs as they were, and in their order. That's tried for every pair of uploads after such random steps, and the plan and the requests are compared on random albums. Each side's details are checked after any other separation too.
 - The turns that branches and decades take. The spread of the decades is tested on random albums within the limit above.
 - Reading a picture's size from its file, refusing a file that's cut short, and the rest of what each reply says.
 - Each of a booklet's routes is tried as every role, another family, a revoked key and a stranger. A new route fails the tests until it's listed.

@@ -25,13 +25,13 @@ test "copies become one photograph, which is a favorite if any of them was" {
   expect album.summary() == "c+b+a 1970*"
 }
 
-test "separating either of two copies gives each its year back, and loses no favorite" {
+test "separating either of two copies gives each its year and place back, and only one is a favorite" {
   var album = three_uploads()
   favor(edit album, "a")
   album.mark_as_copy("a", "b")
   album.separate(each("a", "b"))
   album.separate("c")
-  expect album.summary() == "b 1960*, c 1970, a 1950*"
+  expect album.summary() == "a 1950*, b 1960, c 1970"
 }
 
 test "a photograph that was brought back isn't set aside again when its copies are separated" {
@@ -60,7 +60,26 @@ test "a mistaken mark can be taken back after the copy that it named is deleted"
   for (one, other) in [("b", "a"), ("d", "c"), ("a", "c")] { album.mark_as_copy(one, other) }
   album.remove("c")
   album.separate("a")
-  expect album.summary() == "d 1970, a+b 1950"
+  expect album.summary() == "a+b 1950, d 1970"
+}
+
+test "marks that are taken back in any order leave the photographs in the order they arrived" {
+  var album = three_uploads()
+  for id in ["a", "b"] { album.mark_as_copy(id, "c") }
+  album.add(upload("d", 1940))
+  for id in each(["a", "b"], ["b", "a"]) { album.separate(id) }
+  expect album.summary() == "a 1950, b 1960, c 1970, d 1940"
+}
+
+test "in an album that an earlier version saved, each copy has its photograph's values" {
+  (is_favorite, is_set_aside) = (each(false, true), each(false, true))
+  copies: List<Upload> = [upload("a", 1950), upload("b", 1960)]
+  details = Details { ..copies[0].as_sent, is_favorite, is_set_aside }
+  var album = upgraded(AlbumV1 { photographs: [Photograph { details, copies }] })
+  expect album.details_of("b") == details
+  album.separate(each("a", "b"))
+  expect album.photographs.map(it => (it.details.is_favorite, it.details.is_set_aside))
+    == [(is_favorite, is_set_aside), (is_favorite, is_set_aside)]
 }
 
 test "an album takes 2,000 uploads, counting copies" {
@@ -95,7 +114,7 @@ type Step = mark(Sent, Sent) | separate(Sent) | delete(Sent) | correct(Sent, Yea
 fn album_with_old_copies(count: Size) -> Album {
   uploads = Sent.all.map(it => upload(it.name, 1950 + Int(it)))
   joined = Photograph { details: uploads[0].as_sent, copies: copy uploads[..count] }
-  var album = Album { photographs: [joined] }
+  var album = upgraded(AlbumV1 { photographs: [joined] })
   for sent in uploads[count..] { album.add(sent) }
   album
 }
@@ -108,12 +127,8 @@ fn Album.take_step(edit self, step: Step) {
       @remove(one.name)
       @add(upload(one.name, 1960 + Int(one)))
     }
-    :correct(one, year) => @describe(one.name, Details {
-      ..@details_of(one.name),
-      year,
-      branch: "Branch of {year}",
-      caption: "Taken in {year}",
-    })
+    :correct(one, year) =>
+      @describe(one.name, Changes { year, branch: "Branch of {year}", caption: "Taken in {year}" })
   }
 }
 
@@ -184,8 +199,8 @@ test "uploads are copies just if the marks that stand link them" (
 data Given { to: Sent, is_favorite: Bool?, is_set_aside: Bool? }
 
 fn Album.give(edit self, given: Given) {
-  if given.is_favorite is some(value) { favor(edit self, given.to.name, value) }
-  if given.is_set_aside is some(value) { set_aside(edit self, given.to.name, value) }
+  Given { to, is_favorite, is_set_aside } = given
+  @describe(to.name, Changes { is_favorite, is_set_aside })
 }
 
 // All that the plan and the replies are made from.
@@ -245,6 +260,15 @@ test "a photograph keeps nothing of a copy that has left it or been deleted" (
       expect named.all(id => photograph.copies.any(sent => sent.id == id))
     }
   }
+}
+
+test "an album keeps nothing of an upload that's deleted" {
+  var album = three_uploads()
+  album.give(Given { to: :a, is_favorite: true, is_set_aside: true })
+  album.mark_as_copy("a", "b")
+  album.remove("a")
+  expect (album.favorite_copies.keys(), album.set_aside_copies.keys()) == (["b"], ["b"])
+  expect album.joined_arrivals.is_empty()
 }
 
 test "a photograph is a favorite, or set aside, just if one of its copies was given true" (

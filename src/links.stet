@@ -20,8 +20,10 @@ fn Photograph.join(edit self, merged: Photograph, take mark: Link) {
     @copies.has(sent) == ((old @copies).has(sent) or merged.copies.has(sent))
   }
 
-  if merged.details.is_favorite { @details.is_favorite = true }
-  if merged.details.is_set_aside { @details.is_set_aside = true }
+  claim every link: Link {
+    if (old self).stands(link) or merged.stands(link) { @stands(link) }
+  }
+
   @links = @all_links() + merged.all_links() + [mark]
   @copies.extend(merged.copies)
   for id, details in merged.before_joining { @before_joining[id] = details }
@@ -108,7 +110,7 @@ fn Photograph.split(self, id: Str) -> (Photograph, Photograph) {
 // The photograph with just some of its copies, and those of `links` that join them.
 fn Photograph.portion(self, links: [Link], is_kept: fn(Text) -> Bool) -> Photograph {
   Photograph {
-    details: @details,
+    ..self,
     copies: @copies.filter(it => is_kept(it.id)),
     links: links.filter(it => is_kept(it.upload)),
     before_joining: @before_joining.filter((id, _) => is_kept(id)),

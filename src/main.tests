@@ -9,7 +9,7 @@ import server/scenarios {
   Reply, TestClient, anonymous, as_user, becomes_true, day, kill, power_loss, start, wait,
 }
 import server/two_worlds
-import ./album { Album, Details, Layout, Lock, Photograph }
+import ./album { Album, Changes, Details, Layout, Lock, Photograph }
 import ./better_copies
 import ./picture_files
 import ./planner { Search }
@@ -526,7 +526,7 @@ test "taking back a mistaken mark leaves the true copies together" with scenario
     _ = family.mark_as_copy(b, a)
     _ = family.mark_as_copy(a, c)
     expect family.separate(a).status() == 204
-    expect family.photographs() == ["{a}+{b} 1962 Hill Wedding*", "{c} 1990 Lee Retirement*"]
+    expect family.photographs() == ["{a}+{b} 1962 Hill Wedding", "{c} 1990 Lee Retirement*"]
 
     plan = family.plan()
     expect plan.text_at("frames.0.picture.upload") == b
@@ -548,7 +548,7 @@ test "taking back a mark gives back a corrected year, even after a restart" with
     kill()
     start([])
     expect family.separate(a).status() == 204
-    expect family.photographs() == ["{a}+{b}+{d} 1958 Hill Wedding*", "{c} 1990 Lee Retirement*"]
+    expect family.photographs() == ["{a}+{b}+{d} 1958 Hill Wedding", "{c} 1990 Lee Retirement*"]
   })
 }
 
@@ -559,10 +559,10 @@ test "an upload's marks are taken back latest first, and a repeated one doesn't 
     (a, b, c) = family.wedding_and_retirement()
     for other in [b, c, b] { expect family.mark_as_copy(a, other).status() == 204 }
     _ = family.separate(a)
-    expect family.photographs() == ["{b}+{a} 1963 Diaz Wedding scan*", "{c} 1990 Lee Retirement*"]
+    expect family.photographs() == ["{b}+{a} 1963 Diaz Wedding scan", "{c} 1990 Lee Retirement*"]
     _ = family.separate(a)
     expect family.photographs()
-      == ["{a} 1962 Hill Wedding*", "{b} 1963 Diaz Wedding scan*", "{c} 1990 Lee Retirement*"]
+      == ["{a} 1962 Hill Wedding", "{b} 1963 Diaz Wedding scan", "{c} 1990 Lee Retirement*"]
   })
 }
 
@@ -572,7 +572,7 @@ test "an upload with no mark of its own leaves alone" with scenarios {
     (a, b, c) = family.wedding_and_retirement()
     for id in [b, c] { _ = family.mark_as_copy(id, a) }
     _ = family.separate(a)
-    expect family.photographs() == ["{a} 1962 Hill Wedding*", "{b}+{c} 1963 Diaz Wedding scan*"]
+    expect family.photographs() == ["{a} 1962 Hill Wedding", "{b}+{c} 1963 Diaz Wedding scan*"]
   })
 }
 
@@ -593,7 +593,7 @@ test "a mark isn't taken back if a lock would then be out of date order" with sc
     _ = family.organizer.delete("{family.path}/locks/2")
     expect family.separate(a).status() == 204
     expect family.photographs()
-      == ["{a}+{b} 1962 Hill Wedding*", "{e} 1975 Hill ", "{c} 1990 Lee Retirement*"]
+      == ["{a}+{b} 1962 Hill Wedding", "{e} 1975 Hill ", "{c} 1990 Lee Retirement*"]
   })
 }
 
@@ -607,7 +607,7 @@ test "when a mark is taken back as another is made, true copies end up together"
     }))
 
     expect replies.all(reply => reply.status() == 204)
-    expect family.photographs() == ["{a}+{b} 1962 Hill Wedding*", "{c} 1990 Lee Retirement*"]
+    expect family.photographs() == ["{a}+{b} 1962 Hill Wedding", "{c} 1990 Lee Retirement*"]
   })
 }
 
@@ -883,9 +883,10 @@ fn Family.rebuild(self, model: Album) -> Map<Text, List<u8>> {
       expect @mark_as_copy(id, ids[photograph.copies[0].id]).status() == 204
     }
 
-    details = Details { ..photograph.details, caption: photograph.copies[0].id }
+    Details { year, branch, is_favorite, is_set_aside, .. } = photograph.details
+    changes = Changes { year, branch, caption: photograph.copies[0].id, is_favorite, is_set_aside }
     address = "{@path}/photographs/{ids[photograph.copies[0].id]}"
-    expect @organizer.patch(address, json.encode(details)).status() == 204
+    expect @organizer.patch(address, json.encode(changes)).status() == 204
   }
 
   for at, lock in model.locks {
@@ -1230,7 +1231,7 @@ test "a photograph stays set aside when it's sent again, or its caption changes"
   })
 }
 
-test "a mark sets aside every copy, and both sides stay so when it's taken back" with scenarios {
+test "a mark sets aside the whole photograph, until it's taken back" with scenarios {
   with_server(() => {
     family = new_family()
     _ = family.lay_out(1)
@@ -1240,8 +1241,7 @@ test "a mark sets aside every copy, and both sides stay so when it's taken back"
     _ = family.mark_as_copy(w, x)
     expect family.frames() == ["150x100"]
     _ = family.separate(w)
-    expect family.are_set_aside() == [true, true]
-    _ = family.set_aside(x, false)
+    expect family.are_set_aside() == [true, false]
     expect family.frames() == ["150x100 {x} 304"]
   })
 }
@@ -1297,6 +1297,26 @@ test "each copy keeps what it was given, even after a restart, and passes it on 
     _ = family.mark_as_copy(x, w)
     expect family.organizer.delete("{family.path}/uploads/{w}").status() == 204
     expect family.are_set_aside() == [true]
+  })
+}
+
+test "a PATCH gives the copies only the values that it names, even if the photograph has them"
+    with scenarios {
+  with_server(() => {
+    family = new_family()
+    (w, x) = (family.upload(1950, 1800, 1200), family.upload(1960, 1800, 1200))
+    family.favor(w)
+    _ = family.set_aside(w)
+    _ = family.mark_as_copy(x, w)
+    (body, star, is_set_aside) = each(
+      (`{"year":1950}`, "", false),
+      (`{"is_favorite":true}`, "*", false),
+      (`{"is_set_aside":true}`, "", true),
+    )
+    expect family.organizer.patch("{family.path}/photographs/{w}", body).status() == 204
+    _ = family.separate(x)
+    expect family.photographs() == ["{w} 1950 Hill *", "{x} 1960 Hill {star}"]
+    expect family.are_set_aside() == [true, is_set_aside]
   })
 }
 

@@ -2,7 +2,7 @@
 import json { Json }
 import server/http { Request, Response, SignedIn }
 import server/verbs { Verbs }
-import ./album { Album, Details, Layout, Lock, Refusal }
+import ./album { Album, Changes, Layout, Lock, Refusal }
 import ./state { database }
 
 pub fn add_routes(edit router: http.Router<Text>) {
@@ -50,10 +50,14 @@ fn describe(
   request: Request,
   booklet: Str,
   upload: Str,
-  patch: http.Patch<Details>,
+  changes: http.Later<Changes>,
 ) -> Response {
   database.write(request, caller, (state, tx) => {
-    state.organize(tx, booklet, it => it.describe(upload, patch.applied_to(it.details_of(upload))))
+    state.organize(tx, booklet, it => {
+      _ = it.details_of(upload)  // An unknown upload gets 404, whatever the body is.
+      it.describe(upload, changes.read())
+    })
+
     http.empty(204)
   })
 }

@@ -1,6 +1,6 @@
 // Albums for tests.
 import random
-import ./album { Album, Details, Layout, Lock, Upload }
+import ./album { Album, Changes, Details, Layout, Lock, Upload }
 import ./printing { Frame, max_pixels_across, Pixels, Standard }
 
 // At 300 dpi, the first two need 1772 by 1182 pixels, and the small one 886 by 591.
@@ -31,12 +31,10 @@ pub fn album_of(uploads: [Upload], frames: [Frame] = []) -> Album {
   made
 }
 
-pub fn favor(edit contents: Album, id: Str, is_favorite: Bool = true) {
-  contents.describe(id, Details { ..contents.details_of(id), is_favorite })
-}
+pub fn favor(edit contents: Album, id: Str) { contents.describe(id, Changes { is_favorite: true }) }
 
 pub fn set_aside(edit contents: Album, id: Str, is_set_aside: Bool = true) {
-  contents.describe(id, Details { ..contents.details_of(id), is_set_aside })
+  contents.describe(id, Changes { is_set_aside })
 }
 
 fn one_of<T: Copy>(edit rng: random.Rng, choices: [T]) -> T { choices[rng.below(choices.size)] }

@@ -201,6 +201,8 @@ fn only_adds(was: Booklet, now: Booklet) -> Bool {
     and now.print_order == was.print_order
     and now.album.layout == was.album.layout
     and now.album.locks == was.album.locks
+    and now.album.favorite_copies == was.album.favorite_copies
+    and now.album.set_aside_copies == was.album.set_aside_copies
     and now.album.photographs.first_items(was.album.photographs.size) == was.album.photographs
 }
 

@@ -156,6 +156,22 @@ test "a relative can add photographs, and change nothing else" {
   expect not is_allowed(before, "cy", state => state.booklets.remove("rose"))
 }
 
+test "a relative can't give a copy a value, even one that its photograph has already" {
+  var before = sample_state()
+  changes = each(album.Changes { is_favorite: true }, album.Changes { is_set_aside: true })
+  add_upload(edit before, "second")
+  change_album(edit before, it => {
+    it.describe("first", changes)
+    it.mark_as_copy("second", "first")
+  })
+
+  expect rule_broken(
+    before,
+    "cy",
+    state => change_album(edit state, it => it.describe("second", changes)),
+  ) == who_may_change
+}
+
 test "an original is never altered, and only the organizer deletes one" {
   before = sample_state()
   user = each("ann", "bo", "cy", "pat")
@@ -280,7 +296,7 @@ test "a print order keeps every rule" {
   poster = printing.Frame { page: 2, width_mm: 600, height_mm: 400 }
   change_album(edit before, it => {
     it.set_layout(album.Layout { frames: [frame, frame, poster] })
-    it.describe("later", Details { ..it.details_of("later"), year: 1960 })
+    it.describe("later", album.Changes { year: 1960 })
     it.lock(1, album.Lock { upload: "second" })
   })
 
