@@ -269,6 +269,36 @@ test "a layout sets the standard, and has to make sense" with scenarios {
   })
 }
 
+// The plan's resolution and share of cropping.
+fn Family.standard(self) -> (Int, Int) {
+  shown = @plan()
+  (shown.int_at("standard.min_dpi"), shown.int_at("standard.max_crop_percent"))
+}
+
+// Lays out one frame, with this JSON as the standard.
+fn Family.set_standard(self, standard: Str) {
+  layout = json.object().raw("standard", standard).put("frames", [sample_albums.landscape])
+  expect @organizer.put("{@path}/layout", layout.finish()).status() == 204
+}
+
+test "a layout keeps whatever it leaves out of the standard" with scenarios {
+  with_server(() => {
+    family = new_family()
+    family.set_standard(`{"min_dpi":600,"max_crop_percent":5}`)
+    id = family.upload(1950, 1800, 1200)
+    expect family.frames() == ["150x100"]
+
+    expect family.lay_out(1).status() == 204
+    expect family.standard() == (600, 5) and family.frames() == ["150x100"]
+
+    family.set_standard(`{"min_dpi":300}`)
+    expect family.standard() == (300, 5) and family.frames() == ["150x100 {id} 304"]
+
+    another = start_booklet(family.organizer, "bo")
+    expect another.lay_out(1).status() == 204 and another.standard() == (300, 20)
+  })
+}
+
 fn size_json(size: (Int, Int)) -> Text { "\{\"width_mm\":{size.0},\"height_mm\":{size.1}}" }
 
 // Sets a frame for each list of sizes, whose first is the main one. They're all on page 1.
