@@ -74,6 +74,7 @@ pub type Album {
   next_arrival: Int = 0,
 }
   claim every method except [unlock] { keeps_locks(old self, self) }
+  claim every method except [set_layout] { @layout == (old self).layout }
   claim every method except [add, remove] {
     every sent: Upload { @holds(sent) == (old self).holds(sent) }
   }

@@ -22,6 +22,9 @@ import ./uploads
 // `State.rules` lets a lock go only in a change that does nothing else. Only this route makes one.
 claim never uses album.Album.unlock except [organizing.unlock]
 
+// The print standard changes only with a layout that the organizer sends.
+claim never uses album.Album.set_layout except [organizing.set_layout]
+
 fn add_routes(edit router: http.Router<Text>) {
   accounts.add_routes(edit router)
   booklets.add_routes(edit router)

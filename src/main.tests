@@ -299,6 +299,39 @@ test "a layout keeps whatever it leaves out of the standard" with scenarios {
   })
 }
 
+// A field that's none is left out.
+data GivenStandard is json.Json { min_dpi: printing.Dpi?, max_crop_percent: printing.CropPercent? }
+
+test "after any layouts, each part of the standard is the last that was given" (
+  layouts: [GivenStandard?; 4],
+) with scenarios {
+  set_time_limit(2m)
+  with_server(() => {
+    family = new_family()
+    var dpi = 300, percent = 20
+    for standard in layouts {
+      if standard is some(given) {
+        family.set_standard(json.encode(given))
+        dpi = given.min_dpi else dpi
+        percent = given.max_crop_percent else percent
+      } else {
+        expect family.lay_out(2).status() == 204
+      }
+
+      expect family.standard() == (dpi, percent)
+    }
+  })
+}
+
+test "when two parts of the standard are given at once, both are kept" with scenarios {
+  with_server(() => {
+    family = new_family()
+    parts: List<Text> = [`{"min_dpi":600}`, `{"max_crop_percent":5}`]
+    _ = simulate(only: [], () => tasks.map_index(2, i => family.set_standard(parts[i])))
+    expect family.standard() == (600, 5)
+  })
+}
+
 fn size_json(size: (Int, Int)) -> Text { "\{\"width_mm\":{size.0},\"height_mm\":{size.1}}" }
 
 // Sets a frame for each list of sizes, whose first is the main one. They're all on page 1.
