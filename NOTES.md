@@ -18,6 +18,7 @@ None.
 12. A photograph that's set aside is never printed, and nobody is asked for a copy of it.
 13. Setting a photograph aside deletes nothing.
 14. No picture keeps its frame when a branch with at least two fewer frames has an unused one that would do as well there, unless the organizer locked it.
+15. The print standard changes only when the organizer gives a new one.
 
 ## Other rules
 - A frame has a main size, and up to three other sizes in order of preference. They have the main size's limits, and needn't fit inside it. More than three, or the same size twice, gets 400.

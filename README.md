@@ -47,7 +47,7 @@ Organizers have accounts: `POST /join`, `POST /login`, `POST /logout` and `DELET
 |-|-|-|
 | `DELETE` (the booklet itself) | | Deletes it, with its files and keys |
 | `POST /guests`, `GET /guests`, `DELETE /guests/ID` | | Makes a guest's key, which is shown once; lists the guests; revokes a key |
-| `PUT /layout` | | Sets the frames, in reading order, and the standard, which is 300 dpi and 20% if it's left out. A frame's `width_mm` and `height_mm` are its main size, and it may have up to three `other_sizes`, in order of preference |
+| `PUT /layout` | | Sets the frames, in reading order, and the `standard`. Whatever is left out of that stays as it is, and a new booklet has 300 dpi and 20%. A frame's `width_mm` and `height_mm` are its main size, and it may have up to three `other_sizes`, in order of preference |
 | `POST /uploads?year=&branch=` | relatives | Takes a JPEG, PNG or TIFF as the body. `caption`, `width` and `height` are optional |
 | `GET /photographs` | relatives | Lists the photographs and their copies. Only the organizer's list has `is_set_aside` |
 | `GET /uploads/ID` | relatives, printer | Sends the original. The printer gets only those in the order |
@@ -81,6 +81,7 @@ These rules go by what the service has been told. Two files count as one photogr
 - The printer's order has the booklet's standard, and each frame's number, page and saved upload, size and crop, with that original's checksum, pixel size and orientation. A frame with no saved size, such as an empty one, has its main size. That each address in the order downloads the right file is only tested.
 - Each size that's worked out for a better copy can be uploaded, and would print well at a size that one of the booklet's frames offers. That `wanted` lists those requests, with those sizes, is only tested.
 - Nobody is asked for a copy while the booklet is at the printer.
+- Only a layout changes the print standard, and each part of it either stays or becomes what the layout gave. That a part which is given does change is only tested.
 - Marking a copy puts both uploads in one photograph, and saves the mark unless they were already together. Only a separation or a deletion parts copies. Marking and separating never lose an upload.
 - Marking and separating change no copy's `is_favorite` or `is_set_aside`, and every change to an album keeps each photograph a favorite, or set aside, just if one of its copies has true. The values that a `PATCH`, a deletion or an upgrade gives to the copies are only tested.
 - Taking back a mark leaves every other mark standing, with its two uploads together. When a copy is deleted, or is separated without a mark of its own, the other copies stay together and keep the marks between them. That a separation parts anything, and what becomes of that copy's marks, are only tested.

@@ -261,7 +261,9 @@ test "a layout sets the standard, and has to make sense" with scenarios {
 
     backward =
       `{"frames":[{"page":2,"width_mm":9,"height_mm":9},{"page":1,"width_mm":9,"height_mm":9}]}`
-    for bad in [backward, lenient.replace("150", "0")] {
+    no_standard = lenient.replace(`{"min_dpi":100}`, "null")
+    no_dpi = lenient.replace(`dpi":100`, `dpi":null`)
+    for bad in [backward, lenient.replace("150", "0"), no_standard, no_dpi] {
       expect organizer.put("{path}/layout", bad).status() == 400
     }
 

@@ -2,7 +2,8 @@
 import json { Json }
 import server/http { Request, Response, SignedIn }
 import server/verbs { Verbs }
-import ./album { Album, Changes, Layout, Lock, Refusal }
+import ./album { Album, Changes, Frames, Layout, Lock, Refusal }
+import ./printing { CropPercent, Dpi, Standard }
 import ./state { database }
 
 pub fn add_routes(edit router: http.Router<Text>) {
@@ -14,9 +15,33 @@ pub fn add_routes(edit router: http.Router<Text>) {
   router.write("DELETE /booklets/:booklet/uploads/:upload/copy-of", separate)
 }
 
-fn set_layout(caller: SignedIn<Text>, request: Request, booklet: Str, layout: Layout) -> Response {
+// Whatever is left out of the standard stays as the booklet has it.
+data NewStandard { min_dpi: Dpi? = none, max_crop_percent: CropPercent? = none }
+NewStandard is Json { null_is_none = false }
+
+data NewLayout is Json { standard: NewStandard = NewStandard {}, frames: Frames }
+
+fn NewStandard.applied_to(self, current: Standard) -> Standard {
+  Standard {
+    min_dpi: @min_dpi else current.min_dpi,
+    max_crop_percent: @max_crop_percent else current.max_crop_percent,
+  }
+}
+
+fn set_layout(caller: SignedIn<Text>, request: Request, booklet: Str, new: NewLayout) -> Response {
+  claim before Album.set_layout(current, layout) {
+    (was, now) = (current.layout.standard, layout.standard)
+    (now.min_dpi == was.min_dpi or now.min_dpi == new.standard.min_dpi)
+      and (now.max_crop_percent == was.max_crop_percent
+        or now.max_crop_percent == new.standard.max_crop_percent)
+  }
+
   database.write(request, caller, (state, tx) => {
-    state.organize(tx, booklet, it => it.set_layout(layout))
+    state.organize(tx, booklet, it => {
+      standard = new.standard.applied_to(it.layout.standard)
+      it.set_layout(Layout { standard, frames: new.frames })
+    })
+
     http.empty(204)
   })
 }
