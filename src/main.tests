@@ -1160,6 +1160,59 @@ test "whatever fails, an acknowledged approval is kept, and it's the plan that w
   })
 }
 
+// Why each frame is empty, or a dash if it isn't.
+fn Family.reasons_empty(self) -> List<Text> {
+  shown = @plan()
+  List.filled_by(shown.int_at("frames.size"), at => {
+    why = "frames.{at}.why_empty"
+    if shown.json_at(why) == "null" { "-" } else { shown.text_at("{why}.reason") }
+  })
+}
+
+test "the frames that a cover empties say which lock is in the way" with scenarios {
+  with_server(() => {
+    family = new_family()
+    Family { path, organizer, .. } = family
+    _ = family.lay_out(10)
+    for nth in 0..10 { _ = family.upload(1930 + 8 * nth, 1800, 1200) }
+    cover = family.upload(2020, 1800, 1200)
+    expect family.lock(1, cover).status() == 204
+    expect family.frames()[1..].all(it => it == "150x100")
+    expect family.reasons_empty() == ["-"] + List<Text>.filled(9, "locked_dates")
+
+    plan = family.plan()
+    for at in 1..10 {
+      explanation = plan.text_at("frames.{at}.why_empty.explanation")
+      expect explanation.contains("frame 1.") and explanation.contains("ignores_date")
+    }
+
+    _ = organizer.delete("{path}/locks/1")
+    undated = json.encode(Lock { upload: cover, ignores_date: true })
+    expect organizer.put("{path}/locks/1", undated).status() == 204
+    expect family.years().size == 10 and family.reasons_empty().all(it => it == "-")
+  })
+}
+
+test "an empty frame says whether anything fits, even after an approval, but not to the printer"
+    with scenarios {
+  with_server(() => {
+    family = new_family()
+    _ = family.offer([[(150, 100)], [(100, 150)], [(90, 90)]])
+    (late, early) = (family.upload(1990, 1800, 1200), family.upload(1950, 1200, 1800))
+    expect family.reasons_empty()[..2].sorted() == ["-", "out_of_order"]
+    expect family.reasons_empty()[2] == "nothing_fits"
+
+    _ = family.set_aside(early)
+    expect family.frames()[0] == "150x100 {late} 304"
+    expect family.reasons_empty() == ["-", "nothing_fits", "nothing_fits"]
+    expect family.approve(family.plan().int_at("revision")).status() == 204
+    expect family.reasons_empty() == ["-", "nothing_fits", "nothing_fits"]
+
+    order = family.printer.get("{family.path}/print-order")
+    expect order.status() == 200 and not order.contains("why_empty")
+  })
+}
+
 fn Family.set_aside(self, id: Str, is_set_aside: Bool = true) -> Reply {
   body = json.object().put("is_set_aside", is_set_aside).finish()
   @organizer.patch("{@path}/photographs/{id}", body)
