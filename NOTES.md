@@ -53,6 +53,7 @@ None.
 - A larger copy is wanted, with `helps` `include`, if it alone would fill one more frame or bring in one more favorite, at any size. Two requests may be for the same frame. The size is the least that would help, in the picture's proportions. Those are rounded to a pixel, unless the crop limit needs them exact. A copy that would be too large to upload isn't asked for. A booklet that has 2,000 uploads still asks, though the organizer has to delete one before it takes another.
 - Any other photograph that's placed, unlocked, at a size other than the main one is wanted with `helps` `main_size`, if a larger copy would print well at that frame's main size. These come last, in the order of their frames. A photograph has one request at most, and gets this one if the copy that it needs for `include` would be too large to upload.
 - An omitted favorite's reason takes every size into account, and is the first of these that applies: `set_aside`, `no_frames`, `wrong_shape`, `too_small`, `frames_locked`, `out_of_order` and `crowded_out`.
+- An empty frame's reason goes by the unused photographs that aren't set aside and would print well at one of its sizes. It's `nothing_fits` if there are none, `locked_dates` if one of them would be out of date order there with a lock, and otherwise `out_of_order`. The explanation for `locked_dates` names every such locked frame, and not just the nearest. The printer's order has no reasons.
 - An approval gets 409 if the album has changed since its revision. It may have empty frames. Until it's withdrawn, uploads and edits get 409, though the booklet can still be deleted.
 - If a key is revoked while its file is arriving, the file isn't added. The upload gets 401, or 504 if it's slow enough to be cut off. A download that has begun may finish.
 - Deleting an account ends its guests' keys at once. Its booklets are erased afterward.

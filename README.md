@@ -1,6 +1,6 @@
 # Photographs for a memorial booklet
 
-An HTTP drop box for a family's photographs. It fills a booklet's frames with them in life order, using only copies that print well. It tells the organizer why a favorite was left out, tells relatives which better copies would help, and gives the printer the chosen originals.
+An HTTP drop box for a family's photographs. It fills a booklet's frames with them in life order, using only copies that print well. It tells the organizer why a favorite was left out or a frame is empty, tells relatives which better copies would help, and gives the printer the chosen originals.
 
 ## Running it
 
@@ -55,7 +55,7 @@ Organizers have accounts: `POST /join`, `POST /login`, `POST /logout` and `DELET
 | `PATCH /photographs/ID` | | Changes `is_favorite`, `is_set_aside`, `year`, `branch` or `caption`. The ID is that of any copy, and the first two go to every copy that it has then. A photograph that's set aside is kept, but goes in no frame and isn't asked for. A locked one has to be unlocked first |
 | `PUT /uploads/ID/copy-of`, `DELETE` | | Marks it as the same picture as `{"upload": ID}`, or takes back its latest mark. With no mark of its own, it leaves alone |
 | `PUT /locks/FRAME`, `DELETE` | | Locks `{"upload": ID}` in a frame, or unlocks it. Add `"ignores_date": true` for a cover. It keeps the `size` that's given, or else the first at which it prints well |
-| `GET /plan` | | Shows each frame's picture, the size used, its resolution and crop, and all the `sizes` on offer, and explains each omitted favorite. After an approval, it's the plan that was approved |
+| `GET /plan` | | Shows each frame's picture, the size used, its resolution and crop, and all the `sizes` on offer, and explains each omitted favorite. A frame's `why_empty` is null if it's filled, and otherwise has a `reason` and an `explanation`. After an approval, it's the plan that was approved |
 | `GET /wanted` | relatives | Lists the pictures whose larger copy would help, with their branch, sender and the size needed. `helps` is `include` if the copy would fill a frame or bring in a favorite, and `main_size` if it would let a placed picture take its frame's main size. While the booklet is at the printer, the list is empty and `is_sent_to_print` is true |
 | `PUT /print-order`, `DELETE` | | Approves the plan of `{"revision": N}` and closes the booklet, or opens it again |
 | `GET /print-order` | printer | Lists each frame's approved size and its original, with its address, checksum and crop |
@@ -76,7 +76,7 @@ These rules go by what the service has been told. Two files count as one photogr
 
 **Proved about pictures and replies.** These proofs cover the functions that the routes call, and stop at a reply's fields. That each route passes on the right caller, booklet and request, saves the change and writes the JSON is only tested.
 - A picture that's accepted for one of a frame's sizes has the required resolution there after cropping, and loses no more than the allowed share. Its crop is inside it, and has that size's proportions to within a pixel. That every such picture is accepted is only tested.
-- In the plan that the organizer is sent, every favorite is either in a frame or listed with a reason and an explanation. That the reason is the right one is only tested.
+- In the plan that the organizer is sent, every favorite is either in a frame or listed with a reason and an explanation, and a frame has a `why_empty`, with both of those, just if it's empty. That each reason and explanation is the right one is only tested.
 - An approval saves a plan's uploads, sizes and crops unchanged, and the organizer's plan shows those until it's withdrawn. That this is the plan that the organizer looked at, and that approving an out-of-date one is refused, are only tested.
 - The printer's order has the booklet's standard, and each frame's number, page and saved upload, size and crop, with that original's checksum, pixel size and orientation. A frame with no saved size, such as an empty one, has its main size. That each address in the order downloads the right file is only tested.
 - Each size that's worked out for a better copy can be uploaded, and would print well at a size that one of the booklet's frames offers. That `wanted` lists those requests, with those sizes, is only tested.

@@ -245,7 +245,7 @@ test "the plan shows each frame's picture, resolution and crop" with scenarios {
     expect plan.json_at("frames.1.picture.crop")
       == `{"left":0,"top":125,"width":3000,"height":2000}`
     expect plan.json_at("frames.2")
-      == `{"number":3,"page":3,"width_mm":150,"height_mm":100,"sizes":[{"width_mm":150,"height_mm":100}],"picture":null,"lock":null}`
+      == `{"number":3,"page":3,"width_mm":150,"height_mm":100,"sizes":[{"width_mm":150,"height_mm":100}],"picture":null,"lock":null,"why_empty":{"reason":"nothing_fits","explanation":"No picture that's left would print well here."}}`
     expect family.relative.get("{family.path}/plan").status() == 403
   })
 }

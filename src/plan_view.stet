@@ -8,6 +8,7 @@ import ./planner { Search }
 import ./printing { Crop, FrameSize, Standard }
 import ./state { Booklet, ChosenPicture }
 import ./uploads { PhotographView }
+import ./vacancies { Vacancy }
 
 data PictureView is Json {
   upload: Text,
@@ -19,6 +20,8 @@ data PictureView is Json {
   crop: Crop,
 }
 
+data VacancyView is Json { reason: Text, explanation: Text }
+
 data FrameView {
   number: Int,
   page: Int,
@@ -27,6 +30,7 @@ data FrameView {
   sizes: List<FrameSize>,
   picture: PictureView?,
   lock: Lock?,
+  why_empty: VacancyView?,
 }
 
 FrameView is Json { writes_null = true }
@@ -48,6 +52,7 @@ pub fn PlanView.new(booklet: Booklet) -> PlanView {
   claim result.revision == booklet.revision
   claim shows_a_sound_plan(result, booklet.album)
   claim accounts_for_favorites(result, booklet.album)
+  claim accounts_for_empty_frames(result)
   claim if booklet.print_order is some(order) { shows_order(result, booklet.album, order) }
 
   Booklet { album, revision, print_order, .. } = booklet
@@ -62,10 +67,7 @@ pub fn PlanView.new(booklet: Booklet) -> PlanView {
     revision,
     is_sent_to_print: print_order is not none,
     standard: album.layout.standard,
-    frames: List.filled_by(
-      filled.placements.size,
-      at => frame_view(album, at, filled.placements[at]),
-    ),
+    frames: List.filled_by(filled.placements.size, at => frame_view(album, filled, at)),
     omitted_favorites: omitted.map(it => omission_view(album, it)),
   }
 }
@@ -83,8 +85,8 @@ fn picture_view(album: Album, placed: Placement) -> PictureView {
   }
 }
 
-fn frame_view(album: Album, at: Size, slot: Placement?) -> FrameView {
-  frame = album.layout.frames[at]
+fn frame_view(album: Album, filled: Plan, at: Size) -> FrameView {
+  (frame, slot) = (album.layout.frames[at], filled.placements[at])
   size = slot?.size else frame.main_size()
   FrameView {
     number: at + 1,
@@ -94,7 +96,14 @@ fn frame_view(album: Album, at: Size, slot: Placement?) -> FrameView {
     sizes: frame.sizes(),
     picture: slot.map(placed => picture_view(album, placed)),
     lock: album.locks.get(at),
+    why_empty: if slot is none { vacancy_view(Vacancy(album, filled, at)) } else { none },
   }
+}
+
+fn vacancy_view(vacancy: Vacancy) -> VacancyView {
+  claim result.reason != "" and result.explanation != ""
+
+  VacancyView { reason: vacancy.code(), explanation: vacancy.explanation() }
 }
 
 fn omission_view(album: Album, omission: Omission) -> OmissionView {
@@ -156,6 +165,16 @@ spec fn accounts_for_favorites(view: PlanView, album: Album) -> Bool {
     if photograph.details.is_favorite {
       is_in_a_frame(view, photograph)
         or any omitted in view.omitted_favorites { explains(omitted, photograph) }
+    }
+  }
+}
+
+spec fn accounts_for_empty_frames(view: PlanView) -> Bool {
+  every shown in view.frames {
+    if shown.why_empty is some(why) {
+      shown.picture is none and why.reason != "" and why.explanation != ""
+    } else {
+      shown.picture is not none
     }
   }
 }
