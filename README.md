@@ -124,5 +124,5 @@ The rule about uploads and originals is proved from an empty store onward, and n
 - Reading a picture's size from its file, refusing a file that's cut short, and the rest of what each reply says.
 - Each of a booklet's routes is tried as every role, another family, a revoked key and a stranger. A new route fails the tests until it's listed.
 - No reply tells another family that a picture was sent, or the printer what's in a picture that isn't in the order. A guest isn't told who else was invited, though relatives see the name of each picture's sender. No reply tells a relative that a photograph was set aside, unless that changes `wanted`.
-- Uploads and approvals survive crashes and races, a photograph isn't both set aside and locked or approved in a race, and deleted files are erased. test/largest.stet runs the largest booklet, file and chain of marks through the built server, and checks that with four sizes in each frame, the plan and `wanted` each answer within five seconds, before and after the placed pictures are set aside. slow/longest_texts.sh does so with the longest captions, and slow/year_spreads.sh with 1, 40 and 401 different years. Those two aren't part of the gate.
+- Uploads and approvals survive crashes and races, a photograph isn't both set aside and locked or approved in a race, and deleted files are erased. test/largest.stet runs the largest booklet, file and chain of marks through the built server, and checks that with four sizes in each frame, the plan and `wanted` each answer within five seconds, before and after the placed pictures are set aside, and when a lock empties the frames. slow/longest_texts.sh does so with the longest captions, and slow/year_spreads.sh with 1, 40 and 401 different years. Those two aren't part of the gate.
 - No lookup copies an album, which would make deleting a large booklet too slow.

@@ -1,7 +1,7 @@
 // Takes the built server through the largest booklet and the largest file that it allows, and
 // checks that the printer can collect that file after a crash, that frames of four sizes are
-// planned in time, even with their pictures set aside, that a mark can be taken back from the
-// longest chain of them, and that the booklet can be deleted.
+// planned in time, even with their pictures set aside or emptied by a lock, that a mark can be
+// taken back from the longest chain of them, and that the booklet can be deleted.
 // slow/longest_texts.sh runs it with a long BRANCH and CAPTION for each upload, and
 // slow/year_spreads.sh with the uploads spread over other numbers of YEARS.
 import exec
@@ -134,6 +134,21 @@ fn plan_with_pictures_set_aside(api: web.Client, booklet: Str) {
   if unlocked_pictures(api, booklet) != chosen { panic("a photograph wasn't brought back") }
 }
 
+// Gives the cover the last year that's allowed, and locks it again with its date.
+fn plan_behind_a_late_cover(api: web.Client, booklet: Str, cover: Str) {
+  _ = api.request("/booklets/{booklet}/locks/1", web.Request { method: "DELETE" })
+  send(api, "PATCH", "/booklets/{booklet}/photographs/{cover}", `{"year":2200}`)
+  send(api, "PUT", "/booklets/{booklet}/locks/1", json.object().put("upload", cover).finish())
+
+  plan = get_in_time(api, "/booklets/{booklet}/plan")
+  empty = plan.at("frames").items().filter(it => it.at("picture").json() == "null")
+  if empty.is_empty() or empty.any(it => it.at("why_empty").at("reason").text() != "locked_dates") {
+    panic("an empty frame isn't explained")
+  }
+
+  _ = get_in_time(api, "/booklets/{booklet}/wanted")
+}
+
 fn get_in_time(api: web.Client, path: Url) -> json.Doc {
   began = Clock.monotonic()
   reply = api.get(path)
@@ -211,6 +226,7 @@ fn main() {
   _ = api.request("/booklets/{booklet}/print-order", web.Request { method: "DELETE" })
   plan_with_four_sizes(api, booklet, frames)
   plan_with_pictures_set_aside(api, booklet)
+  plan_behind_a_late_cover(api, booklet, scan_id)
   take_back_from_chain(api, booklet, ids)
   _ = api.request("/booklets/{booklet}", web.Request { method: "DELETE" })
   if exec.stop(server, :term, 10s) is not :exited(0) { panic("the server didn't stop cleanly") }
