@@ -64,7 +64,7 @@ A crop is in pixels of the upright picture, so the printer first applies the fil
 
 ## How the pictures are chosen
 
-The plan fills as many frames as it can, then has as many favorites, and then as many main sizes. After that, branches take turns, counting their locked pictures. No unlocked picture keeps a frame that a branch with at least two fewer could fill as well, with the rest staying put.
+The plan fills as many frames as it can, then has as many favorites, and then as many main sizes. After that, branches take turns, counting their locked pictures. No unlocked picture keeps a frame that a branch with at least two fewer could fill as well, with the rest staying put. A fairer share that needs several pictures to move may be missed.
 
 **Decades come last.** Of the pictures whose branch is due a turn, the next is from the decade that has had the fewest turns in the whole booklet. If several have, it's the one farthest from any decade that has had more, and then the earliest. So 1930 to 2010 go 1930, 2010, 1970, 1950, 1990 and so on.
 

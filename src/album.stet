@@ -226,6 +226,8 @@ pub fn Album.remove(edit self, id: Str) {
   remaining = @photographs[at].copies
   if @favorite_copies.swap_remove(id) { give(edit @favorite_copies, remaining, true) }
   if @set_aside_copies.swap_remove(id) { give(edit @set_aside_copies, remaining, true) }
+
+  // No details have to change: this photograph keeps its values, and the others share no copy.
   spec was_sound = (old self).has_each_once() and (old self).follows_copies()
   prove if was_sound and not remaining.is_empty() {
     @photographs[at].follows(@favorite_copies, @set_aside_copies)

@@ -94,6 +94,7 @@ pub fn checked(album: Album, take placements: List<Placement?>) -> Plan? {
       every earlier in 0..later { may_both_stand(album, placements, earlier, later) }
     })
 
+  // These are the rules that take the longest to prove, so each is a step of its own.
   prove if is_sound { all_print_well(album, placements) }
   prove if is_sound { none_repeats(placements) }
   prove if is_sound { is_in_life_order(album, placements) }
