@@ -64,15 +64,31 @@ A crop is in pixels of the upright picture, so the printer first applies the fil
 
 ## How the pictures are chosen
 
-The plan fills as many frames as it can, then has as many favorites, and then as many main sizes. After that, branches take turns, counting their locked pictures. No unlocked picture keeps a frame that a branch with at least two fewer could fill as well, with the rest staying put. A fairer share that needs several pictures to move may be missed.
+The plan fills as many frames as it can, then has as many favorites, and then as many main sizes. A filled frame comes first because one recent favorite that only fits the first frame would otherwise leave the rest of the booklet empty. The organizer can still lock that favorite in. After those three, branches take turns, counting their locked pictures. No unlocked picture keeps a frame that a branch with at least two fewer could fill as well, with the rest staying put. A fairer share that needs several pictures to move may be missed.
 
 **Decades come last.** Of the pictures whose branch is due a turn, the next is from the decade that has had the fewest turns in the whole booklet. If several have, it's the one farthest from any decade that has had more, and then the earliest. So 1930 to 2010 go 1930, 2010, 1970, 1950, 1990 and so on.
 
 **That rule has a limit.** If all branches have sent the same decades, every picture suits every frame's main size, and nothing is locked or a favorite, then no decade gets a second frame while another has none, and two frames or more include the first and last decades. Otherwise a decade may be missed, since turns are given one at a time, without looking ahead, and a picture uses its decade's turn even if it then finds no frame. To be sure of a decade, lock one of its pictures.
 
-## What's proved, checked and tested
+## What it can't do
 
-These rules go by what the service has been told. Two files count as one photograph only once the organizer has marked them as copies. Until then both can be printed, and setting one aside doesn't keep the other out.
+**Look at the pictures before you approve a plan,** since the service reads a file's header and never its pixels.
+- It can't tell that two files show the same picture. Each upload is a separate photograph until the organizer marks it as a copy, even if it answers a request for a better one. Until then both can be printed, and setting one aside doesn't keep the other out.
+- It can't tell a small picture that someone has enlarged from a good scan, or notice damage inside a file.
+- It takes only JPEG, PNG and TIFF, so a phone's HEIC has to be exported first. A TIFF that starts with a thumbnail, as many cameras' raw files do, is taken at the thumbnail's size, and one whose pixels aren't square is measured as if they were. A JPEG with stray bytes in its header is refused as damaged.
+
+**Some mistakes aren't put right for you.**
+- A password can't be changed or reset, and `/logout` ends only the caller's session. An organizer who forgets theirs is shut out, and someone who has learned it can't be.
+- Withdrawing an order doesn't tell the printer, who may have collected it already. Tell them yourself.
+- Sending a file again doesn't mend an original that was damaged on the server's disk. Its download fails, but it stays in the plan. The organizer has to withdraw any order and delete the upload before it's sent again.
+- Sending a file again doesn't correct its year, branch or caption either. Only the organizer can do that.
+- Two spellings of a branch, such as O'Neil with a straight and a curly apostrophe, count as two branches until the organizer corrects one.
+
+**Relatives and the printer may learn more than you expect.** Originals are kept as they were sent, with any record of where they were taken. A relative is never told that a photograph is set aside, but may guess it when the requests change.
+
+**The size that's asked for is the least that would help,** so send the largest copy that you have, or you may be asked again for a larger one. Go by the size in `wanted`, since the one in an omitted favorite's explanation may be for a frame that's taken.
+
+## What's proved, checked and tested
 
 **Proved about pictures and replies.** These proofs cover the functions that the routes call, and stop at a reply's fields. That each route passes on the right caller, booklet and request, saves the change and writes the JSON is only tested.
 - A picture that's accepted for one of a frame's sizes has the required resolution there after cropping, and loses no more than the allowed share. Its crop is inside it, and has that size's proportions to within a pixel. That every such picture is accepted is only tested.
