@@ -5,9 +5,7 @@ import sha256
 import tasks
 import server/access_test { Customer }
 import server/request_search
-import server/scenarios {
-  Reply, TestClient, anonymous, as_user, becomes_true, day, kill, power_loss, start, wait,
-}
+import server/scenarios { Reply, TestClient, anonymous, as_user, kill, power_loss, start, wait }
 import server/two_worlds
 import ./album { Album, Changes, Details, Layout, Lock, Photograph }
 import ./better_copies
@@ -19,30 +17,27 @@ import ./sample_files { jpeg, png, tiff }
 import ./slow_model { best_score, looks_good, printed_dpi, sizes_of }
 import ./state { GuestRole }
 
-fn with_server(scenario: fn()) { scenarios.run(main, scenario) }
+// ## The server and its people
 
-fn sign_up(name: Str) -> TestClient {
+pub fn with_server(scenario: fn()) { scenarios.run(main, scenario) }
+
+pub fn sign_up(name: Str) -> TestClient {
   as_user(name).with_login(anonymous().post("/join", "name={name}&password={name}+password", :form))
 }
 
-fn log_in(name: Str) -> TestClient {
-  as_user(name)
-    .with_login(anonymous().post("/login", "name={name}&password={name}+password", :form))
-}
-
 // A booklet's path, and the people who work on it.
-data Family { path: Text, organizer: TestClient, relative: TestClient, printer: TestClient }
+pub data Family { path: Text, organizer: TestClient, relative: TestClient, printer: TestClient }
 
 // Returns the guest and their id.
-fn invite(organizer: TestClient, path: Str, name: Str, role: Str) -> (TestClient, Text) {
+pub fn invite(organizer: TestClient, path: Str, name: Str, role: Str) -> (TestClient, Text) {
   reply =
     organizer.post("{path}/guests", json.object().put("name", name).put("role", role).finish())
   (as_user(name).with_login(reply, token_at: "key"), reply.text_at("id"))
 }
 
-fn new_family(name: Str = "ann") -> Family { start_booklet(sign_up(name), name) }
+pub fn new_family(name: Str = "ann") -> Family { start_booklet(sign_up(name), name) }
 
-fn start_booklet(organizer: TestClient, name: Str) -> Family {
+pub fn start_booklet(organizer: TestClient, name: Str) -> Family {
   started = organizer.post("/booklets", json.object().put("title", "{name}'s mother").finish())
   path = "/booklets/{started.text_at("id")}"
   Family {
@@ -53,45 +48,204 @@ fn start_booklet(organizer: TestClient, name: Str) -> Family {
   }
 }
 
-test "a guest's key finds their booklet until it's revoked" with scenarios {
-  with_server(() => {
-    Family { path, organizer, .. } = new_family()
-    _ = organizer.post("/booklets", `{"title":"Another family"}`)
-    (dee, id) = invite(organizer, path, "Dee", "relative")
-    expect organizer.get("{path}/guests").int_at("guests.size") == 3
-    expect organizer.get("/booklets").int_at("booklets.size") == 2
-    expect dee.get("/booklets").int_at("booklets.size") == 1
-    expect dee.get("/booklets").text_at("booklets.0.title") == "ann's mother"
+// ## Sending pictures
 
-    expect organizer.delete("{path}/guests/{id}").status() == 204
-    expect dee.get("/booklets").status() == 401
-  })
-}
-
-test "a guest can't organize, and their key ends with the booklet" with scenarios {
-  with_server(() => {
-    Family { path, organizer, relative, printer } = new_family()
-    for guest in [relative, printer] {
-      expect guest.post("/booklets", `{"title":"Mine"}`).status() == 403
-      expect guest.post("{path}/guests", `{"name":"Eve","role":"relative"}`).status() == 403
-      expect guest.delete(path).status() == 403
-    }
-
-    expect organizer.delete(path).status() == 204
-    expect relative.get("/booklets").status() == 401
-  })
-}
-
-fn send(client: TestClient, path: Str, file: [u8], query: Str = "year=1950&branch=Hill") -> Reply {
+pub fn send(
+  client: TestClient,
+  path: Str,
+  file: [u8],
+  query: Str = "year=1950&branch=Hill",
+) -> Reply {
   client.call_with_bytes("POST", "{path}/uploads?{query}", file)
 }
 
 // A relative sends a picture that the booklet doesn't have yet. Returns its id.
-fn Family.upload(self, year: Int, width: Int, height: Int, branch: Str = "Hill") -> Text {
+pub fn Family.upload(self, year: Int, width: Int, height: Int, branch: Str = "Hill") -> Text {
   reply =
     send(@relative, @path, jpeg(width, height, "{year} {branch}"), "year={year}&branch={branch}")
   expect reply.status() == 201
   reply.text_at("id")
+}
+
+// A relative sends several different pictures of 1950. Returns their ids.
+pub fn Family.upload_many(self, count: Size, width: Int, height: Int, branch: Str) -> List<Text> {
+  List.filled_by(count, nth => {
+    file = jpeg(width, height, "{branch} {nth}")
+    send(@relative, @path, file, "year=1950&branch={branch}").text_at("id")
+  })
+}
+
+// ## The organizer's requests
+
+// Gives the booklet this many frames of 150 by 100 mm, one to a page.
+pub fn Family.lay_out(self, count: Size) -> Reply {
+  frames =
+    List.filled_by(count, at => printing.Frame { page: at + 1, width_mm: 150, height_mm: 100 })
+  @organizer.put("{@path}/layout", json.object().put("frames", frames).finish())
+}
+
+pub fn size_json(size: (Int, Int)) -> Text { "\{\"width_mm\":{size.0},\"height_mm\":{size.1}}" }
+
+// Sets a frame for each list of sizes, whose first is the main one. They're all on page 1.
+pub fn Family.offer(self, frames: [List<(Int, Int)>], min_dpi: Int = 300) -> Reply {
+  items = frames.map(
+    sizes => json.object()
+      .put("page", 1)
+      .put("width_mm", sizes[0].0)
+      .put("height_mm", sizes[0].1)
+      .raw("other_sizes", "[{sizes[1..].map(size_json).join(",")}]")
+      .finish()
+  )
+  layout = json.object().object("standard", json.object().put("min_dpi", min_dpi))
+  @organizer.put("{@path}/layout", layout.raw("frames", "[{items.join(",")}]").finish())
+}
+
+pub const three_sizes: List<(Int, Int)> = [(150, 100), (70, 100), (75, 50)]
+
+pub fn Family.favor(self, id: Str) {
+  expect @organizer.patch("{@path}/photographs/{id}", `{"is_favorite":true}`).status() == 204
+}
+
+pub fn Family.set_aside(self, id: Str, is_set_aside: Bool = true) -> Reply {
+  body = json.object().put("is_set_aside", is_set_aside).finish()
+  @organizer.patch("{@path}/photographs/{id}", body)
+}
+
+pub fn Family.mark_as_copy(self, id: Str, other: Str) -> Reply {
+  @organizer.put("{@path}/uploads/{id}/copy-of", json.object().put("upload", other).finish())
+}
+
+pub fn Family.separate(self, id: Str) -> Reply { @organizer.delete("{@path}/uploads/{id}/copy-of") }
+
+pub fn Family.lock(self, frame: Int, id: Str) -> Reply {
+  @organizer.put("{@path}/locks/{frame}", json.object().put("upload", id).finish())
+}
+
+pub fn Family.lock_at(self, frame: Int, id: Str, size: (Int, Int)) -> Reply {
+  body = json.object().put("upload", id).raw("size", size_json(size)).finish()
+  @organizer.put("{@path}/locks/{frame}", body)
+}
+
+pub fn Family.approve(self, revision: Int) -> Reply {
+  @organizer.put("{@path}/print-order", json.object().put("revision", revision).finish())
+}
+
+// ## Reading the replies
+
+pub fn Family.plan(self) -> Reply { @organizer.get("{@path}/plan") }
+
+// Each frame's size, and then its upload and resolution if it has a picture.
+pub fn Family.frames(self) -> List<Text> {
+  shown = @plan()
+  List.filled_by(shown.int_at("frames.size"), at => {
+    size = "{shown.int_at("frames.{at}.width_mm")}x{shown.int_at("frames.{at}.height_mm")}"
+    picture = "frames.{at}.picture"
+    if shown.json_at(picture) == "null" { return size }
+    "{size} {shown.text_at("{picture}.upload")} {shown.int_at("{picture}.dpi")}"
+  })
+}
+
+// The year of each frame's picture.
+pub fn Family.years(self) -> List<Int> {
+  shown = @plan()
+  List.filled_by(shown.int_at("frames.size"), at => shown.int_at("frames.{at}.picture.year"))
+}
+
+pub fn Family.omissions(self) -> List<Text> {
+  shown = @plan()
+  List.filled_by(shown.int_at("omitted_favorites.size"), at => {
+    item = "omitted_favorites.{at}"
+    id = shown.text_at("{item}.photograph.copies.0.id")
+    "{id} {shown.text_at("{item}.reason")}: {shown.text_at("{item}.explanation")}"
+  })
+}
+
+// Each photograph's copies and details, with a star if it's a favorite.
+pub fn Family.photographs(self) -> List<Text> {
+  listed = @relative.get("{@path}/photographs")
+  List.filled_by(listed.int_at("photographs.size"), at => {
+    item = "photographs.{at}"
+    count = listed.int_at("{item}.copies.size")
+    ids = List.filled_by(count, nth => listed.text_at("{item}.copies.{nth}.id"))
+    texts = ["branch", "caption"].map(it => listed.text_at("{item}.{it}"))
+    star = if listed.json_at("{item}.is_favorite") == "true" { "*" } else { "" }
+    "{ids.join("+")} {listed.int_at("{item}.year")} {texts.join(" ")}{star}"
+  })
+}
+
+// What the organizer's list says of each photograph, in life order.
+pub fn Family.are_set_aside(self) -> List<Bool> {
+  listed = @organizer.get("{@path}/photographs")
+  List.filled_by(
+    listed.int_at("photographs.size"),
+    at => json.decode<Bool>(listed.json_at("photographs.{at}.is_set_aside")),
+  )
+}
+
+// ## Booklets to start from
+
+// Lays out three frames, and sends a wedding picture, its scan and a favorite of a retirement.
+pub fn Family.wedding_and_retirement(self) -> (Text, Text, Text) {
+  _ = @lay_out(3)
+  a = send(@relative, @path, jpeg(1800, 1200), "year=1962&branch=Hill&caption=Wedding")
+  b = send(@relative, @path, jpeg(3600, 2400), "year=1963&branch=Diaz&caption=Wedding+scan")
+  c = send(@relative, @path, jpeg(2400, 1600), "year=1990&branch=Lee&caption=Retirement")
+  @favor(c.text_at("id"))
+  (a.text_at("id"), b.text_at("id"), c.text_at("id"))
+}
+
+// A family whose booklet has a locked picture and a spare one, so that every route has something to
+// name.
+pub fn busy_family(name: Str) -> Family {
+  family = new_family(name)
+  _ = family.lay_out(2)
+  expect family.lock(1, family.upload(1940, 3000, 2000)).status() == 204
+  _ = family.upload(1941, 300, 200)
+  family
+}
+
+// Builds this album through the routes. Returns the file that was sent for each upload's id.
+pub fn Family.rebuild(self, model: Album) -> Map<Text, List<u8>> {
+  expect @organizer.put("{@path}/layout", json.encode(model.layout)).status() == 204
+  var ids = Map<Text, Text>(), files = Map<Text, List<u8>>()
+  for photograph in model.photographs {
+    for sent in photograph.copies {
+      file = png(sent.pixels.width, sent.pixels.height, exif: "upload {sent.id}")
+      id = send(@relative, @path, file).text_at("id")
+      ids[sent.id] = id
+      files[id] = file
+      expect @mark_as_copy(id, ids[photograph.copies[0].id]).status() == 204
+    }
+
+    Details { year, branch, is_favorite, is_set_aside, .. } = photograph.details
+    changes = Changes { year, branch, caption: photograph.copies[0].id, is_favorite, is_set_aside }
+    address = "{@path}/photographs/{ids[photograph.copies[0].id]}"
+    expect @organizer.patch(address, json.encode(changes)).status() == 204
+  }
+
+  for at, lock in model.locks {
+    body = json.encode(Lock { ..lock, upload: ids[lock.upload] })
+    expect @organizer.put("{@path}/locks/{at + 1}", body).status() == 204
+  }
+
+  files
+}
+
+// `rebuild` captions each photograph with the model's id for it.
+pub fn photograph_at(reply: Reply, item: Str, model: Album) -> Photograph {
+  found = model.photographs.first_where(it => it.copies[0].id == reply.text_at("{item}.caption"))
+    else panic("there's no such photograph")
+  expect reply.int_at("{item}.year") == found.details.year
+  expect reply.text_at("{item}.branch") == found.details.branch
+  expect reply.json_at("{item}.is_favorite") == "{found.details.is_favorite}"
+  found
+}
+
+// ## Scenes
+
+fn log_in(name: Str) -> TestClient {
+  as_user(name)
+    .with_login(anonymous().post("/login", "name={name}&password={name}+password", :form))
 }
 
 test "an upload is measured, listed in life order, and kept as it was sent" with scenarios {
@@ -191,14 +345,6 @@ test "whatever fails, an acknowledged upload is kept and a retry doesn't add it 
   })
 }
 
-fn Family.favor(self, id: Str) {
-  expect @organizer.patch("{@path}/photographs/{id}", `{"is_favorite":true}`).status() == 204
-}
-
-fn Family.mark_as_copy(self, id: Str, other: Str) -> Reply {
-  @organizer.put("{@path}/uploads/{id}/copy-of", json.object().put("upload", other).finish())
-}
-
 test "the organizer marks favorites and copies, and corrects a year" with scenarios {
   with_server(() => {
     family = new_family()
@@ -221,15 +367,6 @@ test "the organizer marks favorites and copies, and corrects a year" with scenar
     expect relative.get("{path}/photographs").int_at("photographs.1.year") == 1955
   })
 }
-
-// Gives the booklet this many frames of 150 by 100 mm, one to a page.
-fn Family.lay_out(self, count: Size) -> Reply {
-  frames =
-    List.filled_by(count, at => printing.Frame { page: at + 1, width_mm: 150, height_mm: 100 })
-  @organizer.put("{@path}/layout", json.object().put("frames", frames).finish())
-}
-
-fn Family.plan(self) -> Reply { @organizer.get("{@path}/plan") }
 
 test "the plan shows each frame's picture, resolution and crop" with scenarios {
   with_server(() => {
@@ -334,24 +471,6 @@ test "when two parts of the standard are given at once, both are kept" with scen
   })
 }
 
-fn size_json(size: (Int, Int)) -> Text { "\{\"width_mm\":{size.0},\"height_mm\":{size.1}}" }
-
-// Sets a frame for each list of sizes, whose first is the main one. They're all on page 1.
-fn Family.offer(self, frames: [List<(Int, Int)>], min_dpi: Int = 300) -> Reply {
-  items = frames.map(
-    sizes => json.object()
-      .put("page", 1)
-      .put("width_mm", sizes[0].0)
-      .put("height_mm", sizes[0].1)
-      .raw("other_sizes", "[{sizes[1..].map(size_json).join(",")}]")
-      .finish()
-  )
-  layout = json.object().object("standard", json.object().put("min_dpi", min_dpi))
-  @organizer.put("{@path}/layout", layout.raw("frames", "[{items.join(",")}]").finish())
-}
-
-const three_sizes: List<(Int, Int)> = [(150, 100), (70, 100), (75, 50)]
-
 test "a frame may offer three other sizes, which needn't fit inside its main one" with scenarios {
   with_server(() => {
     family = new_family()
@@ -376,10 +495,6 @@ test "too many sizes, a repeated size or one that's out of range is refused" wit
     for others in refused { expect family.offer([[(150, 100)] + others]).status() == 400 }
     expect family.plan().body == before
   })
-}
-
-fn Family.lock(self, frame: Int, id: Str) -> Reply {
-  @organizer.put("{@path}/locks/{frame}", json.object().put("upload", id).finish())
 }
 
 test "a lock that would break a rule is refused" with scenarios {
@@ -424,22 +539,6 @@ test "a change that would disturb a lock is refused until it's unlocked" with sc
 
     expect organizer.delete("{path}/locks/2").status() == 204
     expect organizer.delete("{path}/uploads/{late}").status() == 204
-  })
-}
-
-fn Family.lock_at(self, frame: Int, id: Str, size: (Int, Int)) -> Reply {
-  body = json.object().put("upload", id).raw("size", size_json(size)).finish()
-  @organizer.put("{@path}/locks/{frame}", body)
-}
-
-// Each frame's size, and then its upload and resolution if it has a picture.
-fn Family.frames(self) -> List<Text> {
-  shown = @plan()
-  List.filled_by(shown.int_at("frames.size"), at => {
-    size = "{shown.int_at("frames.{at}.width_mm")}x{shown.int_at("frames.{at}.height_mm")}"
-    picture = "frames.{at}.picture"
-    if shown.json_at(picture) == "null" { return size }
-    "{size} {shown.text_at("{picture}.upload")} {shown.int_at("{picture}.dpi")}"
   })
 }
 
@@ -556,31 +655,6 @@ test "when an upload is locked and deleted at once, only one happens" with scena
 
     expect statuses == [204, 409] or statuses == [404, 204]
     expect family.plan().contains(id) == (statuses[0] == 204)
-  })
-}
-
-fn Family.separate(self, id: Str) -> Reply { @organizer.delete("{@path}/uploads/{id}/copy-of") }
-
-// Lays out three frames, and sends a wedding picture, its scan and a favorite of a retirement.
-fn Family.wedding_and_retirement(self) -> (Text, Text, Text) {
-  _ = @lay_out(3)
-  a = send(@relative, @path, jpeg(1800, 1200), "year=1962&branch=Hill&caption=Wedding")
-  b = send(@relative, @path, jpeg(3600, 2400), "year=1963&branch=Diaz&caption=Wedding+scan")
-  c = send(@relative, @path, jpeg(2400, 1600), "year=1990&branch=Lee&caption=Retirement")
-  @favor(c.text_at("id"))
-  (a.text_at("id"), b.text_at("id"), c.text_at("id"))
-}
-
-// Each photograph's copies and details, with a star if it's a favorite.
-fn Family.photographs(self) -> List<Text> {
-  listed = @relative.get("{@path}/photographs")
-  List.filled_by(listed.int_at("photographs.size"), at => {
-    item = "photographs.{at}"
-    count = listed.int_at("{item}.copies.size")
-    ids = List.filled_by(count, nth => listed.text_at("{item}.copies.{nth}.id"))
-    texts = ["branch", "caption"].map(it => listed.text_at("{item}.{it}"))
-    star = if listed.json_at("{item}.is_favorite") == "true" { "*" } else { "" }
-    "{ids.join("+")} {listed.int_at("{item}.year")} {texts.join(" ")}{star}"
   })
 }
 
@@ -704,15 +778,6 @@ test "a tiny favorite is explained, and a better copy is asked for until one tak
   })
 }
 
-fn Family.omissions(self) -> List<Text> {
-  shown = @plan()
-  List.filled_by(shown.int_at("omitted_favorites.size"), at => {
-    item = "omitted_favorites.{at}"
-    id = shown.text_at("{item}.photograph.copies.0.id")
-    "{id} {shown.text_at("{item}.reason")}: {shown.text_at("{item}.explanation")}"
-  })
-}
-
 test "the organizer is sent every kind of reason, in words" with scenarios {
   with_server(() => {
     family = new_family()
@@ -804,14 +869,6 @@ test "a picture at a small size is still asked for, until a scan gives it the ma
   })
 }
 
-// A relative sends several different pictures of 1950. Returns their ids.
-fn Family.upload_many(self, count: Size, width: Int, height: Int, branch: Str) -> List<Text> {
-  List.filled_by(count, nth => {
-    file = jpeg(width, height, "{branch} {nth}")
-    send(@relative, @path, file, "year=1950&branch={branch}").text_at("id")
-  })
-}
-
 // The branch of each frame's picture.
 fn Family.branches(self) -> List<Text> {
   shown = @plan()
@@ -852,12 +909,6 @@ test "a branch's locked pictures count toward its share" with scenarios {
   })
 }
 
-// The year of each frame's picture.
-fn Family.years(self) -> List<Int> {
-  shown = @plan()
-  List.filled_by(shown.int_at("frames.size"), at => shown.int_at("frames.{at}.picture.year"))
-}
-
 test "the booklet shows the whole life, when every branch has sent every decade" with scenarios {
   with_server(() => {
     family = new_family()
@@ -875,10 +926,6 @@ test "the booklet shows the whole life, when every branch has sent every decade"
     expect (family.years()[0], family.years()[2]) == (1930, 2010)
     expect Set.of(family.branches()).size == 3
   })
-}
-
-fn Family.approve(self, revision: Int) -> Reply {
-  @organizer.put("{@path}/print-order", json.object().put("revision", revision).finish())
 }
 
 test "the printer gets the approved originals, and no others" with scenarios {
@@ -933,43 +980,6 @@ test "the printer gets the sizes and crops that were approved, even after a rest
       expect order.json_at("frames.{at}.original.crop") == crop
     }
   })
-}
-
-// Builds this album through the routes. Returns the file that was sent for each upload's id.
-fn Family.rebuild(self, model: Album) -> Map<Text, List<u8>> {
-  expect @organizer.put("{@path}/layout", json.encode(model.layout)).status() == 204
-  var ids = Map<Text, Text>(), files = Map<Text, List<u8>>()
-  for photograph in model.photographs {
-    for sent in photograph.copies {
-      file = png(sent.pixels.width, sent.pixels.height, exif: "upload {sent.id}")
-      id = send(@relative, @path, file).text_at("id")
-      ids[sent.id] = id
-      files[id] = file
-      expect @mark_as_copy(id, ids[photograph.copies[0].id]).status() == 204
-    }
-
-    Details { year, branch, is_favorite, is_set_aside, .. } = photograph.details
-    changes = Changes { year, branch, caption: photograph.copies[0].id, is_favorite, is_set_aside }
-    address = "{@path}/photographs/{ids[photograph.copies[0].id]}"
-    expect @organizer.patch(address, json.encode(changes)).status() == 204
-  }
-
-  for at, lock in model.locks {
-    body = json.encode(Lock { ..lock, upload: ids[lock.upload] })
-    expect @organizer.put("{@path}/locks/{at + 1}", body).status() == 204
-  }
-
-  files
-}
-
-// `rebuild` captions each photograph with the model's id for it.
-fn photograph_at(reply: Reply, item: Str, model: Album) -> Photograph {
-  found = model.photographs.first_where(it => it.copies[0].id == reply.text_at("{item}.caption"))
-    else panic("there's no such photograph")
-  expect reply.int_at("{item}.year") == found.details.year
-  expect reply.text_at("{item}.branch") == found.details.branch
-  expect reply.json_at("{item}.is_favorite") == "{found.details.is_favorite}"
-  found
 }
 
 fn size_at(reply: Reply, at: Int) -> printing.FrameSize {
@@ -1211,20 +1221,6 @@ test "an empty frame says whether anything fits, even after an approval, but not
     order = family.printer.get("{family.path}/print-order")
     expect order.status() == 200 and not order.contains("why_empty")
   })
-}
-
-fn Family.set_aside(self, id: Str, is_set_aside: Bool = true) -> Reply {
-  body = json.object().put("is_set_aside", is_set_aside).finish()
-  @organizer.patch("{@path}/photographs/{id}", body)
-}
-
-// What the organizer's list says of each photograph, in life order.
-fn Family.are_set_aside(self) -> List<Bool> {
-  listed = @organizer.get("{@path}/photographs")
-  List.filled_by(
-    listed.int_at("photographs.size"),
-    at => json.decode<Bool>(listed.json_at("photographs.{at}.is_set_aside")),
-  )
 }
 
 test "a photograph that's set aside is kept, and only the organizer's list says so" with scenarios {
@@ -1528,73 +1524,6 @@ test "when a photograph is locked and set aside at once, only one happens" with 
   })
 }
 
-test "a booklet is started once for each idempotency key, even across a crash" with scenarios {
-  with_server(() => {
-    ann = sign_up("ann").with_header("idempotency-key", "k")
-    id = ann.post("/booklets", `{"title":"Rose"}`).text_at("id")
-    kill()
-    start([])
-    expect ann.post("/booklets", `{"title":"Rose"}`).text_at("id") == id
-  })
-}
-
-test "an old session needs the password to delete the account" with scenarios {
-  with_server(() => {
-    ann = sign_up("ann")
-    wait(day)
-    expect ann.delete("/me").status() == 403
-    expect ann.call("DELETE", "/me", `{"password":"ann password"}`).status() == 204
-  })
-}
-
-test "deleting a picture, a booklet or an account erases the files, and no others" with scenarios {
-  with_server(() => {
-    (ours, theirs) = (new_family("ann"), new_family("bo"))
-    id = send(ours.relative, ours.path, jpeg(9, 6, "our picture")).text_at("id")
-    _ = send(theirs.relative, theirs.path, jpeg(9, 6, "their picture"))
-    expect scenarios.count_files_containing("our picture") == 1
-
-    (path, status) = each(("{ours.path}/uploads/{id}", 404), (ours.path, 401), ("/me", 401))
-    expect ours.organizer.delete(path).status() == 204
-    expect becomes_true(1h, () => scenarios.count_files_containing("our picture") == 0)
-    expect ours.relative.get("{ours.path}/uploads/{id}").status() == status
-    expect scenarios.count_files_containing("their picture") == 1
-  })
-}
-
-test "all of a deleted account's booklets are erased, even if the power fails partway"
-    with scenarios {
-  with_server(() => {
-    organizer = sign_up("ann")
-    for _ in 0..3 {
-      Family { path, relative, .. } = start_booklet(organizer, "ann")
-      expect send(relative, path, jpeg(9, 6, "a picture in {path}")).status() == 201
-    }
-
-    scenarios.set_disk_fault(:slow(1s))
-    expect organizer.delete("/me").status() == 204
-    expect becomes_true(1m, () => scenarios.stored_rows("booklets").size < 3)
-    expect not scenarios.stored_rows("booklets").is_empty()
-    power_loss()
-    scenarios.set_disk_fault(:ok)
-    start([])
-    expect becomes_true(1h, () => scenarios.count_files_containing("a picture in") == 0)
-    expect scenarios.stored_rows("booklets").is_empty()
-  })
-}
-
-test "a guest can't download a picture once the organizer's account is deleted" with scenarios {
-  with_server(() => {
-    family = new_family()
-    id = family.upload(1950, 3000, 2000)
-
-    // The booklets are erased after the reply, and this makes that take a while.
-    scenarios.set_disk_fault(:slow(1s))
-    expect family.organizer.delete("/me").status() == 204
-    expect family.relative.get("{family.path}/uploads/{id}").status() == 401
-  })
-}
-
 // A route, a body that works for it, the status that it then gets, and the guests who may use it.
 data Route { text: Text, status: Int, body: Text = "", guests: List<GuestRole> = [] }
 
@@ -1731,20 +1660,6 @@ test "however a guest's access is ended, no route admits them after the reply" w
   })
 }
 
-test "a guest's key is no account" with scenarios {
-  with_server(() => {
-    Family { path, organizer, relative, printer } = new_family()
-    for guest in [relative, printer] {
-      expect guest.delete("/me").status() == 403
-      expect guest.post("/logout", "").status() == 409
-    }
-
-    expect organizer.get("{path}/guests").int_at("guests.size") == 2
-    expect anonymous().get("/booklets").status() == 401
-    expect anonymous().post("/booklets", `{"title":"Mine"}`).status() == 401
-  })
-}
-
 test "a key that's revoked while its file is arriving adds nothing" with scenarios {
   with_server(() => {
     Family { path, organizer, .. } = new_family()
@@ -1764,16 +1679,6 @@ test "a key that's revoked while its file is arriving adds nothing" with scenari
     expect statuses == [refusal, 204]
     expect organizer.get("{path}/photographs").int_at("photographs.size") == 0
   })
-}
-
-// A family whose booklet has a locked picture and a spare one, so that every route has something to
-// name.
-fn busy_family(name: Str) -> Family {
-  family = new_family(name)
-  _ = family.lay_out(2)
-  expect family.lock(1, family.upload(1940, 3000, 2000)).status() == 204
-  _ = family.upload(1941, 300, 200)
-  family
 }
 
 test "another family can't tell that a picture was sent" with scenarios {
