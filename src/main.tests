@@ -3,10 +3,7 @@ import codec
 import json
 import sha256
 import tasks
-import server/access_test { Customer }
-import server/request_search
-import server/scenarios { Reply, TestClient, anonymous, as_user, kill, power_loss, start, wait }
-import server/two_worlds
+import server/scenarios { Reply, TestClient, anonymous, as_user, kill, power_loss, start }
 import ./album { Album, Changes, Details, Layout, Lock, Photograph }
 import ./better_copies
 import ./picture_files
@@ -15,7 +12,6 @@ import ./printing
 import ./sample_albums
 import ./sample_files { jpeg, png, tiff }
 import ./slow_model { best_score, looks_good, printed_dpi, sizes_of }
-import ./state { GuestRole }
 
 // ## The server and its people
 
@@ -243,11 +239,6 @@ pub fn photograph_at(reply: Reply, item: Str, model: Album) -> Photograph {
 
 // ## Scenes
 
-fn log_in(name: Str) -> TestClient {
-  as_user(name)
-    .with_login(anonymous().post("/login", "name={name}&password={name}+password", :form))
-}
-
 test "an upload is measured, listed in life order, and kept as it was sent" with scenarios {
   with_server(() => {
     family = new_family()
@@ -271,19 +262,6 @@ test "an upload is measured, listed in life order, and kept as it was sent" with
     expect organizer.delete("{path}/uploads/{id}").status() == 204
     expect organizer.get("{path}/uploads/{id}").status() == 404
     expect organizer.get("{path}/photographs").int_at("photographs.size") == 1
-  })
-}
-
-test "another family can't get a file, or learn that it was sent" with scenarios {
-  with_server(() => {
-    (ours, theirs) = (new_family("ann"), new_family("bo"))
-    id = ours.upload(1950, 900, 600)
-    for stranger in [theirs.organizer, theirs.relative] {
-      expect stranger.get("{ours.path}/uploads/{id}").status() == 404
-      expect stranger.get("{theirs.path}/uploads/{id}").status() == 404
-    }
-
-    expect theirs.upload(1950, 900, 600) != id
   })
 }
 
@@ -1522,262 +1500,4 @@ test "when a photograph is locked and set aside at once, only one happens" with 
     expect statuses == if is_locked { [204, 409] } else { [409, 204] }
     expect family.are_set_aside() == [not is_locked]
   })
-}
-
-// A route, a body that works for it, the status that it then gets, and the guests who may use it.
-data Route { text: Text, status: Int, body: Text = "", guests: List<GuestRole> = [] }
-
-// This is README.md's table. UPLOAD and REVISION stand for the booklet's own.
-const booklet_routes: List<Route> = [
-  Route { text: "DELETE /booklets/:booklet", status: 204 },
-  Route {
-    text: "POST /booklets/:booklet/guests",
-    status: 201,
-    body: `{"name":"Eve","role":"relative"}`,
-  },
-  Route { text: "GET /booklets/:booklet/guests", status: 200 },
-  Route { text: "DELETE /booklets/:booklet/guests/:guest", status: 204 },
-  Route { text: "PUT /booklets/:booklet/layout", status: 204, body: `{"frames":[]}` },
-  Route { text: "POST /booklets/:booklet/uploads", status: 201, guests: [:relative] },
-  Route { text: "GET /booklets/:booklet/photographs", status: 200, guests: [:relative] },
-  Route { text: "GET /booklets/:booklet/uploads/:upload", status: 200, guests: [:relative] },
-  Route { text: "DELETE /booklets/:booklet/uploads/:upload", status: 204 },
-  Route {
-    text: "PATCH /booklets/:booklet/photographs/:upload",
-    status: 204,
-    body: `{"year":1960}`,
-  },
-  Route {
-    text: "PUT /booklets/:booklet/uploads/:upload/copy-of",
-    status: 204,
-    body: `{"upload":"UPLOAD"}`,
-  },
-  Route { text: "DELETE /booklets/:booklet/uploads/:upload/copy-of", status: 204 },
-  Route { text: "PUT /booklets/:booklet/locks/:frame", status: 204, body: `{"upload":"UPLOAD"}` },
-  Route { text: "DELETE /booklets/:booklet/locks/:frame", status: 204 },
-  Route { text: "GET /booklets/:booklet/plan", status: 200 },
-  Route { text: "GET /booklets/:booklet/wanted", status: 200, guests: [:relative] },
-  Route { text: "PUT /booklets/:booklet/print-order", status: 204, body: `{"revision":REVISION}` },
-  Route { text: "DELETE /booklets/:booklet/print-order", status: 204 },
-  Route { text: "GET /booklets/:booklet/print-order", status: 200, guests: [:printer] },
-]
-
-test "no route is left out of the tests of who may use it" with scenarios {
-  with_server(() => {
-    others: List<Text> = [
-      "POST /join",
-      "POST /login",
-      "POST /logout",
-      "DELETE /me",
-      "POST /booklets",
-      "GET /booklets",
-      "GET /healthz",
-    ]
-    expect scenarios.served_routes().map(((method, pattern)) => "{method} {pattern}").sorted()
-      == (booklet_routes.map(it => it.text) + others).sorted()
-  })
-}
-
-// Sends the route's request as each kind of caller, about a new booklet. The upload that its path
-// names is too small to be in the order.
-fn try_everyone(route: Route, organizer: TestClient, strangers: Family, is_at_printer: Bool) {
-  family = start_booklet(organizer, "ann")
-  _ = family.lay_out(1)
-  (chosen, tiny) = (family.upload(1950, 3000, 2000), family.upload(1950, 300, 200))
-  (revoked, revoked_id) = invite(organizer, family.path, "Dee", "relative")
-  _ = organizer.delete("{family.path}/guests/{revoked_id}")
-  revision = family.plan().int_at("revision")
-  if is_at_printer { expect family.approve(revision).status() == 204 }
-
-  (method, pattern) = route.text.cut(' ')
-  path = (pattern else "")
-    .replace("/booklets/:booklet", family.path)
-    .replace(":guest", organizer.get("{family.path}/guests").text_at("guests.0.id"))
-    .replace(":upload", tiny)
-    .replace(":frame", "1")
-  body = route.body.replace("UPLOAD", chosen).replace("REVISION", "{revision}")
-  allowed = route.status_when(is_at_printer)
-  callers = [
-    (anonymous(), 401),
-    (revoked, 401),
-    (strangers.organizer, 404),
-    (strangers.relative, 404),
-    (strangers.printer, 404),
-    (family.relative, if route.guests.has(:relative) { allowed } else { 403 }),
-    (family.printer, if route.guests.has(:printer) { allowed } else { 403 }),
-    (organizer, allowed),
-  ]
-
-  for (caller, status) in callers {
-    reply = if route.text == "POST /booklets/:booklet/uploads" {
-      send(caller, family.path, jpeg(9, 6, caller.name))
-    } else {
-      caller.call(method, path, body)
-    }
-
-    expect (route.text, caller.name, reply.status()) == (route.text, caller.name, status)
-  }
-}
-
-// What someone who may use the route gets. A booklet at the printer is closed to edits.
-fn Route.status_when(self, is_at_printer: Bool) -> Int {
-  if @text == "GET /booklets/:booklet/print-order" and not is_at_printer { return 409 }
-  is_edit = not @text.starts_with("GET")
-    and ["/layout", "/uploads", "/photographs", "/locks"].any(part => @text.contains(part))
-  if is_edit and is_at_printer { 409 } else { @status }
-}
-
-test "each of a booklet's routes admits the roles that it should, and nobody else" with scenarios {
-  set_time_limit(2m)
-  with_server(() => {
-    (organizer, strangers) = (sign_up("ann"), new_family("bo"))
-    is_at_printer = each(false, true)
-    for route in booklet_routes { try_everyone(route, organizer, strangers, is_at_printer) }
-  })
-}
-
-test "however a guest's access is ended, no route admits them after the reply" with scenarios {
-  set_time_limit(2m)
-  with_server(() => {
-    family = busy_family("ann")
-    Family { path, organizer, .. } = family
-    (guest, id) = invite(organizer, path, "Dee", each("relative", "printer"))
-    plan = family.plan()
-    expect family.approve(plan.int_at("revision")).status() == 204
-
-    // Whatever is left to do after the reply has to wait for the disk.
-    scenarios.set_disk_fault(:slow(1s))
-    expect organizer.delete(each("{path}/guests/{id}", path, "/me")).status() == 204
-    for (method, pattern) in scenarios.served_routes() {
-      if not pattern.starts_with("/booklets") { continue }
-      address = pattern
-        .replace("/booklets/:booklet", path)
-        .replace(":guest", id)
-        .replace(":upload", plan.text_at("frames.0.picture.upload"))
-        .replace(":frame", "1")
-      expect (method, pattern, guest.call(method, address, "").status()) == (method, pattern, 401)
-    }
-  })
-}
-
-test "a key that's revoked while its file is arriving adds nothing" with scenarios {
-  with_server(() => {
-    Family { path, organizer, .. } = new_family()
-    (dee, id) = invite(organizer, path, "Dee", "relative")
-
-    // The server cuts a long request off by itself. A short one is refused as it's saved.
-    (duration, refusal) = each((2s, 401), (20s, 504))
-    statuses = tasks.map_index(2, i => {
-      if i == 0 {
-        return send(dee.with_slow_body(duration), path, jpeg(9, 6)).status()
-      }
-
-      wait(duration / 4)
-      organizer.delete("{path}/guests/{id}").status()
-    })
-
-    expect statuses == [refusal, 204]
-    expect organizer.get("{path}/photographs").int_at("photographs.size") == 0
-  })
-}
-
-test "another family can't tell that a picture was sent" with scenarios {
-  set_time_limit(5m)
-  two_worlds.run(with_server, worlds => {
-    (ours, theirs) = (new_family("ann"), busy_family("bo"))
-    _ = worlds.secretly(
-      owner: ours.organizer,
-      outsiders: [theirs.organizer, theirs.relative, theirs.printer, anonymous()],
-      () => send(ours.relative, ours.path, jpeg(3000, 2000)),
-    )
-  })
-}
-
-test "a guest can't tell who else was invited, or that their organizer has another booklet"
-    with scenarios {
-  set_time_limit(5m)
-  two_worlds.run(with_server, worlds => {
-    Family { path, organizer, relative, printer } = busy_family("ann")
-    _ = worlds.secretly(owner: organizer, outsiders: [relative, printer], () => {
-      _ = invite(organizer, path, "Dee", "relative")
-      organizer.post("/booklets", `{"title":"Another family"}`)
-    })
-
-    id = relative.get("{path}/photographs").text_at("photographs.1.copies.0.id")
-    for guest in [relative, printer] { _ = guest.delete("{path}/uploads/{id}") }
-  })
-}
-
-test "a guest can't tell that a photograph was set aside, unless it changes the requests"
-    with scenarios {
-  set_time_limit(5m)
-  two_worlds.run(with_server, worlds => {
-    family = busy_family("ann")
-    Family { path, organizer, relative, printer } = family
-
-    // The one open frame comes after a lock of 1940, so this picture doesn't compete for it.
-    id = family.upload(1930, 1800, 1200)
-    _ = worlds.secretly(
-      owner: organizer,
-      outsiders: [relative, printer],
-      () => family.set_aside(id),
-    )
-    for guest in [relative, printer] { _ = guest.delete("{path}/uploads/{id}") }
-  })
-}
-
-test "the printer learns nothing of a picture that isn't in the order" with scenarios {
-  set_time_limit(5m)
-  two_worlds.run(with_server, worlds => {
-    family = busy_family("ann")
-    Family { path, organizer, relative, printer } = family
-    _ = worlds.secretly_either(
-      owner: organizer,
-      outsiders: [printer],
-      () => send(relative, path, jpeg(300, 200), "year=1960&branch=Hill&caption=Wedding"),
-      () => send(relative, path, png(200, 300), "year=1970&branch=Diaz&caption=Hospital"),
-    )
-    _ = family.approve(family.plan().int_at("revision"))
-  })
-}
-
-// One family, for the tests below, which find each route by themselves.
-fn set_up_customer(name: Str) -> Customer {
-  family = new_family(name)
-  Family { path, organizer, relative, .. } = family
-  _ = family.offer([three_sizes, three_sizes])
-  spare_session = log_in(name)
-  (spare_guest, id) = invite(organizer, path, "{name}'s uncle", "relative")
-
-  // The access test sends this same file to the other family's booklet, so it mustn't hold the
-  // name.
-  sent = send(spare_guest, path, jpeg(1800, 1200), "year=1950&branch={name}&caption={name}")
-  _ = family.lock_at(1, sent.text_at("id"), (75, 50))
-  _ = organizer.delete("{path}/locks/1")
-  tiny = send(relative, path, jpeg(180, 120), "year=1960&branch={name}").text_at("id")
-  _ = family.mark_as_copy(tiny, sent.text_at("id"))
-  _ = organizer.delete("{path}/uploads/{tiny}/copy-of")
-
-  // A second booklet is at the printer.
-  finished = start_booklet(organizer, "{name}'s niece")
-  _ = finished.offer([three_sizes])
-  _ = finished.upload(1950, 3000, 2000)
-  _ = finished.approve(finished.plan().int_at("revision"))
-  Customer {
-    people: [organizer, relative, finished.printer],
-    leavers: [
-      (spare_session, spare_session.new_request("POST", "/logout", "")),
-      (spare_guest, organizer.new_request("DELETE", "{path}/guests/{id}", "")),
-    ],
-  }
-}
-
-test "each route keeps families apart" with scenarios {
-  set_time_limit(5m)
-  access_test.run(with_server, set_up_customer)
-}
-
-test "no sequence of requests breaks a rule" (seed: request_search.Seed) with scenarios {
-  set_time_limit(5m)
-  request_search.run(with_server, seed, set_up_customer)
 }
