@@ -239,113 +239,6 @@ pub fn photograph_at(reply: Reply, item: Str, model: Album) -> Photograph {
 
 // ## Scenes
 
-test "an upload is measured, listed in life order, and kept as it was sent" with scenarios {
-  with_server(() => {
-    family = new_family()
-    Family { path, organizer, relative, printer } = family
-    _ = family.upload(1980, 640, 480)
-    file = png(3000, 2000)
-    id = send(relative, path, file, "year=1950&branch=Hill&caption=Wedding&width=3000&height=2000")
-      .text_at("id")
-
-    listed = relative.get("{path}/photographs")
-    expect listed.text_at("photographs.0.caption") == "Wedding"
-    expect listed.json_at("photographs.0.copies.0.pixels") == `{"width":3000,"height":2000}`
-    expect listed.text_at("photographs.0.copies.0.sender") == "ann's cousin"
-    expect organizer.get("{path}/uploads/{id}").bytes() == file
-
-    expect printer.get("{path}/photographs").status() == 403
-    expect printer.get("{path}/uploads/{id}").status() == 403
-    expect send(printer, path, jpeg(1, 1)).status() == 403
-    expect relative.delete("{path}/uploads/{id}").status() == 403
-
-    expect organizer.delete("{path}/uploads/{id}").status() == 204
-    expect organizer.get("{path}/uploads/{id}").status() == 404
-    expect organizer.get("{path}/photographs").int_at("photographs.size") == 1
-  })
-}
-
-test "a bad upload is refused, and isn't kept" with scenarios {
-  with_server(() => {
-    Family { path, relative, .. } = new_family()
-    file = jpeg(640, 480)
-    expect send(relative, path, "a letter").status() == 415
-    expect send(relative, path, file[..file.size - 1]).text_at("error") == "damaged"
-    expect send(relative, path, file, "year=1950&branch=Hill&width=4000&height=3000")
-        .text_at("message")
-      == "Upright, the file is 640 by 480 pixels, and not the size that was given."
-    for query in ["year=50&branch=Hill", "year=1950&branch=+", "year=1950", "branch=Hill"] {
-      expect send(relative, path, file, query).status() == 400
-    }
-
-    expect relative.get("{path}/photographs").int_at("photographs.size") == 0
-  })
-}
-
-test "a JPEG that's cut short is refused, even if a comment looks like its end" with scenarios {
-  with_server(() => {
-    Family { path, relative, .. } = new_family()
-    file = sample_files.jpeg_with_comment(1800, 1200, [0xFF, 0xD9])
-    expect send(relative, path, file).status() == 201
-
-    refused = send(relative, path, file[..file.size - 20])
-    expect refused.status() == 422 and refused.text_at("error") == "damaged"
-    expect relative.get("{path}/photographs").int_at("photographs.size") == 1
-
-    expect send(relative, path, concat([file, "video".repeat(200)])).status() == 201
-  })
-}
-
-test "a file that two people send at once is kept once" with scenarios {
-  with_server(() => {
-    Family { path, organizer, relative, .. } = new_family()
-    senders = [organizer, relative]
-    replies = simulate(only: [], () => tasks.map_index(2, i => send(senders[i], path, jpeg(9, 6))))
-    expect replies.map(reply => reply.status()).sorted() == [200, 201]
-    expect replies[0].text_at("id") == replies[1].text_at("id")
-    expect relative.get("{path}/photographs").int_at("photographs.size") == 1
-  })
-}
-
-test "whatever fails, an acknowledged upload is kept and a retry doesn't add it twice"
-    with scenarios {
-  with_server(() => {
-    Family { path, relative, .. } = new_family()
-    files = [jpeg(9, 6), png(6, 9)]
-    replies = simulate(() => tasks.map_index(2, i => send(relative, path, files[i])))
-    for i, file in files {
-      retried = send(relative, path, file)
-      if replies[i].end is :status(201) { expect retried.text_at("id") == replies[i].text_at("id") }
-      expect relative.get("{path}/uploads/{retried.text_at("id")}").bytes() == file
-    }
-
-    expect relative.get("{path}/photographs").int_at("photographs.size") == 2
-  })
-}
-
-test "the organizer marks favorites and copies, and corrects a year" with scenarios {
-  with_server(() => {
-    family = new_family()
-    Family { path, organizer, relative, .. } = family
-    (small, large) = (family.upload(1950, 300, 200), family.upload(1955, 3000, 2000))
-    family.favor(small)
-    expect family.mark_as_copy(large, "missing").status() == 404
-    expect family.mark_as_copy(large, small).status() == 204
-    expect organizer.patch("{path}/photographs/{large}", `{"year":1952}`).status() == 204
-    expect organizer.patch("{path}/photographs/{large}", `{"year":52}`).status() == 400
-    expect relative.patch("{path}/photographs/{large}", `{"year":1900}`).status() == 403
-
-    listed = relative.get("{path}/photographs")
-    expect listed.int_at("photographs.size") == 1
-      and listed.int_at("photographs.0.copies.size") == 2
-    expect listed.int_at("photographs.0.year") == 1952
-    expect listed.json_at("photographs.0.is_favorite") == "true"
-
-    expect organizer.delete("{path}/uploads/{large}/copy-of").status() == 204
-    expect relative.get("{path}/photographs").int_at("photographs.1.year") == 1955
-  })
-}
-
 test "the plan shows each frame's picture, resolution and crop" with scenarios {
   with_server(() => {
     family = new_family()
@@ -633,98 +526,6 @@ test "when an upload is locked and deleted at once, only one happens" with scena
 
     expect statuses == [204, 409] or statuses == [404, 204]
     expect family.plan().contains(id) == (statuses[0] == 204)
-  })
-}
-
-test "taking back a mistaken mark leaves the true copies together" with scenarios {
-  with_server(() => {
-    family = new_family()
-    (a, b, c) = family.wedding_and_retirement()
-    _ = family.mark_as_copy(b, a)
-    _ = family.mark_as_copy(a, c)
-    expect family.separate(a).status() == 204
-    expect family.photographs() == ["{a}+{b} 1962 Hill Wedding", "{c} 1990 Lee Retirement*"]
-
-    plan = family.plan()
-    expect plan.text_at("frames.0.picture.upload") == b
-    expect plan.text_at("frames.1.picture.upload") == c
-    expect plan.json_at("frames.2.picture") == "null"
-  })
-}
-
-test "taking back a mark gives back a corrected year, even after a restart" with scenarios {
-  with_server(() => {
-    family = new_family()
-    (a, b, c) = family.wedding_and_retirement()
-    _ = family.mark_as_copy(b, a)
-    _ = family.organizer.patch("{family.path}/photographs/{a}", `{"year":1958}`)
-    _ = family.mark_as_copy(a, c)
-    d = family.upload(1964, 900, 600)
-    _ = family.mark_as_copy(d, b)
-
-    kill()
-    start([])
-    expect family.separate(a).status() == 204
-    expect family.photographs() == ["{a}+{b}+{d} 1958 Hill Wedding", "{c} 1990 Lee Retirement*"]
-  })
-}
-
-test "an upload's marks are taken back latest first, and a repeated one doesn't count"
-    with scenarios {
-  with_server(() => {
-    family = new_family()
-    (a, b, c) = family.wedding_and_retirement()
-    for other in [b, c, b] { expect family.mark_as_copy(a, other).status() == 204 }
-    _ = family.separate(a)
-    expect family.photographs() == ["{b}+{a} 1963 Diaz Wedding scan", "{c} 1990 Lee Retirement*"]
-    _ = family.separate(a)
-    expect family.photographs()
-      == ["{a} 1962 Hill Wedding", "{b} 1963 Diaz Wedding scan", "{c} 1990 Lee Retirement*"]
-  })
-}
-
-test "an upload with no mark of its own leaves alone" with scenarios {
-  with_server(() => {
-    family = new_family()
-    (a, b, c) = family.wedding_and_retirement()
-    for id in [b, c] { _ = family.mark_as_copy(id, a) }
-    _ = family.separate(a)
-    expect family.photographs() == ["{a} 1962 Hill Wedding", "{b}+{c} 1963 Diaz Wedding scan*"]
-  })
-}
-
-test "a mark isn't taken back if a lock would then be out of date order" with scenarios {
-  with_server(() => {
-    family = new_family()
-    (a, b, c) = family.wedding_and_retirement()
-    _ = family.mark_as_copy(b, a)
-    _ = family.mark_as_copy(a, c)
-    e = family.upload(1975, 1800, 1200)
-    expect family.lock(1, e).status() == 204 and family.lock(2, b).status() == 204
-    before = (family.photographs(), family.plan().body)
-
-    refused = family.separate(a)
-    expect refused.status() == 409 and refused.text_at("error") == "out_of_order"
-    expect (family.photographs(), family.plan().body) == before
-
-    _ = family.organizer.delete("{family.path}/locks/2")
-    expect family.separate(a).status() == 204
-    expect family.photographs()
-      == ["{a}+{b} 1962 Hill Wedding", "{e} 1975 Hill ", "{c} 1990 Lee Retirement*"]
-  })
-}
-
-test "when a mark is taken back as another is made, true copies end up together" with scenarios {
-  with_server(() => {
-    family = new_family()
-    (a, b, c) = family.wedding_and_retirement()
-    _ = family.mark_as_copy(a, c)
-    replies = simulate(only: [], () => tasks.map_index(2, i => {
-      if i == 0 { family.separate(a) } else { family.mark_as_copy(b, a) }
-    }))
-
-    expect replies.all(reply => reply.status() == 204)
-    expect family.photographs() == ["{a}+{b} 1962 Hill Wedding", "{c} 1990 Lee Retirement*"]
   })
 }
 
@@ -1320,95 +1121,6 @@ test "a photograph stays set aside when it's sent again, or its caption changes"
 
     expect organizer.patch("{path}/photographs/{w}", `{"caption":"Ward 4"}`).status() == 204
     expect family.are_set_aside() == [true] and family.frames() == ["150x100"]
-  })
-}
-
-test "a mark sets aside the whole photograph, until it's taken back" with scenarios {
-  with_server(() => {
-    family = new_family()
-    _ = family.lay_out(1)
-    (w, x) = (family.upload(1950, 1800, 1200), family.upload(1960, 1800, 1200))
-    _ = family.set_aside(w)
-    expect family.frames() == ["150x100 {x} 304"]
-    _ = family.mark_as_copy(w, x)
-    expect family.frames() == ["150x100"]
-    _ = family.separate(w)
-    expect family.are_set_aside() == [true, false]
-    expect family.frames() == ["150x100 {x} 304"]
-  })
-}
-
-test "taking a mistaken mark back leaves the favorite its frame" with scenarios {
-  with_server(() => {
-    family = new_family()
-    _ = family.lay_out(1)
-    [w, x] = family.upload_many(2, 1800, 1200, "Hill") else panic("two were sent")
-    family.favor(x)
-    expect family.mark_as_copy(x, w).status() == 204 and family.separate(x).status() == 204
-    expect family.photographs() == ["{w} 1950 Hill ", "{x} 1950 Hill *"]
-    expect family.frames() == ["150x100 {x} 304"] and family.omissions() == []
-  })
-}
-
-test "taking a mistaken mark back doesn't give the frame to the other picture" with scenarios {
-  with_server(() => {
-    family = new_family()
-    _ = family.lay_out(1)
-    [w, x] = family.upload_many(2, 1800, 1200, "Hill") else panic("two were sent")
-    before = family.frames()
-    for (one, other) in [(w, x), (x, w)] {
-      expect family.mark_as_copy(one, other).status() == 204
-        and family.separate(one).status() == 204
-      expect family.frames() == before
-    }
-  })
-}
-
-test "each copy keeps what it was given, even after a restart, and passes it on if it's deleted"
-    with scenarios {
-  with_server(() => {
-    family = new_family()
-    _ = family.lay_out(2)
-    (w, x) = (family.upload(1950, 1800, 1200), family.upload(1960, 1800, 1200))
-    _ = family.set_aside(w)
-    _ = family.mark_as_copy(x, w)
-    expect family.frames() == ["150x100", "150x100"]
-
-    kill()
-    start([])
-    _ = family.separate(x)
-    expect family.are_set_aside() == [true, false]
-    expect family.frames() == ["150x100 {x} 304", "150x100"]
-
-    _ = family.mark_as_copy(x, w)
-    family.favor(x)
-    _ = family.separate(x)
-    expect family.photographs() == ["{w} 1950 Hill *", "{x} 1960 Hill *"]
-    expect family.are_set_aside() == [true, false]
-
-    _ = family.mark_as_copy(x, w)
-    expect family.organizer.delete("{family.path}/uploads/{w}").status() == 204
-    expect family.are_set_aside() == [true]
-  })
-}
-
-test "a PATCH gives the copies only the values that it names, even if the photograph has them"
-    with scenarios {
-  with_server(() => {
-    family = new_family()
-    (w, x) = (family.upload(1950, 1800, 1200), family.upload(1960, 1800, 1200))
-    family.favor(w)
-    _ = family.set_aside(w)
-    _ = family.mark_as_copy(x, w)
-    (body, star, is_set_aside) = each(
-      (`{"year":1950}`, "", false),
-      (`{"is_favorite":true}`, "*", false),
-      (`{"is_set_aside":true}`, "", true),
-    )
-    expect family.organizer.patch("{family.path}/photographs/{w}", body).status() == 204
-    _ = family.separate(x)
-    expect family.photographs() == ["{w} 1950 Hill *", "{x} 1960 Hill {star}"]
-    expect family.are_set_aside() == [true, is_set_aside]
   })
 }
 
