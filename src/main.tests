@@ -3,7 +3,6 @@
 import json
 import server/scenarios { Reply, TestClient, anonymous, as_user }
 import ./album { Album, Changes, Details, Lock, Photograph }
-import ./printing
 import ./sample_files { jpeg, png }
 
 // ## The server and its people
@@ -66,30 +65,37 @@ pub fn Family.upload_many(self, count: Size, width: Int, height: Int, branch: St
 
 // ## The organizer's requests
 
-// Gives the booklet this many frames of 150 by 100 mm, one to a page.
-pub fn Family.lay_out(self, count: Size) -> Reply {
-  frames =
-    List.filled_by(count, at => printing.Frame { page: at + 1, width_mm: 150, height_mm: 100 })
-  @organizer.put("{@path}/layout", json.object().put("frames", frames).finish())
-}
+// A frame's widths and heights in mm, with the main size first.
+pub type Sizes = List<(Int, Int)>
+
+pub const one_size: Sizes = [(150, 100)]
+pub const three_sizes: Sizes = [(150, 100), (70, 100), (75, 50)]
 
 pub fn size_json(size: (Int, Int)) -> Text { "\{\"width_mm\":{size.0},\"height_mm\":{size.1}}" }
 
-// Sets a frame for each list of sizes, whose first is the main one. They're all on page 1.
-pub fn Family.offer(self, frames: [List<(Int, Int)>], min_dpi: Int = 300) -> Reply {
-  items = frames.map(
-    sizes => json.object()
-      .put("page", 1)
-      .put("width_mm", sizes[0].0)
-      .put("height_mm", sizes[0].1)
-      .raw("other_sizes", "[{sizes[1..].map(size_json).join(",")}]")
-      .finish()
+// Sends a layout of these frames, one to a page, and of this JSON as the standard if there is any.
+// It's written by hand, so that it can hold what a Layout can't.
+pub fn Family.offer(self, frames: [Sizes], standard: Str? = none) -> Reply {
+  items = List.filled_by(
+    frames.size,
+    at => json.object()
+      .put("page", at + 1)
+      .put("width_mm", frames[at][0].0)
+      .put("height_mm", frames[at][0].1)
+      .raw("other_sizes", "[{frames[at][1..].map(size_json).join(",")}]")
+      .finish(),
   )
-  layout = json.object().object("standard", json.object().put("min_dpi", min_dpi))
+  layout = if standard is some(given) {
+    json.object().raw("standard", given)
+  } else {
+    json.object()
+  }
+
   @organizer.put("{@path}/layout", layout.raw("frames", "[{items.join(",")}]").finish())
 }
 
-pub const three_sizes: List<(Int, Int)> = [(150, 100), (70, 100), (75, 50)]
+// Offers this many frames of 150 by 100 mm.
+pub fn Family.lay_out(self, count: Size) -> Reply { @offer(List.filled(count, one_size)) }
 
 pub fn Family.favor(self, id: Str) {
   expect @organizer.patch("{@path}/photographs/{id}", `{"is_favorite":true}`).status() == 204

@@ -2,9 +2,8 @@
 import json
 import tasks
 import server/scenarios
-import ../main { Family, new_family, start_booklet, three_sizes, with_server }
+import ../main { Family, new_family, one_size, start_booklet, three_sizes, with_server }
 import ../printing
-import ../sample_albums
 
 test "a layout sets the standard, and has to make sense" with scenarios {
   with_server(() => {
@@ -60,10 +59,7 @@ fn Family.standard(self) -> (Int, Int) {
 }
 
 // Lays out one frame, with this JSON as the standard.
-fn Family.set_standard(self, standard: Str) {
-  layout = json.object().raw("standard", standard).put("frames", [sample_albums.landscape])
-  expect @organizer.put("{@path}/layout", layout.finish()).status() == 204
-}
+fn Family.set_standard(self, standard: Str) { expect @offer([one_size], standard).status() == 204 }
 
 test "a layout keeps whatever it leaves out of the standard" with scenarios {
   with_server(() => {

@@ -82,7 +82,8 @@ test "a lock takes the first size that prints well, and keeps it until it's unlo
     expect family.plan().json_at("frames.0.lock.size") == size_json((75, 50))
     expect family.relative.get("{family.path}/wanted").int_at("wanted.size") == 0
 
-    expect family.offer([three_sizes], min_dpi: 150).status() == 204
+    lenient = `{"min_dpi":150}`
+    expect family.offer([three_sizes], lenient).status() == 204
     expect family.frames() == ["75x50 {small} 304"]
 
     before = family.plan().body
@@ -90,13 +91,13 @@ test "a lock takes the first size that prints well, and keeps it until it's unlo
     expect family.lock_at(1, small, (75, 50)).status() == 204
     for refused in [
       family.lock_at(1, small, (150, 100)),
-      family.offer([[(150, 100), (70, 100)]], 150),
+      family.offer([[(150, 100), (70, 100)]], lenient),
     ] {
       expect refused.status() == 409 and refused.text_at("error") == "locked"
     }
 
     expect family.plan().body == before
-    expect family.offer([[(150, 100), (75, 50)]], min_dpi: 150).status() == 204
+    expect family.offer([[(150, 100), (75, 50)]], lenient).status() == 204
     expect family.frames() == ["75x50 {small} 304"]
 
     _ = family.organizer.delete("{family.path}/locks/1")

@@ -14,7 +14,7 @@ fn log_in(name: Str) -> TestClient {
 fn set_up_customer(name: Str) -> Customer {
   family = new_family(name)
   Family { path, organizer, relative, .. } = family
-  _ = family.offer([three_sizes, three_sizes])
+  _ = family.offer([three_sizes, three_sizes], `{"min_dpi":300}`)
   spare_session = log_in(name)
   (spare_guest, id) = invite(organizer, path, "{name}'s uncle", "relative")
 
@@ -29,7 +29,7 @@ fn set_up_customer(name: Str) -> Customer {
 
   // A second booklet is at the printer.
   finished = start_booklet(organizer, "{name}'s niece")
-  _ = finished.offer([three_sizes])
+  _ = finished.offer([three_sizes], `{"min_dpi":300}`)
   _ = finished.upload(1950, 3000, 2000)
   _ = finished.approve(finished.plan().int_at("revision"))
   Customer {
