@@ -129,52 +129,64 @@ pub fn Family.approve(self, revision: Int) -> Reply {
 
 pub fn Family.plan(self) -> Reply { @organizer.get("{@path}/plan") }
 
+// What `describe` makes of each item of one of a reply's lists.
+fn items<T: Owned>(
+  reply: Reply,
+  list: Str,
+  describe: fn(json.Node) -> T fails json.Error,
+) -> List<T> {
+  json.parse(reply.body).at(list).items().map(it => describe(it))
+}
+
 // Each frame's size, and then its upload and resolution if it has a picture.
 pub fn Family.frames(self) -> List<Text> {
-  shown = @plan()
-  List.filled_by(shown.int_at("frames.size"), at => {
-    size = "{shown.int_at("frames.{at}.width_mm")}x{shown.int_at("frames.{at}.height_mm")}"
-    picture = "frames.{at}.picture"
-    if shown.json_at(picture) == "null" { return size }
-    "{size} {shown.text_at("{picture}.upload")} {shown.int_at("{picture}.dpi")}"
+  items(@plan(), "frames", frame => {
+    size = "{frame.at("width_mm").int()}x{frame.at("height_mm").int()}"
+    picture = frame.at("picture")
+    if picture.json() == "null" { return size }
+    "{size} {picture.at("upload").text()} {picture.at("dpi").int()}"
   })
 }
 
 // The year of each frame's picture.
 pub fn Family.years(self) -> List<Int> {
-  shown = @plan()
-  List.filled_by(shown.int_at("frames.size"), at => shown.int_at("frames.{at}.picture.year"))
+  items(@plan(), "frames", it => it.at("picture").at("year").int())
 }
 
+// The branch of each frame's picture.
+pub fn Family.branches(self) -> List<Text> {
+  items(@plan(), "frames", it => copy it.at("picture").at("branch").text())
+}
+
+// Why each frame is empty, or a dash if it isn't.
+pub fn Family.reasons_empty(self) -> List<Text> {
+  items(@plan(), "frames", frame => {
+    why = frame.at("why_empty")
+    if why.json() == "null" { "-" } else { copy why.at("reason").text() }
+  })
+}
+
+// Each omitted favorite's first copy, with the reason and the explanation.
 pub fn Family.omissions(self) -> List<Text> {
-  shown = @plan()
-  List.filled_by(shown.int_at("omitted_favorites.size"), at => {
-    item = "omitted_favorites.{at}"
-    id = shown.text_at("{item}.photograph.copies.0.id")
-    "{id} {shown.text_at("{item}.reason")}: {shown.text_at("{item}.explanation")}"
+  items(@plan(), "omitted_favorites", omitted => {
+    id = omitted.at("photograph").at("copies").item(0).at("id").text()
+    "{id} {omitted.at("reason").text()}: {omitted.at("explanation").text()}"
   })
 }
 
 // Each photograph's copies and details, with a star if it's a favorite.
 pub fn Family.photographs(self) -> List<Text> {
-  listed = @relative.get("{@path}/photographs")
-  List.filled_by(listed.int_at("photographs.size"), at => {
-    item = "photographs.{at}"
-    count = listed.int_at("{item}.copies.size")
-    ids = List.filled_by(count, nth => listed.text_at("{item}.copies.{nth}.id"))
-    texts = ["branch", "caption"].map(it => listed.text_at("{item}.{it}"))
-    star = if listed.json_at("{item}.is_favorite") == "true" { "*" } else { "" }
-    "{ids.join("+")} {listed.int_at("{item}.year")} {texts.join(" ")}{star}"
+  items(@relative.get("{@path}/photographs"), "photographs", listed => {
+    ids = listed.at("copies").items().map(it => copy it.at("id").text())
+    texts = ["branch", "caption"].map(it => copy listed.at(it).text())
+    star = if listed.at("is_favorite").bool() { "*" } else { "" }
+    "{ids.join("+")} {listed.at("year").int()} {texts.join(" ")}{star}"
   })
 }
 
 // What the organizer's list says of each photograph, in life order.
 pub fn Family.are_set_aside(self) -> List<Bool> {
-  listed = @organizer.get("{@path}/photographs")
-  List.filled_by(
-    listed.int_at("photographs.size"),
-    at => json.decode<Bool>(listed.json_at("photographs.{at}.is_set_aside")),
-  )
+  items(@organizer.get("{@path}/photographs"), "photographs", it => it.at("is_set_aside").bool())
 }
 
 // ## Booklets to start from

@@ -57,12 +57,6 @@ test "pictures of one year go where they have the main size, but life order come
 
 // ## Branches and decades
 
-// The branch of each frame's picture.
-fn Family.branches(self) -> List<Text> {
-  shown = @plan()
-  List.filled_by(shown.int_at("frames.size"), at => shown.text_at("frames.{at}.picture.branch"))
-}
-
 test "a branch's tiny pictures don't shut its good ones out" with scenarios {
   with_server(() => {
     family = new_family()
@@ -138,15 +132,6 @@ test "the organizer is sent every kind of reason, in words" with scenarios {
       "{ids[3]} out_of_order: It would print well in frame 1, but be out of date order with a locked picture.",
       "{ids[5]} crowded_out: It would print well in frame 3, but with the pictures in date order, that would push out another favorite or leave one more frame empty. Lock it in to include it anyway.",
     ]
-  })
-}
-
-// Why each frame is empty, or a dash if it isn't.
-fn Family.reasons_empty(self) -> List<Text> {
-  shown = @plan()
-  List.filled_by(shown.int_at("frames.size"), at => {
-    why = "frames.{at}.why_empty"
-    if shown.json_at(why) == "null" { "-" } else { shown.text_at("{why}.reason") }
   })
 }
 
