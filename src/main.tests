@@ -1,6 +1,7 @@
 // The helpers that the tests in scenes/ share. Those run the real server on a simulated network,
 // disk and clock.
 import json
+import tasks
 import server/scenarios { Reply, TestClient, anonymous, as_user }
 import ./album { Album, Changes, Details, Lock, Photograph }
 import ./sample_files { jpeg, png }
@@ -125,7 +126,14 @@ pub fn Family.approve(self, revision: Int) -> Reply {
   @organizer.put("{@path}/print-order", json.object().put("revision", revision).finish())
 }
 
+// Sends two requests at once. The test is run again for other orders of the server's tasks.
+pub fn at_once(first: fn() -> Reply, second: fn() -> Reply) -> List<Reply> {
+  simulate(only: [], () => tasks.map_index(2, i => if i == 0 { first() } else { second() }))
+}
+
 // ## Reading the replies
+
+pub fn statuses_of(replies: [Reply]) -> List<Int> { replies.map(it => it.status()) }
 
 pub fn Family.plan(self) -> Reply { @organizer.get("{@path}/plan") }
 

@@ -1,8 +1,9 @@
 // The frames, their sizes and the print standard.
 import json
-import tasks
 import server/scenarios
-import ../main { Family, new_family, one_size, start_booklet, three_sizes, with_server }
+import ../main {
+  Family, at_once, new_family, one_size, start_booklet, statuses_of, three_sizes, with_server,
+}
 import ../printing
 
 test "a layout sets the standard, and has to make sense" with scenarios {
@@ -106,8 +107,11 @@ test "after any layouts, each part of the standard is the last that was given" (
 test "when two parts of the standard are given at once, both are kept" with scenarios {
   with_server(() => {
     family = new_family()
-    parts: List<Text> = [`{"min_dpi":600}`, `{"max_crop_percent":5}`]
-    _ = simulate(only: [], () => tasks.map_index(2, i => family.set_standard(parts[i])))
+    replies = at_once(
+      () => family.offer([one_size], `{"min_dpi":600}`),
+      () => family.offer([one_size], `{"max_crop_percent":5}`),
+    )
+    expect statuses_of(replies) == [204, 204]
     expect family.standard() == (600, 5)
   })
 }

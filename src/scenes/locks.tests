@@ -1,8 +1,7 @@
 // Locking a picture in a frame.
 import json
-import tasks
 import server/scenarios { kill, start }
-import ../main { Family, new_family, size_json, three_sizes, with_server }
+import ../main { Family, at_once, new_family, size_json, statuses_of, three_sizes, with_server }
 
 test "a lock that would break a rule is refused" with scenarios {
   with_server(() => {
@@ -54,16 +53,9 @@ test "when an upload is locked and deleted at once, only one happens" with scena
     family = new_family()
     _ = family.lay_out(1)
     id = family.upload(1950, 3000, 2000)
-    statuses = simulate(only: [], () => tasks.map_index(2, i => {
-      reply = if i == 0 {
-        family.lock(1, id)
-      } else {
-        family.organizer.delete("{family.path}/uploads/{id}")
-      }
-
-      reply.status()
-    }))
-
+    statuses = statuses_of(
+      at_once(() => family.lock(1, id), () => family.organizer.delete("{family.path}/uploads/{id}"))
+    )
     expect statuses == [204, 409] or statuses == [404, 204]
     expect family.plan().contains(id) == (statuses[0] == 204)
   })
@@ -158,11 +150,9 @@ test "when a size is locked and withdrawn at once, only one happens" with scenar
     family = new_family()
     _ = family.offer([three_sizes])
     wide = family.upload(1960, 1800, 1200)
-    statuses = simulate(only: [], () => tasks.map_index(2, i => {
-      reply = if i == 0 { family.lock_at(1, wide, (75, 50)) } else { family.offer([[(150, 100)]]) }
-      reply.status()
-    }))
-
+    statuses = statuses_of(
+      at_once(() => family.lock_at(1, wide, (75, 50)), () => family.offer([[(150, 100)]]))
+    )
     expect (statuses, family.frames()) == ([204, 409], ["75x50 {wide} 609"])
       or (statuses, family.frames()) == ([409, 204], ["150x100 {wide} 304"])
   })

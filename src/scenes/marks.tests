@@ -1,7 +1,6 @@
 // Marking uploads as copies of each other, and taking those marks back.
-import tasks
 import server/scenarios { kill, start }
-import ../main { Family, new_family, with_server }
+import ../main { Family, at_once, new_family, statuses_of, with_server }
 
 test "the organizer marks favorites and copies, and corrects a year" with scenarios {
   with_server(() => {
@@ -111,11 +110,8 @@ test "when a mark is taken back as another is made, true copies end up together"
     family = new_family()
     (a, b, c) = family.wedding_and_retirement()
     _ = family.mark_as_copy(a, c)
-    replies = simulate(only: [], () => tasks.map_index(2, i => {
-      if i == 0 { family.separate(a) } else { family.mark_as_copy(b, a) }
-    }))
-
-    expect replies.all(reply => reply.status() == 204)
+    replies = at_once(() => family.separate(a), () => family.mark_as_copy(b, a))
+    expect statuses_of(replies) == [204, 204]
     expect family.photographs() == ["{a}+{b} 1962 Hill Wedding", "{c} 1990 Lee Retirement*"]
   })
 }

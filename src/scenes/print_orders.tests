@@ -2,10 +2,12 @@
 import codec
 import json
 import sha256
-import tasks
 import server/scenarios { Reply, kill, power_loss, start }
 import ../album { Layout, Photograph }
-import ../main { Family, new_family, photograph_at, send, size_json, three_sizes, with_server }
+import ../main {
+  Family, at_once, new_family, photograph_at, send, size_json, statuses_of, three_sizes,
+  with_server,
+}
 import ../picture_files
 import ../printing
 import ../sample_albums
@@ -177,16 +179,12 @@ test "when an upload arrives during an approval, one of them is refused" with sc
     family = new_family()
     _ = family.lay_out(1)
     seen = family.plan().int_at("revision")
-    statuses = simulate(only: [], () => tasks.map_index(2, i => {
-      reply = if i == 0 {
-        family.approve(seen)
-      } else {
-        send(family.relative, family.path, jpeg(3000, 2000))
-      }
-
-      reply.status()
-    }))
-
+    statuses = statuses_of(
+      at_once(
+        () => family.approve(seen),
+        () => send(family.relative, family.path, jpeg(3000, 2000)),
+      )
+    )
     expect statuses == [204, 409] or statuses == [409, 201]
   })
 }

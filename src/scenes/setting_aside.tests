@@ -1,9 +1,8 @@
 // Keeping a photograph out of the booklet without deleting it.
 import json
-import tasks
 import server/scenarios { kill, power_loss, start }
 import ../album { Lock }
-import ../main { Family, new_family, send, with_server }
+import ../main { Family, at_once, new_family, send, statuses_of, with_server }
 import ../sample_files { jpeg, png }
 
 test "a photograph that's set aside is kept, and only the organizer's list says so" with scenarios {
@@ -149,11 +148,7 @@ test "when a photograph is set aside during an approval, one of them is refused"
     _ = family.lay_out(1)
     id = family.upload(1950, 1800, 1200)
     seen = family.plan().int_at("revision")
-    statuses = simulate(only: [], () => tasks.map_index(2, i => {
-      reply = if i == 0 { family.approve(seen) } else { family.set_aside(id) }
-      reply.status()
-    }))
-
+    statuses = statuses_of(at_once(() => family.approve(seen), () => family.set_aside(id)))
     is_printed = family.printer.get("{family.path}/uploads/{id}").status() == 200
     expect statuses == if is_printed { [204, 409] } else { [409, 204] }
     expect family.are_set_aside() == [not is_printed]
@@ -209,11 +204,7 @@ test "when a photograph is locked and set aside at once, only one happens" with 
     family = new_family()
     _ = family.lay_out(1)
     id = family.upload(1950, 1800, 1200)
-    statuses = simulate(only: [], () => tasks.map_index(2, i => {
-      reply = if i == 0 { family.lock(1, id) } else { family.set_aside(id) }
-      reply.status()
-    }))
-
+    statuses = statuses_of(at_once(() => family.lock(1, id), () => family.set_aside(id)))
     is_locked = family.plan().json_at("frames.0.lock") != "null"
     expect statuses == if is_locked { [204, 409] } else { [409, 204] }
     expect family.are_set_aside() == [not is_locked]

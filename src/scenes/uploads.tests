@@ -1,7 +1,7 @@
 // Sending, listing and deleting pictures.
 import tasks
 import server/scenarios
-import ../main { Family, new_family, send, with_server }
+import ../main { Family, at_once, new_family, send, statuses_of, with_server }
 import ../sample_files { jpeg, png }
 
 test "an upload is measured, listed in life order, and kept as it was sent" with scenarios {
@@ -64,9 +64,9 @@ test "a JPEG that's cut short is refused, even if a comment looks like its end" 
 test "a file that two people send at once is kept once" with scenarios {
   with_server(() => {
     Family { path, organizer, relative, .. } = new_family()
-    senders = [organizer, relative]
-    replies = simulate(only: [], () => tasks.map_index(2, i => send(senders[i], path, jpeg(9, 6))))
-    expect replies.map(reply => reply.status()).sorted() == [200, 201]
+    file = jpeg(9, 6)
+    replies = at_once(() => send(organizer, path, file), () => send(relative, path, file))
+    expect statuses_of(replies).sorted() == [200, 201]
     expect replies[0].text_at("id") == replies[1].text_at("id")
     expect relative.get("{path}/photographs").int_at("photographs.size") == 1
   })
