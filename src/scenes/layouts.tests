@@ -80,6 +80,20 @@ test "a layout keeps whatever it leaves out of the standard" with scenarios {
   })
 }
 
+test "a standard that a locked picture wouldn't meet is refused whole" with scenarios {
+  with_server(() => {
+    family = new_family()
+    _ = family.lay_out(1)
+    expect family.lock(1, family.upload(1950, 1800, 1200)).status() == 204
+    refused = family.offer([one_size], `{"min_dpi":600,"max_crop_percent":5}`)
+    expect refused.status() == 409 and refused.text_at("error") == "too_small"
+    expect family.standard() == (300, 20)
+
+    family.set_standard(`{"max_crop_percent":5}`)
+    expect family.standard() == (300, 5)
+  })
+}
+
 // A field that's none is left out.
 data GivenStandard is json.Json { min_dpi: printing.Dpi?, max_crop_percent: printing.CropPercent? }
 

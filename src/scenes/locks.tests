@@ -1,7 +1,9 @@
 // Locking a picture in a frame.
 import json
 import server/scenarios { kill, start }
-import ../main { Family, at_once, new_family, size_json, statuses_of, three_sizes, with_server }
+import ../main {
+  Family, Sizes, at_once, new_family, size_json, statuses_of, three_sizes, with_server,
+}
 
 test "a lock that would break a rule is refused" with scenarios {
   with_server(() => {
@@ -142,6 +144,31 @@ test "a lock in a frame of one size keeps that size when the frame gets a new ma
     expect family.approve(family.plan().int_at("revision")).status() == 204
     order = family.printer.get("{family.path}/print-order")
     expect (order.int_at("frames.0.width_mm"), order.int_at("frames.0.height_mm")) == (75, 50)
+  })
+}
+
+test "the plan shows a lock's size if it was given one, or once its frame has offered another"
+    with scenarios {
+  with_server(() => {
+    family = new_family()
+    _ = family.lay_out(2)
+    (w, x) = (family.upload(1950, 1800, 1200), family.upload(1960, 1800, 1200))
+    expect statuses_of([family.lock(1, w), family.lock_at(2, x, (150, 100))]) == [204, 204]
+    main_size = size_json((150, 100))
+    expect not family.plan().json_at("frames.0.lock").contains("size")
+    expect family.plan().json_at("frames.1.lock.size") == main_size
+
+    expect family.offer(List<Sizes>.filled(2, [(150, 100), (75, 50)])).status() == 204
+    for at in 0..2 {
+      expect family.plan().json_at("frames.{at}.lock.size") == main_size
+    }
+
+    expect family.lay_out(2).status() == 204
+    kill()
+    start([])
+    for at in 0..2 {
+      expect family.plan().json_at("frames.{at}.lock.size") == main_size
+    }
   })
 }
 

@@ -187,6 +187,27 @@ test "each copy keeps what it was given, even after a restart, and passes it on 
   })
 }
 
+test "a deleted favorite leaves true to each of its copies, and a PATCH takes it from each"
+    with scenarios {
+  with_server(() => {
+    family = new_family()
+    Family { path, organizer, .. } = family
+    [w, x, y] =
+      [1950, 1960, 1970].map(year => family.upload(year, 1800, 1200)) else panic("three were sent")
+    family.favor(w)
+    for id in [x, y] { _ = family.mark_as_copy(id, w) }
+    expect organizer.delete("{path}/uploads/{w}").status() == 204
+    expect family.photographs() == ["{x}+{y} 1950 Hill *"]
+    _ = family.separate(y)
+    expect family.photographs() == ["{x} 1950 Hill *", "{y} 1970 Hill *"]
+
+    _ = family.mark_as_copy(y, x)
+    expect organizer.patch("{path}/photographs/{y}", `{"is_favorite":false}`).status() == 204
+    _ = family.separate(y)
+    expect family.photographs() == ["{x} 1950 Hill ", "{y} 1970 Hill "]
+  })
+}
+
 test "a PATCH gives the copies only the values that it names, even if the photograph has them"
     with scenarios {
   with_server(() => {

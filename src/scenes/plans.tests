@@ -2,8 +2,9 @@
 import json
 import server/scenarios
 import ../album { Layout, Lock }
-import ../main { Family, new_family, three_sizes, with_server }
+import ../main { Family, new_family, send, three_sizes, with_server }
 import ../sample_albums
+import ../sample_files { jpeg }
 
 test "the plan shows each frame's picture, resolution and crop" with scenarios {
   with_server(() => {
@@ -91,6 +92,36 @@ test "a branch's locked pictures count toward its share" with scenarios {
   })
 }
 
+test "a branch is the same whatever its case, or the spaces around it" with scenarios {
+  with_server(() => {
+    family = new_family()
+    _ = family.lay_out(4)
+    for nth, branch in ["Müller", "Müller", "MÜLLER", " müller ", "Lee", "Lee"] {
+      query = "year=1950&branch={branch.percent_encode()}"
+      expect send(family.relative, family.path, jpeg(1800, 1200, "{nth}"), query).status() == 201
+    }
+
+    expect family.branches().count(it => it == "Lee") == 2
+  })
+}
+
+test "each further frame goes to the decade that's farthest from those shown" with scenarios {
+  with_server(() => {
+    family = new_family()
+    for nth in 0..9 { _ = family.upload(1930 + 10 * nth, 1800, 1200) }
+    expected: List<List<Int>> = [
+      [1930],
+      [1930, 1950, 1970, 2010],
+      [1930, 1950, 1970, 1990, 2010],
+      [1930, 1940, 1950, 1970, 1990, 2010],
+    ]
+    for years in expected {
+      _ = family.lay_out(years.size)
+      expect family.years() == years
+    }
+  })
+}
+
 test "the booklet shows the whole life, when every branch has sent every decade" with scenarios {
   with_server(() => {
     family = new_family()
@@ -156,6 +187,25 @@ test "the frames that a cover empties say which lock is in the way" with scenari
     undated = json.encode(Lock { upload: cover, ignores_date: true })
     expect organizer.put("{path}/locks/1", undated).status() == 204
     expect family.years().size == 10 and family.reasons_empty().all(it => it == "-")
+  })
+}
+
+test "an empty frame names each lock that's in the way, and no other" with scenarios {
+  with_server(() => {
+    family = new_family()
+    _ = family.lay_out(3)
+    [w, x, y] =
+      [1950, 1960, 1990].map(year => family.upload(year, 1800, 1200)) else panic("three were sent")
+    expect family.lock(2, w).status() == 204 and family.lock(3, x).status() == 204
+    expect family.reasons_empty() == ["locked_dates", "-", "-"]
+    explanation = "frames.0.why_empty.explanation"
+    expect family.plan().text_at(explanation).contains("locked in frame 2 and frame 3.")
+
+    address = "{family.path}/photographs/{y}"
+    _ = family.organizer.patch(address, `{"year":1955}`)
+    expect family.plan().text_at(explanation).contains("locked in frame 2.")
+    _ = family.organizer.patch(address, `{"year":1950}`)
+    expect family.plan().text_at("frames.0.picture.upload") == y
   })
 }
 

@@ -11,7 +11,7 @@ import ../main {
 import ../picture_files
 import ../printing
 import ../sample_albums
-import ../sample_files { jpeg, tiff }
+import ../sample_files { jpeg, png, tiff }
 import ../slow_model { best_score, looks_good, printed_dpi, sizes_of }
 
 fn size_at(reply: Reply, at: Int) -> printing.FrameSize {
@@ -72,6 +72,30 @@ test "the printer gets the approved originals, and no others" with scenarios {
     expect printer.delete("{path}/print-order").status() == 403
     expect organizer.delete("{path}/print-order").status() == 204
     expect printer.get("{path}/uploads/{chosen}").status() == 403
+  })
+}
+
+test "a TIFF that the organizer sends reaches the printer with its type, name and bytes"
+    with scenarios {
+  with_server(() => {
+    family = new_family()
+    Family { path, organizer, printer, .. } = family
+    _ = family.lay_out(1)
+    refused = send(organizer, path, png(100_001, 1))
+    expect refused.status() == 422 and refused.text_at("error") == "too_many_pixels"
+
+    file = tiff(1800, 1200)
+    id = send(organizer, path, file).text_at("id")
+    expect organizer.get("{path}/photographs").text_at("photographs.0.copies.0.sender")
+      == "The organizer"
+    expect family.approve(family.plan().int_at("revision")).status() == 204
+
+    order = printer.get("{path}/print-order")
+    expect order.text_at("frames.0.original.media_type") == "image/tiff"
+    download = printer.get(order.text_at("frames.0.original.url"))
+    expect download.header("content-type") == "image/tiff"
+    expect download.header("content-disposition").contains("filename=\"{id}.tif\"")
+    expect download.bytes() == file
   })
 }
 
@@ -171,6 +195,31 @@ test "only the plan that the organizer saw is approved, and then nothing changes
     expect refused.all(reply => reply.text_at("error") == "sent_to_print")
     _ = organizer.delete("{path}/print-order")
     expect send(relative, path, jpeg(9, 6)).status() == 201
+  })
+}
+
+test "a request that changes nothing leaves the plan's revision, so it can still be approved"
+    with scenarios {
+  with_server(() => {
+    family = new_family()
+    Family { path, organizer, .. } = family
+    _ = family.lay_out(2)
+    w = family.upload(1950, 1800, 1200)
+    family.favor(w)
+    expect family.lock(1, w).status() == 204
+    seen = family.plan().int_at("revision")
+
+    replies = [
+      organizer.patch("{path}/photographs/{w}", `{"is_favorite":true,"year":1950}`),
+      family.lock(1, w),
+      organizer.delete("{path}/locks/2"),
+      family.separate(w),
+      family.mark_as_copy(w, w),
+      family.lay_out(2),
+    ]
+    expect replies.all(reply => reply.status() == 204)
+    expect family.plan().int_at("revision") == seen
+    expect family.approve(seen).status() == 204
   })
 }
 
