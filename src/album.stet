@@ -15,15 +15,9 @@ pub type Year = Int where 1800 <= it <= 2200
 pub type Branch = Text where it.char_count() <= 100 and not unicode.trim(it).is_empty()
 pub type Caption = Text where it.char_count() <= 300
 
-pub data Details {
-  year: Year,
-  branch: Branch,
-  caption: Caption,
-  is_favorite: Bool,
-  is_set_aside: Bool = false,
-}
+pub data Details { year: Year, branch: Branch, caption: Caption }
 
-// The details that the organizer gives. The others stay as they are.
+// What the organizer changes of a photograph. Whatever is none stays as it is.
 pub data Changes {
   year: Year? = none,
   branch: Branch? = none,
@@ -34,19 +28,41 @@ pub data Changes {
 
 pub Changes is Json { null_is_none = false }
 
-// One file that someone sent, and what they said about it.
-pub data Upload { id: Text, pixels: Pixels, sender: Text, as_sent: Details }
+// One file that someone sent, and what they said about it. Only the organizer's two choices change.
+pub data Upload {
+  id: Text,
+  pixels: Pixels,
+  sender: Text,
+  as_sent: Details,
+  is_favorite: Bool = false,
+  is_set_aside: Bool = false,
+}
 
 // One picture, however many times it was sent. It's named by the id of any of its copies.
 pub data Photograph {
   details: Details,
+  arrival: Int,  // its number in the album's order, which breaks the plan's ties
   copies: List<Upload>,
   links: List<Link> = [],  // Those that name the same upload are oldest first.
 
-  // For each copy that was the first of a photograph, what that had as it was joined to another.
-  before_joining: Map<Text, Details> = Map(),
+  // The photographs that were joined to this one, each by the id of what was its first copy.
+  joined: Map<Text, BeforeJoining> = Map(),
+}
 
-  arrival: Int = 0,  // its number in the album's order, which breaks the plan's ties
+// All that a photograph gives up as it's joined to another, and gets back if they're separated. The
+// arrival is none if it was joined before those were saved.
+pub data BeforeJoining { details: Details, arrival: Int? }
+
+pub fn Photograph.is_favorite(self) -> Bool {
+  claim result == any sent in @copies { sent.is_favorite }
+
+  @copies.any(it => it.is_favorite)
+}
+
+pub fn Photograph.is_set_aside(self) -> Bool {
+  claim result == any sent in @copies { sent.is_set_aside }
+
+  @copies.any(it => it.is_set_aside)
 }
 
 pub fn Photograph.prints_at(self, size: FrameSize, standard: Standard) -> Bool {
@@ -64,13 +80,6 @@ pub type Album {
   pub readonly layout: Layout = Layout { frames: [] },
   pub readonly photographs: List<Photograph> = [],  // in the order that they arrived
   pub readonly locks: Map<Int, Lock> = Map(),       // by the frame's position, from 0
-
-  // The uploads that have true. A photograph's details have true just if one of its copies does.
-  pub readonly favorite_copies: Set<Text> = Set(),
-  pub readonly set_aside_copies: Set<Text> = Set(),
-
-  // The numbers of the photographs that were joined to others, by their first copies.
-  joined_arrivals: Map<Text, Int> = Map(),
   next_arrival: Int = 0,
 }
   claim every method except [unlock] { keeps_locks(old self, self) }
@@ -78,19 +87,15 @@ pub type Album {
   claim every method except [add, remove] {
     every sent: Upload { @holds(sent) == (old self).holds(sent) }
   }
-  claim every method except [describe, remove] {
-    @favorite_copies == (old self).favorite_copies
-      and @set_aside_copies == (old self).set_aside_copies
-  }
-  claim every method {
-    if (old self).has_each_once() and (old self).follows_copies() { @follows_copies() }
+  claim every method except [add, describe, remove] {
+    every sent: Upload { @holds_exactly(sent) == (old self).holds_exactly(sent) }
   }
   claim every method except [add] {
     if (old self).has_each_once() { @has_each_once() }
   }
   claim every method except [separate, remove] {
-    every one: Upload {
-      every other: Upload {
+    every one: Text {
+      every other: Text {
         if (old self).are_copies(one, other) { @are_copies(one, other) }
       }
     }
@@ -102,40 +107,44 @@ pub type Album {
   }
 
 pub Album is store.Row {
-  version = 2
-  fn upgrade(take old: AlbumV1) -> Album { upgraded(old) }
+  version = 3
+  fn upgrade(take old: AlbumV2) -> Album { from_version_2(old) }
 }
 
 pub Album is Equal
 
 pub fn Album.new() -> Album { Album {} }
 
+// The album has this upload as it was sent, whatever the organizer has chosen for it since.
 pub spec fn Album.holds(self, sent: Upload) -> Bool {
+  any photograph in @photographs { photograph.holds(sent) }
+}
+
+spec fn Photograph.holds(self, sent: Upload) -> Bool {
+  any held in @copies {
+    held.id == sent.id
+      and held.pixels == sent.pixels
+      and held.sender == sent.sender
+      and held.as_sent == sent.as_sent
+  }
+}
+
+// It has the same `is_favorite` and `is_set_aside` too.
+spec fn Album.holds_exactly(self, sent: Upload) -> Bool {
   any photograph in @photographs { photograph.copies.has(sent) }
 }
 
-// A photograph is a favorite, or set aside, just if one of its copies has true.
-spec fn Album.follows_copies(self) -> Bool {
-  every photograph in @photographs { photograph.follows(@favorite_copies, @set_aside_copies) }
-}
-
-spec fn Photograph.follows(self, favorites: Set<Text>, set_aside: Set<Text>) -> Bool {
-  opaque
-  @details.is_favorite == @copies.any(it => favorites.has(it.id))
-    and @details.is_set_aside == @copies.any(it => set_aside.has(it.id))
-}
-
-spec fn Album.are_copies(self, one: Upload, other: Upload) -> Bool {
-  any photograph in @photographs { photograph.copies.has(one) and photograph.copies.has(other) }
+spec fn Album.are_copies(self, one: Text, other: Text) -> Bool {
+  any photograph in @photographs {
+    photograph.copies.any(it => it.id == one) and photograph.copies.any(it => it.id == other)
+  }
 }
 
 // Apart from this upload, those that were copies of each other still are.
 spec fn keeps_other_copies(was: Album, now: Album, id: Str) -> Bool {
-  every one: Upload {
-    every other: Upload {
-      if one.id != id and other.id != id and was.are_copies(one, other) {
-        now.are_copies(one, other)
-      }
+  every one: Text {
+    every other: Text {
+      if one != id and other != id and was.are_copies(one, other) { now.are_copies(one, other) }
     }
   }
 }
@@ -164,10 +173,8 @@ fn Album.photograph_of(self, id: Str) -> Int {
 
 // Each upload is a photograph of its own until the organizer says otherwise.
 pub fn Album.add(edit self, take upload: Upload) {
-  claim if succeeds {
-    every sent: Upload {
-      @holds(sent) == ((old self).holds(sent) or sent == old upload)
-    }
+  claim every sent: Upload {
+    @holds_exactly(sent) == ((old self).holds_exactly(sent) or (succeeds and sent == old upload))
   }
 
   claim if (old self).has_each_once() and every sent: Upload {
@@ -180,9 +187,11 @@ pub fn Album.add(edit self, take upload: Upload) {
     fail Refusal.too_many_uploads
   }
 
-  var added = Photograph { details: upload.as_sent, copies: [upload], arrival: @new_arrival() }
-  added.follow(@favorite_copies, @set_aside_copies)
-  @photographs.push(added)
+  @photographs.push(Photograph {
+    details: upload.as_sent,
+    arrival: @new_arrival(),
+    copies: [upload],
+  })
 }
 
 fn Album.new_arrival(edit self) -> Int {
@@ -190,26 +199,7 @@ fn Album.new_arrival(edit self) -> Int {
   @next_arrival - 1
 }
 
-// Has its details say what its copies' values do.
-fn Photograph.follow(edit self, favorites: Set<Text>, set_aside: Set<Text>) {
-  claim @follows(favorites, set_aside)
-
-  @details.is_favorite = @copies.any(it => favorites.has(it.id))
-  @details.is_set_aside = @copies.any(it => set_aside.has(it.id))
-}
-
-// `ids` are the uploads that have true.
-fn give(edit ids: Set<Text>, copies: [Upload], value: Bool) {
-  claim every id: Text {
-    ids.has(id) == if copies.any(it => it.id == id) { value } else { (old ids).has(id) }
-  }
-
-  for sent in copies {
-    if value { ids.add(sent.id) } else { _ = ids.swap_remove(sent.id) }
-  }
-}
-
-// A photograph goes with its last copy. A copy that has true leaves that to the others.
+// A photograph goes with its last copy.
 pub fn Album.remove(edit self, id: Str) {
   claim if succeeds and (old self).has_each_once() {
     every sent: Upload { @holds(sent) == ((old self).holds(sent) and sent.id != id) }
@@ -218,28 +208,22 @@ pub fn Album.remove(edit self, id: Str) {
   claim keeps_other_copies(old self, self, id) and keeps_other_links(old self, self, id)
 
   at = @photograph_of(id)
-  @photographs[at].links = @photographs[at].all_links()
-  bypass(edit @photographs[at].links, id)
-  _ = @photographs[at].before_joining.swap_remove(id)
-  _ = @joined_arrivals.swap_remove(id)
-  @photographs[at].copies.retain(upload => upload.id != id)
-  remaining = @photographs[at].copies
-  if @favorite_copies.swap_remove(id) { give(edit @favorite_copies, remaining, true) }
-  if @set_aside_copies.swap_remove(id) { give(edit @set_aside_copies, remaining, true) }
+  @photographs[at].remove_copy(id)
+  if @photographs[at].copies.is_empty() { _ = @photographs.remove(at) }
+}
 
-  // No details have to change: this photograph keeps its values, and the others share no copy.
-  spec was_sound = (old self).has_each_once() and (old self).follows_copies()
-  prove if was_sound and not remaining.is_empty() {
-    @photographs[at].follows(@favorite_copies, @set_aside_copies)
+// A copy that's a favorite, or set aside, leaves that to each of the others.
+fn Photograph.remove_copy(edit self, id: Str) {
+  @links = @all_links()
+  bypass(edit @links, id)
+  _ = @joined.swap_remove(id)
+  was_favorite = @copies.any(it => it.id == id and it.is_favorite)
+  was_set_aside = @copies.any(it => it.id == id and it.is_set_aside)
+  @copies.retain(it => it.id != id)
+  for edit sent in @copies {
+    sent.is_favorite = sent.is_favorite or was_favorite
+    sent.is_set_aside = sent.is_set_aside or was_set_aside
   }
-
-  prove if was_sound {
-    every other_at, other in @photographs {
-      other_at == at or other.follows(@favorite_copies, @set_aside_copies)
-    }
-  }
-
-  if remaining.is_empty() { _ = @photographs.remove(at) }
 }
 
 // A number for each photograph's branch, however its name is spelled. They count from 0.
@@ -252,7 +236,7 @@ pub fn Album.branch_numbers(self) -> List<Int> {
   branches
 }
 
-pub fn Album.details_of(self, id: Str) -> Details { @photographs[@photograph_of(id)].details }
+pub fn Album.photograph(self, id: Str) -> read Photograph { @photographs[@photograph_of(id)] }
 
 pub fn Album.describe(edit self, id: Str, changes: Changes) {
   at = @photograph_of(id)
@@ -260,14 +244,13 @@ pub fn Album.describe(edit self, id: Str, changes: Changes) {
   if changes.year is some(year) { photograph.details.year = year }
   if changes.branch is some(branch) { photograph.details.branch = branch }
   if changes.caption is some(caption) { photograph.details.caption = caption }
-  copies = photograph.copies
-  if changes.is_favorite is some(value) { give(edit @favorite_copies, copies, value) }
-  if changes.is_set_aside is some(value) { give(edit @set_aside_copies, copies, value) }
-  photograph.follow(@favorite_copies, @set_aside_copies)
+  for edit sent in photograph.copies {
+    sent.is_favorite = changes.is_favorite else sent.is_favorite
+    sent.is_set_aside = changes.is_set_aside else sent.is_set_aside
+  }
 }
 
-// Makes two photographs one. It has the details of `other`, and is a favorite or set aside if
-// either was.
+// Makes two photographs one. It has the details and the place of `other`.
 pub fn Album.mark_as_copy(edit self, id: Str, other: Str) {
   claim if succeeds {
     any photograph in @photographs {
@@ -282,15 +265,13 @@ pub fn Album.mark_as_copy(edit self, id: Str, other: Str) {
   (source, target) = (@photograph_of(id), @photograph_of(other))
   if source == target { return }
   merged = @photographs[source]
-  @joined_arrivals[merged.copies[0].id] = merged.arrival
   @photographs[target].join(merged, Link { upload: id, other, is_mark: true })
-  @photographs[target].follow(@favorite_copies, @set_aside_copies)
   _ = @photographs.remove(source)
 }
 
-// Takes back the upload's latest mark. If it has none, it leaves alone. The details stay with the
-// first copy, since the others were marked as copies of that one, and the other side gets back the
-// details and the place that its own first copy had before it was joined.
+// Takes back the upload's latest mark. If it has none, it leaves alone. The details and the place
+// stay with the first copy, since the others were marked as copies of that one. The other side gets
+// back those that its own first copy had before it was joined.
 pub fn Album.separate(edit self, id: Str) {
   claim if (old self).latest_mark(id) is some(mark) {
     every link: Link {
@@ -305,12 +286,12 @@ pub fn Album.separate(edit self, id: Str) {
   [first, ..] = leaving.copies else return
 
   // Copies that were joined before marks were saved have only what their sender gave.
-  earlier = leaving.before_joining.get(first.id) else first.as_sent
-  arrival = @joined_arrivals.swap_remove(first.id) else @new_arrival()
-  var restored = Photograph { ..leaving, details: earlier, arrival }
-  restored.follow(@favorite_copies, @set_aside_copies)
+  earlier = leaving.joined.get(first.id)
+    else BeforeJoining { details: first.as_sent, arrival: none }
+  arrival = earlier.arrival else @new_arrival()
+  var restored = Photograph { ..leaving, details: earlier.details, arrival }
+  _ = restored.joined.swap_remove(first.id)
   @photographs[at] = staying
-  @photographs[at].follow(@favorite_copies, @set_aside_copies)
   @photographs.insert(@photographs.partition_point(it => it.arrival < arrival), restored)
 }
 

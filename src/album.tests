@@ -1,9 +1,10 @@
+import bytes
 import ./sample_albums { album_of, favor, set_aside, upload }
 
 // Each photograph's copies and year, with a star if it's a favorite.
 fn Album.summary(self) -> Text {
   lines = @photographs.map(it => {
-    star = if it.details.is_favorite { "*" } else { "" }
+    star = if it.is_favorite() { "*" } else { "" }
     "{it.copies.map(sent => sent.id).join("+")} {it.details.year}{star}"
   })
 
@@ -38,10 +39,10 @@ test "a photograph that was brought back isn't set aside again when its copies a
   var album = three_uploads()
   set_aside(edit album, each("a", "b"))
   album.mark_as_copy("a", "b")
-  expect album.details_of("a").is_set_aside
+  expect album.photograph("a").is_set_aside()
   set_aside(edit album, "a", false)
   album.separate(each("a", "b"))
-  expect album.photographs.all(it => not it.details.is_set_aside)
+  expect album.photographs.all(it => not it.is_set_aside())
 }
 
 test "a photograph goes with its last copy" {
@@ -71,15 +72,49 @@ test "marks that are taken back in any order leave the photographs in the order 
   expect album.summary() == "a 1950, b 1960, c 1970, d 1940"
 }
 
+// An album whose one photograph has these copies, as it was saved before marks were.
+fn joined_in_version_1(
+  uploads: [Upload],
+  is_favorite: Bool = false,
+  is_set_aside: Bool = false,
+) -> Album {
+  copies = uploads.map(it => {
+    Details { year, branch, caption } = it.as_sent
+    as_sent = OldDetails { year, branch, caption, is_favorite: false }
+    OldUpload { id: it.id, pixels: it.pixels, sender: it.sender, as_sent }
+  })
+
+  details = OldDetails { ..copies[0].as_sent, is_favorite, is_set_aside }
+  from_version_2(from_version_1(AlbumV1 { photographs: [OldPhotograph { details, copies }] }))
+}
+
 test "in an album that an earlier version saved, each copy has its photograph's values" {
   (is_favorite, is_set_aside) = (each(false, true), each(false, true))
-  copies: List<Upload> = [upload("a", 1950), upload("b", 1960)]
-  details = Details { ..copies[0].as_sent, is_favorite, is_set_aside }
-  var album = upgraded(AlbumV1 { photographs: [Photograph { details, copies }] })
-  expect album.details_of("b") == details
+  uploads: List<Upload> = [upload("a", 1950), upload("b", 1960)]
+  var album = joined_in_version_1(uploads, is_favorite, is_set_aside)
+  joined = album.photograph("b")
+  expect joined.details == uploads[0].as_sent
+  expect (joined.is_favorite(), joined.is_set_aside()) == (is_favorite, is_set_aside)
   album.separate(each("a", "b"))
-  expect album.photographs.map(it => (it.details.is_favorite, it.details.is_set_aside))
+  expect album.photographs.map(it => (it.is_favorite(), it.is_set_aside()))
     == [(is_favorite, is_set_aside), (is_favorite, is_set_aside)]
+}
+
+// The builds of those versions wrote these. In each, a to d were sent, of 1950 to 1980. Then a was
+// corrected to 1951, made a favorite and marked as a copy of c, and d was set aside.
+const saved_in_version_1: [u8] = embed "samples/album_version_1.bin"
+const saved_in_version_2: [u8] = embed "samples/album_version_2.bin"
+
+test "an album that an earlier build wrote opens, and gives back all that was saved of a mark" {
+  (saved, separated) = each(
+    (saved_in_version_1, "b 1960, c 1970*, d 1980, a 1951*"),
+    (saved_in_version_2, "a 1951*, b 1960, c 1970, d 1980"),
+  )
+  var album = bytes.read_row<Album>(saved) else panic("it can't be read")
+  expect album.summary() == "b 1960, c+a 1970*, d 1980"
+  expect album.photographs.map(it => it.is_set_aside()) == [false, false, true]
+  album.separate("a")
+  expect album.summary() == separated
 }
 
 test "an album takes 2,000 uploads, counting copies" {
@@ -113,8 +148,7 @@ type Step = mark(Sent, Sent) | separate(Sent) | delete(Sent) | correct(Sent, Yea
 // The first few of six uploads are one photograph, as it was saved before marks were.
 fn album_with_old_copies(count: Size) -> Album {
   uploads = Sent.all.map(it => upload(it.name, 1950 + Int(it)))
-  joined = Photograph { details: uploads[0].as_sent, copies: copy uploads[..count] }
-  var album = upgraded(AlbumV1 { photographs: [joined] })
+  var album = joined_in_version_1(uploads[..count])
   for sent in uploads[count..] { album.add(sent) }
   album
 }
@@ -133,7 +167,7 @@ fn Album.take_step(edit self, step: Step) {
 }
 
 fn Album.copies_of(self, sent: Sent) -> List<Text> {
-  @photographs[@photograph_of(sent.name)].copies.map(it => it.id)
+  @photograph(sent.name).copies.map(it => it.id)
 }
 
 // A slow model, written from the ticket and NOTES.md. It has no photographs, only ties, oldest
@@ -255,8 +289,7 @@ test "a photograph keeps nothing of a copy that has left it or been deleted" (
   for step in steps {
     album.take_step(step)
     for photograph in album.photographs {
-      named =
-        photograph.before_joining.keys() + photograph.links.flat_map(it => [it.upload, it.other])
+      named = photograph.joined.keys() + photograph.links.flat_map(it => [it.upload, it.other])
       expect named.all(id => photograph.copies.any(sent => sent.id == id))
     }
   }
@@ -267,8 +300,8 @@ test "an album keeps nothing of an upload that's deleted" {
   album.give(Given { to: :a, is_favorite: true, is_set_aside: true })
   album.mark_as_copy("a", "b")
   album.remove("a")
-  expect (album.favorite_copies.keys(), album.set_aside_copies.keys()) == (["b"], ["b"])
-  expect album.joined_arrivals.is_empty()
+  kept = Upload { ..upload("b", 1960), is_favorite: true, is_set_aside: true }
+  expect album.photograph("b") == Photograph { details: kept.as_sent, arrival: 1, copies: [kept] }
 }
 
 test "a photograph is a favorite, or set aside, just if one of its copies was given true" (
@@ -299,9 +332,9 @@ test "a photograph is a favorite, or set aside, just if one of its copies was gi
 
     album.take_step(step)
     for sent in Sent.all {
-      (details, copies) = (album.details_of(sent.name), album.copies_of(sent))
-      expect details.is_favorite == copies.any(id => favorites[id])
-      expect details.is_set_aside == copies.any(id => aside[id])
+      (photograph, copies) = (album.photograph(sent.name), album.copies_of(sent))
+      expect photograph.is_favorite() == copies.any(id => favorites[id])
+      expect photograph.is_set_aside() == copies.any(id => aside[id])
     }
   }
 }

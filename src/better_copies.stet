@@ -27,7 +27,7 @@ spec fn would_print(album: Album, needed: NeededPixels) -> Bool {
 spec fn may_ask_for(album: Album, better: BetterCopy) -> Bool {
   album.photographs.get(better.photograph) is some(photograph)
     and photograph.copies.has(better.upload)
-    and not photograph.details.is_set_aside
+    and not photograph.is_set_aside()
 }
 
 pub fn wanted(album: Album, search: Search) -> List<BetterCopy> {
@@ -52,7 +52,7 @@ fn to_include(album: Album, search: Search) -> List<BetterCopy> {
 
   var found = List<BetterCopy>()
   for photograph, frames in search.timeline.gainful_hopes(priority.real_gain) {
-    if album.photographs[photograph].details.is_set_aside {
+    if album.photographs[photograph].is_set_aside() {
       panic("a photograph that's set aside is no candidate, so it has no hopes")
     }
 
@@ -63,8 +63,8 @@ fn to_include(album: Album, search: Search) -> List<BetterCopy> {
   }
 
   found.sorted_by(it => {
-    details = album.photographs[it.photograph].details
-    (not details.is_favorite, details.year, it.photograph)
+    photograph = album.photographs[it.photograph]
+    (not photograph.is_favorite(), photograph.details.year, it.photograph)
   })
 }
 

@@ -94,7 +94,7 @@ test "a copy that's too large to upload isn't asked for, whichever way it would 
 fn score(album: Album) -> (Int, Int) {
   placed = planner.fill(album, Search(album)).placements
     .filter_map(it => album.photographs[try it?.photograph])
-  (placed.size, placed.count(it => it.details.is_favorite))
+  (placed.size, placed.count(it => it.is_favorite()))
 }
 
 fn with_copy(take album: Album, like: Upload, width: Int, height: Int) -> Album {
@@ -181,7 +181,7 @@ fn outcome(album: Album) -> (List<(Upload, FrameSize)?>, List<(Upload, NeededPix
 test "the frames and the requests are as if what's set aside had never been sent" (seed: u64) {
   for album in random_albums(seed) {
     var without = copy album
-    for photograph in album.photographs.filter(it => it.details.is_set_aside) {
+    for photograph in album.photographs.filter(it => it.is_set_aside()) {
       for sent in photograph.copies { without.remove(sent.id) }
     }
 

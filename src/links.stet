@@ -14,7 +14,7 @@ fn Photograph.all_links(self) -> List<Link> {
   @copies[1..].map(it => Link { upload: it.id, other: first.id, is_mark: false })
 }
 
-// Takes in another photograph's copies, and remembers its details in case `mark` is taken back.
+// Takes in another photograph's copies, and remembers the rest of it in case `mark` is taken back.
 fn Photograph.join(edit self, merged: Photograph, take mark: Link) {
   claim every sent: Upload {
     @copies.has(sent) == ((old @copies).has(sent) or merged.copies.has(sent))
@@ -26,8 +26,8 @@ fn Photograph.join(edit self, merged: Photograph, take mark: Link) {
 
   @links = @all_links() + merged.all_links() + [mark]
   @copies.extend(merged.copies)
-  for id, details in merged.before_joining { @before_joining[id] = details }
-  @before_joining[merged.copies[0].id] = merged.details
+  for id, earlier in merged.joined { @joined[id] = earlier }
+  @joined[merged.copies[0].id] = BeforeJoining { details: merged.details, arrival: merged.arrival }
 }
 
 // This upload, and those that are linked with it, directly or through others.
@@ -113,7 +113,7 @@ fn Photograph.portion(self, links: [Link], is_kept: fn(Text) -> Bool) -> Photogr
     ..self,
     copies: @copies.filter(it => is_kept(it.id)),
     links: links.filter(it => is_kept(it.upload)),
-    before_joining: @before_joining.filter((id, _) => is_kept(id)),
+    joined: @joined.filter((id, _) => is_kept(id)),
   }
 }
 

@@ -55,7 +55,7 @@ pub fn Album.lock(edit self, at: Int, take lock: Lock) {
     fail Refusal.lock(:disturbed(at))
   }
 
-  if @photographs[photograph].details.is_set_aside { fail Refusal.set_aside }
+  if @photographs[photograph].is_set_aside() { fail Refusal.set_aside }
   if lock.size is none and not frame.other_sizes.is_empty() {
     lock.size = size_to_lock(@layout.standard, upload.pixels, frame)
   }
@@ -98,7 +98,7 @@ pub fn Album.lock_conflict(self) -> LockConflict? {
   for at, frame in @layout.frames {
     lock = @locks.get(at) else continue
     (photograph, upload) = @find(lock.upload) else return :disturbed(at)
-    if @photographs[photograph].details.is_set_aside { return :disturbed(at) }
+    if @photographs[photograph].is_set_aside() { return :disturbed(at) }
     size = lock.size_in(frame)
     if not frame.offers(size) { return :size_not_offered(at) }
     if not @layout.standard.suits_shape(upload.pixels, size) { return :cropped_too_much(at) }

@@ -232,7 +232,8 @@ pub fn Family.rebuild(self, model: Album) -> Map<Text, List<u8>> {
       expect @mark_as_copy(id, ids[photograph.copies[0].id]).status() == 204
     }
 
-    Details { year, branch, is_favorite, is_set_aside, .. } = photograph.details
+    Details { year, branch, .. } = photograph.details
+    (is_favorite, is_set_aside) = (photograph.is_favorite(), photograph.is_set_aside())
     changes = Changes { year, branch, caption: photograph.copies[0].id, is_favorite, is_set_aside }
     address = "{@path}/photographs/{ids[photograph.copies[0].id]}"
     expect @organizer.patch(address, json.encode(changes)).status() == 204
@@ -252,6 +253,6 @@ pub fn photograph_at(reply: Reply, item: Str, model: Album) -> Photograph {
     else panic("there's no such photograph")
   expect reply.int_at("{item}.year") == found.details.year
   expect reply.text_at("{item}.branch") == found.details.branch
-  expect reply.json_at("{item}.is_favorite") == "{found.details.is_favorite}"
+  expect reply.json_at("{item}.is_favorite") == "{found.is_favorite()}"
   found
 }

@@ -21,14 +21,14 @@ pub data Omission { photograph: Size, reason: Reason }
 
 pub fn omitted_favorites(album: Album, openings: [Opening], plan: Plan) -> List<Omission> {
   claim every at, photograph in album.photographs {
-    if photograph.details.is_favorite { plan.places(at) or result.any(it => it.photograph == at) }
+    if photograph.is_favorite() { plan.places(at) or result.any(it => it.photograph == at) }
   }
 
   claim every omission in result { not plan.places(omission.photograph) }
 
   var omissions = List<Omission>()
   for at, photograph in album.photographs {
-    if photograph.details.is_favorite and not plan.places(at) {
+    if photograph.is_favorite() and not plan.places(at) {
       omissions.push(Omission { photograph: at, reason: reason_for(album, openings, at) })
     }
   }
@@ -38,7 +38,7 @@ pub fn omitted_favorites(album: Album, openings: [Opening], plan: Plan) -> List<
 
 fn reason_for(album: Album, openings: [Opening], at: Size) -> Reason {
   (photograph, layout) = (album.photographs[at], album.layout)
-  if photograph.details.is_set_aside { return :set_aside }
+  if photograph.is_set_aside() { return :set_aside }
 
   frames = List.filled_by(layout.frames.size, frame => frame)
   if frames.is_empty() { return :no_frames }

@@ -72,7 +72,8 @@ test "each reason is true of its favorite, and is the first that applies" (seed:
   for album in random_albums(seed) {
     Layout { standard, frames } = album.layout
     for omission in omitted(album) {
-      Photograph { details, copies, .. } = album.photographs[omission.photograph]
+      photograph = album.photographs[omission.photograph]
+      Photograph { details, copies, .. } = photograph
       shaped = frames.flat_map(sizes_of)
         .filter(size => copies.any(it => shows_enough(standard, it.pixels, size)))
       printable = List.filled_by(frames.size, at => at).filter(at => {
@@ -81,8 +82,8 @@ test "each reason is true of its favorite, and is the first that applies" (seed:
 
       unlocked = printable.filter(at => not album.locks.has(at))
       in_order = unlocked.filter(at => keeps_order(album, details.year, at))
-      expect details.is_favorite
-      expect details.is_set_aside == (omission.reason is :set_aside)
+      expect photograph.is_favorite()
+      expect photograph.is_set_aside() == (omission.reason is :set_aside)
       match omission.reason {
         :set_aside => {}
         :no_frames => expect frames.is_empty()

@@ -79,7 +79,7 @@ fn describe(
 ) -> Response {
   database.write(request, caller, (state, tx) => {
     state.organize(tx, booklet, it => {
-      _ = it.details_of(upload)  // An unknown upload gets 404, whatever the body is.
+      _ = it.photograph(upload)  // An unknown upload gets 404, whatever the body is.
       it.describe(upload, changes.read())
     })
 

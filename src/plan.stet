@@ -40,7 +40,7 @@ spec fn all_print_well(album: Album, placements: [Placement?]) -> Bool {
 spec fn none_is_set_aside(album: Album, placements: [Placement?]) -> Bool {
   every slot in placements {
     if slot is some(placed) {
-      album.photographs.get(placed.photograph)?.details.is_set_aside == false
+      album.photographs.get(placed.photograph)?.is_set_aside() == false
     }
   }
 }
@@ -105,7 +105,7 @@ fn is_printable(album: Album, at: Size, slot: Placement?) -> Bool {
   placed = slot else return true
   frame = album.layout.frames[at]
   album.photographs.get(placed.photograph) is some(photograph)
-    and not photograph.details.is_set_aside
+    and not photograph.is_set_aside()
     and photograph.copies.has(placed.upload)
     and frame.offers(placed.size)
     and album.layout.standard.accepts(placed.upload.pixels, placed.size)

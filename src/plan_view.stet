@@ -73,13 +73,14 @@ pub fn PlanView.new(booklet: Booklet) -> PlanView {
 }
 
 fn picture_view(album: Album, placed: Placement) -> PictureView {
-  details = album.photographs[placed.photograph].details
+  photograph = album.photographs[placed.photograph]
+  details = photograph.details
   PictureView {
     upload: placed.upload.id,
     year: details.year,
     branch: details.branch,
     caption: details.caption,
-    is_favorite: details.is_favorite,
+    is_favorite: photograph.is_favorite(),
     dpi: printing.dpi_in(placed.upload.pixels, placed.size),
     crop: placed.crop,
   }
@@ -162,7 +163,7 @@ spec fn explains(omitted: OmissionView, photograph: Photograph) -> Bool {
 
 spec fn accounts_for_favorites(view: PlanView, album: Album) -> Bool {
   every photograph in album.photographs {
-    if photograph.details.is_favorite {
+    if photograph.is_favorite() {
       is_in_a_frame(view, photograph)
         or any omitted in view.omitted_favorites { explains(omitted, photograph) }
     }

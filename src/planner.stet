@@ -47,7 +47,7 @@ fn candidates_of(album: Album, openings: [Opening]) -> List<Candidate> {
   sizes = layout.frames.map(it => it.sizes())
   var candidates = List<Candidate>()
   for id, photograph in photographs {
-    if photograph.details.is_set_aside { continue }
+    if photograph.is_set_aside() { continue }
     if openings.any(it => it is :locked(placed) and placed.photograph == id) { continue }
     year = photograph.details.year
     var fits = List.filled(openings.size, false), hopes = List<Int>()

@@ -132,7 +132,7 @@ test "no allowed plan fills more frames, then has more favorites, or then more m
     mains = List
       .filled_by(placements.size, at => at)
       .count(at => placements[at]?.size == sizes_of(album.layout.frames[at])[0])
-    expect best_score(album) == (placed.size, placed.count(it => it.details.is_favorite), mains)
+    expect best_score(album) == (placed.size, placed.count(it => it.is_favorite()), mains)
   }
 }
 

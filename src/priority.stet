@@ -20,10 +20,10 @@ const frame_worth = (max_frames + 1) * favorite_worth
 
 pub fn worth(photograph: Photograph, turn: Turn) -> Int {
   require 0 <= turn.in_branch < max_uploads, 0 <= turn.overall < max_uploads
-  claim result == total_worth(1, if photograph.details.is_favorite { 1 } else { 0 }, 0, turn)
+  claim result == total_worth(1, if photograph.is_favorite() { 1 } else { 0 }, 0, turn)
 
   delay = turn.in_branch * branch_turn_cost + turn.overall
-  frame_worth + (if photograph.details.is_favorite { favorite_worth } else { 0 }) - delay
+  frame_worth + (if photograph.is_favorite() { favorite_worth } else { 0 }) - delay
 }
 
 spec fn total_worth(frames: Int, favorites: Int, other_sizes: Int, turns: Turn) -> Int {
@@ -76,14 +76,15 @@ pub fn turns_of(album: Album, entrants: [Entrant], locked: [Size]) -> List<Turn>
     per_decade[decades[id]] += 1
   }
 
+  tiers =
+    entrants.map(it => (not album.photographs[it.photograph].is_favorite(), not it.has_main_size))
   var waiting = List.filled_by(entrants.size, at => at)
   var turns = List.filled(entrants.size, Turn { in_branch: 0, overall: 0 })
   for overall in 0..entrants.size {
     ranks = List.filled_by(per_decade.size, decade => decade_rank(per_decade, decade))
     next = waiting.find_min_by(at => {
-      Entrant { photograph, has_main_size } = entrants[at]
-      tier = (not album.photographs[photograph].details.is_favorite, not has_main_size)
-      (tier, per_branch[branches[photograph]], ranks[decades[photograph]])
+      photograph = entrants[at].photograph
+      (tiers[at], per_branch[branches[photograph]], ranks[decades[photograph]])
     }) else panic("there's a turn for each entrant")
 
     at = waiting.remove(next)

@@ -37,7 +37,8 @@ data BetterCopyView is Json {
 data WantedView is Json { is_sent_to_print: Bool, wanted: List<BetterCopyView> }
 
 fn better_copy_view(album: Album, better: BetterCopy) -> BetterCopyView {
-  Details { year, branch, caption, is_favorite, .. } = album.photographs[better.photograph].details
+  photograph = album.photographs[better.photograph]
+  Details { year, branch, caption } = photograph.details
   Upload { id, sender, pixels, .. } = better.upload
   BetterCopyView {
     upload: id,
@@ -45,7 +46,7 @@ fn better_copy_view(album: Album, better: BetterCopy) -> BetterCopyView {
     year,
     branch,
     caption,
-    is_favorite,
+    is_favorite: photograph.is_favorite(),
     pixels,
     needed: better.needed,
     helps: better.helps.name,
@@ -58,7 +59,7 @@ fn wanted_view(booklet: Booklet) -> WantedView {
 
   claim every asked in result.wanted {
     any photograph in booklet.album.photographs {
-      not photograph.details.is_set_aside and photograph.copies.any(it => it.id == asked.upload)
+      not photograph.is_set_aside() and photograph.copies.any(it => it.id == asked.upload)
     }
   }
 

@@ -20,7 +20,7 @@ pub fn upload(
   height: Int = 2000,
   branch: Str = "Hill",
 ) -> Upload {
-  as_sent = Details { year, branch, caption: "", is_favorite: false }
+  as_sent = Details { year, branch, caption: "" }
   Upload { id, pixels: Pixels { width, height }, sender: "Cy", as_sent }
 }
 

@@ -66,5 +66,5 @@ fn Shares.years_of(self, slots: [Int?]) -> List<Int> {
 
 // What ranks above a branch's share: being a favorite, and then having the frame's main size.
 fn Shares.merit(self, candidate: Candidate, at: Int) -> (Bool, Bool) {
-  (@album.photographs[candidate.id].details.is_favorite, not candidate.penalties.has(at))
+  (@album.photographs[candidate.id].is_favorite(), not candidate.penalties.has(at))
 }

@@ -45,7 +45,7 @@ pub fn best_score(
   (lock, sizes) = (album.locks.get(at), sizes_of(frame))
   var best = if lock is none { best_score(album, at + 1, used, earliest) } else { none }
   for id, photograph in album.photographs {
-    if photograph.details.is_set_aside { continue }
+    if photograph.is_set_aside() { continue }
     allowed = sizes.filter(
       size => (lock?.size else size) == size and photograph.copies.any(it => {
         looks_good(album.layout.standard, it.pixels, size) and (lock?.upload else it.id) == it.id
@@ -57,7 +57,7 @@ pub fn best_score(
     (frames, favorites, mains) = best_score(album, at + 1, used + [id], year) else continue
     score = (
       frames + 1,
-      favorites + if photograph.details.is_favorite { 1 } else { 0 },
+      favorites + if photograph.is_favorite() { 1 } else { 0 },
       mains + if allowed.has(sizes[0]) { 1 } else { 0 },
     )
     best = max(best else score, score)
@@ -81,7 +81,7 @@ pub fn is_in_date_order(album: Album, chosen: [Int?]) -> Bool {
 pub fn unused(album: Album, chosen: [Int?]) -> List<Int> {
   List
     .filled_by(album.photographs.size, id => id)
-    .filter(id => not chosen.has(id) and not album.photographs[id].details.is_set_aside)
+    .filter(id => not chosen.has(id) and not album.photographs[id].is_set_aside())
 }
 
 // How well a photograph would do in a frame: whether it's a favorite, and then whether it has the
@@ -91,7 +91,7 @@ pub fn merit(album: Album, id: Int, at: Int) -> (Bool, Bool)? {
   choice = try sizes_of(album.layout.frames[at]).find_where(
     size => photograph.copies.any(it => looks_good(album.layout.standard, it.pixels, size))
   )
-  (photograph.details.is_favorite, choice == 0)
+  (photograph.is_favorite(), choice == 0)
 }
 
 // How many frames this photograph's branch has.

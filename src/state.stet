@@ -194,16 +194,17 @@ pub proof fn new_state_is_valid() {
   claim State {}.has_no_stray_guest()
 }
 
-// Whether a change did nothing but add photographs.
+// Whether a change did nothing but add photographs, which aren't favorites or set aside.
 fn only_adds(was: Booklet, now: Booklet) -> Bool {
   now.organizer == was.organizer
     and now.title == was.title
     and now.print_order == was.print_order
     and now.album.layout == was.album.layout
     and now.album.locks == was.album.locks
-    and now.album.favorite_copies == was.album.favorite_copies
-    and now.album.set_aside_copies == was.album.set_aside_copies
     and now.album.photographs.first_items(was.album.photographs.size) == was.album.photographs
+    and every at in was.album.photographs.size..now.album.photographs.size {
+      not now.album.photographs[at].is_favorite() and not now.album.photographs[at].is_set_aside()
+    }
 }
 
 // Whether a change removed one lock, and did nothing else.

@@ -10,7 +10,7 @@ fn add_sample(edit state: State, organizer: Str, id: Str) {
 
 fn add_upload(edit state: State, id: Str) {
   pixels = printing.Pixels { width: 900, height: 600 }
-  as_sent = Details { year: 1950, branch: "Hill", caption: "", is_favorite: false }
+  as_sent = Details { year: 1950, branch: "Hill", caption: "" }
   change_album(edit state, contents => contents.add(Upload { id, pixels, sender: "Cy", as_sent }))
   put_original(edit state, id, "file {id}")
 }
@@ -170,6 +170,14 @@ test "a relative can't give a copy a value, even one that its photograph has alr
     "cy",
     state => change_album(edit state, it => it.describe("second", changes)),
   ) == who_may_change
+}
+
+test "a relative's new photograph can't be a favorite, or set aside" {
+  changes = each(album.Changes { is_favorite: true }, album.Changes { is_set_aside: true })
+  expect rule_broken(sample_state(), "cy", state => {
+    add_upload(edit state, "second")
+    change_album(edit state, it => it.describe("second", changes))
+  }) == who_may_change
 }
 
 test "an original is never altered, and only the organizer deletes one" {
@@ -335,7 +343,7 @@ test "a print order keeps every rule" {
 fn largest_state() -> State {
   var state = sample_state()
   name = "🌹".repeat(100)
-  as_sent = Details { year: 1950, branch: name, caption: name.repeat(3), is_favorite: false }
+  as_sent = Details { year: 1950, branch: name, caption: name.repeat(3) }
   pixels = printing.Pixels { width: 900, height: 600 }
   ids = List.filled_by(album.max_uploads - 1, at => "{at}")
   change_album(

@@ -52,13 +52,7 @@ fn receive(
 
   bytes = out.body()
   measured = request.compute(() => measure(bytes, sent))
-  details = Details {
-    year: sent.year,
-    branch: sent.branch,
-    caption: sent.caption,
-    is_favorite: false,
-  }
-
+  details = Details { year: sent.year, branch: sent.branch, caption: sent.caption }
   (id, is_new) = attachments.create_many(
     rules.caller(caller),
     organizer,
@@ -142,7 +136,7 @@ pub spec fn shows(view: PhotographView, photograph: Photograph) -> Bool {
   view.year == photograph.details.year
     and view.branch == photograph.details.branch
     and view.caption == photograph.details.caption
-    and view.is_favorite == photograph.details.is_favorite
+    and view.is_favorite == photograph.is_favorite()
     and view.copies.size == photograph.copies.size
     and every at, sent in photograph.copies { view.copies[at].id == sent.id }
 }
@@ -150,9 +144,9 @@ pub spec fn shows(view: PhotographView, photograph: Photograph) -> Bool {
 pub fn view_of(photograph: Photograph) -> PhotographView {
   claim shows(result, photograph)
 
-  Details { year, branch, caption, is_favorite, .. } = photograph.details
+  Details { year, branch, caption } = photograph.details
   copies = photograph.copies.map(it => CopyView { id: it.id, pixels: it.pixels, sender: it.sender })
-  PhotographView { year, branch, caption, is_favorite, copies }
+  PhotographView { year, branch, caption, is_favorite: photograph.is_favorite(), copies }
 }
 
 fn list_for(state: State, asker: Viewer, booklet: Str) -> PhotographList {
@@ -166,7 +160,7 @@ fn list_for(state: State, asker: Viewer, booklet: Str) -> PhotographList {
   shows_set_aside = state.may_see_set_aside(asker, booklet)
   views = photographs.map(it => PhotographView {
     ..view_of(it),
-    is_set_aside: if shows_set_aside { it.details.is_set_aside } else { none },
+    is_set_aside: if shows_set_aside { it.is_set_aside() } else { none },
   })
 
   PhotographList { photographs: views.sorted_by(it => it.year) }

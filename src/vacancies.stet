@@ -29,7 +29,7 @@ fn years_that_fit(album: Album, plan: Plan, at: Size) -> List<Int> {
   var years = List<Int>()
   for id, photograph in album.photographs {
     fits = sizes.any(size => photograph.prints_at(size, standard))
-    if fits and not photograph.details.is_set_aside and not plan.places(id) {
+    if fits and not photograph.is_set_aside() and not plan.places(id) {
       years.push(photograph.details.year)
     }
   }

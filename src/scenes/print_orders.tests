@@ -163,12 +163,12 @@ test "for any album, the printer gets the best plan, whole, as the organizer saw
       expect plan.int_at("{picture}.dpi") == printed_dpi(pixels, size_at(order, at))
     }
 
-    expect best_score(model) == (placed.size, placed.count(it => it.details.is_favorite), mains)
+    expect best_score(model) == (placed.size, placed.count(it => it.is_favorite()), mains)
     omitted = List.filled_by(
       plan.int_at("omitted_favorites.size"),
       at => photograph_at(plan, "omitted_favorites.{at}.photograph", model),
     )
-    expect omitted == model.photographs.filter(it => it.details.is_favorite and not placed.has(it))
+    expect omitted == model.photographs.filter(it => it.is_favorite() and not placed.has(it))
   })
 }
 
