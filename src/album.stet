@@ -65,7 +65,13 @@ pub fn Photograph.is_set_aside(self) -> Bool {
   @copies.any(it => it.is_set_aside)
 }
 
-pub fn Photograph.prints_at(self, size: FrameSize, standard: Standard) -> Bool {
+// The frame's first size at which any copy prints well.
+pub fn Photograph.size_in(self, frame: Frame, standard: Standard) -> FrameSize? {
+  if @prints_at(frame.main_size(), standard) { return frame.main_size() }
+  frame.other_sizes.first_where(size => @prints_at(size, standard))
+}
+
+fn Photograph.prints_at(self, size: FrameSize, standard: Standard) -> Bool {
   @copies.any(it => standard.accepts(it.pixels, size))
 }
 

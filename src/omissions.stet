@@ -43,10 +43,8 @@ fn reason_for(album: Album, openings: [Opening], at: Size) -> Reason {
   frames = List.filled_by(layout.frames.size, frame => frame)
   if frames.is_empty() { return :no_frames }
 
-  printable = frames.filter(frame => {
-    layout.frames[frame].sizes().any(size => photograph.prints_at(size, layout.standard))
-  })
-
+  printable =
+    frames.filter(frame => photograph.size_in(layout.frames[frame], layout.standard) is not none)
   if printable.is_empty() {
     (_, needed) = better_copies.smallest_for(album, at, frames) else return :wrong_shape
     return :too_small(needed)

@@ -33,3 +33,8 @@ pub fn openings_of(album: Album) -> List<Opening> {
 
   openings
 }
+
+// Their positions in the album.
+pub fn locked_photographs(openings: [Opening]) -> List<Size> {
+  openings.filter_map(it => if it is :locked(placed) { placed.photograph } else { none })
+}

@@ -2,6 +2,7 @@
 // favorites, a favorite for more than any number of main sizes, a main size for more than any
 // amount of variety, and a branch's turn for more than the spread of the decades.
 import ./album { Album, max_frames, max_uploads, Photograph }
+import ./fits { Fit }
 
 // How many pictures came before this one, from its own branch and from all of them.
 pub data Turn { in_branch: Int, overall: Int }
@@ -18,11 +19,23 @@ pub const real_gain = (max_frames + 1) * other_size_penalty
 const favorite_worth = 2 * real_gain
 const frame_worth = (max_frames + 1) * favorite_worth
 
-pub fn worth(photograph: Photograph, turn: Turn) -> Int {
-  require 0 <= turn.in_branch < max_uploads, 0 <= turn.overall < max_uploads
-  claim result == total_worth(1, if photograph.is_favorite() { 1 } else { 0 }, 0, turn)
+// What each photograph is worth in a frame whose main size it takes. `locked` has positions in the
+// album, and `fits` has a list for each.
+pub fn worths_of(album: Album, fits: [List<Fit>], locked: [Size]) -> List<Int> {
+  turns = turns_of(album, fits, locked)
+  List.filled_by(turns.size, at => worth(album.photographs[at], turns[at]))
+}
 
-  delay = turn.in_branch * branch_turn_cost + turn.overall
+// A photograph that has no turn loses nothing by waiting for one.
+fn worth(photograph: Photograph, turn: Turn?) -> Int {
+  require if turn is some(taken) {
+    0 <= taken.in_branch < max_uploads and 0 <= taken.overall < max_uploads
+  }
+
+  claim result == total_worth(1, if photograph.is_favorite() { 1 } else { 0 }, 0, turn
+    else Turn { in_branch: 0, overall: 0 })
+
+  delay = if turn is some(taken) { taken.in_branch * branch_turn_cost + taken.overall } else { 0 }
   frame_worth + (if photograph.is_favorite() { favorite_worth } else { 0 }) - delay
 }
 
@@ -57,41 +70,38 @@ pub proof fn weights_keep_their_rank(one: Tally, other: Tally) {
   }
 }
 
-// A photograph that could be placed, by its position in the album, and whether any frame could
-// print it at its main size.
-pub data Entrant { photograph: Int, has_main_size: Bool }
-
 // Those that are likelier to get a frame go first. Among them, the branch that has had the fewest
 // turns goes next, so one that sends hundreds doesn't crowd out one that sends three. Then the
-// decade decides. The `locked` photographs have had their turns already.
-pub fn turns_of(album: Album, entrants: [Entrant], locked: [Size]) -> List<Turn> {
+// decade decides. The `locked` photographs have had their turns already, and one that prints in no
+// frame has none, so that it doesn't use up one of its branch's.
+fn turns_of(album: Album, fits: [List<Fit>], locked: [Size]) -> List<Turn?> {
   branches = album.branch_numbers()
   years = album.photographs.map(it => it.details.year)
   first_decade = (years.min() else return []) / 10
   decades = years.map(year => year / 10 - first_decade)
   var per_branch = List.filled(branches.size, 0)
   var per_decade = List.filled(1 + (decades.max() else 0), 0)
-  for id in locked {
-    per_branch[branches[id]] += 1
-    per_decade[decades[id]] += 1
+  for photograph in locked {
+    per_branch[branches[photograph]] += 1
+    per_decade[decades[photograph]] += 1
   }
 
-  tiers =
-    entrants.map(it => (not album.photographs[it.photograph].is_favorite(), not it.has_main_size))
-  var waiting = List.filled_by(entrants.size, at => at)
-  var turns = List.filled(entrants.size, Turn { in_branch: 0, overall: 0 })
-  for overall in 0..entrants.size {
+  tiers = List.filled_by(
+    fits.size,
+    at => (not album.photographs[at].is_favorite(), not fits[at].has(:main_size)),
+  )
+  var waiting = List.filled_by(fits.size, at => at).filter(at => fits[at].any(it => it.prints()))
+  var turns = List<Turn?>.filled(fits.size, none), overall = 0
+  while not waiting.is_empty() {
     ranks = List.filled_by(per_decade.size, decade => decade_rank(per_decade, decade))
-    next = waiting.find_min_by(at => {
-      photograph = entrants[at].photograph
-      (tiers[at], per_branch[branches[photograph]], ranks[decades[photograph]])
-    }) else panic("there's a turn for each entrant")
+    next = waiting.find_min_by(at => (tiers[at], per_branch[branches[at]], ranks[decades[at]]))
+      else panic("a photograph is waiting")
 
-    at = waiting.remove(next)
-    id = entrants[at].photograph
-    turns[at] = Turn { in_branch: per_branch[branches[id]], overall }
-    per_branch[branches[id]] += 1
-    per_decade[decades[id]] += 1
+    photograph = waiting.remove(next)
+    turns[photograph] = Turn { in_branch: per_branch[branches[photograph]], overall }
+    per_branch[branches[photograph]] += 1
+    per_decade[decades[photograph]] += 1
+    overall += 1
   }
 
   turns

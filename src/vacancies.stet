@@ -25,11 +25,11 @@ pub fn Vacancy.new(album: Album, plan: Plan, at: Size) -> Vacancy {
 
 // The years of the unused photographs that aren't set aside, and would print well in the frame.
 fn years_that_fit(album: Album, plan: Plan, at: Size) -> List<Int> {
-  (sizes, standard) = (album.layout.frames[at].sizes(), album.layout.standard)
+  (frame, standard) = (album.layout.frames[at], album.layout.standard)
   var years = List<Int>()
-  for id, photograph in album.photographs {
-    fits = sizes.any(size => photograph.prints_at(size, standard))
-    if fits and not photograph.is_set_aside() and not plan.places(id) {
+  for position, photograph in album.photographs {
+    fits = photograph.size_in(frame, standard) is not none
+    if fits and not photograph.is_set_aside() and not plan.places(position) {
       years.push(photograph.details.year)
     }
   }
