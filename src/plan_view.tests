@@ -31,11 +31,11 @@ test "a booklet at the printer shows the size that was ordered, or in an old ord
 
 // The numbers of the locked frames that any of these photographs would be out of date order with,
 // if it were in the frame at `at`.
-fn locks_in_the_way(album: Album, chosen: [Int?], at: Int, ids: [Int]) -> List<Int> {
-  blocking = album.locks.keys().sorted().filter(locked => ids.any(id => {
+fn locks_in_the_way(album: Album, chosen: [Int?], at: Int, photographs: [Int]) -> List<Int> {
+  blocking = album.locks.keys().sorted().filter(locked => photographs.any(photograph => {
     var pair = List<Int?>.filled(chosen.size, none)
     pair[locked] = chosen[locked]
-    pair[at] = id
+    pair[at] = photograph
     not is_in_date_order(album, pair)
   }))
 
@@ -60,7 +60,7 @@ test "each empty frame has the first reason that applies, and names the locks in
       if slot is not none { continue }
 
       (reason, explanation) = (why.at("reason").text(), why.at("explanation").text())
-      fitting = unused(album, chosen).filter(id => merit(album, id, at) is not none)
+      fitting = unused(album, chosen).filter(photograph => merit(album, photograph, at) is not none)
       locks = locks_in_the_way(album, chosen, at, fitting)
       expect explanation.words().filter_map(word => word.trim_chars(ascii_set(",.")).to_int())
         == locks
@@ -68,9 +68,9 @@ test "each empty frame has the first reason that applies, and names the locks in
       expect (reason == "nothing_fits") == fitting.is_empty()
       expect (reason == "locked_dates") == not locks.is_empty()
       expect (reason == "out_of_order") == (locks.is_empty() and not fitting.is_empty())
-      for id in fitting {
+      for photograph in fitting {
         var added = copy chosen
-        added[at] = id
+        added[at] = photograph
         expect not is_in_date_order(album, added)
       }
     }

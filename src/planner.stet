@@ -59,7 +59,7 @@ fn candidates_of(album: Album, fits: [List<Fit>], worths: [Int]) -> List<Candida
     }
 
     candidates.push(Candidate {
-      id: photograph,
+      photograph,
       year: album.photographs[photograph].details.year,
       worth: worths[photograph],
       fits: in_frames.map(it => it.prints()),

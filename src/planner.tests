@@ -149,9 +149,11 @@ fn rivals(album: Album, chosen: [Int?]) -> List<(Int, Int)> {
     holder = slot else continue
     if album.locks.has(at) { continue }
     to_match = merit(album, holder, at) else panic("a picture doesn't print well")
-    for id in unused(album, chosen) {
-      if (merit(album, id, at) else continue) < to_match { continue }
-      if share_of(album, chosen, id) + 2 <= share_of(album, chosen, holder) { found.push((at, id)) }
+    for rival in unused(album, chosen) {
+      if (merit(album, rival, at) else continue) < to_match { continue }
+      if share_of(album, chosen, rival) + 2 <= share_of(album, chosen, holder) {
+        found.push((at, rival))
+      }
     }
   }
 
@@ -161,9 +163,9 @@ fn rivals(album: Album, chosen: [Int?]) -> List<(Int, Int)> {
 test "no picture keeps a frame that a branch with two fewer could fill as well" (seed: u64) {
   for album in random_albums(seed) + crowded_albums(seed) {
     chosen = photographs_placed(album)
-    for (at, id) in rivals(album, chosen) {
+    for (at, rival) in rivals(album, chosen) {
       var replaced = copy chosen
-      replaced[at] = id
+      replaced[at] = rival
       expect not is_in_date_order(album, replaced)
     }
   }

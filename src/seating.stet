@@ -4,7 +4,7 @@
 // A photograph that wants a frame. `fits` has an item for each frame, and `hopes` lists the other
 // frames that a larger copy would fit. `penalties` says how much less it's worth in some frames.
 pub data Candidate {
-  id: Int,
+  photograph: Int,  // its position in the album
   year: Int,
   worth: Int,
   fits: List<Bool>,
@@ -51,9 +51,9 @@ pub fn Seating.new(cohort: read Cohort, start: Int) -> Seating {
 // The frame after the run's last.
 pub fn Seating.end(self) -> Int { @start + @holders.size }
 
-// The id of the candidate in each frame of the run.
-pub fn Seating.ids(self) -> List<Int?> {
-  @holders.map(holder => holder.map(it => @cohort.members[it.member].id))
+// The photograph in each frame of the run.
+pub fn Seating.photographs(self) -> List<Int?> {
+  @holders.map(holder => holder.map(it => @cohort.members[it.member].photograph))
 }
 
 // One step in a chain of moves, which starts at a new frame.

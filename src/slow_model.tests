@@ -44,7 +44,7 @@ pub fn best_score(
   frame = album.layout.frames.get(at) else return (0, 0, 0)
   (lock, sizes) = (album.locks.get(at), sizes_of(frame))
   var best = if lock is none { best_score(album, at + 1, used, earliest) } else { none }
-  for id, photograph in album.photographs {
+  for position, photograph in album.photographs {
     if photograph.is_set_aside() { continue }
     allowed = sizes.filter(
       size => (lock?.size else size) == size and photograph.copies.any(it => {
@@ -53,8 +53,8 @@ pub fn best_score(
     )
 
     year = if lock?.ignores_date == true { earliest } else { photograph.details.year }
-    if used.has(id) or allowed.is_empty() or year < earliest { continue }
-    (frames, favorites, mains) = best_score(album, at + 1, used + [id], year) else continue
+    if used.has(position) or allowed.is_empty() or year < earliest { continue }
+    (frames, favorites, mains) = best_score(album, at + 1, used + [position], year) else continue
     score = (
       frames + 1,
       favorites + if photograph.is_favorite() { 1 } else { 0 },
@@ -80,14 +80,14 @@ pub fn is_in_date_order(album: Album, chosen: [Int?]) -> Bool {
 // The positions of the photographs that are in no frame, and aren't set aside.
 pub fn unused(album: Album, chosen: [Int?]) -> List<Int> {
   List
-    .filled_by(album.photographs.size, id => id)
-    .filter(id => not chosen.has(id) and not album.photographs[id].is_set_aside())
+    .filled_by(album.photographs.size, position => position)
+    .filter(position => not chosen.has(position) and not album.photographs[position].is_set_aside())
 }
 
 // How well a photograph would do in a frame: whether it's a favorite, and then whether it has the
 // main size. It's none if it can't go there.
-pub fn merit(album: Album, id: Int, at: Int) -> (Bool, Bool)? {
-  photograph = album.photographs[id]
+pub fn merit(album: Album, position: Int, at: Int) -> (Bool, Bool)? {
+  photograph = album.photographs[position]
   choice = try sizes_of(album.layout.frames[at]).find_where(
     size => photograph.copies.any(it => looks_good(album.layout.standard, it.pixels, size))
   )
@@ -95,7 +95,7 @@ pub fn merit(album: Album, id: Int, at: Int) -> (Bool, Bool)? {
 }
 
 // How many frames this photograph's branch has.
-pub fn share_of(album: Album, chosen: [Int?], id: Int) -> Int {
+pub fn share_of(album: Album, chosen: [Int?], position: Int) -> Int {
   branches = album.photographs.map(it => it.details.branch.trim().lower_ascii())
-  chosen.count(slot => slot is some(placed) and branches[placed] == branches[id])
+  chosen.count(slot => slot is some(placed) and branches[placed] == branches[position])
 }

@@ -36,21 +36,21 @@ pub fn Timeline.new(candidates: [Candidate], frame_count: Size) -> Timeline {
   Timeline { frame_count, cohorts, best_from }
 }
 
-// The id of the candidate in each frame. Each run is as short as it can be, so that empty frames
-// tend to come last.
+// The photograph in each frame. Each run is as short as it can be, so that empty frames tend to
+// come last.
 pub fn Timeline.arrangement(self) -> List<Int?> {
-  var ids = List<Int?>()
+  var chosen = List<Int?>()
   for at, cohort in @cohorts {
-    var run = Seating(cohort, ids.size)
+    var run = Seating(cohort, chosen.size)
     while run.worth + @best_from[at + 1][run.end()] < @best_from[at][run.start] { run.grow() }
-    ids.append(run.ids())
+    chosen.append(run.photographs())
   }
 
-  ids.grow_to(@frame_count, none)
-  ids
+  chosen.grow_to(@frame_count, none)
+  chosen
 }
 
-// For each candidate's id, those of its hopes that would each, by itself, let an arrangement be
+// For each photograph, those of its hopes that would each, by itself, let an arrangement be
 // worth at least `min_gain` more than the best one is. This is exact, and much faster than
 // arranging everything again for each hope. Both arrangements are valued without penalties.
 pub fn Timeline.gainful_hopes(self, min_gain: Int) -> Map<Int, List<Int>> {
@@ -87,7 +87,7 @@ fn Timeline.hopes_without_penalties(self, min_gain: Int) -> Map<Int, List<Int>> 
 
     for member, candidate in cohort.members {
       frames = candidate.hopes.filter(frame => not vain[member].has(frame))
-      if not frames.is_empty() { found[candidate.id] = frames }
+      if not frames.is_empty() { found[candidate.photograph] = frames }
     }
 
     best_before = best_through

@@ -2,9 +2,9 @@ import random
 
 // `fits` has a character for each frame, which is x where the candidate fits.
 fn arrange(rows: [(Int, Int, Str)]) -> List<Int?> {
-  candidates = List.filled_by(rows.size, id => {
-    (year, worth, fits) = rows[id]
-    Candidate { id, year, worth, fits: fits.bytes.map(mark => mark == 'x') }
+  candidates = List.filled_by(rows.size, photograph => {
+    (year, worth, fits) = rows[photograph]
+    Candidate { photograph, year, worth, fits: fits.bytes.map(mark => mark == 'x') }
   })
 
   Timeline(candidates, rows[0].2.size).arrangement()
@@ -25,7 +25,7 @@ test "of two that would be out of order, the worthier is kept" {
 
 test "a picture moves to a frame where it's worth more, even if that lets nobody in" {
   penalties = Map.of_pairs([(0, 1)])
-  moving = Candidate { id: 0, year: 1950, worth: 5, fits: [true, true], penalties }
+  moving = Candidate { photograph: 0, year: 1950, worth: 5, fits: [true, true], penalties }
   expect Timeline([moving], 2).arrangement() == [none, 0]
 }
 
@@ -39,7 +39,7 @@ fn most_worth(candidates: [Candidate], frame_count: Int, frame: Int = 0, earlies
   var most = most_worth(candidates, frame_count, frame + 1, earliest)
   for chosen in candidates {
     if not chosen.fits[frame] or chosen.year < earliest { continue }
-    others = candidates.filter(it => it.id != chosen.id)
+    others = candidates.filter(it => it.photograph != chosen.photograph)
     worth = worth_in(chosen, frame)
     most = max(most, worth + most_worth(others, frame_count, frame + 1, chosen.year))
   }
@@ -51,9 +51,9 @@ fn most_worth(candidates: [Candidate], frame_count: Int, frame: Int = 0, earlies
 fn random_candidates(edit rng: random.Rng, frame_count: Size, limit: Int) -> List<Candidate> {
   (years, sparseness) = (1 + rng.below(3), 2 + rng.below(2))
   var candidates = List<Candidate>()
-  for id in 0..rng.below(limit) {
+  for photograph in 0..rng.below(limit) {
     fits = List.filled_by(frame_count, _ => rng.below(sparseness) == 0)
-    candidates.push(Candidate { id, year: rng.below(years), worth: 1 + rng.below(5), fits })
+    candidates.push(Candidate { photograph, year: rng.below(years), worth: 1 + rng.below(5), fits })
   }
 
   candidates
@@ -70,17 +70,17 @@ fn with_penalties(edit rng: random.Rng, take candidates: List<Candidate>) -> Lis
 }
 
 fn expect_best_arrangement(candidates: [Candidate], frame_count: Size) {
-  ids = Timeline(candidates, frame_count).arrangement()
-  expect ids.size == frame_count
+  slots = Timeline(candidates, frame_count).arrangement()
+  expect slots.size == frame_count
   var worth = 0
-  for frame, id in ids {
-    if id is some(placed) {
+  for frame, slot in slots {
+    if slot is some(placed) {
       worth += worth_in(candidates[placed], frame)
-      expect candidates[placed].fits[frame] and ids.count(it => it == id) == 1
+      expect candidates[placed].fits[frame] and slots.count(it => it == slot) == 1
     }
   }
 
-  chosen = ids.filter_map(id => candidates[try id])
+  chosen = slots.filter_map(slot => candidates[try slot])
   expect chosen.map(it => it.year).is_sorted()
   expect worth == most_worth(candidates, frame_count)
 }
@@ -116,8 +116,8 @@ test "a year that needs long chains of moves is seated as well as it can be" (se
     same_year = random_candidates(edit rng, 10, 16).map(it => Candidate { ..it, year: 1950 })
     candidates = with_penalties(edit rng, same_year)
     var worth = 0
-    for frame, id in Timeline(candidates, 10).arrangement() {
-      worth += worth_in(candidates[id else continue], frame)
+    for frame, slot in Timeline(candidates, 10).arrangement() {
+      worth += worth_in(candidates[slot else continue], frame)
     }
 
     expect worth == most_worth_in_any_order(candidates, 10)
@@ -139,14 +139,14 @@ test "a hope is gainful exactly when arranging everything again would gain enoug
     found = timeline.gainful_hopes(min_gain)
     expect Timeline(with_penalties(edit rng, candidates), frame_count).gainful_hopes(min_gain)
       == found
-    for id, candidate in candidates {
+    for at, candidate in candidates {
       expected = candidate.hopes.filter(frame => {
         var improved = copy candidates
-        improved[id].fits[frame] = true
+        improved[at].fits[frame] = true
         Timeline(improved, frame_count).best_from[0][0] >= timeline.best_from[0][0] + min_gain
       })
 
-      expect (found.get(id) else []) == expected
+      expect (found.get(at) else []) == expected
     }
   }
 }
