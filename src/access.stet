@@ -197,12 +197,7 @@ pub fn State.send_to_print(edit self, tx: Tx, id: Str, revision: Int, plan: Plan
   var booklet = @booklet(writer(tx), id, :organize)
   booklet.check_revision(revision)
   if booklet.print_order is not none { return }
-  booklet.print_order = plan.placements.map(slot => slot.map(it => ChosenPicture {
-    upload: it.upload.id,
-    crop: it.crop,
-    size: it.size,
-  }))
-
+  booklet.print_order = order_of(plan)
   @booklets.put(id, booklet)
 }
 

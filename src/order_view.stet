@@ -1,8 +1,9 @@
 // What the printer is told to print.
 import error
 import json { Json }
+import ./orders { ChosenPicture }
 import ./printing { Crop, Frame, Pixels, Standard }
-import ./state { ChosenPicture, Original, State, Viewer }
+import ./state { Original, State, Viewer }
 
 data OriginalView is Json {
   upload: Text,
@@ -46,7 +47,7 @@ pub fn OrderView.new(state: State, viewer: Viewer, booklet_id: Str) -> OrderView
       original_view(booklet_id, chosen, state.original(viewer, booklet_id, chosen.upload))
     })
 
-    size = order[at]?.size else frame.main_size()
+    size = order[at]?.size_in(frame) else frame.main_size()
     frames.push(FrameView {
       number: at + 1,
       page: frame.page,

@@ -3,10 +3,11 @@ import json { Json }
 import ./album { Album, Lock, Photograph }
 import ./omissions { Omission }
 import ./openings { openings_of }
+import ./orders { ChosenPicture }
 import ./plan { Placement, Plan }
 import ./planner { Search }
 import ./printing { Crop, FrameSize, Standard }
-import ./state { Booklet, ChosenPicture }
+import ./state { Booklet }
 import ./uploads { PhotographView }
 import ./vacancies { Vacancy }
 
@@ -57,7 +58,7 @@ pub fn PlanView.new(booklet: Booklet) -> PlanView {
 
   Booklet { album, revision, print_order, .. } = booklet
   filled = if print_order is some(order) {
-    state.ordered_plan(album, order) else panic("an order is checked as it's saved")
+    orders.ordered_plan(album, order) else panic("an order is checked as it's saved")
   } else {
     planner.fill(album, Search(album))
   }

@@ -2,7 +2,6 @@ import ./sample_albums {
   album_of, crowded_albums, favor, landscape, offering, random_albums, small, upload,
 }
 import ./slow_model { is_in_date_order, merit, unused }
-import ./state { ChosenPicture }
 
 test "a booklet at the printer shows what was ordered, whatever the planner would choose now" {
   var album = album_of([upload("a", 1950), upload("b", 1960)], [landscape])

@@ -8,15 +8,12 @@ import server/members { Members }
 import server/saved_state { Tx }
 import server/store
 import ./album { Album, Details, Refusal, Upload }
+import ./orders { ChosenPicture, is_order_of, order_of, ordered_plan }
 import ./picture_files { Measured }
-import ./plan { Placement, Plan }
-import ./printing { Crop, FrameSize }
+import ./plan { Plan }
 import ./refusals
 
 pub type Title = Text where 1 <= it.char_count() <= 200
-
-// An order that was saved before frames had other sizes names none, and is at their main ones.
-pub data ChosenPicture { upload: Text, crop: Crop, size: FrameSize? = none }
 
 // The album is one value, so that each change to it can be checked as a whole. Saving all of it
 // costs little beside the file that an upload brings. It's frozen, since each lookup copies the
@@ -50,39 +47,6 @@ fn Booklet.prints(self, upload: Str) -> Bool {
       and any choice in order { choice is some(chosen) and chosen.upload == upload })
 
   @print_order is some(order) and order.any(chosen => chosen?.upload == upload)
-}
-
-// The plan that an order was made from, or none if it would break a rule for this album.
-pub fn ordered_plan(album: Album, order: [ChosenPicture?]) -> Plan? {
-  claim if result is some(filled) {
-    plan.keeps_the_rules(album, filled.placements)
-      and is_order_of(order, filled.placements)
-      and every at, choice in order {
-        if choice is some(chosen) {
-          filled.placements[at]?.size == (chosen.size else album.layout.frames[at].main_size())
-        }
-      }
-  }
-
-  var placements = List<Placement?>()
-  for at, choice in order {
-    chosen = choice else {
-      placements.push(none)
-      continue
-    }
-
-    (photograph, upload) = try album.find(chosen.upload)
-    size = chosen.size else (try album.layout.frames.get(at)).main_size()
-    placements.push(Placement { photograph, upload, size, crop: chosen.crop })
-  }
-
-  plan.checked(album, placements)
-}
-
-spec fn is_order_of(order: [ChosenPicture?], placements: [Placement?]) -> Bool {
-  order.size == placements.size and every at, slot in placements {
-    order[at]?.upload == slot?.upload.id and order[at]?.crop == slot?.crop
-  }
 }
 
 data BookletIndexes { organizer: store.Index<Text> }

@@ -1,7 +1,7 @@
 // These tests break each rule that `State.rules` runs, on purpose. The routes never do, so nothing
 // else would notice if a rule were weakened or removed.
 import tasks
-import ./printing
+import ./printing { Crop, FrameSize }
 import ./sample_albums
 
 fn add_sample(edit state: State, organizer: Str, id: Str) {
