@@ -88,7 +88,7 @@ pub type Album {
   pub readonly locks: Map<Int, Lock> = Map(),       // by the frame's position, from 0
   next_arrival: Int = 0,
 }
-  claim every method except [unlock] { keeps_locks(old self, self) }
+  claim every method except [unlock] { keeps_locks_on_offer(old self, self) }
   claim every method except [set_layout] { @layout == (old self).layout }
   claim every method except [add, remove] {
     every sent: Upload { @holds(sent) == (old self).holds(sent) }

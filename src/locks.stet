@@ -18,8 +18,10 @@ pub type LockConflict =
   | used_twice(Int, Int)
   | out_of_order(Int, Int)
 
-// Every lock is still there, on the same page and at the same size, which hasn't been withdrawn.
-pub spec fn keeps_locks(was: Album, now: Album) -> Bool {
+// What Album's methods are proved to keep: every lock is still there, on the same page and at the
+// same size, and its frame hasn't withdrawn that size. `moves_no_lock`, in state_rules.stet, is the
+// store's own check, which runs on every save and leaves that last part to `lock_conflict`.
+pub spec fn keeps_locks_on_offer(was: Album, now: Album) -> Bool {
   every at, lock in was.locks {
     now.locks.get(at) is some(kept)
       and ((kept == lock and now.layout.frames.get(at) == was.layout.frames.get(at))
