@@ -30,12 +30,15 @@ spec fn may_ask_for(album: Album, better: BetterCopy) -> Bool {
     and not photograph.is_set_aside()
 }
 
-pub fn wanted(album: Album, search: Search) -> List<BetterCopy> {
-  claim every better in result {
-    better.needed.as_upload() is not none and would_print(album, better.needed)
-  }
+// The copy may be asked for, could be uploaded, and would then print well.
+spec fn is_worth_finding(album: Album, better: BetterCopy) -> Bool {
+  may_ask_for(album, better)
+    and better.needed.as_upload() is not none
+    and would_print(album, better.needed)
+}
 
-  claim every better in result { may_ask_for(album, better) }
+pub fn wanted(album: Album, search: Search) -> List<BetterCopy> {
+  claim every better in result { is_worth_finding(album, better) }
 
   first = to_include(album, search)
   then = for_main_sizes(album, planner.fill(album, search))
@@ -44,11 +47,7 @@ pub fn wanted(album: Album, search: Search) -> List<BetterCopy> {
 
 // The favorites come first, and then the rest, each in life order.
 fn to_include(album: Album, search: Search) -> List<BetterCopy> {
-  claim every better in result {
-    better.needed.as_upload() is not none and would_print(album, better.needed)
-  }
-
-  claim every better in result { may_ask_for(album, better) }
+  claim every better in result { is_worth_finding(album, better) }
 
   var found = List<BetterCopy>()
   for photograph, frames in search.timeline.gainful_hopes(priority.real_gain) {
