@@ -170,8 +170,8 @@ fn Album.copies_of(self, sent: Sent) -> List<Text> {
   @photograph(sent.name).copies.map(it => it.id)
 }
 
-// A slow model, written from the ticket and NOTES.md. It has no photographs, only ties, oldest
-// first. `owner` is the upload that was marked, if the tie can be taken back.
+// A slow model, written from the rules for copies in NOTES.md. It has no photographs, only ties,
+// oldest first. `owner` is the upload that was marked, if the tie can be taken back.
 data Tie { ends: List<Sent>, owner: Sent? = none }
 data Ties { all: List<Tie> }
 

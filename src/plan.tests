@@ -18,14 +18,10 @@ fn sample() -> Album {
   album
 }
 
-fn place(album: Album, id: Str) -> Placement? {
-  for at, photograph in album.photographs {
-    if photograph.copies.first_where(it => it.id == id) is some(found) {
-      return Placement(at, found, landscape.main_size())
-    }
-  }
-
-  none
+// It's none if there's no such upload.
+fn place(album: Album, id: Str, frame: Frame = landscape) -> Placement? {
+  (photograph, found) = try album.find(id)
+  Placement(photograph, found, frame.main_size())
 }
 
 fn passes(album: Album, ids: [Str]) -> Bool {
@@ -58,8 +54,8 @@ test "a plan has to keep a lock, and only a lock that ignores the date may be ou
 }
 
 fn passes_at(album: Album, id: Str, frame: Frame) -> Bool {
-  (photograph, found) = album.find(id) else panic("there's no such upload")
-  checked(album, [Placement(photograph, found, frame.main_size())]) is not none
+  placed = place(album, id, frame) else panic("there's no such upload")
+  checked(album, [placed]) is not none
 }
 
 test "a picture has to be at a size that's offered, print well at it, and keep a locked one" {

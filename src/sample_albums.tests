@@ -121,17 +121,24 @@ fn random_album(edit rng: random.Rng, has_other_sizes: Bool) -> Album {
     if rng.below(5) == 0 { made.mark_as_copy("{at}", "{rng.below(at + 1)}") }
   }
 
-  for _ in 0..rng.below(24) {
-    var locked = copy made
+  with_locks(made, List.filled_by(rng.below(24), _ => {
     names_size = has_other_sizes and rng.below(2) == 0
-    locked.lock(rng.below(5), Lock {
-      upload: "{rng.below(8)}",
-      ignores_date: rng.below(3) == 0,
-      size: if names_size { one_of(edit rng, shapes).main_size() } else { none },
-    }) catch _ {
-      continue
-    }
+    (
+      rng.below(5),
+      Lock {
+        upload: "{rng.below(8)}",
+        ignores_date: rng.below(3) == 0,
+        size: if names_size { one_of(edit rng, shapes).main_size() } else { none },
+      },
+    )
+  }))
+}
 
+// Tries each lock in its frame, and keeps those that the server would accept.
+fn with_locks(take made: Album, attempts: [(Int, Lock)]) -> Album {
+  for (at, lock) in attempts {
+    var locked = copy made
+    locked.lock(at, lock) catch _ { continue }
     if locked.lock_conflict() is none { made = locked }
   }
 
@@ -173,12 +180,10 @@ pub fn crowded_album(edit rng: random.Rng, frames: [Frame], sizes: [(Int, Int)])
     }
   }
 
-  for _ in 0..rng.below(8) {
-    var locked = copy made
+  made = with_locks(made, List.filled_by(rng.below(8), _ => {
     lock = Lock { upload: "{rng.below(2)}.{rng.below(4)}", ignores_date: rng.below(2) == 0 }
-    locked.lock(rng.below(frames.size), lock) catch _ { continue }
-    if locked.lock_conflict() is none { made = locked }
-  }
+    (rng.below(frames.size), lock)
+  }))
 
   if rng.below(4) == 0 { with_some_set_aside(edit rng, made) } else { made }
 }

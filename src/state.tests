@@ -9,9 +9,7 @@ fn add_sample(edit state: State, organizer: Str, id: Str) {
 }
 
 fn add_upload(edit state: State, id: Str) {
-  pixels = printing.Pixels { width: 900, height: 600 }
-  as_sent = Details { year: 1950, branch: "Hill", caption: "" }
-  change_album(edit state, contents => contents.add(Upload { id, pixels, sender: "Cy", as_sent }))
+  change_album(edit state, it => it.add(sample_albums.upload(id, 1950, 900, 600)))
   put_original(edit state, id, "file {id}")
 }
 
@@ -343,14 +341,11 @@ test "a print order keeps every rule" {
 fn largest_state() -> State {
   var state = sample_state()
   name = "🌹".repeat(100)
-  as_sent = Details { year: 1950, branch: name, caption: name.repeat(3) }
-  pixels = printing.Pixels { width: 900, height: 600 }
+  var longest = sample_albums.upload("", 1950, 900, 600, branch: name)
+  longest.sender = name
+  longest.as_sent.caption = name.repeat(3)
   ids = List.filled_by(album.max_uploads - 1, at => "{at}")
-  change_album(
-    edit state,
-    it => for id in ids { it.add(Upload { id, pixels, sender: name, as_sent }) },
-  )
-
+  change_album(edit state, it => for id in ids { it.add(Upload { ..longest, id }) })
   for id in ids { put_original(edit state, id, "file {id}") }
   for at in 2..max_guests_per_booklet { invite(edit state, "{at}") }
   state
