@@ -56,6 +56,15 @@ fn send(api: web.Client, method: Str, path: Url, body: Text) {
   _ = api.request(path, web.Request { method, body: :bytes("application/json", body) })
 }
 
+fn delete(api: web.Client, path: Url) { _ = api.request(path, web.Request { method: "DELETE" }) }
+
+fn get_in_time(api: web.Client, path: Url) -> json.Doc {
+  began = Clock.monotonic()
+  reply = api.get(path)
+  if Clock.monotonic() - began > 5s { panic("an answer took over five seconds") }
+  reply.json()
+}
+
 fn upload(api: web.Client, booklet: Str, year: Int, file: [u8]) -> Text {
   (branch, caption) = (Env.get("BRANCH") else "b", Env.get("CAPTION") else "")
   reply = api.post(
@@ -65,21 +74,75 @@ fn upload(api: web.Client, booklet: Str, year: Int, file: [u8]) -> Text {
   reply.parse_json<Made>().id
 }
 
-// Marks each upload as a copy of the one before, and takes back the mark in the middle.
-fn take_back_from_chain(api: web.Client, booklet: Str, ids: [Text]) {
-  for at in 1..ids.size {
-    body = json.object().put("upload", ids[at - 1]).finish()
-    send(api, "PUT", "/booklets/{booklet}/uploads/{ids[at]}/copy-of", body)
+fn check_all_are_sharp(plan: json.Doc) {
+  for frame in plan.at("frames").items() {
+    if frame.at("picture").at("dpi").int() < 300 { panic("a picture is blurry") }
   }
+}
 
-  half = ids.size / 2
-  _ = api.request("/booklets/{booklet}/uploads/{ids[half]}/copy-of", web.Request {
-    method: "DELETE",
+// ## The steps, in the order that main takes them
+
+// Returns a client that's signed in as a new organizer.
+fn sign_up(url: Url) -> web.Client {
+  var api = web.Client { site: web.site(url) }
+  login = Login { name: "ann", password: "a long password" }
+  api.auth = web.bearer_from_secret(api.post_json<Joined>("/join", json.encode(login)).token, url)
+  api
+}
+
+fn lay_out_most_frames(api: web.Client, booklet: Str) -> List<Frame> {
+  frames = List.filled_by(most_frames, at => Frame {
+    page: at + 1,
+    width_mm: 80 + at % 7 * 10,
+    height_mm: 100,
   })
 
-  listed = api.get("/booklets/{booklet}/photographs").json()
-  sizes = listed.at("photographs").items().map(it => it.at("copies").items().count())
-  if sizes != [half, half] { panic("the wrong copies were parted") }
+  send(api, "PUT", "/booklets/{booklet}/layout", json.encode(Layout { frames }))
+  frames
+}
+
+fn lock_as_cover(api: web.Client, booklet: Str, cover: Str) {
+  body = json.object().put("upload", cover).put("ignores_date", true).finish()
+  send(api, "PUT", "/booklets/{booklet}/locks/1", body)
+}
+
+// Half of these are too small, and nine of those are favorites. Returns their ids.
+fn upload_the_rest(api: web.Client, booklet: Str) -> List<Text> {
+  years = (Env.get("YEARS") else "95").to_int() else panic("YEARS isn't a number")
+  var ids = List<Text>(), rng = random.new(1)
+  for at in 1..most_uploads {
+    height = if at % 2 == 0 { 300 } else { 1500 }
+    year = 1800 + rng.below(years)
+    id = upload(api, booklet, year, png(height * (80 + rng.below(60)) / 100, height, 100 + at))
+    ids.push(id)
+    if at % 200 == 0 {
+      send(api, "PATCH", "/booklets/{booklet}/photographs/{id}", `{"is_favorite":true}`)
+    }
+  }
+
+  ids
+}
+
+fn plan_and_approve(api: web.Client, booklet: Str) {
+  plan = api.get("/booklets/{booklet}/plan").json()
+  check_all_are_sharp(plan)
+  if plan.at("omitted_favorites").items().count() != 9 { panic("a favorite isn't explained") }
+  wanted = api.get("/booklets/{booklet}/wanted").json()
+  if wanted.at("wanted").items().count() != 9 { panic("the wrong copies are wanted") }
+
+  approval = json.object().put("revision", plan.at("revision").int()).finish()
+  send(api, "PUT", "/booklets/{booklet}/print-order", approval)
+}
+
+fn collect_the_cover(api: web.Client, booklet: Str, cover: Str, scan: [u8]) {
+  order = api.get("/booklets/{booklet}/print-order").json()
+  if order.at("frames").item(0).at("original").at("upload").text() != cover {
+    panic("the order is lost")
+  }
+
+  collected =
+    api.request("/booklets/{booklet}/uploads/{cover}", web.Request { max_body: largest_file })
+  if collected.full_body() != scan { panic("the original has changed") }
 }
 
 fn plan_with_four_sizes(api: web.Client, booklet: Str, frames: [Frame]) {
@@ -92,9 +155,7 @@ fn plan_with_four_sizes(api: web.Client, booklet: Str, frames: [Frame]) {
   send(api, "PUT", "/booklets/{booklet}/layout", json.encode(layout))
 
   plan = get_in_time(api, "/booklets/{booklet}/plan")
-  for frame in plan.at("frames").items() {
-    if frame.at("picture").at("dpi").int() < 300 { panic("a picture is blurry") }
-  }
+  check_all_are_sharp(plan)
 
   // The small favorites now fit, so a larger copy of one could only give it a main size.
   if plan.at("omitted_favorites").items().count() != 0 { panic("a favorite is left out") }
@@ -136,7 +197,7 @@ fn plan_with_pictures_set_aside(api: web.Client, booklet: Str) {
 
 // Gives the cover the last year that's allowed, and locks it again with its date.
 fn plan_behind_a_late_cover(api: web.Client, booklet: Str, cover: Str) {
-  _ = api.request("/booklets/{booklet}/locks/1", web.Request { method: "DELETE" })
+  delete(api, "/booklets/{booklet}/locks/1")
   send(api, "PATCH", "/booklets/{booklet}/photographs/{cover}", `{"year":2200}`)
   send(api, "PUT", "/booklets/{booklet}/locks/1", json.object().put("upload", cover).finish())
 
@@ -149,85 +210,43 @@ fn plan_behind_a_late_cover(api: web.Client, booklet: Str, cover: Str) {
   _ = get_in_time(api, "/booklets/{booklet}/wanted")
 }
 
-fn get_in_time(api: web.Client, path: Url) -> json.Doc {
-  began = Clock.monotonic()
-  reply = api.get(path)
-  if Clock.monotonic() - began > 5s { panic("an answer took over five seconds") }
-  reply.json()
+// Marks each upload as a copy of the one before, and takes back the mark in the middle.
+fn take_back_from_chain(api: web.Client, booklet: Str, ids: [Text]) {
+  for at in 1..ids.size {
+    body = json.object().put("upload", ids[at - 1]).finish()
+    send(api, "PUT", "/booklets/{booklet}/uploads/{ids[at]}/copy-of", body)
+  }
+
+  half = ids.size / 2
+  delete(api, "/booklets/{booklet}/uploads/{ids[half]}/copy-of")
+
+  listed = api.get("/booklets/{booklet}/photographs").json()
+  sizes = listed.at("photographs").items().map(it => it.at("copies").items().count())
+  if sizes != [half, half] { panic("the wrong copies were parted") }
 }
 
 fn main() {
   url = settings.url("URL") else panic("URL isn't set")
-  var api = web.Client { site: web.site(url) }, server = start(), rng = random.new(1)
-  login = Login { name: "ann", password: "a long password" }
-  api.auth = web.bearer_from_secret(api.post_json<Joined>("/join", json.encode(login)).token, url)
+  var server = start()
+  api = sign_up(url)
   booklet = api.post_json<Made>("/booklets", `{"title":"Rose"}`).id
-
-  frames = List.filled_by(most_frames, at => Frame {
-    page: at + 1,
-    width_mm: 80 + at % 7 * 10,
-    height_mm: 100,
-  })
-
-  send(api, "PUT", "/booklets/{booklet}/layout", json.encode(Layout { frames }))
+  frames = lay_out_most_frames(api, booklet)
 
   scan = png(4000, 5000, largest_file)
-  scan_id = upload(api, booklet, 1950, scan)
-  send(
-    api,
-    "PUT",
-    "/booklets/{booklet}/locks/1",
-    json.object().put("upload", scan_id).put("ignores_date", true).finish(),
-  )
-
-  // Half of these are too small, and a few of those are favorites.
-  var ids: List<Text> = [scan_id]
-  years = (Env.get("YEARS") else "95").to_int() else panic("YEARS isn't a number")
-  for at in 1..most_uploads {
-    height = if at % 2 == 0 { 300 } else { 1500 }
-    id = upload(
-      api,
-      booklet,
-      1800 + rng.below(years),
-      png(height * (80 + rng.below(60)) / 100, height, 100 + at),
-    )
-    ids.push(id)
-    if at % 200 == 0 {
-      send(api, "PATCH", "/booklets/{booklet}/photographs/{id}", `{"is_favorite":true}`)
-    }
-  }
-
-  plan = api.get("/booklets/{booklet}/plan").json()
-  for frame in plan.at("frames").items() {
-    if frame.at("picture").at("dpi").int() < 300 { panic("a picture is blurry") }
-  }
-
-  if plan.at("omitted_favorites").items().count() != 9 { panic("a favorite isn't explained") }
-  wanted = api.get("/booklets/{booklet}/wanted").json()
-  if wanted.at("wanted").items().count() != 9 { panic("the wrong copies are wanted") }
-  send(
-    api,
-    "PUT",
-    "/booklets/{booklet}/print-order",
-    json.object().put("revision", plan.at("revision").int()).finish(),
-  )
+  cover = upload(api, booklet, 1950, scan)
+  lock_as_cover(api, booklet, cover)
+  ids = [cover] + upload_the_rest(api, booklet)
+  plan_and_approve(api, booklet)
 
   _ = exec.stop(server, :kill, 0s)
   server = start()
-  order = api.get("/booklets/{booklet}/print-order").json()
-  if order.at("frames").item(0).at("original").at("upload").text() != scan_id {
-    panic("the order is lost")
-  }
+  collect_the_cover(api, booklet, cover, scan)
+  delete(api, "/booklets/{booklet}/print-order")
 
-  collected =
-    api.request("/booklets/{booklet}/uploads/{scan_id}", web.Request { max_body: largest_file })
-  if collected.full_body() != scan { panic("the original has changed") }
-
-  _ = api.request("/booklets/{booklet}/print-order", web.Request { method: "DELETE" })
   plan_with_four_sizes(api, booklet, frames)
   plan_with_pictures_set_aside(api, booklet)
-  plan_behind_a_late_cover(api, booklet, scan_id)
+  plan_behind_a_late_cover(api, booklet, cover)
   take_back_from_chain(api, booklet, ids)
-  _ = api.request("/booklets/{booklet}", web.Request { method: "DELETE" })
+  delete(api, "/booklets/{booklet}")
   if exec.stop(server, :term, 10s) is not :exited(0) { panic("the server didn't stop cleanly") }
 }
