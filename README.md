@@ -1,17 +1,25 @@
 # Photographs for a memorial booklet
 
-An HTTP drop box for a family's photographs. It fills a booklet's frames with them in life order, using only copies that print well. It tells the organizer why a favorite was left out or a frame is empty, tells relatives which better copies would help, and gives the printer the chosen originals.
+This is an HTTP service that collects a family's photographs and fills a memorial booklet with them. An *organizer*, such as someone at the funeral home, lays out the booklet's picture frames. *Relatives* send pictures, each with its year and their branch of the family. The organizer marks the favorites, and the uploads that are *copies* of the same photograph.
+
+The service then makes a *plan*, which fills the frames in life order and uses only copies that print well. It tells the organizer why a favorite was left out or a frame is empty, and tells relatives which better copies would help. Once the organizer approves the plan, the *printer* collects the chosen originals.
 
 ## Running it
+
+Build the server and start it from the project's top folder:
 
     stet build
     tmp/main
 
-It listens on 127.0.0.1:8080 and keeps its data in data/. `HOST`, `PORT` and `DATA` change those, and `HOSTS` lists the names that it answers to. Give it 1 GB of memory or more, since a file is held in memory while it arrives. It opens the data of earlier versions, but they can't open it afterward, so back data/ up before you upgrade.
+It listens on 127.0.0.1:8080 and keeps its data in data/. `HOST`, `PORT` and `DATA` change those, and `HOSTS` lists the names that it answers to. Give it 1 GB of memory or more, since a file is held in memory while it arrives.
+
+**Back data/ up before you upgrade.** The server opens the data of earlier versions, but they can't open it afterward.
 
 **If you put it on the internet, keep `/join` to your staff,** at the proxy in front of it. Anyone who can reach that route may sign up, and one account can store 100 GiB of files and keep over 350 MB of captions and names in memory. So a few strangers could fill the disk or the memory, and stop every family's booklet. Have the proxy match the decoded path, since `/%6Aoin` is the same route. Relatives and printers use keys, and never need it.
 
-This takes one picture, wedding.jpg, from a relative to the printer:
+## An example
+
+This takes one picture from a relative to the printer. With the server running, paste it into a second terminal in the same folder. It needs curl 7.82 or later and Python 3. The picture, example/wedding.png, is a gray stand-in of 1800 by 1200 pixels. To run it a second time, choose a name other than "ann".
 
 ```sh
 url=http://127.0.0.1:8080
@@ -28,7 +36,7 @@ cousin=$(as $ann $booklet/guests --json '{"name": "Cy", "role": "relative"}' | f
 printer=$(as $ann $booklet/guests --json '{"name": "Pat", "role": "printer"}' | field key)
 
 # A relative sends a picture, and looks at what's still wanted.
-upload=$(as $cousin "$booklet/uploads?year=1962&branch=Hill&caption=Wedding" --data-binary @wedding.jpg | field id)
+upload=$(as $cousin "$booklet/uploads?year=1962&branch=Hill&caption=Wedding" --data-binary @example/wedding.png | field id)
 as $ann -X PATCH $booklet/photographs/$upload --json '{"is_favorite": true}'
 as $cousin $booklet/wanted
 
@@ -36,12 +44,14 @@ as $cousin $booklet/wanted
 revision=$(as $ann $booklet/plan | field revision)
 as $ann -X PUT $booklet/print-order --json "{\"revision\": $revision}"
 as $printer $booklet/print-order
-as $printer $booklet/uploads/$upload -o original.jpg
+as $printer $booklet/uploads/$upload -o tmp/original.png
 ```
+
+No better copy is wanted, since the picture prints well. The printer's order has it in frame 1, with frame 2 empty, and tmp/original.png is the file that was sent.
 
 ## Routes
 
-Organizers have accounts: `POST /join`, `POST /login`, `POST /logout` and `DELETE /me`. `POST /booklets` starts a booklet, and `GET /booklets` lists the caller's, which for a guest is the one that their key opens. The rest are under `/booklets/ID`. The organizer may use them all, and frames are numbered from 1.
+Organizers have accounts, which they manage with `POST /join`, `POST /login`, `POST /logout` and `DELETE /me`. Relatives and printers are *guests*, who each get a key to one booklet. `POST /booklets` starts a booklet, and `GET /booklets` lists the caller's, which for a guest is the one that their key opens. The other routes are under `/booklets/ID`. The organizer may use them all, and frames are numbered from 1.
 
 | Route | Also for | What it does |
 |-|-|-|
