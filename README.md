@@ -100,55 +100,84 @@ The plan fills as many frames as it can, then has as many favorites, and then as
 
 ## What's proved, checked and tested
 
-**Proved about pictures and replies.** These proofs cover the functions that the routes call, and stop at a reply's fields. That each route passes on the right caller, booklet and request, saves the change and writes the JSON is only tested.
-- A picture that's accepted for one of a frame's sizes has the required resolution there after cropping, and loses no more than the allowed share. Its crop is inside it, and has that size's proportions to within a pixel. That every such picture is accepted is only tested.
-- In the plan that the organizer is sent, every favorite is either in a frame or listed with a reason and an explanation, and a frame has a `why_empty`, with both of those, just if it's empty. That each reason and explanation is the right one is only tested.
-- An approval saves a plan's uploads, sizes and crops unchanged, and the organizer's plan shows those until it's withdrawn. That this is the plan that the organizer looked at, and that approving an out-of-date one is refused, are only tested.
-- The printer's order has the booklet's standard, and each frame's number, page and saved upload, size and crop, with that original's checksum, pixel size and orientation. A frame with no saved size, such as an empty one, has its main size. That each address in the order downloads the right file is only tested.
-- Each size that's worked out for a better copy can be uploaded, and would print well at a size that one of the booklet's frames offers. That `wanted` lists those requests, with those sizes, is only tested.
-- Nobody is asked for a copy while the booklet is at the printer.
-- Only a layout changes the print standard, and each part of it either stays or becomes what the layout gave. That a part which is given does change is only tested.
-- Marking a copy puts both uploads in one photograph, and saves the mark unless they were already together. Only a separation or a deletion parts copies. Marking and separating never lose an upload.
-- Marking and separating change no copy's `is_favorite` or `is_set_aside`, and every change to an album keeps each photograph a favorite, or set aside, just if one of its copies has true. The values that a `PATCH`, a deletion or an upgrade gives to the copies are only tested.
-- Taking back a mark leaves every other mark standing, with its two uploads together. When a copy is deleted, or is separated without a mark of its own, the other copies stay together and keep the marks between them. That a separation parts anything, and what becomes of that copy's marks, are only tested.
-- Setting a photograph aside loses no upload, and parts no copies. The rest is only tested: that the request does set it aside and keeps its details, that no other photograph is set aside by mistake, and that it stays aside when it's edited, or a copy is deleted or sent again.
-- The list of photographs has `is_set_aside` for each one if the organizer asks, and for none if anyone else does. That its value is right is only tested.
+Find a rule in the first column. The second says how sure it is:
+- **Proved** means that the compiler has proved it for every input.
+- **Checked** means that the server checks its own work on every call, and refuses the request if the check fails. Where the check is "proved right", it's proved that nothing which breaks the rule gets past it.
+- **Tested** means that it's only tested, often on random albums.
 
-**Proved about saved data, for every route.** These assume that the store saves what it's given. A server that refused every change would keep them too, so the tests show that each route works.
-- A lock keeps its upload, its size, and its frame's number and page, until the organizer unlocks that frame or deletes the booklet. Unlocking changes no photograph, frame or other lock.
-- Each upload is in just one photograph, and has a stored original of the same recorded pixel size. A deleted upload leaves no original on record, and a deleted booklet no guest. That the recorded size is the file's, and that a deleted file is erased from the disk, are only tested.
-- Only its organizer changes a booklet or its guests, though a relative may add photographs. No original is altered, and only the organizer deletes one.
-- Each change to a booklet's photographs, layout or locks gives it a new revision. None of those changes while its order stands. That an edit is then refused, and doesn't cancel the order, is only tested.
-- One change erases one booklet at most, so deleting an account is done in short steps. That it finishes is only tested.
+The proofs about replies cover the functions that the routes call. That each route passes on the right caller, booklet and request, and writes the JSON, is only tested. The proofs about saved data assume that the store saves what it's given, and only the tests show that a change which should work does.
 
-The rule about uploads and originals is proved from an empty store onward, and never checked at run time. The others are also checked as each change is saved, apart from which request removed a lock.
+### The plan
 
-**Proved about who sees what.** Routes can read a booklet, its guests and its originals only through the lookups in src/access.stet, and these proofs are about those. Signing in is only tested, including that a key ends with its organizer's account. So is that each route asks for the right permission, and shows no more of the booklet than that allows.
-- The organizer has every permission. A relative may only see the title, browse and send pictures, and the printer may only see the title and collect the order. Nobody else has any permission, or has the booklet in their list.
-- Only the organizer gets the guest list. An original goes only to the organizer, a relative, or a printer whose order has it.
-- Someone who wasn't invited gets the same answer when they ask for a booklet, an original or a guest list, whatever it holds and whether or not it exists. That says nothing of how long the answer takes, or of requests that change something.
+| Rule | How sure | Where that stops |
+|-|-|-|
+| Each picture is sharp enough, within the crop limit, and at a size that its frame offers. | Checked | The check is proved right, and each crop has its size's proportions to within a pixel. It goes by the recorded pixel size. |
+| No photograph appears twice. | Checked | The check is proved right. Two files are one photograph only once they're marked as copies. |
+| The pictures are in life order, apart from locks that ignore the date. | Checked | The check is proved right. |
+| A photograph that's set aside is never printed. | Checked | The check is proved right. |
+| Each locked picture is in its frame, at its size. | Checked | The check is proved right. |
+| Every omitted favorite and every empty frame has a reason and an explanation. | Proved | That they're the right ones is only tested. |
+| The plan has the most frames, then favorites, and then main sizes. | Tested | It's compared with trying every plan of small albums. It's only proved that the search's weights rank plans that way. |
+| A picture takes the first size at which it prints well, and none that prints well is turned away. | Tested | |
+| Branches share the frames fairly, and the decades are spread. | Tested | "How the pictures are chosen" gives the limits. |
 
-**Checked on every call**
-- Each plan is checked before it's shown or approved, and again as its order is saved. One that failed would get a 500. It's proved that the organizer is only shown a plan that passes, and that in such a plan:
-  - each picture is at a size that its frame offers, and is sharp and within the crop limit there;
-  - no photograph appears twice, and none is set aside;
-  - each locked picture is in its frame, at its size;
-  - the pictures are in date order, apart from locks that ignore the date.
-- No request in `wanted` is for a photograph that's set aside. It's proved that the checks let none through. If one failed, the caller would get a 500.
-- Each change is checked before it's saved: locked pictures still keep the rules, at sizes that their frames offer, none of them is set aside, and the limits on guests and booklets hold. That this check of the locks is right is only tested.
+### Locks and layouts
 
-**Only tested**
-- The plan fills as many frames as possible, then has as many favorites as possible, and then has as few frames as possible at another size than their main one. That's compared with trying every plan, on small random albums of any standard and frame sizes. Of the search, it's only proved that its weights rank plans that way, up to the limits.
-- No unlocked picture keeps a frame that a branch with at least two fewer could fill as well. Every such replacement is tried on crowded random albums.
-- An unlocked photograph, or a lock that names no size, takes the first size at which it prints well. A new layout is taken if it still offers each locked size.
-- Each copy that's asked for to `include` would help, and no other would, nor a smaller one of the same proportions. That's compared with planning again. The requests for a `main_size`, their order, and that no photograph is asked for twice are checked on the same random albums.
-- The frames and the requests are the same as if the photographs that are set aside had never been sent. That's compared with deleting them from the same random albums.
-- The printer's whole order, and each file, match the plan that the organizer saw, for random albums that are built through the routes.
-- Uploads are copies just if the standing marks link them. That's compared with a plain list of marks, over random marks, separations and deletions, including of copies that were joined before marks were saved.
-- A mark that's taken back at once leaves the photographs as they were, and in their order. That's tried for every pair of uploads after such random steps, and the plan and the requests are compared on random albums. Each side's details are checked after any other separation too.
-- The turns that branches and decades take. The spread of the decades is tested on random albums within the limit above.
-- Reading a picture's size from its file, refusing a file that's cut short, and the rest of what each reply says.
-- Each of a booklet's routes is tried as every role, another family, a revoked key and a stranger. A new route fails the tests until it's listed.
-- No reply tells another family that a picture was sent, or the printer what's in a picture that isn't in the order. A guest isn't told who else was invited, though relatives see the name of each picture's sender. No reply tells a relative that a photograph was set aside, unless that changes `wanted`.
-- Uploads and approvals survive crashes and races, a photograph isn't both set aside and locked or approved in a race, and deleted files are erased. test/largest.stet runs the largest booklet, file and chain of marks through the built server, and checks that with four sizes in each frame, the plan and `wanted` each answer within five seconds, before and after the placed pictures are set aside, and when a lock empties the frames. slow/longest_texts.sh does so with the longest captions, and slow/year_spreads.sh with 1, 40 and 401 different years. Those two aren't part of the gate.
-- No lookup copies an album, which would make deleting a large booklet too slow.
+| Rule | How sure | Where that stops |
+|-|-|-|
+| A lock keeps its upload, size, frame and page until the organizer unlocks it or deletes the booklet. Unlocking changes no photograph, frame or other lock. | Proved | That a layout which still offers each locked size is accepted is only tested. |
+| No change makes a locked picture break a rule. | Checked | That this check is right is only tested. |
+| Only a layout changes the print standard, and only to what it gives. | Proved | That a part which is given does change is only tested. |
+
+### Uploads and copies
+
+| Rule | How sure | Where that stops |
+|-|-|-|
+| Each upload is in just one photograph, and has a stored original of the same recorded size. | Proved | The proof starts from an empty store. Reading the size from the file, and refusing a file that's cut short, are only tested. |
+| No original is altered, and only the organizer deletes one. | Proved | |
+| A deleted upload leaves no original on record, and a deleted booklet leaves no guest. | Proved | Erasing the files from the disk is only tested. |
+| Marking a copy puts both uploads in one photograph, and only a separation or a deletion parts copies. | Proved | That a separation does part them is only tested. |
+| Taking back one mark never parts copies that other marks link. When a copy is deleted or leaves alone, the rest stay together. | Proved | What becomes of that copy's own marks is only tested. |
+| A mark that's taken back at once changes nothing, and a separated photograph gets its details back. | Tested | |
+| Marking and separating lose no upload, and change no copy's `is_favorite` or `is_set_aside`. | Proved | The values that a `PATCH`, a deletion or an upgrade gives are only tested. |
+| Setting a photograph aside loses no upload, and parts no copies. | Proved | That it sets just that photograph aside, and keeps its details, is only tested. |
+| The plan and the requests are as if what's set aside had never been sent. | Tested | |
+
+### Better copies
+
+| Rule | How sure | Where that stops |
+|-|-|-|
+| Nobody is asked for a copy while the booklet is at the printer. | Proved | |
+| Nobody is asked for a photograph that's set aside. | Checked | The check is proved right. |
+| A copy of the size that's asked for can be uploaded, and would print well in some frame. | Proved | That `wanted` shows the size that was worked out is only tested. |
+| Each copy that's asked for would help, and no other or smaller one would. | Tested | It's compared with planning again. |
+
+### Print orders
+
+| Rule | How sure | Where that stops |
+|-|-|-|
+| The printer's order has exactly the uploads, sizes and crops that were approved, with each original's checksum. The organizer's plan shows the same ones. | Proved | That the approved plan is the one that the organizer saw, that an out-of-date approval is refused, and that each address downloads the right file are only tested. |
+| Each change to the photographs, layout or locks makes a new revision, and there's none while an order stands. | Proved | That an edit is then refused, and doesn't cancel the order, is only tested. |
+
+### Who may do what
+
+Routes can read a booklet only through the lookups in src/access.stet, and the proofs about seeing are about those. That each route asks for the right permission and shows no more than it allows is only tested, by trying it as every role, another family, a revoked key and a stranger.
+
+| Rule | How sure | Where that stops |
+|-|-|-|
+| Nobody who wasn't invited sees a booklet, its pictures or its guests, or can tell by asking for them that it exists. | Proved | The proof says nothing of how long an answer takes, or of requests that change something. Signing in, and that a key ends with its organizer's account, are only tested. |
+| A relative may only see the title, browse and send pictures. The printer may only see the title and collect the order and its originals. | Proved | That no reply tells the printer of another picture is only tested. |
+| Only its organizer changes a booklet or its guests, though a relative may add photographs. | Proved | |
+| Only the organizer gets the guest list, or a list of photographs that has `is_set_aside`. | Proved | That its value is right, and that no other reply gives either away, are only tested. Relatives do see each sender's name, and `wanted` may change. |
+
+### Crashes, limits and speed
+
+| Rule | How sure | Where that stops |
+|-|-|-|
+| Uploads and approvals survive crashes, and two requests at once break no rule. | Tested | |
+| An album that an earlier version saved opens with all that it had. | Tested | |
+| The limits on guests and booklets hold. | Checked | |
+| Deleting an account erases one booklet in each step, so that it doesn't hold up other families. | Proved | That it finishes, and that the steps are quick, are only tested. |
+| The largest booklet's plan and `wanted` each answer within five seconds. | Tested | test/largest.stet times the built server. |
+
+To run the proofs, use `stet prove --thorough`, and for the tests, `stet test --thorough --scripts`. The scripts in slow/ try the largest booklet with the longest texts and other spreads of years, and have to be run by hand. AGENTS.md says where things are in the code.
