@@ -226,9 +226,21 @@ fn Photograph.remove_copy(edit self, id: Str) {
   was_favorite = @copies.any(it => it.id == id and it.is_favorite)
   was_set_aside = @copies.any(it => it.id == id and it.is_set_aside)
   @copies.retain(it => it.id != id)
+  if was_favorite { @give(is_favorite: true) }
+  if was_set_aside { @give(is_set_aside: true) }
+}
+
+// Gives each copy these values. One that's none stays as each copy has it.
+fn Photograph.give(edit self, is_favorite: Bool? = none, is_set_aside: Bool? = none) {
+  claim @copies.size == (old @copies).size
+  claim every at, was in old @copies {
+    @copies[at].is_favorite == (is_favorite else was.is_favorite)
+      and @copies[at].is_set_aside == (is_set_aside else was.is_set_aside)
+  }
+
   for edit sent in @copies {
-    sent.is_favorite = sent.is_favorite or was_favorite
-    sent.is_set_aside = sent.is_set_aside or was_set_aside
+    sent.is_favorite = is_favorite else sent.is_favorite
+    sent.is_set_aside = is_set_aside else sent.is_set_aside
   }
 }
 
@@ -250,10 +262,7 @@ pub fn Album.describe(edit self, id: Str, changes: Changes) {
   if changes.year is some(year) { photograph.details.year = year }
   if changes.branch is some(branch) { photograph.details.branch = branch }
   if changes.caption is some(caption) { photograph.details.caption = caption }
-  for edit sent in photograph.copies {
-    sent.is_favorite = changes.is_favorite else sent.is_favorite
-    sent.is_set_aside = changes.is_set_aside else sent.is_set_aside
-  }
+  photograph.give(changes.is_favorite, changes.is_set_aside)
 }
 
 // Makes two photographs one. It has the details and the place of `other`.

@@ -46,6 +46,10 @@ fn from_version_1(take saved: AlbumV1) -> AlbumV2 {
 
 // `ids` are the uploads that have true.
 fn give(edit ids: Set<Text>, copies: [OldUpload], value: Bool) {
+  claim every id: Text {
+    ids.has(id) == if copies.any(it => it.id == id) { value } else { (old ids).has(id) }
+  }
+
   for sent in copies {
     if value { ids.add(sent.id) } else { _ = ids.swap_remove(sent.id) }
   }
