@@ -157,7 +157,7 @@ The proofs about replies cover the functions that the routes call. That each rou
 | Rule | How sure | Where that stops |
 |-|-|-|
 | The printer's order has exactly the uploads, sizes and crops that were approved, with each original's checksum. The organizer's plan shows the same ones. | Proved | That the approved plan is the one that the organizer saw, that an out-of-date approval is refused, and that each address downloads the right file are only tested. |
-| Each change to the photographs, layout or locks makes a new revision, and there's none while an order stands. | Proved | That an edit is then refused, and doesn't cancel the order, is only tested. |
+| Each change to the photographs, layout or locks makes a new revision, and none of those changes while an order stands. | Proved | That an edit is then refused, and doesn't cancel the order, is only tested. |
 
 ### Who may do what
 
@@ -177,7 +177,7 @@ Routes can read a booklet only through the lookups in src/access.stet, and the p
 | Uploads and approvals survive crashes, and two requests at once break no rule. | Tested | |
 | An album that an earlier version saved opens with all that it had. | Tested | |
 | The limits on guests and booklets hold. | Checked | |
-| Deleting an account erases one booklet in each step, so that it doesn't hold up other families. | Proved | That it finishes, and that the steps are quick, are only tested. |
+| Deleting an account erases one booklet at most in each step, so that it doesn't hold up other families. | Proved | That it finishes, and that the steps are quick, are only tested. |
 | The largest booklet's plan and `wanted` each answer within five seconds. | Tested | test/largest.stet times the built server. |
 
 To run the proofs, use `stet prove --thorough`, and for the tests, `stet test --thorough --scripts`. The scripts in slow/ try the largest booklet with the longest texts and other spreads of years, and have to be run by hand. AGENTS.md says where things are in the code.
